@@ -1,0 +1,90 @@
+import ./point { Place, Point }
+
+const normal_length = 10_000.0
+
+// A straight line to fold along: the points where x * normal.x + y * normal.y == offset. The normal
+// points to the side that's lifted.
+pub data Crease { normal: Point, offset: Int } where normal.x != 0 or normal.y != 0
+
+// The crease through a point, which lifts the paper that lies toward this angle.
+pub fn Crease.through(point: Point, angle: F64) -> Crease {
+  normal = Point.polar(angle, normal_length)
+  Crease { normal, offset: point.x * normal.x + point.y * normal.y }
+}
+
+// How far a point is from the crease. It's negative on the side that stays down.
+pub fn Crease.distance_to(self, point: Point) -> F64 {
+  length = F64(@normal.x * @normal.x + @normal.y * @normal.y).sqrt()
+  F64(point.x * @normal.x + point.y * @normal.y - @offset) / length
+}
+
+// Where a point lands when it's folded over this crease, or opened again.
+//
+// Rounding a true reflection would let a point creep each time that it's folded. Instead, the grid
+// is divided into lanes that cross the crease at right angles, and each lane is turned end for end.
+// That's within a few grid steps of the true reflection, and doing it twice changes nothing at all.
+pub fn Crease.mirror(self, point: Point) -> Point {
+  claim result.place() == @image(point.place())
+
+  if @normal.x.abs() >= @normal.y.abs() { return mirror_in_lane(point, @normal, @offset) }
+  transposed(mirror_in_lane(transposed(point), transposed(@normal), @offset))
+}
+
+fn mirror_in_lane(point: Point, normal: Point, offset: Int) -> Point {
+  require normal.x != 0
+  claim result.place() == image_in_lane(point.place(), normal.x, normal.y, offset)
+
+  lane = point.y - rise(point.x, normal)
+  x = twice_crossing(lane, normal, offset) - point.x
+  Point(x, lane + rise(x, normal))
+}
+
+// How much a lane has climbed by the time it gets to x.
+fn rise(x: Int, normal: Point) -> Int { x * normal.y / normal.x }
+
+// Twice the x at which a lane meets the crease.
+fn twice_crossing(lane: Int, normal: Point, offset: Int) -> Int {
+  2 * normal.x * (offset - normal.y * lane) / (normal.x * normal.x + normal.y * normal.y)
+}
+
+fn transposed(point: Point) -> Point { Point(point.y, point.x) }
+
+// What `mirror` works out, for claims to use.
+pub spec fn Crease.image(self, place: Place) -> Place {
+  opaque
+
+  if @normal.x.abs() >= @normal.y.abs() {
+    return image_in_lane(place, @normal.x, @normal.y, @offset)
+  }
+
+  image = image_in_lane(Place { x: place.y, y: place.x }, @normal.y, @normal.x, @offset)
+  Place { x: image.y, y: image.x }
+}
+
+spec fn image_in_lane(place: Place, run: Int, climb: Int, offset: Int) -> Place {
+  require run != 0
+
+  lane = place.y - place.x * climb / run
+  x = 2 * run * (offset - climb * lane) / (run * run + climb * climb) - place.x
+  Place { x, y: lane + x * climb / run }
+}
+
+proof fn lanes_turn_back(place: Place, run: Int, climb: Int, offset: Int) {
+  require run != 0
+  claim image_in_lane(image_in_lane(place, run, climb, offset), run, climb, offset) == place
+}
+
+pub proof fn mirroring_twice_changes_nothing(crease: Crease, place: Place) {
+  claim crease.image(crease.image(place)) == place
+
+  if crease.normal.x.abs() >= crease.normal.y.abs() {
+    lanes_turn_back(place, crease.normal.x, crease.normal.y, crease.offset)
+  } else {
+    lanes_turn_back(
+      Place { x: place.y, y: place.x },
+      crease.normal.y,
+      crease.normal.x,
+      crease.offset,
+    )
+  }
+}

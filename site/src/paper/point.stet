@@ -30,6 +30,13 @@ pub fn Point.distance_to(self, other: Point) -> F64 {
   (across * across + down * down).sqrt()
 }
 
+pub fn Point.distance_to_segment(self, from: Point, to: Point) -> F64 {
+  if from == to { return @distance_to(from) }
+  (across, down) = (to.x - from.x, to.y - from.y)
+  share = F64((@x - from.x) * across + (@y - from.y) * down) / F64(across * across + down * down)
+  @distance_to(from.toward(to, share.clamp(0.0, 1.0)))
+}
+
 pub fn Point.plus(self, other: Point) -> Point { Point(@x + other.x, @y + other.y) }
 
 // The point that's this share of the way to the other.
@@ -42,3 +49,5 @@ expect Point.polar(90.0, 10.0) == Point(10, 0)
 expect Point(1, 1).angle_to(Point(5, 1)) == 90.0
 expect Point(1, 1).distance_to(Point(4, 5)) == 5.0
 expect Point(10, 0).toward(Point(20, 40), 0.25) == Point(13, 10)
+expect Point(5, 3).distance_to_segment(Point(0, 0), Point(10, 0)) == 3.0
+expect Point(14, 3).distance_to_segment(Point(0, 0), Point(10, 0)) == 5.0

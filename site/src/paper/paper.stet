@@ -1,0 +1,93 @@
+import ./flap { Fold, lifted_by }
+import ./layer { Hinge, Layer }
+import ./point { Point }
+import ./species { Species, heart_radius }
+
+// These keep the page quick. Real paper gives up sooner.
+pub const max_folds = 30
+const max_layers = 72
+
+pub type Refusal = nothing_lifted | nothing_left | too_thick
+
+// A flower and the folds that have been made in it, oldest first. `layers` has the top one first.
+pub type Paper {
+  pub readonly species: Species,
+  pub readonly folds: List<Fold>,
+  pub readonly layers: List<Layer>,
+}
+  claim every layer in @layers { follows(layer.hinges, @folds) }
+
+// Whether these hinges are some of these folds, in the order that they were made.
+pub spec fn follows(hinges: [Hinge], folds: [Fold]) -> Bool {
+  (every hinge in hinges {
+    hinge.fold < folds.size and hinge.crease == folds[hinge.fold].crease
+  })
+    and every later in 0..hinges.size {
+      every earlier in 0..later { hinges[earlier].fold < hinges[later].fold }
+    }
+}
+
+pub fn Paper.new(species: Species) -> Paper {
+  Paper { species, folds: [], layers: species.cut_out() }
+}
+
+// Turns a flap over, and lays it on top of the stack.
+pub fn Paper.folded(self, fold: Fold) -> Paper {
+  claim if succeeds {
+    result.folds == @folds + [fold] and result.species == @species
+  }
+
+  (flap, rest) = @parted(fold)
+  if flap.is_empty() { fail Refusal.nothing_lifted }
+  if not rest.any(layer => layer.part == :heart and layer.hinges.is_empty()) {
+    fail Refusal.nothing_left
+  }
+
+  if @folds.size >= max_folds or flap.size + rest.size > max_layers { fail Refusal.too_thick }
+
+  hinge = Hinge { fold: @folds.size, crease: fold.crease }
+  turned = flap.reversed().map(layer => layer.turned_over(hinge))
+  Paper { species: @species, folds: @folds + [fold], layers: turned + rest }
+}
+
+// The layers that a fold lifts and those that it leaves, with any that it crosses cut in two.
+fn Paper.parted(self, fold: Fold) -> (List<Layer>, List<Layer>) {
+  claim every layer in result.0 { follows(layer.hinges, @folds) }
+  claim every layer in result.1 { follows(layer.hinges, @folds) }
+
+  lifted = lifted_by(fold, @layers)
+  var flap = List<Layer>(), rest = List<Layer>()
+  for index, layer in @layers {
+    if not lifted.has(index) {
+      rest.push(layer)
+      continue
+    }
+
+    halves = layer.outline.split(fold.crease)
+    if halves.far is some(outline) { flap.push(Layer { ..layer, outline }) }
+    if halves.near is some(outline) { rest.push(Layer { ..layer, outline }) }
+  }
+
+  (flap, rest)
+}
+
+pub fn Paper.top_layer_at(self, point: Point) -> Layer? {
+  @layers.first_where(layer => layer.outline.contains(point))
+}
+
+pub fn Paper.covers(self, point: Point) -> Bool {
+  @layers.any(layer => layer.outline.contains(point))
+}
+
+// The fold that tucks a petal in at its base, or none if it no longer sticks out there.
+pub fn Paper.tuck(self, petal: Int) -> Fold? {
+  root = try @layers.first_where(layer => layer.part == :petal(petal) and layer.hinges.is_empty())
+  Fold { crease: @species.base_crease(petal), grips: [root.outline.center()] }
+}
+
+// The petals that no fold has touched.
+pub fn Paper.flat_petals(self) -> List<Int> {
+  List
+    .filled_by(@species.petals, petal => petal)
+    .filter(petal => @layers.all(layer => layer.part != :petal(petal) or layer.hinges.is_empty()))
+}

@@ -1,0 +1,76 @@
+import ./crease { Crease }
+import ./layer { Part }
+import ./samples { Step, crumpled, lily_with }
+
+fn stack_at(sheet: Paper, point: Point) -> List<(Part, Bool)> {
+  sheet.layers.filter(it => it.outline.contains(point)).map(it => (it.part, it.is_face_up()))
+}
+
+// Lifts the paper above this height, by a grip on the flower's upright axis.
+fn fold_down(y: Int, grip: Int) -> Fold {
+  Fold { crease: Crease.through(Point(0, y), 0.0), grips: [Point(0, grip)] }
+}
+
+test "petals stack face down in the order they're folded" {
+  expect stack_at(lily_with([4, 0, 1]), Point(0, 0))
+    == [(:petal(1), false), (:petal(0), false), (:petal(4), false), (:heart, true)]
+}
+
+test "a petal folds without its neighbors, though the crease's line crosses them" {
+  expect lily_with([0]).flat_petals() == [1, 2, 3, 4, 5]
+  expect lily_with([0]).tuck(0) is none
+}
+
+test "the top petal's tip folds back alone" {
+  bent = lily_with([1, 3]).folded(fold_down(-100_000, -200_000))
+  expect stack_at(bent, Point(0, 0))
+    == [(:petal(3), true), (:petal(3), false), (:petal(1), false), (:heart, true)]
+  expect stack_at(bent, Point(0, -200_000)) == [(:petal(1), false), (:heart, true)]
+}
+
+test "a lower petal's tip takes what lies on it" {
+  bent = lily_with([3, 1]).folded(fold_down(-100_000, -200_000))
+  expect bent.layers.any(it => it.part == :petal(1) and it.hinges.size == 2)
+}
+
+test "folding the bud in half turns its stack upside down" {
+  halved = lily_with([0, 3]).folded(fold_down(0, -300_000))
+  expect stack_at(halved, Point(0, 50_000)) == [
+    (:heart, false), (:petal(0), true), (:petal(3), true),
+    (:petal(3), false), (:petal(0), false), (:heart, true),
+  ]
+}
+
+expect Paper(:lily).folded(fold_down(-500_000, -400_000)) fails Refusal.nothing_lifted
+expect Paper(:lily).folded(fold_down(500_000, 0)) fails Refusal.nothing_left
+
+test "there's a limit to the folds" {
+  var rolled = Paper(:lily)
+  for turn in 1..=30 {
+    y = -1_000_000 + turn * 15_000
+    rolled = rolled.folded(fold_down(y, y - 5000))
+  }
+
+  expect rolled.folded(fold_down(-400_000, -450_000)) fails Refusal.too_thick
+}
+
+test "folding never loses paper" (kind: Species, steps: List<Step>) {
+  before = Paper(kind).layers.sum(it => it.outline.area())
+  after = crumpled(kind, steps).layers.sum(it => it.outline.area())
+  expect (after / before).is_near(1.0, 1e-4)
+}
+
+test "folding never tears paper" (kind: Species, steps: List<Step>) {
+  layers = crumpled(kind, steps).layers
+  outlines = layers.map(it => it.flat_outline())
+  for later, one in layers {
+    for earlier, other in layers[..later] {
+      if not outlines[later].borders(outlines[earlier]) { continue }
+      for corner in outlines[later].corners {
+        if outlines[earlier].corners.all(it => it.distance_to(corner) > 20.0) { continue }
+        expect layer.folded(corner, one.hinges).distance_to(layer.folded(corner, other.hinges))
+          < 1000.0
+      }
+    }
+  }
+}

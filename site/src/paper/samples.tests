@@ -1,0 +1,43 @@
+// Folded flowers for other tests to use.
+import ./crease { Crease }
+import ./flap { Fold }
+import ./paper { Paper }
+import ./point { Point }
+import ./species { Species }
+
+// A lily with these petals tucked in, in this order.
+pub fn lily_with(petals: [Int]) -> Paper {
+  var lily = Paper(:lily)
+  for petal in petals {
+    lily = lily.folded(lily.tuck(petal) else panic("it's tucked in already")) catch _ {
+      panic("it was refused")
+    }
+  }
+
+  lily
+}
+
+// A step that a test can generate. A `bend` takes a layer by its center, and folds it anyhow.
+pub type Step = tuck(petal: u8) | bend(layer: u8, angle: u16, margin: u8)
+
+pub fn crumpled(kind: Species, steps: [Step]) -> Paper {
+  var sheet = Paper(kind)
+  for step in steps[..min(steps.size, 10)] {
+    fold = fold_for(step, sheet) else continue
+    sheet = sheet.folded(fold) catch _ { continue }
+  }
+
+  sheet
+}
+
+fn fold_for(step: Step, sheet: Paper) -> Fold? {
+  match step {
+    :tuck(petal) => sheet.tuck(Int(petal) % sheet.species.petals)
+    :bend(index, turn, margin) => {
+      grip = sheet.layers[Int(index) % sheet.layers.size].outline.center()
+      angle = F64(turn) * 37.0
+      on_crease = grip.plus(Point.polar(angle, -F64(Int(margin) * 41 % 400 + 1) * 1000.0))
+      Fold { crease: Crease.through(on_crease, angle), grips: [grip] }
+    }
+  }
+}

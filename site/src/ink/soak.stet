@@ -1,0 +1,87 @@
+// How ink travels down through a stack of paper.
+import ../paper/layer { Layer }
+import ../paper/point { Point }
+
+pub const max_dwell = 60_000
+
+// How long the brush has lingered in one place, in milliseconds.
+pub type Dwell = Int where 0 <= it <= max_dwell
+
+// How long the layer at this depth has been wet, or none if the ink hasn't got to it. The top layer
+// is at depth zero. As in real paper, ink slows down as it goes: it takes 40 ms to get through the
+// first layer, 80 more for the second, and so on.
+pub fn wetness(dwell: Dwell, depth: Size) -> Dwell? {
+  claim (result is not none) == (dwell >= time_to_reach(depth))
+  claim if result is some(wet_for) { wet_for == dwell - time_to_reach(depth) }
+
+  if depth > dwell { return none }
+  Dwell.of(dwell - 20 * depth * (depth + 1))
+}
+
+pub spec fn time_to_reach(depth: Int) -> Int { 20 * depth * (depth + 1) }
+
+// How dark the ink is at this depth, in thousandths.
+pub fn strength(depth: Size) -> Int { 5000 / (5 + depth) }
+
+// The positions of the layers that are under a point, from the top down.
+pub fn stack_at(layers: [Layer], point: Point) -> List<Size> {
+  claim is_stack_at(layers, point, result)
+
+  var stack = List<Size>()
+  for index, layer in layers {
+    invariant every found in stack { found < index }
+    invariant every seen in 0..index { stack.has(seen) == layers[seen].outline.contains(point) }
+    invariant is_top_down(stack)
+
+    if layer.outline.contains(point) { stack.push(index) }
+  }
+
+  stack
+}
+
+pub spec fn is_stack_at(layers: [Layer], point: Point, stack: [Size]) -> Bool {
+  is_top_down(stack)
+    and (every index in stack { index < layers.size })
+    and every index in 0..layers.size { stack.has(index) == layers[index].outline.contains(point) }
+}
+
+spec fn is_top_down(stack: [Size]) -> Bool {
+  every lower in 0..stack.size {
+    every upper in 0..lower { stack[upper] < stack[lower] }
+  }
+}
+
+// Wherever a layer is wet, every layer that's over it there is wet too, and has been for longer.
+pub proof fn ink_skips_no_layer(
+  layers: [Layer],
+  point: Point,
+  stack: [Size],
+  dwell: Dwell,
+  depth: Size,
+  above: Size,
+) {
+  require is_stack_at(layers, point, stack)
+  require depth < stack.size and wetness(dwell, depth) is not none
+  require above < stack[depth] and layers[above].outline.contains(point)
+
+  claim any higher in 0..depth {
+    stack[higher] == above and (wetness(dwell, higher) else -1) > (wetness(dwell, depth) else 0)
+  }
+}
+
+pub proof fn lingering_never_soaks_less(brief: Dwell, long: Dwell, depth: Size) {
+  require brief <= long
+
+  claim wetness(brief, 0) is not none
+  claim if wetness(brief, depth) is not none { wetness(long, depth) is not none }
+}
+
+pub proof fn each_copy_is_fainter_but_still_shows(dwell: Dwell, upper: Size, lower: Size) {
+  require upper < lower and wetness(dwell, lower) is not none
+
+  claim 0 < strength(lower) < strength(upper) <= 1000
+}
+
+expect wetness(0, 0) == 0 and wetness(39, 1) is none and wetness(40, 1) == 0
+expect wetness(839, 6) is none and wetness(1000, 6) == 160
+expect strength(0) == 1000 and strength(5) == 500

@@ -34,6 +34,17 @@ pub fn Bounds.is_near(self, other: Bounds, gap: Int) -> Bool {
     and other.top <= @bottom + gap
 }
 
+pub fn Bounds.outline(self) -> Polygon {
+  Polygon {
+    corners: [
+      Point(@left, @top),
+      Point(@right, @top),
+      Point(@right, @bottom),
+      Point(@left, @bottom),
+    ],
+  }
+}
+
 pub fn Polygon.bounds(self) -> Bounds { Bounds.around(@corners) }
 
 fn Polygon.corner_after(self, index: Int) -> Point { @corners[(index + 1) % @corners.size] }

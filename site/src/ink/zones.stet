@@ -1,0 +1,64 @@
+// A layer isn't equally deep all over: part of a petal may be bare, and part under three others. A
+// zone is all of one layer that lies at one depth. Ink is drawn zone by zone, so even the rim of a
+// wide blot has to go through whatever is on top of it.
+import ../paper/crease { Crease }
+import ../paper/layer { Layer }
+import ../paper/point { Point }
+import ../paper/polygon { Bounds, Polygon }
+import ./soak { stack_at }
+
+// `patches` are where the zone lies in the folded bud, and `boxes` are their bounds.
+pub data Zone { layer: Size, depth: Size, patches: List<Polygon> = [], boxes: List<Bounds> = [] }
+
+pub fn Zone.is_near(self, point: Point, gap: Int) -> Bool {
+  spot = Bounds.around([point])
+  @boxes.any(box => box.is_near(spot, gap))
+}
+
+// The table is cut along the outline of each layer in turn, from the top down. No edge of an upper
+// layer then crosses a patch, so the depth at its center is its depth all over.
+pub fn zones_of(layers: [Layer]) -> List<Zone> {
+  var tiles: List<Polygon> = [Bounds.around(layers.flat_map(it => it.outline.corners)).outline()]
+  var found = Map<(Size, Size), Zone>()
+  for index, layer in layers {
+    (inside, outside) = cut_along(layer.outline, tiles)
+    for patch in inside {
+      depth = stack_at(layers, patch.center()).find(index) else continue
+      edit zone = found.get_or_insert((index, depth), Zone { layer: index, depth })
+      zone.patches.push(patch)
+      zone.boxes.push(patch.bounds())
+    }
+
+    tiles = inside + outside
+  }
+
+  found.values()
+}
+
+// The parts of some tiles that are inside an outline, and those that are outside it.
+fn cut_along(outline: Polygon, take tiles: List<Polygon>) -> (List<Polygon>, List<Polygon>) {
+  (sides, box) = (outline.sides(), outline.bounds())
+  var inside = List<Polygon>(), outside = List<Polygon>()
+  for tile in take tiles {
+    if tile.bounds().is_near(box, 0) and trimmed(tile, sides) is some((kept, offcuts)) {
+      inside.push(kept)
+      outside.extend(offcuts)
+    } else {
+      outside.push(tile)
+    }
+  }
+
+  (inside, outside)
+}
+
+// What's left of a tile within these sides, and what was cut off. It's none if nothing is left.
+fn trimmed(tile: Polygon, sides: [Crease]) -> (Polygon, List<Polygon>)? {
+  var kept = tile, offcuts = List<Polygon>()
+  for side in sides {
+    halves = kept.split(side)
+    kept = try halves.near
+    if halves.far is some(offcut) { offcuts.push(offcut) }
+  }
+
+  (kept, offcuts)
+}

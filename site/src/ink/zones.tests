@@ -1,0 +1,44 @@
+import random
+import ../paper/samples { Step, crumpled, lily_with }
+import ../paper/species { Species }
+
+// Each layer that has a zone at this point, with that zone's depth.
+fn depths_at(all: [Zone], spot: Point) -> List<(Int, Int)> {
+  all
+    .filter(zone => zone.patches.any(patch => patch.contains(spot)))
+    .map(zone => (Int(zone.layer), Int(zone.depth)))
+}
+
+test "the heart is deeper where more petals cover it" {
+  all = zones_of(lily_with([0, 3]).layers)
+  expect depths_at(all, Point(1000, 1000)) == [(0, 0), (1, 1), (2, 2)]
+  expect depths_at(all, Point(0, -340_000)) == [(1, 0), (2, 1)]
+  expect depths_at(all, Point(350_000, 0)) == [(2, 0)]
+}
+
+fn is_on_an_edge(layers: [Layer], spot: Point) -> Bool {
+  layers.any(
+    it => it.outline.sides().any(side => side.distance_to(spot).abs() <= 2.0 * polygon.hair)
+  )
+}
+
+test "zones agree with counting the layers over a point" (
+  kind: Species,
+  steps: List<Step>,
+  seed: u32,
+) {
+  set_time_limit(120s)
+  layers = crumpled(kind, steps).layers
+  all = zones_of(layers)
+  var dice = random.new(seed)
+  for _ in 0..40 {
+    spot = Point.polar(dice.float() * 360.0, dice.float() * 600_000.0)
+    if is_on_an_edge(layers, spot) { continue }
+    var expected = List<(Int, Int)>()
+    for index, it in layers {
+      if it.outline.contains(spot) { expected.push((index, expected.size)) }
+    }
+
+    expect depths_at(all, spot) == expected
+  }
+}

@@ -2,7 +2,7 @@ import ../paper/point { Point }
 import ./soak { Dwell, max_dwell }
 
 // The distance between a stroke's dabs.
-const spacing = 8000.0
+pub const spacing = 8000
 
 // A resting brush also feeds the line behind it, for this many dabs.
 const wake = 7
@@ -55,8 +55,8 @@ pub fn Stroke.extend_to(edit self, point: Point, most: Int) {
   while @dabs.size < most {
     from = @tip().at
     distance = from.distance_to(point)
-    if distance < spacing { return }
-    @dabs.push(Dab { at: from.toward(point, spacing / distance) })
+    if distance < F64(spacing) { return }
+    @dabs.push(Dab { at: from.toward(point, F64(spacing) / distance) })
   }
 }
 

@@ -7,7 +7,7 @@ import ./species { Species, heart_radius }
 pub const max_folds = 30
 const max_layers = 72
 
-pub type Refusal = nothing_lifted | nothing_left | too_thick
+pub type Refusal = nothing_lifted | nothing_left | too_thick | inked
 
 // A flower and the folds that have been made in it, oldest first. `layers` has the top one first.
 pub type Paper {
@@ -47,7 +47,7 @@ pub fn Paper.folded(self, fold: Fold) -> Paper {
 
   hinge = Hinge { fold: @folds.size, crease: fold.crease }
   turned = flap.reversed().map(layer => layer.turned_over(hinge))
-  Paper { species: @species, folds: @folds + [fold], layers: turned + rest }
+  Paper { species: @species, folds: copy @folds + [fold], layers: turned + rest }
 }
 
 // The layers that a fold lifts and those that it leaves, with any that it crosses cut in two.

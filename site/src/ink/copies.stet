@@ -1,0 +1,51 @@
+// The copies that a stroke leaves on the layers beneath it.
+import ../paper/layer { Layer, carried, unfolded }
+import ../paper/point { Point }
+import ./soak { Dwell, time_to_reach, wetness }
+import ./stroke { Stroke, spacing }
+import ./zones { Zone }
+
+// What one dab of a stroke left on a layer. `at` is a point on the flat flower.
+pub data Mark { dab: Size, at: Point, wet_for: Dwell }
+
+// What one stroke left in one zone.
+pub data InkCopy { layer: Size, depth: Size, marks: List<Mark> }
+
+// Whether folding carries each of a copy's marks exactly beneath the dab that made it, and that dab
+// lingered for long enough to get through the layers between.
+pub spec fn lies_beneath(print: InkCopy, source: Stroke, layers: [Layer]) -> Bool {
+  print.layer < layers.size and every mark in print.marks {
+    mark.dab < source.dabs.size
+      and carried(mark.at.place(), layers[print.layer].hinges) == source.dabs[mark.dab].at.place()
+      and mark.wet_for == source.dabs[mark.dab].dwell - time_to_reach(print.depth)
+  }
+}
+
+pub fn copies_of(source: Stroke, layers: [Layer], all_zones: [Zone]) -> List<InkCopy> {
+  claim every print in result { lies_beneath(print, source, layers) }
+
+  var prints = List<InkCopy>()
+  for zone in all_zones {
+    print = copy_in(zone, source, layers)
+    if not print.marks.is_empty() { prints.push(print) }
+  }
+
+  prints
+}
+
+fn copy_in(zone: Zone, source: Stroke, layers: [Layer]) -> InkCopy {
+  require zone.layer < layers.size
+  claim lies_beneath(result, source, layers)
+  claim result.layer == zone.layer and result.depth == zone.depth
+
+  // A dab that's outside the zone counts if its blot, or its join to the next, could reach in.
+  reach = source.brush.widest_spread() + spacing
+  var marks = List<Mark>()
+  for index, dab in source.dabs {
+    wet_for = wetness(dab.dwell, zone.depth) else continue
+    if not zone.is_near(dab.at, reach) { continue }
+    marks.push(Mark { dab: index, at: unfolded(dab.at, layers[zone.layer].hinges), wet_for })
+  }
+
+  InkCopy { layer: zone.layer, depth: zone.depth, marks }
+}

@@ -1,5 +1,5 @@
 import random
-import ../paper/samples { Step, crumpled, lily_with }
+import ../paper/samples { Step, crumpled, is_on_an_edge, lily_with }
 import ../paper/species { Species }
 
 // Each layer that has a zone at this point, with that zone's depth.
@@ -14,12 +14,6 @@ test "the heart is deeper where more petals cover it" {
   expect depths_at(all, Point(1000, 1000)) == [(0, 0), (1, 1), (2, 2)]
   expect depths_at(all, Point(0, -340_000)) == [(1, 0), (2, 1)]
   expect depths_at(all, Point(350_000, 0)) == [(2, 0)]
-}
-
-fn is_on_an_edge(layers: [Layer], spot: Point) -> Bool {
-  layers.any(
-    it => it.outline.sides().any(side => side.distance_to(spot).abs() <= 2.0 * polygon.hair)
-  )
 }
 
 test "zones agree with counting the layers over a point" (

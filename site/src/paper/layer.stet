@@ -14,6 +14,8 @@ pub data Layer { part: Part, outline: Polygon, hinges: List<Hinge> = [] }
 
 pub fn Layer.is_face_up(self) -> Bool { @hinges.size % 2 == 0 }
 
+pub fn Layer.is_moved_by(self, fold: Size) -> Bool { @hinges.any(hinge => hinge.fold == fold) }
+
 // Where this layer lies when the flower is flat.
 pub fn Layer.flat_outline(self) -> Polygon {
   corners = @outline.corners.map(corner => unfolded(corner, @hinges))

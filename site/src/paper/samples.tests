@@ -1,8 +1,10 @@
 // Folded flowers for other tests to use.
 import ./crease { Crease }
 import ./flap { Fold }
+import ./layer { Layer }
 import ./paper { Paper }
 import ./point { Point }
+import ./polygon { hair }
 import ./species { Species }
 
 // A lily with these petals tucked in, in this order.
@@ -40,4 +42,9 @@ fn fold_for(step: Step, sheet: Paper) -> Fold? {
       Fold { crease: Crease.through(on_crease, angle), grips: [grip] }
     }
   }
+}
+
+// Whether a point is so near an edge that rounding decides which side it falls on.
+pub fn is_on_an_edge(layers: [Layer], spot: Point) -> Bool {
+  layers.any(it => it.outline.sides().any(side => side.distance_to(spot).abs() <= 2.0 * hair))
 }

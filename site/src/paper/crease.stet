@@ -1,4 +1,4 @@
-import ./point { Place, Point }
+import ./point { Place, Point, middle }
 
 const normal_length = 10_000.0
 
@@ -16,6 +16,13 @@ pub fn Crease.through(point: Point, angle: F64) -> Crease {
 pub fn Crease.distance_to(self, point: Point) -> F64 {
   length = F64(@normal.x * @normal.x + @normal.y * @normal.y).sqrt()
   F64(point.x * @normal.x + point.y * @normal.y - @offset) / length
+}
+
+// The direction of the side that's lifted.
+pub fn Crease.angle(self) -> F64 { middle.angle_to(@normal) }
+
+pub fn Crease.nearest_to(self, point: Point) -> Point {
+  point.plus(Point.polar(@angle(), -@distance_to(point)))
 }
 
 // Where a point lands when it's folded over this crease, or opened again.

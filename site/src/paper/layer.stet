@@ -5,6 +5,13 @@ import ./polygon { Polygon }
 // A part of the flat flower. Petals are counted clockwise from the top, starting at zero.
 pub type Part = heart | petal(Int)
 
+pub fn Part.label(self) -> Text {
+  match self {
+    :heart => "Heart"
+    :petal(index) => "Petal {index + 1}"
+  }
+}
+
 // A fold that turned a layer over. `fold` is its position among all of the paper's folds.
 pub data Hinge { fold: Size, crease: Crease }
 

@@ -9,7 +9,7 @@ pub const flower_radius = 1_000_000.0
 // folded in stops short of the crease opposite.
 pub const heart_radius = 365_000.0
 
-const corners_per_side = 9
+const corners_per_side = 12
 
 // The flowers that can be cut. `belly` and `shoulder` shape a petal's curve: they pull it out from
 // its midrib near the base and near the tip.

@@ -1,0 +1,44 @@
+import ../paper/paper { Paper }
+import ../paper/point { Point, middle }
+import ../paper/polygon { Bounds }
+import ../paper/species { flower_radius }
+
+// The square of the table that's in view. `reach` is from its center to its sides.
+pub data Camera { center: Point, reach: F64 }
+
+pub const whole_flower = Camera { center: middle, reach: flower_radius * 1.12 }
+
+// A close look at folded paper, which fills this share of the view.
+pub fn Camera.close_on(sheet: Paper, share: F64) -> Camera {
+  box = Bounds.around(sheet.layers.flat_map(layer => layer.outline.corners))
+  Camera {
+    center: Point((box.left + box.right) / 2, (box.top + box.bottom) / 2),
+    reach: F64(max(box.right - box.left, box.bottom - box.top)) / 2.0 / share,
+  }
+}
+
+pub fn Camera.view_box(self) -> Text {
+  half = @reach.to_int_clamped()
+  "{@center.x - half} {@center.y - half} {2 * half} {2 * half}"
+}
+
+// The point that's these shares of the way across and down the view.
+pub fn Camera.point_at(self, across: F64, down: F64) -> Point {
+  @center.plus(Point.nearest((2.0 * across - 1.0) * @reach, (2.0 * down - 1.0) * @reach))
+}
+
+pub fn Camera.percents_of(self, at: Point) -> (F64, F64) {
+  (50.0 + 50.0 * F64(at.x - @center.x) / @reach, 50.0 + 50.0 * F64(at.y - @center.y) / @reach)
+}
+
+pub fn Camera.glided_toward(self, goal: Camera, milliseconds: Int) -> Camera {
+  if @center.distance_to(goal.center) + (@reach - goal.reach).abs() < 3000.0 { return goal }
+  share = 1.0 - (F64(milliseconds) / -130.0).exp()
+  Camera {
+    center: @center.toward(goal.center, share),
+    reach: @reach + (goal.reach - @reach) * share,
+  }
+}
+
+expect Camera { center: Point(100, 0), reach: 50.0 }.point_at(1.0, 0.25) == Point(150, -25)
+expect Camera { center: Point(100, 0), reach: 50.0 }.percents_of(Point(150, -25)) == (100.0, 25.0)

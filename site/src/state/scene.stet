@@ -1,0 +1,43 @@
+// What the stage shows. The flower and the camera each have a goal, and move toward it every frame.
+import ../drawing/camera { Camera, whole_flower }
+import ../paper/bloom { Bloom, full_swing }
+import ./work
+
+const fold_milliseconds = 450
+
+var progress = Bloom {}
+pub var lens = whole_flower
+
+live fold_count = work.current.paper.folds.size
+
+// Undo can take away a fold that was closed.
+pub live shown = if @progress.closed >= @fold_count {
+  Bloom { closed: @fold_count }
+} else {
+  @progress
+}
+
+live lens_goal = if work.current.paper.flat_petals().is_empty() {
+  Camera.close_on(work.current.paper, 0.62)
+} else {
+  whole_flower
+}
+
+live is_moving = not @progress.rests_at(@fold_count) or @lens != @lens_goal
+
+task animate {
+  run while @is_moving
+
+  var last_frame = await Window.next_frame()
+  loop {
+    now = await Window.next_frame()
+    advance((now - last_frame).to_int_clamped(0, 100))
+    last_frame = now
+  }
+}
+
+fn advance(milliseconds: Size) {
+  @progress = @shown
+  @progress.step_toward(@fold_count, milliseconds * full_swing / fold_milliseconds)
+  if @progress.rests_at(@fold_count) { @lens = @lens.glided_toward(@lens_goal, milliseconds) }
+}

@@ -2,11 +2,10 @@
 // is joined to a lifted piece beyond the crease, or lies on top of one, is lifted too.
 import ./crease { Crease }
 import ./layer { Layer }
-import ./point { Point }
 import ./polygon { Polygon }
 
-// A crease, and the places where the top layer is held to fold it.
-pub data Fold { crease: Crease, grips: List<Point> }
+// A crease, and the positions in the stack of the layers that are held to fold it.
+pub data Fold { crease: Crease, held: List<Int> }
 
 // The part of a layer that's beyond the crease. `index` is that layer's place in the stack.
 data Piece { index: Int, layer: Layer, flat_outline: Polygon }
@@ -14,8 +13,7 @@ data Piece { index: Int, layer: Layer, flat_outline: Polygon }
 // The positions of the layers that a fold lifts, wholly or in part. `layers` has the top one first.
 pub fn lifted_by(fold: Fold, layers: [Layer]) -> Set<Int> {
   pieces = pieces_beyond(fold.crease, layers)
-  var waiting =
-    fold.grips.filter_map(grip => pieces.find_where(piece => piece.layer.outline.contains(grip)))
+  var waiting = fold.held.filter_map(index => pieces.find_where(piece => piece.index == index))
   var lifted = Set<Int>()
   while waiting.pop() is some(next) {
     piece = pieces[next]

@@ -1,7 +1,7 @@
 import ./flap { Fold, lifted_by }
 import ./layer { Hinge, Layer }
 import ./point { Point }
-import ./species { Species, heart_radius }
+import ./species { Species }
 
 // These keep the page quick. Real paper gives up sooner.
 pub const max_folds = 30
@@ -71,8 +71,8 @@ fn Paper.parted(self, fold: Fold) -> (List<Layer>, List<Layer>) {
   (flap, rest)
 }
 
-pub fn Paper.top_layer_at(self, point: Point) -> Layer? {
-  @layers.first_where(layer => layer.outline.contains(point))
+pub fn Paper.top_layer_at(self, point: Point) -> Size? {
+  @layers.find_where(layer => layer.outline.contains(point))
 }
 
 pub fn Paper.covers(self, point: Point) -> Bool {
@@ -81,8 +81,8 @@ pub fn Paper.covers(self, point: Point) -> Bool {
 
 // The fold that tucks a petal in at its base, or none if it no longer sticks out there.
 pub fn Paper.tuck(self, petal: Int) -> Fold? {
-  root = try @layers.first_where(layer => layer.part == :petal(petal) and layer.hinges.is_empty())
-  Fold { crease: @species.base_crease(petal), grips: [root.outline.center()] }
+  root = try @layers.find_where(layer => layer.part == :petal(petal) and layer.hinges.is_empty())
+  Fold { crease: @species.base_crease(petal), held: [root] }
 }
 
 // The petals that no fold has touched.

@@ -7,8 +7,9 @@ fn stack_at(sheet: Paper, point: Point) -> List<(Part, Bool)> {
 }
 
 // Lifts the paper above this height, by a grip on the flower's upright axis.
-fn fold_down(y: Int, grip: Int) -> Fold {
-  Fold { crease: Crease.through(Point(0, y), 0.0), grips: [Point(0, grip)] }
+fn fold_down(sheet: Paper, y: Int, grip: Int) -> Paper {
+  held = sheet.top_layer_at(Point(0, grip)) else panic("there's no paper there")
+  sheet.folded(Fold { crease: Crease.through(Point(0, y), 0.0), held: [held] })
 }
 
 test "petals stack face down in the order they're folded" {
@@ -22,36 +23,36 @@ test "a petal folds without its neighbors, though the crease's line crosses them
 }
 
 test "the top petal's tip folds back alone" {
-  bent = lily_with([1, 3]).folded(fold_down(-100_000, -200_000))
+  bent = fold_down(lily_with([1, 3]), -100_000, -200_000)
   expect stack_at(bent, Point(0, 0))
     == [(:petal(3), true), (:petal(3), false), (:petal(1), false), (:heart, true)]
   expect stack_at(bent, Point(0, -200_000)) == [(:petal(1), false), (:heart, true)]
 }
 
 test "a lower petal's tip takes what lies on it" {
-  bent = lily_with([3, 1]).folded(fold_down(-100_000, -200_000))
+  bent = fold_down(lily_with([3, 1]), -100_000, -200_000)
   expect bent.layers.any(it => it.part == :petal(1) and it.hinges.size == 2)
 }
 
 test "folding the bud in half turns its stack upside down" {
-  halved = lily_with([0, 3]).folded(fold_down(0, -300_000))
+  halved = fold_down(lily_with([0, 3]), 0, -300_000)
   expect stack_at(halved, Point(0, 50_000)) == [
     (:heart, false), (:petal(0), true), (:petal(3), true),
     (:petal(3), false), (:petal(0), false), (:heart, true),
   ]
 }
 
-expect Paper(:lily).folded(fold_down(-500_000, -400_000)) fails Refusal.nothing_lifted
-expect Paper(:lily).folded(fold_down(500_000, 0)) fails Refusal.nothing_left
+expect fold_down(Paper(:lily), -500_000, -300_000) fails Refusal.nothing_lifted
+expect fold_down(Paper(:lily), 500_000, 0) fails Refusal.nothing_left
 
 test "there's a limit to the folds" {
   var rolled = Paper(:lily)
   for turn in 1..=30 {
     y = -1_000_000 + turn * 15_000
-    rolled = rolled.folded(fold_down(y, y - 5000))
+    rolled = fold_down(rolled, y, y - 5000)
   }
 
-  expect rolled.folded(fold_down(-400_000, -450_000)) fails Refusal.too_thick
+  expect fold_down(rolled, -400_000, -450_000) fails Refusal.too_thick
 }
 
 test "folding never loses paper" (kind: Species, steps: List<Step>) {

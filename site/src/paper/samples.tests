@@ -36,10 +36,11 @@ fn fold_for(step: Step, sheet: Paper) -> Fold? {
   match step {
     :tuck(petal) => sheet.tuck(Int(petal) % sheet.species.petals)
     :bend(index, turn, margin) => {
-      grip = sheet.layers[Int(index) % sheet.layers.size].outline.center()
+      held = Int(index) % sheet.layers.size
+      grip = sheet.layers[held].outline.center()
       angle = F64(turn) * 37.0
       on_crease = grip.plus(Point.polar(angle, -F64(Int(margin) * 41 % 400 + 1) * 1000.0))
-      Fold { crease: Crease.through(on_crease, angle), grips: [grip] }
+      Fold { crease: Crease.through(on_crease, angle), held: [held] }
     }
   }
 }

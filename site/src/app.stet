@@ -1,11 +1,12 @@
 import icons { Icon }
 import widgets/toasts
+import ./state/hand
 import ./state/work
 import ./views/fold_panel { FoldPanel }
 import ./views/stage { Stage }
 
 view Page() {
-  <main class="studio light">
+  <main class="studio light" on.keydown.escape={hand.cancel()}>
     <header>
       <h1>"Ink Through " <em>"Folded Lilies"</em></h1>
     </header>

@@ -1,7 +1,62 @@
+// Folding by hand.
 import widgets/toasts
+import ../paper/aim { fold_for_drag, fold_for_tap }
+import ../paper/bloom { Bloom }
 import ../paper/flap { Fold }
-import ../paper/paper { Refusal }
+import ../paper/paper { Paper, Refusal }
+import ../paper/point { Point }
+import ./scene
 import ./work
+
+// These lengths are shares of the camera's reach. A shorter drag is a tap, or a change of mind.
+const shortest_drag = 0.05
+const full_lift = 0.25
+
+// A flap that's held hovers a little above the stack.
+const held_swing = 800
+
+pub data Drag { from: Point, to: Point, has_strayed: Bool = false }
+
+// The paper as it would be if the drag ended now.
+pub data Preview { sheet: Paper, state: Bloom }
+
+pub var drag: Drag? = none
+
+pub live aimed: Fold? = if @drag is some(now) and length_of(now) >= shortest_drag {
+  fold_for_drag(work.current.paper, now.from, now.to)
+} else {
+  none
+}
+
+pub live preview = preview_of_drag()
+
+fn length_of(pull: Drag) -> F64 { pull.from.distance_to(pull.to) / scene.lens.reach }
+
+fn preview_of_drag() -> Preview? {
+  sheet = work.current.paper.folded(try @aimed) catch _ { return none }
+  swing = (length_of(try @drag) / full_lift * F64(held_swing)).to_int_clamped(1, held_swing)
+  Preview { sheet, state: Bloom { closed: work.current.paper.folds.size, swing } }
+}
+
+pub fn take_hold(at: Point) { @drag = Drag { from: at, to: at } }
+
+pub fn pull_to(at: Point) {
+  before = @drag else return
+  moved = Drag { ..before, to: at }
+  @drag = Drag { ..moved, has_strayed: before.has_strayed or length_of(moved) >= shortest_drag }
+}
+
+pub fn let_go() {
+  (fold, state) = (@aimed, @preview?.state)
+  ended = @drag.take() else return
+  if ended.has_strayed {
+    if fold is some(pulled) and make(pulled) and state is some(held) { scene.carry_on_from(held) }
+  } else if fold_for_tap(work.current.paper, ended.from) is some(tuck) {
+    _ = make(tuck)
+  }
+}
+
+pub fn cancel() { @drag = none }
 
 table reason_for(refusal: Refusal) -> Str {
   :nothing_lifted => "That crease doesn't lift any paper."

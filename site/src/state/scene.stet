@@ -25,6 +25,9 @@ live lens_goal = if work.current.paper.flat_petals().is_empty() {
 
 live is_moving = not @progress.rests_at(@fold_count) or @lens != @lens_goal
 
+// A flap that's let go falls from where it was held.
+pub fn carry_on_from(state: Bloom) { @progress = state }
+
 task animate {
   run while @is_moving
 

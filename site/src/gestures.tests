@@ -1,0 +1,28 @@
+// What a person does on the stage, for the page's tests. Places are in thousands of steps.
+import test_tabs { BrowserTab, css, wait }
+
+pub fn move_to(tab: BrowserTab, x: Int, y: Int) {
+  tab.point_at(css("#surface"), F64(x) * 1000.0, F64(y) * 1000.0)
+}
+
+pub fn press(tab: BrowserTab, x: Int, y: Int) {
+  move_to(tab, x, y)
+  tab.pointer_down()
+}
+
+pub fn tap(tab: BrowserTab, x: Int, y: Int) {
+  press(tab, x, y)
+  tab.pointer_up()
+  wait(1s)
+}
+
+// The parts that lie face down, from the bottom of the stack up.
+pub fn face_down(tab: BrowserTab) -> List<Text> {
+  var parts = List<Text>()
+  for position in 1..=tab.count(css(".resting .layer")) {
+    layer = css(".resting .face-down:nth-of-type({position})")
+    if tab.count(layer) > 0 { parts.push(tab.attribute(layer, "data-part") else "") }
+  }
+
+  parts
+}

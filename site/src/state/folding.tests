@@ -1,0 +1,50 @@
+import test_tabs { css, open_tab, wait }
+import ../gestures { face_down, move_to, press, tap }
+
+with test_tabs
+
+test "petals fold in any order, by a drag, a tap or a ruled crease" {
+  tab = open_tab("/")
+  press(tab, 0, 800)
+  move_to(tab, 10, -100)
+  expect tab.count(css(".flap")) == 2
+  tab.pointer_up()
+  tap(tab, 600, -350)
+  press(tab, -300, -800)
+  move_to(tab, 300, -800)
+  tab.pointer_up()
+  wait(1s)
+  expect face_down(tab) == ["Petal 4", "Petal 2", "Petal 1"]
+  expect tab.count(css(".resting .layer")) == 8 and tab.count(css(".suggestion")) == 3
+}
+
+test "Escape drops a drag, and so does going back to its start" {
+  tab = open_tab("/")
+  press(tab, 0, 800)
+  move_to(tab, 0, 0)
+  if each(true, false) { tab.press("escape") } else { move_to(tab, 0, 800) }
+  tab.pointer_up()
+  wait(1s)
+  expect face_down(tab).is_empty() and tab.count(css(".flap")) == 0 and tab.is_disabled("Undo")
+}
+
+test "a second finger doesn't disturb the first" {
+  tab = open_tab("/")
+  surface = css("#surface")
+  tab.finger_down(surface, 0.0, 800_000.0)
+  tab.finger_down(surface, 0.0, -800_000.0, finger: 2)
+  tab.finger_up(finger: 2)
+  tab.finger_move(surface, 0.0, -100_000.0)
+  tab.finger_up()
+  wait(1s)
+  expect face_down(tab) == ["Petal 4"]
+}
+
+test "a fold that would turn the whole flower over is refused" {
+  tab = open_tab("/")
+  press(tab, 0, 300)
+  move_to(tab, 0, 900)
+  tab.pointer_up()
+  expect tab.is_visible("Some of the flower's heart has to stay on the table.")
+  expect tab.is_disabled("Undo")
+}

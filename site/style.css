@@ -31,6 +31,13 @@ h1 em { color: #a83a56 }
 }
 
 .panel > * { flex: none; margin: 0 }
+.panel > footer { display: flex; gap: 0.5rem; margin-top: auto }
+.panel > footer button { flex: 1; min-height: 2.6rem }
+.lead { min-height: 3lh; font: 1.08rem/1.35 var(--font-heading) }
+
+[role="tablist"] { display: flex; margin-top: 0.5rem; counter-reset: step }
+[role="tab"] { flex: 1; justify-content: center; font-size: 1rem; counter-increment: step }
+[role="tab"]::before { content: counter(step) / ""; font: italic 1.1em var(--font-heading); color: #a83a56 }
 
 .scene {
   grid-area: scene;
@@ -47,11 +54,15 @@ h1 em { color: #a83a56 }
 #stage { position: relative; width: min(100cqw, 100cqh); aspect-ratio: 1 }
 #stage svg, .flower { position: absolute; inset: 0; width: 100%; height: 100%; overflow: visible }
 #surface { touch-action: none; user-select: none; cursor: grab; will-change: transform }
+.step-ink #surface { cursor: crosshair }
 .flower { perspective: 220cqmin; pointer-events: none }
 
 .history { position: absolute; top: 0.75rem; left: 0.75rem; display: flex; gap: 0.4rem }
 .history button { color: inherit; background: #10162a80; border-color: #fff2; box-shadow: none }
 .history button:enabled:hover { background: #10162a }
+
+/* Notices go over the scene, where they cover no controls. */
+.toasts { --toasts-inset: 0.75rem 23.75rem auto auto }
 
 /* A row of pictures to choose from. */
 .choices { display: grid; grid-auto-flow: column; grid-auto-columns: 1fr; gap: 0.4rem }
@@ -73,4 +84,5 @@ h1 em { color: #a83a56 }
 @media (max-width: 46rem) {
   .studio { grid-template: "header" auto "scene" min(110vw, 80dvh) "panel" 1fr / minmax(0, 1fr); height: auto; min-height: 100dvh }
   .studio > header { padding-top: 0.75rem }
+  .toasts { --toasts-inset: 0.25rem 0.75rem auto auto }
 }

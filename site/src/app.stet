@@ -1,27 +1,51 @@
 import icons { Icon }
+import widgets/tabs
 import widgets/toasts
+import widgets/tooltips
+import ./state/commands
 import ./state/hand
+import ./state/scene { Step }
 import ./state/work
 import ./views/fold_panel { FoldPanel }
+import ./views/ink_panel { InkPanel }
 import ./views/stage { Stage }
 
 view Page() {
-  <main class="studio light" on.keydown.escape={hand.cancel()}>
+  <main class="studio light step-{scene.step.name}" on.keydown.escape={hand.cancel()}>
     <header>
       <h1>"Ink Through " <em>"Folded Lilies"</em></h1>
+      <tabs.Tabs
+        id="steps"
+        aria-label="Steps"
+        items={Step.all}
+        selected={scene.step}
+        on.select={commands.run(:go_to(value))}
+      >
+        view label(step) { {step.label} }
+      </tabs.Tabs>
     </header>
     <section class="scene" aria-label="The flower">
       <Stage/>
-      <div class="history">
-        <button disabled={not work.can_undo} on.click={work.go_back()}>
-          <Icon name={icons.undo_2}/>"Undo"
-        </button>
-        <button disabled={not work.can_redo} on.click={work.go_forward()}>
-          <Icon name={icons.redo_2}/>"Redo"
-        </button>
-      </div>
+      <History/>
     </section>
-    <div class="panel"><FoldPanel/></div>
+    <tabs.Panel id="steps" class="panel">
+      match scene.step {
+        :fold => <FoldPanel/>
+        :ink => <InkPanel/>
+      }
+    </tabs.Panel>
     <toasts.ToastList/>
+    <tooltips.Tooltips/>
   </main>
+}
+
+view History() {
+  <div class="history">
+    <button disabled={not work.can_undo} on.click={commands.run(:undo)}>
+      <Icon name={icons.undo_2}/>"Undo"
+    </button>
+    <button disabled={not work.can_redo} on.click={commands.run(:redo)}>
+      <Icon name={icons.redo_2}/>"Redo"
+    </button>
+  </div>
 }

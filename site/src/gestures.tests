@@ -1,5 +1,12 @@
 // What a person does on the stage, for the page's tests. Places are in thousands of steps.
-import test_tabs { BrowserTab, css, wait }
+import test_tabs { BrowserTab, css, open_tab, wait }
+
+// A test's Chromium paints slowly, so the page gets few frames until they matter.
+pub fn open_studio() -> BrowserTab {
+  tab = open_tab("/")
+  tab.set_frame_rate(4)
+  tab
+}
 
 pub fn move_to(tab: BrowserTab, x: Int, y: Int) {
   tab.point_at(css("#surface"), F64(x) * 1000.0, F64(y) * 1000.0)
@@ -25,4 +32,22 @@ pub fn face_down(tab: BrowserTab) -> List<Text> {
   }
 
   parts
+}
+
+// Folds the top petal and then the bottom one, and turns to the ink.
+pub fn open_two_fold_bud() -> BrowserTab {
+  tab = open_studio()
+  tap(tab, 0, -800)
+  tap(tab, 0, 800)
+  tab.click("Ink the bud")
+  wait(2s)
+  tab
+}
+
+pub fn blot(tab: BrowserTab, x: Int, y: Int, dwell: Duration) {
+  tab.set_frame_rate(50)
+  press(tab, x, y)
+  wait(dwell)
+  tab.pointer_up()
+  tab.set_frame_rate(4)
 }

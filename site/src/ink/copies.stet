@@ -11,6 +11,8 @@ pub data Mark { dab: Size, at: Point, wet_for: Dwell }
 // What one stroke left in one zone.
 pub data InkCopy { layer: Size, depth: Size, marks: List<Mark> }
 
+pub fn InkCopy.is_in(self, zone: Zone) -> Bool { @layer == zone.layer and @depth == zone.depth }
+
 // Whether folding carries each of a copy's marks exactly beneath the dab that made it, and that dab
 // lingered for long enough to get through the layers between.
 pub spec fn lies_beneath(print: InkCopy, source: Stroke, layers: [Layer]) -> Bool {

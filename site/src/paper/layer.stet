@@ -23,9 +23,11 @@ pub fn Layer.is_face_up(self) -> Bool { @hinges.size % 2 == 0 }
 
 pub fn Layer.is_moved_by(self, fold: Size) -> Bool { @hinges.any(hinge => hinge.fold == fold) }
 
-// Where this layer lies when the flower is flat.
-pub fn Layer.flat_outline(self) -> Polygon {
-  corners = @outline.corners.map(corner => unfolded(corner, @hinges))
+pub fn Layer.flat_outline(self) -> Polygon { @flattened(@outline) }
+
+// Where a patch of this layer lies when the flower is flat.
+pub fn Layer.flattened(self, patch: Polygon) -> Polygon {
+  corners = patch.corners.map(corner => unfolded(corner, @hinges))
   Polygon { corners: if @is_face_up() { corners } else { corners.reversed() } }
 }
 

@@ -33,6 +33,7 @@ pub live preview = preview_of_drag()
 fn length_of(pull: Drag) -> F64 { pull.from.distance_to(pull.to) / scene.lens.reach }
 
 fn preview_of_drag() -> Preview? {
+  if work.current.has_ink() { return none }
   sheet = work.current.paper.folded(try @aimed) catch _ { return none }
   swing = (length_of(try @drag) / full_lift * F64(held_swing)).to_int_clamped(1, held_swing)
   Preview { sheet, state: Bloom { closed: work.current.paper.folds.size, swing } }

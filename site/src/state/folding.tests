@@ -1,10 +1,10 @@
-import test_tabs { css, open_tab, wait }
-import ../gestures { face_down, move_to, press, tap }
+import test_tabs { css, wait }
+import ../gestures { face_down, move_to, open_studio, press, tap }
 
 with test_tabs
 
 test "petals fold in any order, by a drag, a tap or a ruled crease" {
-  tab = open_tab("/")
+  tab = open_studio()
   press(tab, 0, 800)
   move_to(tab, 10, -100)
   expect tab.count(css(".flap")) == 2
@@ -19,7 +19,7 @@ test "petals fold in any order, by a drag, a tap or a ruled crease" {
 }
 
 test "Escape drops a drag, and so does going back to its start" {
-  tab = open_tab("/")
+  tab = open_studio()
   press(tab, 0, 800)
   move_to(tab, 0, 0)
   if each(true, false) { tab.press("escape") } else { move_to(tab, 0, 800) }
@@ -29,7 +29,7 @@ test "Escape drops a drag, and so does going back to its start" {
 }
 
 test "a second finger doesn't disturb the first" {
-  tab = open_tab("/")
+  tab = open_studio()
   surface = css("#surface")
   tab.finger_down(surface, 0.0, 800_000.0)
   tab.finger_down(surface, 0.0, -800_000.0, finger: 2)
@@ -41,7 +41,7 @@ test "a second finger doesn't disturb the first" {
 }
 
 test "a fold that would turn the whole flower over is refused" {
-  tab = open_tab("/")
+  tab = open_studio()
   press(tab, 0, 300)
   move_to(tab, 0, 900)
   tab.pointer_up()

@@ -2,17 +2,47 @@ import ../drawing/camera { whole_flower }
 import ../drawing/shapes { outline_path }
 import ../drawing/tints { tint_of }
 import ../paper/species { Species }
-import ../state/folding
+import ../state/commands
 import ../state/work
 
 pub view FoldPanel() {
+  if work.current.has_ink() {
+    <p class="lead">
+      "The ink has set these folds. Wash it off to fold some more, or pick a new flower."
+    </p>
+  } else if work.current.paper.flat_petals().is_empty() {
+    <p class="lead">
+      "That's a bud. Ink it now, or drag an edge across to fold it smaller and get more copies."
+    </p>
+  } else {
+    <p class="lead">
+      "Drag each petal inward, in any order, or just tap it. To rule your own crease, start beside the paper."
+    </p>
+  }
+  <SpeciesPicker/>
+  <footer>
+    if work.current.has_ink() {
+      <button on.click={commands.run(:wash)}>"Wash off the ink"</button>
+    } else {
+      <button
+        disabled={work.current.paper.flat_petals().is_empty()}
+        on.click={commands.run(:tuck_the_rest)}
+      >
+        "Fold every petal"
+      </button>
+    }
+    <button class="primary" on.click={commands.run(:go_to(:ink))}>"Ink the bud"</button>
+  </footer>
+}
+
+view SpeciesPicker() {
   <div class="choices" role="group" aria-label="Kind of flower">
     for kind in Species.all {
       is_chosen = kind == work.current.paper.species
       <button
         class="plain"
         aria-pressed={is_chosen}
-        on.click={if not is_chosen { work.start(kind) }}
+        on.click={if not is_chosen { commands.run(:start(kind)) }}
       >
         <svg viewBox={whole_flower.view_box()} aria-hidden="true">
           <path
@@ -26,7 +56,4 @@ pub view FoldPanel() {
       </button>
     }
   </div>
-  <button disabled={work.current.paper.flat_petals().is_empty()} on.click={folding.tuck_the_rest()}>
-    "Fold every petal"
-  </button>
 }

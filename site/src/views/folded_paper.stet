@@ -74,6 +74,7 @@ view Layers(sheet: Paper, stack: [Posed]) {
       }
       <path class="face" d={outline}/>
       <path class="fibers" d={outline}/>
+      <use href="#ink-{posed.index}"/>
     </g>
   }
 }

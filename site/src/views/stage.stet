@@ -1,11 +1,12 @@
 import ../drawing/tints { tint_of }
-import ../paper/point { Point }
 import ../state/folding
-import ../state/hand
+import ../state/hand { Spot }
+import ../state/inking
 import ../state/scene
 import ../state/work
 import ./folded_paper { FoldedPaper }
 import ./guides { CreaseLine, Suggestions, Template, Trail }
+import ./ink_marks { InkOnLayers, WetStroke }
 import ./paper_stock { PaperStock }
 
 pub view Stage() {
@@ -13,8 +14,8 @@ pub view Stage() {
 
   <div id="stage" style.color={tint_of(@kind).edge}>
     <svg viewBox={scene.lens.view_box()} aria-hidden="true">
-      <defs><PaperStock kind={@kind}/></defs>
-      <Template kind={@kind}/>
+      <defs><PaperStock kind={@kind}/><InkOnLayers/></defs>
+      if scene.step == :fold { <Template kind={@kind}/> }
     </svg>
     <div class="flower">
       if folding.preview is some(held) {
@@ -28,18 +29,19 @@ pub view Stage() {
       viewBox={scene.lens.view_box()}
       role="application"
       aria-label="The paper"
-      on.pointerdown={if event.button == 0 { hand.press(event.id, point_of(event)) }}
-      on.pointermove={hand.move(event.id, point_of(event))}
+      on.pointerdown={if event.button == 0 { hand.press(event.id, spot_of(event)) }}
+      on.pointermove={hand.move(event.id, spot_of(event))}
       on.pointerup={hand.lift(event.id)}
       on.pointercancel={hand.lose(event.id)}
     >
-      <FoldingGuides/>
+      if scene.step == :fold and not work.current.has_ink() { <FoldingGuides/> }
+      if inking.wet is some(line) { <WetStroke line={line} sheet={work.current.paper}/> }
     </svg>
   </div>
 }
 
-fn point_of(event: PointerEvent) -> Point {
-  scene.lens.point_at(event.x / event.width, event.y / event.height)
+fn spot_of(event: PointerEvent) -> Spot {
+  Spot { across: event.x / event.width, down: event.y / event.height }
 }
 
 view FoldingGuides() {

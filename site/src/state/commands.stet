@@ -1,0 +1,24 @@
+// What the buttons do. Each first drops any gesture that's under way, since that was aimed at the
+// flower as it was.
+import ../paper/species { Species }
+import ./folding
+import ./hand
+import ./scene { Step }
+import ./work
+
+pub type Command = go_to(Step) | start(Species) | tuck_the_rest | wash | undo | redo
+
+pub fn run(command: Command) {
+  hand.cancel()
+  match command {
+    :go_to(step) => scene.go_to(step)
+    :start(kind) => {
+      work.start(kind)
+      scene.go_to(:fold)
+    }
+    :tuck_the_rest => folding.tuck_the_rest()
+    :wash => work.wash()
+    :undo => work.go_back()
+    :redo => work.go_forward()
+  }
+}

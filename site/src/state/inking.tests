@@ -1,0 +1,75 @@
+import test_tabs { BrowserTab, css, wait }
+import ../gestures { blot, face_down, move_to, open_studio, open_two_fold_bud, press, tap }
+
+with test_tabs
+
+// Where on the flat flower the ink in a zone is drawn, to the nearest ten thousand steps, and how
+// dark it is.
+fn ink_in(tab: BrowserTab, layer: Int, depth: Int) -> Text? {
+  zone = "#ink-{layer} > [clip-path='url(#zone-{layer}-{depth})']"
+  if tab.count(css("{zone} .copy")) == 0 { return none }
+  path = try tab.attribute(css("{zone} .copy"), "d")
+  center = path[1..].cut('m').0
+    .split(' ')
+    .list()
+    .map(
+      steps => "{((steps.to_float() else panic("not a number")) / 1e4).round().to_int_clamped() * 10}"
+    )
+  "{center.join(", ")} at {try tab.attribute(css(zone), "fill-opacity")}"
+}
+
+test "a blot goes deeper the longer it's held, and leaves mirrored, fading copies" {
+  (dwell, reached) = each((10ms, 1), (100ms, 2), (300ms, 3))
+  tab = open_two_fold_bud()
+  blot(tab, 30, 100, dwell)
+
+  // The creases are at 365 and -365, so 100 is mirrored to 630 and to -830.
+  all: List<Text> = ["30, 630 at 0.90", "30, -830 at 0.75", "30, 100 at 0.64"]
+  expect [0, 1, 2].filter_map(depth => ink_in(tab, depth, depth)) == all[..reached]
+}
+
+test "a stroke has the chosen color and brush" {
+  tab = open_two_fold_bud()
+  tab.click("Jade")
+  tab.click("Broad")
+  blot(tab, 0, 0, 0ms)
+  expect tab.attribute(css("#ink-0 .copy"), "fill") == "#0a7560"
+  expect tab.attribute(css("#ink-0 .copy"), "d")?.contains("m-14300 0") == true
+}
+
+test "Escape or an interrupted touch drops a stroke" {
+  tab = open_two_fold_bud()
+  tab.finger_down(css("#surface"), 0.0, 0.0)
+  expect tab.count(css(".wet")) == 1
+  if each(true, false) {
+    tab.press("escape")
+    tab.finger_up()
+  } else {
+    tab.cancel_touch()
+  }
+
+  expect tab.count(css(".wet")) == 0 and tab.is_disabled("Wash off the ink")
+}
+
+test "touching a flower that's still closing shuts it before the ink lands" {
+  tab = open_studio()
+  tab.click("Fold every petal")
+  tab.click("Ink the bud")
+  press(tab, 0, 0)
+  expect face_down(tab).size == 6 and tab.count(css(".flap")) == 0
+}
+
+test "ink sets the folds until it's washed off, and washing can be undone" {
+  tab = open_two_fold_bud()
+  blot(tab, 30, 100, 10ms)
+  tab.click("Fold")
+  wait(2s)
+  tap(tab, 600, -350)
+  expect tab.is_visible("The ink has set these folds. Wash it off to fold again.")
+  tab.click("Wash off the ink")
+  tap(tab, 600, -350)
+  expect face_down(tab).size == 3 and tab.count(css(".copy")) == 0
+  tab.click("Undo")
+  tab.click("Undo")
+  expect ink_in(tab, 0, 0) == "30, 630 at 0.90"
+}

@@ -1,0 +1,54 @@
+import ../drawing/blots { ink_opacity, ink_path, stroke_path }
+import ../drawing/shapes { outline_path }
+import ../flower { Stain }
+import ../ink/stroke { Stroke }
+import ../ink/zones { Zone }
+import ../paper/paper { Paper }
+import ../state/work
+
+// Defines each layer's ink, as it lies on the flat flower, for that layer's drawings to use.
+pub view InkOnLayers() {
+  live all_zones = work.current.zones
+
+  for layer in 0..work.current.paper.layers.size {
+    <g id="ink-{layer}">
+      for zone in @all_zones.value.filter(zone => zone.layer == layer) key zone.depth {
+        <InkInZone zone={zone}/>
+      }
+    </g>
+  }
+}
+
+view InkInZone(zone: Zone) {
+  live layer = work.current.paper.layers.get(zone.layer)
+  live outline = outline_path(zone.patches.filter_map(patch => @layer?.flattened(patch)))
+
+  <clipPath id="zone-{zone.layer}-{zone.depth}"><path d={@outline}/></clipPath>
+  <g clip-path="url(#zone-{zone.layer}-{zone.depth})" fill-opacity={ink_opacity(zone.depth)}>
+    for position, stain in work.current.stains key position {
+      if stain.copies.find_where(print => print.is_in(zone)) is some(index) {
+        <Blots stain={stain} index={index}/>
+      }
+    }
+  </g>
+}
+
+view Blots(stain: Frozen<Stain>, index: Size) {
+  print = stain.copies.get(index) else return
+
+  <path class="copy" d={ink_path(stain.stroke.brush, print.marks)} fill={stain.stroke.color.paint}/>
+}
+
+// The stroke that's still being drawn.
+pub view WetStroke(line: Stroke, sheet: Paper) {
+  live outline = outline_path(sheet.layers.map(layer => layer.outline))
+
+  <clipPath id="bud"><path d={@outline}/></clipPath>
+  <path
+    class="wet"
+    d={stroke_path(line)}
+    fill={line.color.paint}
+    fill-opacity={ink_opacity(0)}
+    clip-path="url(#bud)"
+  />
+}

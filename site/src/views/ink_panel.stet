@@ -1,0 +1,53 @@
+import ../ink/stroke { Brush, Color }
+import ../state/commands
+import ../state/inking
+import ../state/work
+
+pub view InkPanel() {
+  if work.current.paper.folds.is_empty() {
+    <p class="lead">
+      "This flower is still flat, so ink will mark just one layer. Fold it first to get copies."
+    </p>
+  } else {
+    <p class="lead">
+      "Draw on the bud. The longer you linger, the more layers the ink soaks through."
+    </p>
+  }
+  <div class="wells" role="group" aria-label="Ink color">
+    for color in Color.all {
+      <button
+        class="plain"
+        aria-label={color.label}
+        data-tip={color.label}
+        aria-pressed={color == inking.color}
+        style.background-color={color.paint}
+        on.click={inking.choose_color(color)}
+      ></button>
+    }
+  </div>
+  <div class="choices" role="group" aria-label="Brush">
+    for brush in Brush.all {
+      <button
+        class="plain"
+        aria-pressed={brush == inking.brush}
+        on.click={inking.choose_brush(brush)}
+      >
+        <svg viewBox="0 0 48 20" aria-hidden="true">
+          <path
+            d="M7 12Q16 3 24 10T41 8"
+            fill="none"
+            stroke={inking.color.paint}
+            stroke-width={brush.radius / 2800}
+            stroke-linecap="round"
+          />
+        </svg>
+        {brush.label}
+      </button>
+    }
+  </div>
+  <footer>
+    <button disabled={not work.current.has_ink()} on.click={commands.run(:wash)}>
+      "Wash off the ink"
+    </button>
+  </footer>
+}

@@ -33,6 +33,7 @@ h1 em { color: #a83a56 }
 .panel > * { flex: none; margin: 0 }
 .panel > footer { display: flex; gap: 0.5rem; margin-top: auto }
 .panel > footer button { flex: 1; min-height: 2.6rem }
+.panel h2 { margin: 0 0 0.45rem; font: 600 0.8rem var(--font-sans); color: var(--muted-foreground) }
 .lead { min-height: 3lh; font: 1.08rem/1.35 var(--font-heading) }
 
 [role="tablist"] { display: flex; margin-top: 0.5rem; counter-reset: step }

@@ -6,6 +6,7 @@ import ./state/commands
 import ./state/hand
 import ./state/scene { Step }
 import ./state/work
+import ./views/float_panel { FloatPanel }
 import ./views/fold_panel { FoldPanel }
 import ./views/ink_panel { InkPanel }
 import ./views/stage { Stage }
@@ -32,6 +33,7 @@ view Page() {
       match scene.step {
         :fold => <FoldPanel/>
         :ink => <InkPanel/>
+        :float => <FloatPanel/>
       }
     </tabs.Panel>
     <toasts.ToastList/>

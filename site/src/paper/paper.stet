@@ -91,3 +91,10 @@ pub fn Paper.flat_petals(self) -> List<Int> {
     .filled_by(@species.petals, petal => petal)
     .filter(petal => @layers.all(layer => layer.part != :petal(petal) or layer.hinges.is_empty()))
 }
+
+// A fold is named for the part that it moved, if it moved just one.
+pub fn Paper.name_of_fold(self, fold: Size) -> Text {
+  parts = @layers.filter(layer => layer.is_moved_by(fold)).map(layer => layer.part)
+  count = Set.of(parts).size
+  if count == 1 { parts[0].label() } else { "{count} parts" }
+}

@@ -75,3 +75,8 @@ test "folding never tears paper" (kind: Species, steps: List<Step>) {
     }
   }
 }
+
+test "a fold is named for what it moved" {
+  halved = fold_down(lily_with([3]), 0, -300_000)
+  expect halved.name_of_fold(0) == "Petal 4" and halved.name_of_fold(1) == "5 parts"
+}

@@ -19,6 +19,7 @@ pub fn press(id: Int, spot: Spot) {
   match scene.step {
     :fold => folding.take_hold(at)
     :ink => inking.touch(at)
+    :float => {}
   }
 }
 
@@ -35,6 +36,7 @@ pub fn lift(id: Int) {
   match scene.step {
     :fold => folding.let_go()
     :ink => inking.lift()
+    :float => {}
   }
 }
 

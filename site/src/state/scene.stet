@@ -3,18 +3,25 @@ import ../drawing/camera { Camera, whole_flower }
 import ../paper/bloom { Bloom, full_swing }
 import ./work
 
-// `pace` is how many milliseconds a fold takes to swing.
+// `pace` is how many milliseconds a fold takes to close.
 pub table Step | label: Str | pace: Int {
-  fold         | "Fold"     | 420
+  fold         | "Fold"     | 380
   ink          | "Ink"      | 130
+  float        | "Float"    | 600
 }
 
+// Wet paper opens in its own time.
+const opening_pace = 1250
+
 pub var step = Step.fold
-
-var progress = Bloom {}
 pub var lens = whole_flower
+var progress = Bloom {}
 
-live fold_count = work.current.paper.folds.size
+// How many folds are to stay closed on the pond.
+var kept_closed: Size = 0
+
+pub live fold_count = work.current.paper.folds.size
+pub live goal: Size = if @step == :float { min(@kept_closed, @fold_count) } else { @fold_count }
 
 // Undo can take away a fold that was closed.
 pub live shown = if @progress.closed >= @fold_count {
@@ -23,21 +30,33 @@ pub live shown = if @progress.closed >= @fold_count {
   @progress
 }
 
+live is_a_bud = work.current.paper.flat_petals().is_empty()
+
 live lens_goal = if @step == :ink {
   Camera.close_on(work.current.paper, 0.88)
-} else if work.current.paper.flat_petals().is_empty() {
+} else if @is_a_bud and @goal == @fold_count {
   Camera.close_on(work.current.paper, 0.62)
 } else {
   whole_flower
 }
 
-live is_moving = not @progress.rests_at(@fold_count) or @lens != @lens_goal
+live is_moving = not @progress.rests_at(@goal) or @lens != @lens_goal
 
-pub fn go_to(next: Step) { @step = next }
+// A flower goes on the pond closed, so that every fold is seen to open.
+pub fn go_to(next: Step) {
+  if next == :float and @step != :float {
+    @progress = Bloom { closed: @fold_count }
+    @kept_closed = 0
+  }
+
+  @step = next
+}
+
+pub fn keep_closed(folds: Size) { @kept_closed = folds }
 
 // Skips the rest of any movement.
 pub fn settle() {
-  @progress = Bloom { closed: @fold_count }
+  @progress = Bloom { closed: @goal }
   @lens = @lens_goal
 }
 
@@ -55,8 +74,13 @@ task animate {
   }
 }
 
+// The camera backs away before the paper moves, and only comes close once that's still.
 fn advance(milliseconds: Size) {
   @progress = @shown
-  @progress.step_toward(@fold_count, milliseconds * full_swing / @step.pace)
-  if @progress.rests_at(@fold_count) { @lens = @lens.glided_toward(@lens_goal, milliseconds) }
+  if @progress.rests_at(@goal) or @lens.reach < @lens_goal.reach {
+    @lens = @lens.glided_toward(@lens_goal, milliseconds)
+  } else {
+    pace = if @progress.closed < @goal { @step.pace } else { opening_pace }
+    @progress.step_toward(@goal, milliseconds * full_swing / pace)
+  }
 }

@@ -4,6 +4,7 @@ import ../drawing/tints { tint_of }
 import ../paper/species { Species }
 import ../state/commands
 import ../state/work
+import ./fold_list { FoldList }
 
 pub view FoldPanel() {
   if work.current.has_ink() {
@@ -20,6 +21,7 @@ pub view FoldPanel() {
     </p>
   }
   <SpeciesPicker/>
+  <FoldList/>
   <footer>
     if work.current.has_ink() {
       <button on.click={commands.run(:wash)}>"Wash off the ink"</button>

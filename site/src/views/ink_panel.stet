@@ -49,5 +49,6 @@ pub view InkPanel() {
     <button disabled={not work.current.has_ink()} on.click={commands.run(:wash)}>
       "Wash off the ink"
     </button>
+    <button class="primary" on.click={commands.run(:go_to(:float))}>"Float it open"</button>
   </footer>
 }

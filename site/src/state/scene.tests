@@ -1,0 +1,87 @@
+import test_tabs { BrowserTab, css, wait }
+import ../gestures { blot, face_down, open_studio, open_two_fold_bud, tap }
+
+with test_tabs
+
+fn float_three_petals() -> BrowserTab {
+  tab = open_studio()
+  for (x, y) in [(0, 800), (-600, -350), (600, -350)] { tap(tab, x, y) }
+  tab.click("Float")
+  tab
+}
+
+// The parts that swing in the next six seconds. The list of folds has to agree with the drawing.
+fn watch_flaps(tab: BrowserTab) -> List<Text> {
+  var seen = List<Text>()
+  for _ in 0..24 {
+    wait(250ms)
+    if tab.count(css(".flap")) == 0 { continue }
+    part = tab.attribute(css(".flap .face-down"), "data-part") else ""
+    expect tab.texts(css(".folds .moving")) == [part]
+    if seen.last() != part { seen.push(part) }
+  }
+
+  seen
+}
+
+test "folds open in the reverse of their order, and close again in it" {
+  set_time_limit(120s)
+  tab = float_three_petals()
+  expect tab.texts(css(".folds .closed")) == ["Petal 4", "Petal 6", "Petal 2"]
+  expect watch_flaps(tab) == ["Petal 2", "Petal 6", "Petal 4"]
+  expect tab.is_visible("3 of 3 folds open") and face_down(tab).is_empty()
+  tab.click("Fold it again")
+  expect watch_flaps(tab) == ["Petal 4", "Petal 6", "Petal 2"]
+  expect tab.is_visible("0 of 3 folds open")
+}
+
+test "the slider holds the flower partly open" {
+  set_time_limit(120s)
+  tab = float_three_petals()
+  tab.type("Folds to open", "1")
+  wait(5s)
+  expect tab.is_visible("1 of 3 folds open") and face_down(tab) == ["Petal 4", "Petal 6"]
+  expect tab.texts(css(".folds .open")) == ["Petal 2"]
+}
+
+fn numbers_in(text: Str) -> List<F64> { text.split(' ').list().filter_map(word => word.to_float()) }
+
+// Where the stage draws the ink that's this deep in the middle of the bud, to the nearest ten
+// thousand steps.
+fn drawn_at(tab: BrowserTab, depth: Int) -> (F64, F64)? {
+  path = try tab.attribute(css("[clip-path='url(#zone-{depth}-{depth})'] .copy"), "d")
+  matrix = try tab.attribute(css(".layer:has([href='#ink-{depth}'])"), "transform")
+  [x, y] = numbers_in(path[1..].cut('m').0) else return none
+  [a, b, c, d, e, f] = numbers_in(matrix[7..].cut(')').0) else return none
+  (((a * x + c * y + e) / 1e4).round() * 10.0, ((b * x + d * y + f) / 1e4).round() * 10.0)
+}
+
+test "the copies part as the flower opens, and meet when it's folded again" {
+  set_time_limit(120s)
+  tab = open_two_fold_bud()
+  blot(tab, 30, 100, 200ms)
+  tab.click("Float it open")
+  wait(5s)
+  expect [0, 1, 2].filter_map(depth => drawn_at(tab, depth))
+    == [(30.0, 630.0), (30.0, -830.0), (30.0, 100.0)]
+  tab.click("Fold it again")
+  wait(3s)
+  expect [0, 1, 2].all(depth => drawn_at(tab, depth) == (30.0, 100.0))
+}
+
+test "Undo on the pond takes away the fold that's opening" {
+  tab = open_studio()
+  tab.click("Fold every petal")
+  tab.click("Float")
+  wait(750ms)
+  expect tab.texts(css(".folds .moving")) == ["Petal 6"]
+  tab.click("Undo")
+  wait(10s)
+  expect tab.is_visible("5 of 5 folds open")
+}
+
+test "a flat flower has nothing to open" {
+  tab = open_studio()
+  tab.click("Float")
+  expect tab.is_visible("There are no folds to open. Go back and fold some petals first.")
+}

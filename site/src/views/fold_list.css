@@ -1,0 +1,21 @@
+.folds {
+  display: grid;
+  grid-template-columns: repeat(3, 1fr);
+  gap: 0.3rem;
+  margin: 0;
+  padding: 0;
+  list-style-position: inside;
+  font-size: 0.8rem;
+}
+
+li {
+  margin: 0;
+  padding: 0.2rem 0.5rem;
+  border: 1px solid var(--rule);
+  border-radius: 0.4rem;
+  white-space: nowrap;
+}
+
+.closed { background: #fff }
+.moving { background: var(--primary); border-color: var(--primary); color: #fff }
+.open { border: 1px dashed #b9ad96; color: var(--muted-foreground) }

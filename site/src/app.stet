@@ -9,6 +9,7 @@ import ./state/work
 import ./views/float_panel { FloatPanel }
 import ./views/fold_panel { FoldPanel }
 import ./views/ink_panel { InkPanel }
+import ./views/pond { Pond }
 import ./views/stage { Stage }
 
 view Page() {
@@ -26,6 +27,7 @@ view Page() {
       </tabs.Tabs>
     </header>
     <section class="scene" aria-label="The flower">
+      if scene.step == :float { <Pond/> }
       <Stage/>
       <History/>
     </section>

@@ -82,6 +82,8 @@ test "Undo on the pond takes away the fold that's opening" {
 
 test "a flat flower has nothing to open" {
   tab = open_studio()
+  expect tab.count(css(".pond")) == 0
   tab.click("Float")
+  expect tab.count(css(".pond")) == 1
   expect tab.is_visible("There are no folds to open. Go back and fold some petals first.")
 }

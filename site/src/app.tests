@@ -20,3 +20,12 @@ test "choosing the same flower again keeps its folds" {
   wait(5s)
   expect tab.count(css(".face-down")) == 8
 }
+
+test "a picture of the flower can be saved" {
+  tab = open_tab("/")
+  tab.click("Star")
+  tab.click("Float")
+  tab.click("Save a picture")
+  expect tab.downloads().map(file => file.name) == ["star.svg"]
+  expect tab.downloads()[0].text().starts_with("<svg xmlns=")
+}

@@ -1,12 +1,14 @@
 // What the buttons do. Each first drops any gesture that's under way, since that was aimed at the
 // flower as it was.
+import ../drawing/picture { picture_of }
+import ../flower { Flower }
 import ../paper/species { Species }
 import ./folding
 import ./hand
 import ./scene { Step }
 import ./work
 
-pub type Command = go_to(Step) | start(Species) | tuck_the_rest | wash | undo | redo
+pub type Command = go_to(Step) | start(Species) | tuck_the_rest | wash | save_picture | undo | redo
 
 pub fn run(command: Command) {
   hand.cancel()
@@ -18,7 +20,12 @@ pub fn run(command: Command) {
     }
     :tuck_the_rest => folding.tuck_the_rest()
     :wash => work.wash()
+    :save_picture => Files.download(picture_file(work.current))
     :undo => work.go_back()
     :redo => work.go_forward()
   }
+}
+
+pub fn picture_file(made: Flower) -> File {
+  Files.from_bytes("{made.paper.species.name}.svg", "image/svg+xml", picture_of(made).text())
 }

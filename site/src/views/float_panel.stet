@@ -10,6 +10,7 @@ pub view FloatPanel() {
     <FoldList/>
   }
   <footer>
+    <button on.click={commands.run(:save_picture)}>"Save a picture"</button>
     <button class="primary" on.click={commands.run(:start(work.current.paper.species))}>
       "New flower"
     </button>

@@ -30,8 +30,14 @@ view Pad() {
 
 view Koi() {
   <svg class="koi" viewBox="0 0 120 60">
-    <path class="fins" d="M34 32Q18 20 3 25Q16 35 8 51Q26 48 34 32M88 22Q82 4 68 6Q72 18 78 22M88 38Q82 56 68 54Q72 42 78 38"/>
+    <path
+      class="fins"
+      d="M34 32Q18 20 3 25Q16 35 8 51Q26 48 34 32M88 22Q82 4 68 6Q72 18 78 22M88 38Q82 56 68 54Q72 42 78 38"
+    />
     <path d="M116 31Q112 17 86 17Q54 17 28 34Q56 36 84 42Q112 45 116 31Z"/>
-    <path class="spots" d="M100 20Q106 30 96 36Q84 34 86 24Q90 18 100 20M72 20Q74 30 62 31Q52 28 56 23Z"/>
+    <path
+      class="spots"
+      d="M100 20Q106 30 96 36Q84 34 86 24Q90 18 100 20M72 20Q74 30 62 31Q52 28 56 23Z"
+    />
   </svg>
 }

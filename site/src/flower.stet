@@ -36,11 +36,11 @@ pub fn Flower.fold(edit self, fold: Fold) {
   @paper = @paper.folded(fold)
 }
 
-// A stroke that never touches the paper is ignored.
+// A stroke that never touches the paper is ignored, and so is one that there's no ink left for.
 pub fn Flower.draw(edit self, line: Stroke) {
   claim identical(@paper, old @paper)
 
-  if not line.dabs.any(dab => @paper.covers(dab.at)) { return }
+  if line.dabs.size > @dabs_left() or not line.dabs.any(dab => @paper.covers(dab.at)) { return }
   if not @has_ink() { @zones = Frozen.of(zones_of(@paper.layers)) }
   @stains.push(Frozen.of(Stain {
     stroke: line,

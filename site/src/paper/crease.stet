@@ -1,6 +1,6 @@
 import ./point { Place, Point, middle }
 
-const normal_length = 10_000.0
+pub const normal_length = 10_000
 
 // A straight line to fold along: the points where x * normal.x + y * normal.y == offset. The normal
 // points to the side that's lifted.
@@ -8,7 +8,7 @@ pub data Crease { normal: Point, offset: Int } where normal.x != 0 or normal.y !
 
 // The crease through a point, which lifts the paper that lies toward this angle.
 pub fn Crease.through(point: Point, angle: F64) -> Crease {
-  normal = Point.polar(angle, normal_length)
+  normal = Point.polar(angle, F64(normal_length))
   Crease { normal, offset: point.x * normal.x + point.y * normal.y }
 }
 

@@ -15,7 +15,7 @@ pub fn run(command: Command) {
   match command {
     :go_to(step) => scene.go_to(step)
     :start(kind) => {
-      work.start(kind)
+      work.replace_with(Flower(kind))
       scene.go_to(:fold)
     }
     :tuck_the_rest => folding.tuck_the_rest()

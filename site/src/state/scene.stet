@@ -13,9 +13,9 @@ pub table Step | label: Str | pace: Int {
 // Wet paper opens in its own time.
 const opening_pace = 1250
 
-pub var step = Step.fold
+pub var step: Step = if work.current.has_ink() { :ink } else { :fold }
 pub var lens = whole_flower
-var progress = Bloom {}
+var progress = Bloom { closed: work.current.paper.folds.size }
 
 // How many folds are to stay closed on the pond.
 var kept_closed: Size = 0

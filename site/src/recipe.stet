@@ -1,0 +1,45 @@
+import json { Json }
+import ./flower { Flower }
+import ./ink/stroke { Stroke }
+import ./paper/crease { Crease }
+import ./paper/flap { Fold }
+import ./paper/point { Point }
+import ./paper/species { Species }
+
+// No screen reaches this far, and the geometry can't overflow within it.
+const table_reach = 100_000_000
+
+// All that was done to a flower, which is enough to make it again.
+pub data Recipe { kind: Species = :lily, folds: List<Fold> = [], strokes: List<Stroke> = [] }
+Recipe is Json
+
+pub fn Recipe.for_flower(made: Flower) -> Recipe {
+  Recipe {
+    kind: made.paper.species,
+    folds: made.paper.folds,
+    strokes: made.stains.map(stain => stain.stroke),
+  }
+}
+
+// It's none if a step can't be taken, as when the saved text has been tampered with.
+pub fn Recipe.follow(self) -> Flower? {
+  var made = Flower(@kind)
+  for fold in @folds {
+    if not is_sound(fold.crease) { return none }
+    made.fold(fold) catch _ { return none }
+  }
+
+  for line in @strokes {
+    if not line.dabs.all(dab => is_within(dab.at, table_reach)) { return none }
+    made.draw(line)
+  }
+
+  made
+}
+
+fn is_sound(line: Crease) -> Bool {
+  farthest = table_reach * crease.normal_length
+  is_within(line.normal, crease.normal_length) and -farthest <= line.offset <= farthest
+}
+
+fn is_within(at: Point, reach: Int) -> Bool { -reach <= at.x <= reach and -reach <= at.y <= reach }

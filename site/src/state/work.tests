@@ -1,0 +1,39 @@
+import test_tabs { css, open_tab, wait }
+import ../gestures { blot, face_down, open_two_fold_bud }
+
+with test_tabs
+
+test "folds and ink outlast a reload" {
+  tab = open_two_fold_bud()
+  blot(tab, 30, 100, 10ms)
+  ink = tab.attribute(css("#ink-0 .copy"), "d")
+  tab.reload()
+  expect face_down(tab) == ["Petal 1", "Petal 4"]
+  expect tab.attribute(css("#ink-0 .copy"), "d") == ink and tab.is_visible("Float it open")
+}
+
+test "an undone fold stays undone after a reload" {
+  tab = open_tab("/")
+  tab.click("Fold every petal")
+  tab.click("Undo")
+  tab.click("Undo")
+  tab.click("Redo")
+  tab.reload()
+  expect tab.count(css(".folds li")) == 5
+}
+
+test "two tabs share a flower, and neither can undo the other's work" {
+  (first, second) = (open_tab("/"), open_tab("/"))
+  first.click("Blossom")
+  wait(1s)
+  second.click("Fold every petal")
+  wait(5s)
+  expect first.count(css(".folds .closed")) == 5 and first.is_disabled("Undo")
+}
+
+test "saved text that makes no sense gives a fresh flower" {
+  tab = open_tab("/")
+  tab.store(:local, "flower", `{"kind": "star", "folds": 7}`)
+  tab.reload()
+  expect tab.count(css(".resting .layer")) == 7
+}

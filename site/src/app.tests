@@ -29,3 +29,14 @@ test "a picture of the flower can be saved" {
   expect tab.downloads().map(file => file.name) == ["star.svg"]
   expect tab.downloads()[0].text().starts_with("<svg xmlns=")
 }
+
+test "an example opens on the pond, and Undo puts it away" {
+  (name, folds) = each(("Fiddleheads", 6), ("Peacock", 8), ("Lace", 13))
+  tab = open_tab("/")
+  tab.set_frame_rate(2)
+  tab.click(name)
+  wait(25s)
+  expect tab.is_visible("{folds} of {folds} folds open") and tab.count(css(".copy")) > folds
+  tab.click("Undo")
+  expect tab.count(css(".copy")) == 0
+}

@@ -1,6 +1,7 @@
 // What the buttons do. Each first drops any gesture that's under way, since that was aimed at the
 // flower as it was.
 import ../drawing/picture { picture_of }
+import ../examples { Example }
 import ../flower { Flower }
 import ../paper/species { Species }
 import ./folding
@@ -8,7 +9,15 @@ import ./hand
 import ./scene { Step }
 import ./work
 
-pub type Command = go_to(Step) | start(Species) | tuck_the_rest | wash | save_picture | undo | redo
+pub type Command =
+  | go_to(Step)
+  | start(Species)
+  | watch(Example)
+  | tuck_the_rest
+  | wash
+  | save_picture
+  | undo
+  | redo
 
 pub fn run(command: Command) {
   hand.cancel()
@@ -17,6 +26,10 @@ pub fn run(command: Command) {
     :start(kind) => {
       work.replace_with(Flower(kind))
       scene.go_to(:fold)
+    }
+    :watch(example) => {
+      work.replace_with(example.made())
+      scene.go_to(:float)
     }
     :tuck_the_rest => folding.tuck_the_rest()
     :wash => work.wash()

@@ -11,7 +11,6 @@ table state_of(swing: Int) -> Literal {
 pub view FoldList() {
   <section>
     <h2>"Folds, in the order you made them"</h2>
-    if scene.fold_count == 0 { <p class="muted">"None yet."</p> }
     <ol class="folds">
       for fold in 0..scene.fold_count {
         <li class={state_of(scene.shown.swing_of(fold))}>

@@ -4,6 +4,7 @@ import ../drawing/tints { tint_of }
 import ../paper/species { Species }
 import ../state/commands
 import ../state/work
+import ./example_picker { ExamplePicker }
 import ./fold_list { FoldList }
 
 pub view FoldPanel() {
@@ -21,7 +22,7 @@ pub view FoldPanel() {
     </p>
   }
   <SpeciesPicker/>
-  <FoldList/>
+  if work.current.paper.folds.is_empty() { <ExamplePicker/> } else { <FoldList/> }
   <footer>
     if work.current.has_ink() {
       <button on.click={commands.run(:wash)}>"Wash off the ink"</button>

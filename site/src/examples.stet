@@ -1,0 +1,73 @@
+// Finished flowers, for someone who'd like to see one opened before making their own.
+import ./flower { Flower }
+import ./ink/soak { Dwell }
+import ./ink/stroke { Brush, Color, Stroke }
+import ./paper/crease { Crease }
+import ./paper/flap { Fold }
+import ./paper/point { Point, middle }
+import ./paper/species { Species }
+
+// `halvings` is how many times the bud is folded in half once its petals are in.
+pub table Example | label: Str    | kind: Species | halvings: Int {
+  fiddleheads     | "Fiddleheads" | :lily         | 0
+  peacock         | "Peacock"     | :lotus        | 0
+  lace            | "Lace"        | :star         | 1
+}
+
+pub fn Example.made(self) -> Flower {
+  var made = folded_bud(@kind, @halvings) catch _ { panic("an example's folds can be made") }
+  for line in @strokes() { made.draw(line) }
+  made
+}
+
+fn folded_bud(kind: Species, halvings: Int) -> Flower {
+  var bud = Flower(kind)
+  for first in 0..2 {
+    for petal in first..kind.petals by 2 { bud.fold(bud.paper.tuck(petal) else continue) }
+  }
+
+  for turn in 0..halvings {
+    every_layer = List.filled_by(bud.paper.layers.size, index => Int(index))
+    bud.fold(Fold { crease: Crease.through(middle, 90.0 + 90.0 * F64(turn)), held: every_layer })
+  }
+
+  bud
+}
+
+fn Example.strokes(self) -> List<Stroke> {
+  match self {
+    :fiddleheads => [
+      curve(:crimson, :broad, 500, along => Point.polar(360.0 * along, 365_000.0)),
+      curve(:indigo, :medium, 600, along => Point.polar(760.0 * along, 270_000.0 * along)),
+      blot(:marigold, :broad, 800, middle),
+    ]
+    :peacock => [
+      curve(:jade, :broad, 1000, along => Point.polar(360.0 * along, 150_000.0)),
+      blot(:marigold, :broad, 2400, middle),
+      blot(:indigo, :broad, 1100, middle),
+    ]
+      + List.filled_by(
+        8,
+        spot => blot(:violet, :broad, 900, Point.polar(45.0 * F64(spot), 290_000.0)),
+      )
+    :lace => [
+      curve(:indigo, :medium, 1800, along => Point.polar(-180.0 * along, scallop(along))),
+      curve(:crimson, :fine, 7000, along => Point.polar(-180.0 * along, 150_000.0)),
+      blot(:indigo, :medium, 9000, middle),
+    ]
+  }
+}
+
+fn scallop(along: F64) -> F64 { 300_000.0 - 45_000.0 * (2160.0 * along).to_radians().cos() }
+
+fn blot(color: Color, brush: Brush, dwell: Dwell, at: Point) -> Stroke {
+  curve(color, brush, dwell, _ => at)
+}
+
+// A stroke that lingers evenly along a path, which is given from 0 to 1.
+fn curve(color: Color, brush: Brush, dwell: Dwell, path: fn(F64) -> Point) -> Stroke {
+  var line = Stroke(color, brush, path(0.0))
+  for step in 1..=200 { line.extend_to(path(F64(step) / 200.0), Int.max_value()) }
+  for edit dab in line.dabs { dab.dwell = dwell }
+  line
+}

@@ -37,14 +37,17 @@ fn folded_bud(kind: Species, halvings: Int) -> Flower {
 fn Example.strokes(self) -> List<Stroke> {
   match self {
     :fiddleheads => [
-      curve(:crimson, :broad, 500, along => Point.polar(360.0 * along, 365_000.0)),
-      curve(:indigo, :medium, 600, along => Point.polar(760.0 * along, 270_000.0 * along)),
-      blot(:marigold, :broad, 800, middle),
+      curve(:crimson, :medium, 300, along => Point.polar(360.0 * along, 345_000.0)),
+      curve(:indigo, :medium, 520, along => Point.polar(720.0 * along, 255_000.0 * along)),
     ]
+      + List.filled_by(
+        6,
+        spot => blot(:marigold, :medium, 900, Point.polar(30.0 + 60.0 * F64(spot), 420_000.0)),
+      )
     :peacock => [
-      curve(:jade, :broad, 1000, along => Point.polar(360.0 * along, 150_000.0)),
-      blot(:marigold, :broad, 2400, middle),
-      blot(:indigo, :broad, 1100, middle),
+      curve(:jade, :medium, 800, along => Point.polar(360.0 * along, 175_000.0)),
+      curve(:marigold, :fine, 2400, along => Point.polar(360.0 * along, 100_000.0)),
+      blot(:indigo, :broad, 1800, middle),
     ]
       + List.filled_by(
         8,

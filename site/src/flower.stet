@@ -40,7 +40,8 @@ pub fn Flower.fold(edit self, fold: Fold) {
 pub fn Flower.draw(edit self, line: Stroke) {
   claim identical(@paper, old @paper)
 
-  if line.dabs.size > @dabs_left() or not line.dabs.any(dab => @paper.covers(dab.at)) { return }
+  if line.dabs.size > @dabs_left() { return }
+  if not line.dabs.any(dab => @paper.meets_circle(dab.at, line.brush.spread(dab.dwell))) { return }
   if not @has_ink() { @zones = Frozen.of(zones_of(@paper.layers)) }
   @stains.push(Frozen.of(Stain {
     stroke: line,

@@ -21,14 +21,20 @@ fn copies_after(dwell: Dwell) -> List<(Part, Point)> {
 const bottom_copy = (Part.petal(3), Point(10_000, 710_000))
 const top_copy = (Part.petal(0), Point(10_000, -750_000))
 
-expect copies_after(39) == [bottom_copy]
-expect copies_after(119) == [bottom_copy, top_copy]
-expect copies_after(120) == [bottom_copy, top_copy, (:heart, Point(10_000, 20_000))]
+expect copies_after(19) == [bottom_copy]
+expect copies_after(59) == [bottom_copy, top_copy]
+expect copies_after(60) == [bottom_copy, top_copy, (:heart, Point(10_000, 20_000))]
 
 test "a stroke beside the paper leaves nothing" {
   var lily = Flower { paper: lily_with([0]) }
   lily.draw(blot(0, -700_000, 500))
   expect not lily.has_ink()
+}
+
+test "a blot that's centered just off the paper still soaks into its edge" {
+  var lily = Flower { paper: lily_with([0]) }
+  lily.draw(blot(0, -370_000, 500))
+  expect lily.stains[0].copies.map(print => print.depth) == [0, 1]
 }
 
 test "an inked flower takes no more folds until it's washed" {

@@ -9,16 +9,34 @@ import ./shapes { outline_path }
 // Even the top layer's ink is a little sheer, so that colors mix where strokes cross.
 pub fn ink_opacity(depth: Size) -> Text { (0.9 * F64(strength(depth)) / 1000.0).to_fixed(2) }
 
+// The ragged outer edge of some ink, which is never wider than its spread.
+pub fn bleed_path(brush: Brush, marks: [Mark]) -> Text {
+  ribbon(marks, mark => brush.spread(mark.wet_for) * (100 - mark.dab * mark.dab * 7 % 13) / 100)
+}
+
+// The dense middle of some ink.
+pub fn paint_path(brush: Brush, marks: [Mark]) -> Text {
+  ribbon(marks, mark => brush.spread(mark.wet_for) * 60 / 100)
+}
+
+// A stroke as it lies on top of the bud.
+pub fn surface_marks(line: Stroke) -> List<Mark> {
+  List.filled_by(line.dabs.size, dab => Mark {
+    dab,
+    at: line.dabs[dab].at,
+    wet_for: line.dabs[dab].dwell,
+  })
+}
+
 // A disc for each mark, and a band between neighbors that are too small to run together. All of
 // them go clockwise, so that they're filled as one shape.
-pub fn ink_path(brush: Brush, marks: [Mark]) -> Text {
+fn ribbon(marks: [Mark], radius_of: fn(Mark) -> Int) -> Text {
   var path = ""
   for index, mark in marks {
-    radius = brush.spread(mark.wet_for)
-    path.add(disc(mark.at, radius))
+    path.add(disc(mark.at, radius_of(mark)))
     next = marks.get(index + 1) else continue
-    narrower = min(radius, brush.spread(next.wet_for))
-    if next.dab == mark.dab + 1 and narrower < 2 * spacing {
+    narrower = min(radius_of(mark), radius_of(next))
+    if next.dab == mark.dab + 1 and narrower < spacing {
       path.add(band(mark.at, next.at, narrower))
     }
   }
@@ -26,17 +44,7 @@ pub fn ink_path(brush: Brush, marks: [Mark]) -> Text {
   path
 }
 
-// A stroke as it looks on top of the bud.
-pub fn stroke_path(line: Stroke) -> Text {
-  marks = List.filled_by(line.dabs.size, dab => Mark {
-    dab,
-    at: line.dabs[dab].at,
-    wet_for: line.dabs[dab].dwell,
-  })
-
-  ink_path(line.brush, marks)
-}
-
+// SVG enlarges an arc that's too small to join its ends, so each of these is a half circle.
 fn disc(center: Point, radius: Int) -> Text {
   "M{center.x} {center.y}m{-radius} 0a1 1 0 0 1 {2 * radius} 0a1 1 0 0 1 {-2 * radius} 0"
 }
@@ -52,7 +60,7 @@ fn band(from: Point, to: Point, radius: Int) -> Text {
 test "marks are joined only if no dab between them stayed dry" {
   first = Mark { dab: 0, at: Point(0, 0), wet_for: 0 }
   second = Mark { dab: 1, at: Point(8000, 0), wet_for: 0 }
-  expect ink_path(:fine, [first, second]).contains("M0 -3850L8000 -3850L8000 3850L0 3850Z")
-  expect ink_path(:fine, [first, Mark { ..second, dab: 2 }])
-    == disc(first.at, 3850) + disc(second.at, 3850)
+  expect paint_path(:fine, [first, second]).contains("M0 -3960L8000 -3960L8000 3960L0 3960Z")
+  expect paint_path(:fine, [first, Mark { ..second, dab: 2 }])
+    == disc(first.at, 3960) + disc(second.at, 3960)
 }

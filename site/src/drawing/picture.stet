@@ -3,7 +3,7 @@ import markup
 import ../flower { Flower }
 import ../ink/zones { Zone }
 import ../paper/species { flower_radius }
-import ./blots { ink_opacity, ink_path }
+import ./blots { bleed_path, ink_opacity, paint_path }
 import ./camera { whole_flower }
 import ./shapes { outline_path }
 import ./tints { cream, tint_of }
@@ -29,8 +29,9 @@ fn ink_in(zone: Zone, made: Flower) -> Html? {
   var paths = List<Html>()
   for stain in made.stains {
     index = stain.copies.find_where(print => print.is_in(zone)) else continue
-    shape = ink_path(stain.stroke.brush, stain.copies[index].marks)
-    paths.push("<path d='{shape}' fill='{stain.stroke.color.paint}'/>")
+    (line, print) = (stain.stroke, stain.copies[index])
+    paths.push("<path d='{bleed_path(line.brush, print.marks)}' fill='{line.color.bleed}'/>")
+    paths.push("<path d='{paint_path(line.brush, print.marks)}' fill='{line.color.paint}'/>")
   }
 
   if paths.is_empty() { return none }

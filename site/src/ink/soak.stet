@@ -8,17 +8,17 @@ pub const max_dwell = 60_000
 pub type Dwell = Int where 0 <= it <= max_dwell
 
 // How long the layer at this depth has been wet, or none if the ink hasn't got to it. The top layer
-// is at depth zero. As in real paper, ink slows down as it goes: it takes 40 ms to get through the
-// first layer, 80 more for the second, and so on.
+// is at depth zero. As in real paper, ink slows down as it goes: it takes 20 ms to get through the
+// first layer, 40 more for the second, and so on.
 pub fn wetness(dwell: Dwell, depth: Size) -> Dwell? {
   claim (result is not none) == (dwell >= time_to_reach(depth))
   claim if result is some(wet_for) { wet_for == dwell - time_to_reach(depth) }
 
   if depth > dwell { return none }
-  Dwell.of(dwell - 20 * depth * (depth + 1))
+  Dwell.of(dwell - 10 * depth * (depth + 1))
 }
 
-pub spec fn time_to_reach(depth: Int) -> Int { 20 * depth * (depth + 1) }
+pub spec fn time_to_reach(depth: Int) -> Int { 10 * depth * (depth + 1) }
 
 // How dark the ink is at this depth, in thousandths.
 pub fn strength(depth: Size) -> Int { 5000 / (5 + depth) }
@@ -82,6 +82,6 @@ pub proof fn each_copy_is_fainter_but_still_shows(dwell: Dwell, upper: Size, low
   claim 0 < strength(lower) < strength(upper) <= 1000
 }
 
-expect wetness(0, 0) == 0 and wetness(39, 1) is none and wetness(40, 1) == 0
-expect wetness(839, 6) is none and wetness(1000, 6) == 160
+expect wetness(0, 0) == 0 and wetness(19, 1) is none and wetness(20, 1) == 0
+expect wetness(419, 6) is none and wetness(1000, 6) == 580
 expect strength(0) == 1000 and strength(5) == 500

@@ -5,32 +5,33 @@ import ./soak { Dwell, max_dwell }
 pub const spacing = 8000
 
 // A resting brush also feeds the line behind it, for this many dabs.
-const wake = 7
+const wake = 12
 
-pub table Color | label: Str | paint: Literal {
-  indigo        | "Indigo"   | "#1f3585"
-  crimson       | "Crimson"  | "#b3123c"
-  marigold      | "Marigold" | "#e08600"
-  jade          | "Jade"     | "#0a7560"
-  violet        | "Violet"   | "#6b2a96"
-  soot          | "Soot"     | "#1d1b22"
+// Ink separates as it spreads, and leaves a paler, brighter `bleed` around its `paint`.
+pub table Color | label: Str | paint: Literal | bleed: Literal {
+  indigo        | "Indigo"   | "#1a2c86"      | "#3f86e866"
+  crimson       | "Crimson"  | "#b80f3c"      | "#ff547866"
+  marigold      | "Marigold" | "#e67e00"      | "#ffc21f80"
+  jade          | "Jade"     | "#0a7560"      | "#2cc7a266"
+  violet        | "Violet"   | "#64209a"      | "#c552e05c"
+  soot          | "Soot"     | "#1d1b22"      | "#62607850"
 }
 
 pub table Brush | label: Str | radius: Int {
-  fine          | "Fine"     | 7000
-  medium        | "Medium"   | 14_000
-  broad         | "Broad"    | 26_000
+  fine          | "Fine"     | 12_000
+  medium        | "Medium"   | 26_000
+  broad         | "Broad"    | 46_000
 }
 
 // How far ink has spread in a layer that has been wet for this long.
 pub fn Brush.spread(self, wet_for: Dwell) -> Int {
   claim 0 < result <= @widest_spread()
 
-  percent = 55 + min(wet_for, 300) / 6 + min(wet_for, 3000) / 16
+  percent = 55 + min(wet_for, 300) / 6 + min(wet_for, 3000) / 24
   @radius * percent / 100
 }
 
-pub fn Brush.widest_spread(self) -> Int { 3 * @radius }
+pub fn Brush.widest_spread(self) -> Int { @radius * 230 / 100 }
 
 // A lower layer is never the wetter, so its blot can't reach past the one that fed it.
 pub proof fn a_drier_blot_is_no_wider(brush: Brush, drier: Dwell, wetter: Dwell) {

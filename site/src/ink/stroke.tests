@@ -13,9 +13,10 @@ test "a stroke stops when the ink runs out" {
 
 test "lingering wets the tip most, and the far end not at all" {
   var line = Stroke(:indigo, :fine, Point(0, 0))
-  line.extend_to(Point(64_000, 0), 99)
-  line.linger(700)
-  expect line.dabs.map(dab => dab.dwell) == [0, 0, 100, 200, 300, 400, 500, 600, 700]
+  line.extend_to(Point(104_000, 0), 99)
+  line.linger(120)
+  expect line.dabs.map(dab => dab.dwell)
+    == [0, 0, 10, 20, 30, 40, 50, 60, 70, 80, 90, 100, 110, 120]
 }
 
 test "a brush can rest for as long as it likes" {

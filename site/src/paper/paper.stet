@@ -75,8 +75,8 @@ pub fn Paper.top_layer_at(self, point: Point) -> Size? {
   @layers.find_where(layer => layer.outline.contains(point))
 }
 
-pub fn Paper.covers(self, point: Point) -> Bool {
-  @layers.any(layer => layer.outline.contains(point))
+pub fn Paper.meets_circle(self, center: Point, radius: Int) -> Bool {
+  @layers.any(layer => layer.outline.contains(center) or layer.outline.touches(center, F64(radius)))
 }
 
 // The fold that tucks a petal in at its base, or none if it no longer sticks out there.

@@ -129,15 +129,15 @@ fn Polygon.shuts_out(self, other: Polygon) -> Bool {
 
 // Whether the two run alongside each other for some way, and don't merely meet at a corner.
 pub fn Polygon.borders(self, other: Polygon) -> Bool {
-  shared = @corners.filter(corner => other.touches(corner))
-    + other.corners.filter(corner => @touches(corner))
+  shared = @corners.filter(corner => other.touches(corner, 2.0 * hair))
+    + other.corners.filter(corner => @touches(corner, 2.0 * hair))
   shared.any(corner => corner.distance_to(shared[0]) > 10.0 * hair)
 }
 
-// Whether a point is on the outline, give or take the hairs that splitting leaves.
-fn Polygon.touches(self, point: Point) -> Bool {
+// Whether a point is within this distance of the outline.
+pub fn Polygon.touches(self, point: Point, reach: F64) -> Bool {
   for index, from in @corners {
-    if point.distance_to_segment(from, @corner_after(index)) <= 2.0 * hair { return true }
+    if point.distance_to_segment(from, @corner_after(index)) <= reach { return true }
   }
 
   false

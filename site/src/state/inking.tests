@@ -19,7 +19,7 @@ fn ink_in(tab: BrowserTab, layer: Int, depth: Int) -> Text? {
 }
 
 test "a blot goes deeper the longer it's held, and leaves mirrored, fading copies" {
-  (dwell, reached) = each((10ms, 1), (100ms, 2), (300ms, 3))
+  (dwell, reached) = each((10ms, 1), (45ms, 2), (120ms, 3))
   tab = open_two_fold_bud()
   blot(tab, 30, 100, dwell)
 
@@ -34,7 +34,7 @@ test "a stroke has the chosen color and brush" {
   tab.click("Broad")
   blot(tab, 0, 0, 0ms)
   expect tab.attribute(css("#ink-0 .copy"), "fill") == "#0a7560"
-  expect tab.attribute(css("#ink-0 .copy"), "d")?.contains("m-14300 0") == true
+  expect tab.attribute(css("#ink-0 .copy"), "d")?.contains("m-15180 0") == true
 }
 
 test "Escape or an interrupted touch drops a stroke" {

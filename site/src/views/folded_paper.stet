@@ -73,8 +73,8 @@ view Layers(sheet: Paper, stack: [Posed]) {
         <path class="shade" d={outline}/>
       }
       <path class="face" d={outline}/>
-      <path class="fibers" d={outline}/>
       <use href="#ink-{posed.index}"/>
+      <path class="fibers" d={outline}/>
     </g>
   }
 }

@@ -1,6 +1,7 @@
-import ../drawing/blots { ink_opacity, ink_path, stroke_path }
+import ../drawing/blots { bleed_path, ink_opacity, paint_path, surface_marks }
 import ../drawing/shapes { outline_path }
 import ../flower { Stain }
+import ../ink/copies { Mark }
 import ../ink/stroke { Stroke }
 import ../ink/zones { Zone }
 import ../paper/paper { Paper }
@@ -36,7 +37,12 @@ view InkInZone(zone: Zone) {
 view Blots(stain: Frozen<Stain>, index: Size) {
   print = stain.copies.get(index) else return
 
-  <path class="copy" d={ink_path(stain.stroke.brush, print.marks)} fill={stain.stroke.color.paint}/>
+  <Ink line={stain.stroke} marks={print.marks}/>
+}
+
+view Ink(line: Stroke, marks: [Mark]) {
+  <path d={bleed_path(line.brush, marks)} fill={line.color.bleed}/>
+  <path class="copy" d={paint_path(line.brush, marks)} fill={line.color.paint}/>
 }
 
 // The stroke that's still being drawn.
@@ -44,11 +50,7 @@ pub view WetStroke(line: Stroke, sheet: Paper) {
   live outline = outline_path(sheet.layers.map(layer => layer.outline))
 
   <clipPath id="bud"><path d={@outline}/></clipPath>
-  <path
-    class="wet"
-    d={stroke_path(line)}
-    fill={line.color.paint}
-    fill-opacity={ink_opacity(0)}
-    clip-path="url(#bud)"
-  />
+  <g class="wet" fill-opacity={ink_opacity(0)} clip-path="url(#bud)">
+    <Ink line={line} marks={surface_marks(line)}/>
+  </g>
 }

@@ -37,7 +37,7 @@ pub view InkPanel() {
             d="M7 12Q16 3 24 10T41 8"
             fill="none"
             stroke={inking.color.paint}
-            stroke-width={brush.radius / 2800}
+            stroke-width={brush.radius / 5000}
             stroke-linecap="round"
           />
         </svg>

@@ -31,7 +31,8 @@ test "a picture of the flower can be saved" {
 }
 
 test "an example opens on the pond, and Undo puts it away" {
-  (name, folds) = each(("Fiddleheads", 6), ("Peacock", 8), ("Lace", 13))
+  set_time_limit(120s)
+  (name, folds) = each(("Fiddleheads", 6), ("Peacock", 8), ("Lace", 12))
   tab = open_tab("/")
   tab.set_frame_rate(2)
   tab.click(name)

@@ -2,33 +2,26 @@
 import ./flower { Flower }
 import ./ink/soak { Dwell }
 import ./ink/stroke { Brush, Color, Stroke }
-import ./paper/crease { Crease }
-import ./paper/flap { Fold }
 import ./paper/point { Point, middle }
 import ./paper/species { Species }
 
-// `halvings` is how many times the bud is folded in half once its petals are in.
-pub table Example | label: Str    | kind: Species | halvings: Int {
-  fiddleheads     | "Fiddleheads" | :lily         | 0
-  peacock         | "Peacock"     | :lotus        | 0
-  lace            | "Lace"        | :star         | 1
+pub table Example | label: Str    | kind: Species {
+  fiddleheads     | "Fiddleheads" | :lily
+  peacock         | "Peacock"     | :lotus
+  lace            | "Lace"        | :star
 }
 
 pub fn Example.made(self) -> Flower {
-  var made = folded_bud(@kind, @halvings) catch _ { panic("an example's folds can be made") }
+  var made = folded_bud(@kind) catch _ { panic("an example's folds can be made") }
   for line in @strokes() { made.draw(line) }
   made
 }
 
-fn folded_bud(kind: Species, halvings: Int) -> Flower {
+// Every other petal goes in first, so dark copies alternate with faint ones.
+fn folded_bud(kind: Species) -> Flower {
   var bud = Flower(kind)
   for first in 0..2 {
     for petal in first..kind.petals by 2 { bud.fold(bud.paper.tuck(petal) else continue) }
-  }
-
-  for turn in 0..halvings {
-    every_layer = List.filled_by(bud.paper.layers.size, index => Int(index))
-    bud.fold(Fold { crease: Crease.through(middle, 90.0 + 90.0 * F64(turn)), held: every_layer })
   }
 
   bud
@@ -54,14 +47,14 @@ fn Example.strokes(self) -> List<Stroke> {
         spot => blot(:violet, :broad, 900, Point.polar(45.0 * F64(spot), 290_000.0)),
       )
     :lace => [
-      curve(:indigo, :medium, 1800, along => Point.polar(-180.0 * along, scallop(along))),
-      curve(:crimson, :fine, 7000, along => Point.polar(-180.0 * along, 150_000.0)),
-      blot(:indigo, :medium, 9000, middle),
+      curve(:indigo, :fine, 1800, along => Point.polar(360.0 * along, scallop(along))),
+      curve(:crimson, :fine, 1800, along => Point.polar(360.0 * along, 150_000.0)),
+      blot(:indigo, :medium, 2500, middle),
     ]
   }
 }
 
-fn scallop(along: F64) -> F64 { 300_000.0 - 45_000.0 * (2160.0 * along).to_radians().cos() }
+fn scallop(along: F64) -> F64 { 300_000.0 - 45_000.0 * (4320.0 * along).to_radians().cos() }
 
 fn blot(color: Color, brush: Brush, dwell: Dwell, at: Point) -> Stroke {
   curve(color, brush, dwell, _ => at)

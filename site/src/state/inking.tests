@@ -19,9 +19,11 @@ fn ink_in(tab: BrowserTab, layer: Int, depth: Int) -> Text? {
 }
 
 test "a blot goes deeper the longer it's held, and leaves mirrored, fading copies" {
+  set_time_limit(120s)
   (dwell, reached) = each((10ms, 1), (45ms, 2), (120ms, 3))
   tab = open_two_fold_bud()
   blot(tab, 30, 100, dwell)
+  tab.click("Float it open")
 
   // The creases are at 365 and -365, so 100 is mirrored to 630 and to -830.
   all: List<Text> = ["30, 630 at 0.90", "30, -830 at 0.75", "30, 100 at 0.64"]

@@ -5,16 +5,19 @@ import ../ink/copies { Mark }
 import ../ink/stroke { Stroke }
 import ../ink/zones { Zone }
 import ../paper/paper { Paper }
+import ../state/scene
 import ../state/work
 
 // Defines each layer's ink, as it lies on the flat flower, for that layer's drawings to use.
 pub view InkOnLayers() {
+  // Most of a closed bud's ink is out of sight, and leaving that out keeps drawing smooth.
+  live is_sealed = scene.step != :float and scene.shown.rests_at(scene.fold_count)
   live all_zones = work.current.zones
 
   for layer in 0..work.current.paper.layers.size {
     <g id="ink-{layer}">
       for zone in @all_zones.value.filter(zone => zone.layer == layer) key zone.depth {
-        <InkInZone zone={zone}/>
+        if zone.depth == 0 or not @is_sealed { <InkInZone zone={zone}/> }
       }
     </g>
   }

@@ -55,7 +55,9 @@ h1 em { color: #a83a56 }
 #stage { position: relative; width: min(100cqw, 100cqh); aspect-ratio: 1 }
 #stage svg, .flower { position: absolute; inset: 0; width: 100%; height: 100%; overflow: visible }
 #surface { touch-action: none; user-select: none; cursor: grab; will-change: transform }
+#surface * { pointer-events: none }
 .step-ink #surface { cursor: crosshair }
+.step-float #surface { cursor: default }
 .flower { perspective: 220cqmin; pointer-events: none }
 
 .history { position: absolute; top: 0.75rem; left: 0.75rem; display: flex; gap: 0.4rem }

@@ -9,6 +9,7 @@ import ./state/work
 import ./views/float_panel { FloatPanel }
 import ./views/fold_panel { FoldPanel }
 import ./views/ink_panel { InkPanel }
+import ./views/layer_probe { DepthReadout }
 import ./views/pond { Pond }
 import ./views/stage { Stage }
 
@@ -30,6 +31,7 @@ view Page() {
       if scene.step == :float { <Pond/> }
       <Stage/>
       <History/>
+      if scene.step == :ink { <DepthReadout/> }
     </section>
     <tabs.Panel id="steps" class="panel">
       match scene.step {

@@ -9,26 +9,38 @@ pub data Spot { across: F64, down: F64 }
 // The id of the pointer that's down.
 var owner: Int? = none
 
-pub fn press(id: Int, spot: Spot) {
-  if @owner is some(other) and other != id { return }
-  @owner = id
+var last_spot = Spot { across: 0.5, down: 0.5 }
+pub var is_over_stage = false
 
-  // Ink goes on the closed bud, so that has to be what's shown.
-  if scene.step == :ink { scene.settle() }
-  at = scene.lens.point_at(spot.across, spot.down)
+// Where on the table the pointer is, or last was.
+pub live place = scene.lens.point_at(@last_spot.across, @last_spot.down)
+
+pub fn press(id: Int, spot: Spot) {
+  if is_kept_from(id) { return }
+  move(id, spot)
+  @owner = id
   match scene.step {
-    :fold => folding.take_hold(at)
-    :ink => inking.touch(at)
+    :fold => folding.take_hold(@place)
+    :ink => {
+      // Ink goes on the closed bud, so that has to be what's shown.
+      scene.settle()
+      inking.touch(@place)
+    }
     :float => {}
   }
 }
 
 pub fn move(id: Int, spot: Spot) {
-  if @owner != id { return }
-  at = scene.lens.point_at(spot.across, spot.down)
-  folding.pull_to(at)
-  inking.draw_to(at)
+  if is_kept_from(id) { return }
+  @last_spot = spot
+  @is_over_stage = true
+  folding.pull_to(@place)
+  inking.draw_to(@place)
 }
+
+fn is_kept_from(id: Int) -> Bool { @owner is some(other) and other != id }
+
+pub fn leave() { @is_over_stage = false }
 
 pub fn lift(id: Int) {
   if @owner != id { return }

@@ -30,6 +30,10 @@ fn advice() -> Str {
     return "Folded again, every copy lies right beneath the stroke that made it."
   }
 
+  if scene.shown.rests_at(0) {
+    return "Point at any spot to see which others lay with it in the bud, numbered from the top down."
+  }
+
   "The last fold opens first. Each copy is fainter than the one that lay over it."
 }
 

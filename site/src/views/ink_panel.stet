@@ -2,6 +2,7 @@ import ../ink/stroke { Brush, Color }
 import ../state/commands
 import ../state/inking
 import ../state/work
+import ./layer_probe { LayerProbe }
 
 pub view InkPanel() {
   if work.current.paper.folds.is_empty() {
@@ -45,6 +46,7 @@ pub view InkPanel() {
       </button>
     }
   </div>
+  <LayerProbe/>
   <footer>
     <button disabled={not work.current.has_ink()} on.click={commands.run(:wash)}>
       "Wash off the ink"

@@ -7,6 +7,7 @@ import ../state/work
 import ./folded_paper { FoldedPaper }
 import ./guides { CreaseLine, Suggestions, Template, Trail }
 import ./ink_marks { InkOnLayers, WetStroke }
+import ./layer_probe { Twins }
 import ./paper_stock { PaperStock }
 
 pub view Stage() {
@@ -32,9 +33,11 @@ pub view Stage() {
       on.pointerdown={if event.button == 0 { hand.press(event.id, spot_of(event)) }}
       on.pointermove={hand.move(event.id, spot_of(event))}
       on.pointerup={hand.lift(event.id)}
+      on.pointerleave={hand.leave()}
       on.pointercancel={hand.lose(event.id)}
     >
       if scene.step == :fold and not work.current.has_ink() { <FoldingGuides/> }
+      if scene.step == :float and scene.shown.rests_at(0) and hand.is_over_stage { <Twins/> }
       if inking.wet is some(line) { <WetStroke line={line} sheet={work.current.paper}/> }
     </svg>
   </div>

@@ -1,0 +1,33 @@
+// A core sample: the layers that a pin would pass through at one point of the bud.
+import ../paper/layer { Part, folded, unfolded }
+import ../paper/paper { Paper }
+import ../paper/point { Point }
+import ./soak { Dwell, stack_at, wetness }
+
+// `origin` is where this bit of paper lies when the flower is flat.
+pub data Sample { part: Part, is_face_up: Bool, origin: Point, is_wet: Bool }
+
+// The top layer comes first. `dwell` is none unless the brush is down.
+pub fn core_at(sheet: Paper, at: Point, dwell: Dwell?) -> List<Sample> {
+  // There's never a wet layer under a dry one.
+  claim every lower in 0..result.size {
+    every upper in 0..lower { result[upper].is_wet or not result[lower].is_wet }
+  }
+
+  stack = stack_at(sheet.layers, at)
+  List.filled_by(stack.size, depth => {
+    pierced = sheet.layers[stack[depth]]
+    Sample {
+      part: pierced.part,
+      is_face_up: pierced.is_face_up(),
+      origin: unfolded(at, pierced.hinges),
+      is_wet: dwell is some(time) and wetness(time, depth) is not none,
+    }
+  })
+}
+
+// The core that a point on the flat flower is part of, once the flower is folded.
+pub fn core_through(sheet: Paper, origin: Point) -> List<Sample> {
+  owner = sheet.layers.first_where(layer => layer.flat_outline().contains(origin)) else return []
+  core_at(sheet, folded(origin, owner.hinges), none)
+}

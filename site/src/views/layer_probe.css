@@ -1,0 +1,39 @@
+.probe { display: grid; grid-template-columns: 9.5rem 1fr; gap: 0.5rem; align-items: start }
+.probe svg { width: 100%; height: auto }
+.probe circle { fill: #fff; stroke: currentColor; stroke-width: 16000 }
+.probe circle.soaked { fill: currentColor }
+
+ol { display: flex; flex-direction: column; gap: 1px; height: 13rem; margin: 0; padding: 0 }
+
+/* The rows get thinner as the stack gets thicker, and lose their words when there's no room. */
+li {
+  display: flex;
+  flex: 0 1 1.5rem;
+  align-items: center;
+  gap: 0.45rem;
+  margin: 0;
+  container-type: size;
+  overflow: hidden;
+  border-radius: 0.2rem;
+  background: linear-gradient(to right, var(--rule) 1.75rem, #fff 0);
+  font-size: 0.8rem;
+}
+
+li i { align-self: stretch; width: 1.75rem; background: currentColor; transition: opacity 0.15s }
+li span { color: var(--foreground); white-space: nowrap }
+@container (max-height: 0.8rem) { li span { opacity: 0 } }
+
+.readout {
+  position: absolute;
+  top: 0.75rem;
+  right: 0.75rem;
+  margin: 0;
+  padding: 0.35rem 0.9rem;
+  border-radius: 1rem;
+  background: #10162ab0;
+  font-variant-numeric: tabular-nums;
+  pointer-events: none;
+}
+
+.twin circle { fill: #0a2a38c0; stroke: #fff; stroke-width: 1.5 }
+.twin text { fill: #fff; font-size: 12px; text-anchor: middle; dominant-baseline: central }

@@ -1,0 +1,44 @@
+import test_tabs { BrowserTab, css, wait }
+import ../gestures { move_to, open_two_fold_bud, press }
+
+with test_tabs
+
+// A number of steps, to the nearest ten thousand, in thousands.
+fn thousands(steps: Str) -> F64 {
+  ((steps.to_float() else panic("not a number")) / 1e4).round() * 10.0
+}
+
+test "the probe lists the layers under the pointer, and maps where they came from" {
+  tab = open_two_fold_bud()
+  move_to(tab, 30, 100)
+  expect tab.is_visible("3 layers here")
+  expect tab.texts(css(".probe li")) == ["Petal 4 face down", "Petal 1 face down", "Heart face up"]
+  heights =
+    [1, 2, 3].filter_map(dot => tab.attribute(css(".probe circle:nth-of-type({dot})"), "cy"))
+  expect heights.map(it => thousands(it)) == [630.0, -830.0, 100.0]
+  move_to(tab, 0, 600)
+  expect tab.is_visible("No paper here") and tab.count(css(".probe li")) == 0
+}
+
+test "the probe shows the ink sinking from the top" {
+  tab = open_two_fold_bud()
+  tab.set_frame_rate(50)
+  press(tab, 30, 100)
+  expect tab.is_visible("Through 1 of 3 layers")
+  wait(45ms)
+  expect tab.texts(css("li.soaked")) == ["Petal 4 face down", "Petal 1 face down"]
+  wait(60ms)
+  expect tab.is_visible("Through 3 of 3 layers")
+}
+
+test "pointing at the open flower rings the places that lay together" {
+  tab = open_two_fold_bud()
+  tab.click("Float it open")
+  wait(4s)
+  expect tab.count(css(".twin")) == 0
+  move_to(tab, 30, -830)
+  rings = [1, 2, 3].filter_map(ring => tab.attribute(css(".twin:nth-of-type({ring})"), "transform"))
+  expect rings.map(it => thousands(it.cut(')').0.cut(' ').1 else "")) == [630.0, -830.0, 100.0]
+  tab.hover("New flower")
+  expect tab.count(css(".twin")) == 0
+}

@@ -60,6 +60,23 @@ h1 em { color: #a83a56 }
 .step-float #surface { cursor: default }
 .flower { perspective: 220cqmin; pointer-events: none }
 
+/* The ring and its help show only to someone who's using the keyboard. */
+#surface { outline: none }
+.key-cursor { opacity: 0; fill: #10162a80; stroke: #e79a2b; stroke-width: 3; vector-effect: non-scaling-stroke }
+#surface:focus-visible .key-cursor, #surface:focus-visible + #key-help { opacity: 1 }
+
+#key-help {
+  position: absolute;
+  inset: auto 0 0.5rem;
+  width: fit-content;
+  margin: 0 auto;
+  padding: 0.35rem 0.9rem;
+  border-radius: 1rem;
+  background: #10162ad0;
+  opacity: 0;
+  pointer-events: none;
+}
+
 .history { position: absolute; top: 0.75rem; left: 0.75rem; display: flex; gap: 0.4rem }
 .history button { color: inherit; background: #10162a80; border-color: #fff2; box-shadow: none }
 .history button:enabled:hover { background: #10162a }

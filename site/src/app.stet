@@ -1,4 +1,5 @@
 import icons { Icon }
+import widgets/shortcuts
 import widgets/tabs
 import widgets/toasts
 import widgets/tooltips
@@ -13,8 +14,19 @@ import ./views/layer_probe { DepthReadout }
 import ./views/pond { Pond }
 import ./views/stage { Stage }
 
+const keys = [
+  shortcuts.Command { id: commands.Command.undo, label: "Undo", keys: "mod+z" },
+  shortcuts.Command { id: commands.Command.redo, label: "Redo", keys: "mod+shift+z" },
+]
+
 view Page() {
-  <main class="studio light step-{scene.step.name}" on.keydown.escape={hand.cancel()}>
+  var listener = shortcuts.Listener()
+
+  <main
+    class="studio light step-{scene.step.name}"
+    on.keydown.escape={hand.cancel()}
+    on.keydown={if @listener.press(event, keys) is some(command) { commands.run(command) }}
+  >
     <header>
       <h1>"Ink Through " <em>"Folded Lilies"</em></h1>
       <tabs.Tabs

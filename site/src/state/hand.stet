@@ -9,7 +9,7 @@ pub data Spot { across: F64, down: F64 }
 // The id of the pointer that's down.
 var owner: Int? = none
 
-var last_spot = Spot { across: 0.5, down: 0.5 }
+pub var last_spot = Spot { across: 0.5, down: 0.5 }
 pub var is_over_stage = false
 
 // Where on the table the pointer is, or last was.

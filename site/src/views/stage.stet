@@ -2,6 +2,7 @@ import ../drawing/tints { tint_of }
 import ../state/folding
 import ../state/hand { Spot }
 import ../state/inking
+import ../state/keyboard
 import ../state/scene
 import ../state/work
 import ./folded_paper { FoldedPaper }
@@ -30,6 +31,11 @@ pub view Stage() {
       viewBox={scene.lens.view_box()}
       role="application"
       aria-label="The paper"
+      aria-describedby="key-help"
+      tabindex="0"
+      on.keydown={keyboard.key_down(event)}
+      on.keyup={keyboard.key_up(event)}
+      on.blur={keyboard.lose_focus()}
       on.pointerdown={if event.button == 0 { hand.press(event.id, spot_of(event)) }}
       on.pointermove={hand.move(event.id, spot_of(event))}
       on.pointerup={hand.lift(event.id)}
@@ -39,7 +45,9 @@ pub view Stage() {
       if scene.step == :fold and not work.current.has_ink() { <FoldingGuides/> }
       if scene.step == :float and scene.shown.rests_at(0) and hand.is_over_stage { <Twins/> }
       if inking.wet is some(line) { <WetStroke line={line} sheet={work.current.paper}/> }
+      <circle class="key-cursor" cx={hand.place.x} cy={hand.place.y} r={scene.lens.reach / 40.0}/>
     </svg>
+    <p id="key-help">"Arrow keys move the ring. Hold Space to drag or draw."</p>
   </div>
 }
 

@@ -41,3 +41,31 @@ test "an example opens on the pond, and Undo puts it away" {
   tab.click("Undo")
   expect tab.count(css(".copy")) == 0
 }
+
+test "a new flower can be undone" {
+  tab = open_tab("/")
+  tab.click("Fiddleheads")
+  tab.click("New flower")
+  expect tab.is_visible("Here's a fresh sheet. Undo brings the last flower back.")
+  expect tab.count(css(".copy")) == 0
+  tab.click("Undo")
+  expect tab.count(css(".copy")) > 0
+}
+
+test "every step fits a phone" {
+  set_time_limit(120s)
+  tab = open_tab("/")
+  tab.resize(360, 740)
+  for step in ["Fold every petal", "Ink", "Float"] {
+    expect not tab.overflows_horizontally(css("html"))
+    tab.click(step)
+    expect not tab.overflows_horizontally(css(".panel"))
+  }
+}
+
+test "the page survives being clicked at random" {
+  set_time_limit(120s)
+  tab = open_tab("/")
+  tab.set_frame_rate(2)
+  tab.run_random_steps(60)
+}

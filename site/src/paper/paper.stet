@@ -1,11 +1,13 @@
 import ./flap { Fold, lifted_by }
 import ./layer { Hinge, Layer }
-import ./point { Point }
+import ./point { Point, middle }
 import ./species { Species }
 
 // These keep the page quick. Real paper gives up sooner.
 pub const max_folds = 30
 const max_layers = 72
+
+const bud_radius = 600_000.0
 
 pub type Refusal = nothing_lifted | nothing_left | too_thick | inked
 
@@ -85,11 +87,16 @@ pub fn Paper.tuck(self, petal: Int) -> Fold? {
   Fold { crease: @species.base_crease(petal), held: [root] }
 }
 
-// The petals that no fold has touched.
-pub fn Paper.flat_petals(self) -> List<Int> {
-  List
-    .filled_by(@species.petals, petal => petal)
-    .filter(petal => @layers.all(layer => layer.part != :petal(petal) or layer.hinges.is_empty()))
+// The petals that still stand well out from the heart, even if their tips are folded.
+pub fn Paper.open_petals(self) -> List<Int> {
+  var petals = List<Int>()
+  for layer in @layers {
+    :petal(petal) = layer.part else continue
+    stands_out = layer.outline.corners.any(corner => corner.distance_to(middle) > bud_radius)
+    if stands_out and layer.hinges.is_empty() { petals.push(petal) }
+  }
+
+  petals.sorted()
 }
 
 // A fold is named for the part that it moved, if it moved just one.

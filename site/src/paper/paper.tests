@@ -18,7 +18,7 @@ test "petals stack face down in the order they're folded" {
 }
 
 test "a petal folds without its neighbors, though the crease's line crosses them" {
-  expect lily_with([0]).flat_petals() == [1, 2, 3, 4, 5]
+  expect lily_with([0]).open_petals() == [1, 2, 3, 4, 5]
   expect lily_with([0]).tuck(0) is none
 }
 
@@ -53,6 +53,23 @@ test "there's a limit to the folds" {
   }
 
   expect fold_down(rolled, -400_000, -450_000) fails Refusal.too_thick
+}
+
+test "there's a limit to the layers" {
+  halve = Fold {
+    crease: Crease.through(middle, 0.0),
+    held: List.filled_by(72, index => Int(index)),
+  }
+
+  quartered = lily_with([0, 1, 2, 3, 4, 5])
+    .folded(halve)
+    .folded(Fold { ..halve, crease: Crease.through(middle, 90.0) })
+  eighth = quartered.folded(Fold { ..halve, crease: Crease.through(middle, 135.0) })
+  expect eighth.layers.size == 56
+  expect eighth.folded(Fold {
+    ..halve,
+    crease: Crease.through(middle, 157.5),
+  }) fails Refusal.too_thick
 }
 
 test "folding never loses paper" (kind: Species, steps: List<Step>) {

@@ -1,5 +1,6 @@
 // What the buttons do. Each first drops any gesture that's under way, since that was aimed at the
 // flower as it was.
+import widgets/toasts
 import ../drawing/picture { picture_of }
 import ../examples { Example }
 import ../flower { Flower }
@@ -24,6 +25,10 @@ pub fn run(command: Command) {
   match command {
     :go_to(step) => scene.go_to(step)
     :start(kind) => {
+      if work.current.has_ink() {
+        toasts.show("Here's a fresh sheet. Undo brings the last flower back.")
+      }
+
       work.replace_with(Flower(kind))
       scene.go_to(:fold)
     }

@@ -77,7 +77,7 @@ fn make(fold: Fold) -> Bool {
 }
 
 pub fn tuck_the_rest() {
-  for petal in work.current.paper.flat_petals() {
+  for petal in work.current.paper.open_petals() {
     if work.current.paper.tuck(petal) is some(fold) and not make(fold) { return }
   }
 }

@@ -15,7 +15,7 @@ test "petals fold in any order, by a drag, a tap or a ruled crease" {
   tab.pointer_up()
   wait(1s)
   expect face_down(tab) == ["Petal 4", "Petal 2", "Petal 1"]
-  expect tab.count(css(".resting .layer")) == 8 and tab.count(css(".suggestion")) == 3
+  expect tab.count(css(".resting .layer")) == 8 and tab.count(css(".suggestion")) == 4
 }
 
 test "Escape drops a drag, and so does going back to its start" {
@@ -47,4 +47,25 @@ test "a fold that would turn the whole flower over is refused" {
   tab.pointer_up()
   expect tab.is_visible("Some of the flower's heart has to stay on the table.")
   expect tab.is_disabled("Undo")
+}
+
+test "a petal with a folded tip is still tucked in with the rest" {
+  tab = open_studio()
+  press(tab, 0, -950)
+  move_to(tab, 0, -650)
+  tab.pointer_up()
+  tab.click("Fold every petal")
+  expect tab.texts(css(".folds li"))[..3] == ["Petal 1", "Petal 1", "Petal 2"]
+}
+
+test "the camera holds still while the paper is held" {
+  tab = open_studio()
+  before = tab.attribute(css("#surface"), "viewBox")
+  tab.click("Fold every petal")
+  press(tab, 0, -300)
+  wait(5s)
+  expect tab.attribute(css("#surface"), "viewBox") == before
+  tab.pointer_up()
+  wait(1s)
+  expect tab.attribute(css("#surface"), "viewBox") != before
 }

@@ -1,6 +1,7 @@
 // What the stage shows. The flower and the camera each have a goal, and move toward it every frame.
 import ../drawing/camera { Camera, whole_flower }
 import ../paper/bloom { Bloom, full_swing }
+import ./folding
 import ./work
 
 // `pace` is how many milliseconds a fold takes to close.
@@ -30,7 +31,7 @@ pub live shown = if @progress.closed >= @fold_count {
   @progress
 }
 
-live is_a_bud = work.current.paper.flat_petals().is_empty()
+live is_a_bud = work.current.paper.open_petals().is_empty()
 
 live lens_goal = if @step == :ink {
   Camera.close_on(work.current.paper, 0.88)
@@ -74,11 +75,12 @@ task animate {
   }
 }
 
-// The camera backs away before the paper moves, and only comes close once that's still.
+// The camera backs away before the paper moves, and only comes close once that's still. It waits
+// during a drag, or the paper would slide under the pointer.
 fn advance(milliseconds: Size) {
   @progress = @shown
   if @progress.rests_at(@goal) or @lens.reach < @lens_goal.reach {
-    @lens = @lens.glided_toward(@lens_goal, milliseconds)
+    if folding.drag is none { @lens = @lens.glided_toward(@lens_goal, milliseconds) }
   } else {
     pace = if @progress.closed < @goal { @step.pace } else { opening_pace }
     @progress.step_toward(@goal, milliseconds * full_swing / pace)

@@ -1,5 +1,8 @@
+import json
 import test_tabs { css, open_tab, wait }
 import ../gestures { blot, face_down, open_two_fold_bud }
+import ../ink/stroke { Dab }
+import ../paper/point { Point }
 
 with test_tabs
 
@@ -36,4 +39,13 @@ test "saved text that makes no sense gives a fresh flower" {
   tab.store(:local, "flower", `{"kind": "star", "folds": 7}`)
   tab.reload()
   expect tab.count(css(".resting .layer")) == 7
+}
+
+test "a flower that's full of ink says so, and takes no more" {
+  tab = open_tab("/")
+  soaked = Stroke { color: :jade, brush: :fine, dabs: List.filled(7999, Dab { at: Point(0, 0) }) }
+  tab.store(:local, "flower", json.encode(Recipe { strokes: [soaked] }))
+  tab.reload()
+  for _ in 0..2 { tab.press_in(css("#surface"), "space") }
+  expect tab.is_visible("This flower can't hold any more ink.") and tab.count(css(".copy")) == 2
 }

@@ -12,7 +12,7 @@ pub view FoldPanel() {
     <p class="lead">
       "The ink has set these folds. Wash it off to fold some more, or pick a new flower."
     </p>
-  } else if work.current.paper.flat_petals().is_empty() {
+  } else if work.current.paper.open_petals().is_empty() {
     <p class="lead">
       "That's a bud. Ink it now, or drag an edge across to fold it smaller and get more copies."
     </p>
@@ -28,7 +28,7 @@ pub view FoldPanel() {
       <button on.click={commands.run(:wash)}>"Wash off the ink"</button>
     } else {
       <button
-        disabled={work.current.paper.flat_petals().is_empty()}
+        disabled={work.current.paper.open_petals().is_empty()}
         on.click={commands.run(:tuck_the_rest)}
       >
         "Fold every petal"

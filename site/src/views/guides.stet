@@ -19,7 +19,7 @@ pub view Template(kind: Species) {
 
 // A dashed crease and an arrow on each petal that's still to fold, as in an origami diagram.
 pub view Suggestions(sheet: Paper) {
-  for petal in sheet.flat_petals() {
+  for petal in sheet.open_petals() {
     (left, right) = sheet.species.base(petal)
     <g class="suggestion">
       <line x1={left.x} y1={left.y} x2={right.x} y2={right.y}/>

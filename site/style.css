@@ -26,15 +26,26 @@ h1 em { color: #a83a56 }
   display: flex;
   flex-direction: column;
   gap: 1rem;
-  padding: 1rem 1.5rem 1.25rem;
+  padding: 1rem 1.5rem 0;
   overflow-y: auto;
 }
 
 .panel > * { flex: none; margin: 0 }
-.panel > footer { display: flex; gap: 0.5rem; margin-top: auto }
+
+.panel > footer {
+  position: sticky;
+  bottom: 0;
+  display: flex;
+  gap: 0.5rem;
+  margin-top: auto;
+  padding: 0.5rem 0 1rem;
+  background: var(--desk);
+}
+
 .panel > footer button { flex: 1; min-height: 2.6rem }
 .panel h2 { margin: 0 0 0.45rem; font: 600 0.8rem var(--font-sans); color: var(--muted-foreground) }
-.lead { min-height: 3lh; font: 1.08rem/1.35 var(--font-heading) }
+.lead { min-height: 2lh; font: 1.08rem/1.35 var(--font-heading) }
+.step-fold .lead { min-height: 3lh }
 
 [role="tablist"] { display: flex; margin-top: 0.5rem; counter-reset: step }
 [role="tab"] { flex: 1; justify-content: center; font-size: 1rem; counter-increment: step }
@@ -102,7 +113,14 @@ h1 em { color: #a83a56 }
 .choices button[aria-pressed="true"] { background: #fff; border-color: var(--primary) }
 
 @media (max-width: 46rem) {
-  .studio { grid-template: "header" auto "scene" min(110vw, 80dvh) "panel" 1fr / minmax(0, 1fr); height: auto; min-height: 100dvh }
+  .studio {
+    grid-template: "header" auto "scene" min(110vw, 80svh) "panel" 1fr / minmax(0, 1fr);
+    height: auto;
+    min-height: 100dvh;
+  }
+
+  .scene { align-items: end }
+  .panel { overflow: visible }
   .studio > header { padding-top: 0.75rem }
   .toasts { --toasts-inset: 0.25rem 0.75rem auto auto }
 }

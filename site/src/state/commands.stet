@@ -44,6 +44,6 @@ pub fn run(command: Command) {
   }
 }
 
-pub fn picture_file(made: Flower) -> File {
+fn picture_file(made: Flower) -> File {
   Files.from_bytes("{made.paper.species.name}.svg", "image/svg+xml", picture_of(made).text())
 }

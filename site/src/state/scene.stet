@@ -51,6 +51,9 @@ pub fn go_to(next: Step) {
   }
 
   @step = next
+
+  // On a phone, the button that was pressed may be far below the stage.
+  Window.scroll_into_view("stage")
 }
 
 pub fn keep_closed(folds: Size) { @kept_closed = folds }

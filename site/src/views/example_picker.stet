@@ -1,28 +1,21 @@
 import ../examples { Example }
 import ../state/commands
 
-var pictures = Map<Example, File>()
-
-// These take a moment to work out, so the page appears first.
-task draw_pictures {
-  for example in Example.all {
-    await sleep(30ms)
-    @pictures[example] = commands.picture_file(example.made())
-  }
+table description_of(example: Example) -> Str {
+  :fiddleheads => "One slow spiral, inside a ring."
+  :peacock     => "A long blot, two circles and eight dots."
+  :lace        => "A fine wave, drawn around the bud's edge."
 }
 
+// The thumbnails come from scripts/draw-examples.sh.
 pub view ExamplePicker() {
   <section>
     <h2>"Or watch a finished one open"</h2>
-    <div class="choices">
-      for example in Example.all {
-        <button class="plain" on.click={commands.run(:watch(example))}>
-          <span class="water">
-            if @pictures.get(example) is some(picture) { <img file={picture} alt=""/> }
-          </span>
-          {example.label}
-        </button>
-      }
-    </div>
+    for example in Example.all {
+      <button class="plain" aria-label={example.label} on.click={commands.run(:watch(example))}>
+        <img src="/examples/{example.name}.png" alt=""/>
+        <span><strong>{example.label}</strong><small>{description_of(example)}</small></span>
+      </button>
+    }
   </section>
 }

@@ -69,7 +69,7 @@ view Layers(sheet: Paper, stack: [Posed]) {
       transform={folding_matrix(posed.hinges)}
     >
       if not posed.hinges.is_empty() {
-        <path class="shade wide" d={outline}/>
+        <path class="shade outer" d={outline}/>
         <path class="shade" d={outline}/>
       }
       <path class="face" d={outline}/>

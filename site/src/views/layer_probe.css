@@ -21,6 +21,7 @@ li {
 
 li i { align-self: stretch; width: 1.75rem; background: currentColor; transition: opacity 0.15s }
 li span { color: var(--foreground); white-space: nowrap }
+li small { color: var(--muted-foreground); font-size: 0.72rem }
 @container (max-height: 0.8rem) { li span { opacity: 0 } }
 
 .readout {

@@ -63,7 +63,7 @@ h1 em { color: #a83a56 }
 }
 
 /* Every drawing on the stage covers the same square, so they share their coordinates. */
-#stage { position: relative; width: min(100cqw, 100cqh); aspect-ratio: 1 }
+#stage { position: relative; width: min(100cqw, 100cqh); aspect-ratio: 1; scroll-margin-top: 10rem }
 #stage svg, .flower { position: absolute; inset: 0; width: 100%; height: 100%; overflow: visible }
 #surface { touch-action: none; user-select: none; cursor: grab; will-change: transform }
 #surface * { pointer-events: none }

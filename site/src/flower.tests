@@ -1,8 +1,9 @@
-import ./ink/soak { Dwell, stack_at, wetness }
+import random
+import ./ink/soak { Dwell }
 import ./ink/stroke { Dab }
-import ./paper/layer { Part }
+import ./paper/layer { Part, unfolded }
 import ./paper/point { Point }
-import ./paper/samples { lily_with }
+import ./paper/samples { Step, crumpled, is_on_an_edge, lily_with }
 
 fn blot(x: Int, y: Int, dwell: Dwell) -> Stroke {
   Stroke { color: :indigo, brush: :fine, dabs: [Dab { at: Point(x, y), dwell }] }
@@ -46,4 +47,49 @@ test "an inked flower takes no more folds until it's washed" {
   lily.wash()
   lily.fold(tuck)
   expect lily.paper.folds == [tuck]
+}
+
+// Whether a layer is drawn with ink at this point of the bud: under one of its marks, and inside
+// that mark's zone.
+fn shows_ink(made: Flower, index: Int, spot: Point) -> Bool {
+  origin = unfolded(spot, made.paper.layers[index].hinges)
+  zone = made.zones.value.first_where(
+    it => it.layer == index and it.patches.any(patch => patch.contains(spot))
+  ) else return false
+  made.stains[0].copies
+    .filter(print => print.is_in(zone))
+    .flat_map(print => print.marks)
+    .any(
+      mark => mark.at.distance_to(origin) <= F64(made.stains[0].stroke.brush.spread(mark.wet_for))
+    )
+}
+
+test "however it's folded, no part of a blot is drawn under dry paper" (
+  kind: Species,
+  steps: List<Step>,
+  seed: u32,
+) {
+  set_time_limit(120s)
+  var made = Flower { paper: crumpled(kind, steps) }, dice = random.new(seed)
+  center = made.paper.layers[0].outline.center()
+  dwell = dice.below(1500)
+  made.draw(Stroke { color: :soot, brush: :broad, dabs: [Dab { at: center, dwell }] })
+
+  for step in 0..30 {
+    // This brush's radii are multiples of 460, so no spot is exactly on a rim.
+    spot = center.plus(Point.polar(dice.float() * 360.0, F64(step * 2760 + 230)))
+    if is_on_an_edge(made.paper.layers, spot) { continue }
+    var is_dry_above = false, crossed = 0, time_needed = 0
+    for index, it in made.paper.layers {
+      if not it.outline.contains(spot) { continue }
+      is_inked = shows_ink(made, index, spot)
+      expect not (is_inked and is_dry_above)
+
+      // Near its center, a blot goes exactly as deep as its time allows.
+      if step < 8 { expect is_inked == (dwell >= time_needed) }
+      is_dry_above = not is_inked
+      crossed += 1
+      time_needed += 20 * crossed
+    }
+  }
 }

@@ -1,13 +1,13 @@
 // The shape of ink on paper.
 import ../ink/copies { Mark }
-import ../ink/soak { strength }
+import ../ink/soak { darkness }
 import ../ink/stroke { Brush, Stroke, spacing }
 import ../paper/point { Point }
 import ../paper/polygon { Polygon }
 import ./shapes { outline_path }
 
 // Even the top layer's ink is a little sheer, so that colors mix where strokes cross.
-pub fn ink_opacity(depth: Size) -> Text { (0.9 * F64(strength(depth)) / 1000.0).to_fixed(2) }
+pub fn ink_opacity(depth: Size) -> Text { (0.9 * darkness(depth)).to_fixed(4) }
 
 // The ragged outer edge of some ink, which is never wider than its spread.
 pub fn bleed_path(brush: Brush, marks: [Mark]) -> Text {

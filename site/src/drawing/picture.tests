@@ -11,7 +11,7 @@ test "the picture has a blot on the petal that was on top, and a fainter one on 
   })
 
   file = picture_of(lily).text()
-  expect file.contains(`"url(#zone-0-0)" fill-opacity="0.90"><path d='M0 530000m`)
-  expect file.contains(`"url(#zone-1-1)" fill-opacity="0.75"><path d='M0 200000m`)
+  expect file.contains(`"url(#zone-0-0)" fill-opacity="0.9000"><path d='M0 530000m`)
+  expect file.contains(`"url(#zone-1-1)" fill-opacity="0.7500"><path d='M0 200000m`)
   expect file.contains("#0a7560") and not file.contains("zone-1-0")
 }

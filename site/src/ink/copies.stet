@@ -40,14 +40,34 @@ fn copy_in(zone: Zone, source: Stroke, layers: [Layer]) -> InkCopy {
   claim lies_beneath(result, source, layers)
   claim result.layer == zone.layer and result.depth == zone.depth
 
-  // A dab that's outside the zone counts if its blot, or its join to the next, could reach in.
-  reach = source.brush.widest_spread() + spacing
+  // No dab that has soaked down to the zone is left out.
+  claim every index in 0..source.dabs.size {
+    if gets_to(zone, source, index) {
+      any mark in result.marks { mark.dab == index }
+    }
+  }
+
   var marks = List<Mark>()
   for index, dab in source.dabs {
+    invariant every done in 0..index {
+      if gets_to(zone, source, done) {
+        any mark in marks { mark.dab == done }
+      }
+    }
+
     wet_for = wetness(dab.dwell, zone.depth) else continue
-    if not zone.is_near(dab.at, reach) { continue }
+    if not zone.is_near(dab.at, reach_of(source)) { continue }
     marks.push(Mark { dab: index, at: unfolded(dab.at, layers[zone.layer].hinges), wet_for })
   }
 
   InkCopy { layer: zone.layer, depth: zone.depth, marks }
+}
+
+// A dab that's outside a zone counts if its blot, or its join to the next, could reach in.
+fn reach_of(source: Stroke) -> Int { source.brush.widest_spread() + spacing }
+
+spec fn gets_to(zone: Zone, source: Stroke, index: Int) -> Bool {
+  source.dabs.get(index) is some(dab)
+    and dab.dwell >= time_to_reach(zone.depth)
+    and zone.is_near(dab.at, reach_of(source))
 }

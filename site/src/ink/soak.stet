@@ -20,8 +20,12 @@ pub fn wetness(dwell: Dwell, depth: Size) -> Dwell? {
 
 pub spec fn time_to_reach(depth: Int) -> Int { 10 * depth * (depth + 1) }
 
-// How dark the ink is at this depth, in thousandths.
-pub fn strength(depth: Size) -> Int { 5000 / (5 + depth) }
+const full_strength = 10_000
+
+fn strength(depth: Size) -> Int { 5 * full_strength / (5 + depth) }
+
+// How dark the ink is at this depth, from 0 to 1.
+pub fn darkness(depth: Size) -> F64 { F64(strength(depth)) / F64(full_strength) }
 
 // The positions of the layers that are under a point, from the top down.
 pub fn stack_at(layers: [Layer], point: Point) -> List<Size> {
@@ -79,9 +83,9 @@ pub proof fn lingering_never_soaks_less(brief: Dwell, long: Dwell, depth: Size) 
 pub proof fn each_copy_is_fainter_but_still_shows(dwell: Dwell, upper: Size, lower: Size) {
   require upper < lower and wetness(dwell, lower) is not none
 
-  claim 0 < strength(lower) < strength(upper) <= 1000
+  claim 0 < strength(lower) < strength(upper) <= full_strength
 }
 
 expect wetness(0, 0) == 0 and wetness(19, 1) is none and wetness(20, 1) == 0
 expect wetness(419, 6) is none and wetness(1000, 6) == 580
-expect strength(0) == 1000 and strength(5) == 500
+expect darkness(0) == 1.0 and darkness(5) == 0.5

@@ -45,6 +45,11 @@ test "folding the bud in half turns its stack upside down" {
 expect fold_down(Paper(:lily), -500_000, -300_000) fails Refusal.nothing_lifted
 expect fold_down(Paper(:lily), 500_000, 0) fails Refusal.nothing_left
 
+test "a petal can't be opened out of turn by folding it back along its crease" {
+  back = Fold { crease: Crease.through(Point(0, -365_000), 180.0), held: [1] }
+  expect lily_with([0, 3]).folded(back) fails Refusal.nothing_left
+}
+
 test "there's a limit to the folds" {
   var rolled = Paper(:lily)
   for turn in 1..=30 {

@@ -26,7 +26,7 @@ test "a blot goes deeper the longer it's held, and leaves mirrored, fading copie
   tab.click("Float it open")
 
   // The creases are at 365 and -365, so 100 is mirrored to 630 and to -830.
-  all: List<Text> = ["30, 630 at 0.90", "30, -830 at 0.75", "30, 100 at 0.64"]
+  all: List<Text> = ["30, 630 at 0.9000", "30, -830 at 0.7500", "30, 100 at 0.6428"]
   expect [0, 1, 2].filter_map(depth => ink_in(tab, depth, depth)) == all[..reached]
 }
 
@@ -73,5 +73,5 @@ test "ink sets the folds until it's washed off, and washing can be undone" {
   expect face_down(tab).size == 3 and tab.count(css(".copy")) == 0
   tab.click("Undo")
   tab.click("Undo")
-  expect ink_in(tab, 0, 0) == "30, 630 at 0.90"
+  expect ink_in(tab, 0, 0) == "30, 630 at 0.9000"
 }

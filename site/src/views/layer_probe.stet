@@ -4,7 +4,7 @@ import ../drawing/camera { whole_flower }
 import ../drawing/shapes { outline_path }
 import ../drawing/tints { cream, tint_of }
 import ../ink/core { core_at, core_through }
-import ../ink/soak { strength }
+import ../ink/soak { darkness }
 import ../state/hand
 import ../state/inking
 import ../state/work
@@ -21,7 +21,7 @@ pub view LayerProbe() {
       <ol>
         for depth, sample in @samples key depth {
           <li class.soaked={sample.is_wet}>
-            <i style.opacity={if sample.is_wet { F64(strength(depth)) / 1000.0 } else { 0.0 }}></i>
+            <i style.opacity={if sample.is_wet { darkness(depth) } else { 0.0 }}></i>
             <span>
               "{sample.part.label()} "
               <small>

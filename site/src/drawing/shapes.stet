@@ -36,3 +36,9 @@ expect outline_path([Polygon { corners: [Point(0, 0), Point(5, 1), Point(-2, 7)]
 
 expect folding_matrix([Hinge { fold: 0, crease: Crease.through(Point(100, 0), 90.0) }])
   == "matrix(-1.00000 0.00000 0.00000 1.00000 200 0)"
+
+test "two folds that meet at 45 degrees make a quarter turn" {
+  first = Hinge { fold: 0, crease: Crease.through(middle, 90.0) }
+  second = Hinge { fold: 1, crease: Crease.through(middle, 45.0) }
+  expect folding_matrix([first, second]) == "matrix(0.00000 -1.00000 1.00000 0.00000 0 0)"
+}

@@ -69,3 +69,14 @@ test "the camera holds still while the paper is held" {
   wait(1s)
   expect tab.attribute(css("#surface"), "viewBox") != before
 }
+
+test "a flap swings up toward the viewer, around its crease" {
+  tab = open_studio()
+  press(tab, 0, 800)
+  move_to(tab, 0, -100)
+  style = tab.attribute(css(".flap-shadow + .flap"), "style") else ""
+
+  // The crease is at 365, in a view that runs from -1120 to 1120.
+  expect style.contains("transform-origin: 50% 66.29")
+    and style.contains("rotate3d(10000, 0, 0, 162.8")
+}

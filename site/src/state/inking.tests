@@ -75,3 +75,19 @@ test "ink sets the folds until it's washed off, and washing can be undone" {
   tab.click("Undo")
   expect ink_in(tab, 0, 0) == "30, 630 at 0.9000"
 }
+
+test "a stroke follows the pointer, and is clipped to where its layer lies when flat" {
+  tab = open_two_fold_bud()
+  press(tab, 0, 0)
+  move_to(tab, 0, 100)
+  tab.pointer_up()
+
+  // There's a disc at the start, and one for every 8 along.
+  path = tab.attribute(css("#ink-0 .copy"), "d") else ""
+  expect path.bytes.count(letter => letter == 'm') == 13
+
+  // The top layer is the bottom petal, so its outline is all below the middle.
+  outline = tab.attribute(css("#zone-0-0 path"), "d") else ""
+  heights = outline.split('L').list().filter_map(corner => corner.cut(' ').1?.to_int())
+  expect heights.min() == 365_000 and heights.max() == 1_000_000
+}

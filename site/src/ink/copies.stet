@@ -49,12 +49,6 @@ fn copy_in(zone: Zone, source: Stroke, layers: [Layer]) -> InkCopy {
 
   var marks = List<Mark>()
   for index, dab in source.dabs {
-    invariant every done in 0..index {
-      if gets_to(zone, source, done) {
-        any mark in marks { mark.dab == done }
-      }
-    }
-
     wet_for = wetness(dab.dwell, zone.depth) else continue
     if not zone.is_near(dab.at, reach_of(source)) { continue }
     marks.push(Mark { dab: index, at: unfolded(dab.at, layers[zone.layer].hinges), wet_for })

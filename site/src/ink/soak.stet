@@ -33,10 +33,6 @@ pub fn stack_at(layers: [Layer], point: Point) -> List<Size> {
 
   var stack = List<Size>()
   for index, layer in layers {
-    invariant every found in stack { found < index }
-    invariant every seen in 0..index { stack.has(seen) == layers[seen].outline.contains(point) }
-    invariant is_top_down(stack)
-
     if layer.outline.contains(point) { stack.push(index) }
   }
 

@@ -87,6 +87,7 @@ pub proof fn mirroring_twice_changes_nothing(crease: Crease, place: Place) {
   if crease.normal.x.abs() >= crease.normal.y.abs() {
     lanes_turn_back(place, crease.normal.x, crease.normal.y, crease.offset)
   } else {
+    // Steep lanes are the same case, with x and y swapped.
     lanes_turn_back(
       Place { x: place.y, y: place.x },
       crease.normal.y,

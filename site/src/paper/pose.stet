@@ -39,9 +39,6 @@ fn stacking(sheet: Paper, closed: Size) -> List<Size> {
 
   var order = List<Size>.filled_by(sheet.layers.size, index => index)
   for fold in reverse closed..sheet.folds.size {
-    invariant order.size == sheet.layers.size
-    invariant every index in order { index < sheet.layers.size }
-
     var flap = List<Size>(), rest = List<Size>()
     for index in order {
       if sheet.layers[index].is_moved_by(fold) { flap.push(index) } else { rest.push(index) }

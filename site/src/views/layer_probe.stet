@@ -1,5 +1,4 @@
-// Shows the layers under the pointer: where each came from, which way it faces and whether it's
-// wet.
+// The layers under the pointer: where each came from, which way it faces and whether it's wet.
 import ../drawing/camera { whole_flower }
 import ../drawing/shapes { outline_path }
 import ../drawing/tints { cream, tint_of }

@@ -17,6 +17,12 @@ pub fn press(tab: BrowserTab, x: Int, y: Int) {
   tab.pointer_down()
 }
 
+// Takes hold of the flower's middle, and pulls it here in twenty moves without letting go.
+pub fn pull_middle_to(tab: BrowserTab, x: Int, y: Int) {
+  press(tab, 0, 0)
+  for move in 1..=20 { move_to(tab, x * move / 20, y * move / 20) }
+}
+
 pub fn tap(tab: BrowserTab, x: Int, y: Int) {
   press(tab, x, y)
   tab.pointer_up()

@@ -1,10 +1,22 @@
 // What a person does on the stage, for the page's tests. Places are in thousands of steps.
-import test_tabs { BrowserTab, css, open_tab, wait }
+import json
+import test_tabs { BrowserTab, css, open_blank_tab, open_tab, wait }
+import ./paper/paper { Paper }
+import ./recipe { Recipe }
 
 // A test's Chromium paints slowly, so the page gets few frames until they matter.
 pub fn open_studio() -> BrowserTab {
   tab = open_tab("/")
   tab.set_frame_rate(4)
+  tab
+}
+
+// Opens the page with this paper saved in the browser.
+pub fn open_saved(sheet: Paper) -> BrowserTab {
+  tab = open_blank_tab()
+  tab.store(:local, "flower", json.encode(Recipe { kind: sheet.species, folds: sheet.folds }))
+  tab.set_frame_rate(4)
+  tab.visit("/")
   tab
 }
 

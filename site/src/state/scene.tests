@@ -1,4 +1,5 @@
 import test_tabs { BrowserTab, css, wait }
+import ../drawn { numbers_in }
 import ../gestures { blot, face_down, open_studio, open_two_fold_bud, tap }
 
 with test_tabs
@@ -43,8 +44,6 @@ test "the slider holds the flower partly open" {
   expect tab.is_visible("1 of 3 folds open") and face_down(tab) == ["Petal 4", "Petal 6"]
   expect tab.texts(css(".folds .open")) == ["Petal 2"]
 }
-
-fn numbers_in(text: Str) -> List<F64> { text.split(' ').list().filter_map(word => word.to_float()) }
 
 // Where the stage draws the ink that's this deep in the middle of the bud, to the nearest ten
 // thousand steps.

@@ -62,7 +62,7 @@ h1 em { color: #a83a56 }
   background: radial-gradient(circle at 45% 40%, #39476b, #1b2239 85%);
 }
 
-/* Every drawing on the stage covers the same square, so they share their coordinates. */
+/* Every drawing on the stage but a wide flap's covers the same square, so they share their coordinates. */
 #stage { position: relative; width: min(100cqw, 100cqh); aspect-ratio: 1; scroll-margin-top: 10rem }
 #stage svg, .flower { position: absolute; inset: 0; width: 100%; height: 100%; overflow: visible }
 #surface { touch-action: none; user-select: none; cursor: grab; will-change: transform }
@@ -70,6 +70,9 @@ h1 em { color: #a83a56 }
 .step-ink #surface { cursor: crosshair }
 .step-float #surface { cursor: default }
 .flower { perspective: 220cqmin; pointer-events: none }
+
+/* Under perspective, Chromium may paint an SVG's overflow at a pixel per step, which freezes it. */
+#stage .flap { overflow: hidden }
 
 /* The ring and its help show only to someone who's using the keyboard. */
 #surface { outline: none }

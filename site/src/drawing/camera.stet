@@ -8,18 +8,34 @@ pub data Camera { center: Point, reach: F64 }
 
 pub const whole_flower = Camera { center: middle, reach: flower_radius * 1.12 }
 
+// A view that's widened leaves this much beyond the paper, which keeps it clear of Undo and Redo.
+const margin = 250_000
+
 // A close look at folded paper, which fills this share of the view.
 pub fn Camera.close_on(sheet: Paper, share: F64) -> Camera {
-  box = Bounds.around(sheet.layers.flat_map(layer => layer.outline.corners))
+  framing(Bounds.around(sheet.layers.flat_map(layer => layer.outline.corners)), share)
+}
+
+// This view if it shows all of the box, or else one that shows both.
+pub fn Camera.widened_for(self, box: Bounds) -> Camera {
+  if @bounds().holds(box) { self } else { framing(@bounds().joined(box, room: margin), 1.0) }
+}
+
+fn framing(box: Bounds, share: F64) -> Camera {
   Camera {
     center: Point((box.left + box.right) / 2, (box.top + box.bottom) / 2),
     reach: F64(max(box.right - box.left, box.bottom - box.top)) / 2.0 / share,
   }
 }
 
-pub fn Camera.view_box(self) -> Text {
+pub fn Camera.bounds(self) -> Bounds {
   half = @reach.to_int_clamped()
-  "{@center.x - half} {@center.y - half} {2 * half} {2 * half}"
+  Bounds.around([@center.plus(Point(-half, -half)), @center.plus(Point(half, half))])
+}
+
+pub fn Camera.view_box(self) -> Text {
+  box = @bounds()
+  "{box.left} {box.top} {box.right - box.left} {box.bottom - box.top}"
 }
 
 // The point that's these shares of the way across and down the view.
@@ -42,3 +58,9 @@ pub fn Camera.glided_toward(self, goal: Camera, milliseconds: Int) -> Camera {
 
 expect Camera { center: Point(100, 0), reach: 50.0 }.point_at(1.0, 0.25) == Point(150, -25)
 expect Camera { center: Point(100, 0), reach: 50.0 }.percents_of(Point(150, -25)) == (100.0, 25.0)
+
+test "a view is widened only for what's beyond its edge" {
+  expect whole_flower.widened_for(whole_flower.bounds()) == whole_flower
+  expect whole_flower.widened_for(Bounds.around([Point(-1_120_002, 0)])).view_box()
+    == "-1370002 -1245001 2490002 2490002"
+}

@@ -34,6 +34,20 @@ pub fn Bounds.is_near(self, other: Bounds, gap: Int) -> Bool {
     and other.top <= @bottom + gap
 }
 
+pub fn Bounds.holds(self, other: Bounds) -> Bool {
+  @left <= other.left and other.right <= @right and @top <= other.top and other.bottom <= @bottom
+}
+
+// Grows just enough to hold the other, with this much room around it.
+pub fn Bounds.joined(self, other: Bounds, room: Int = 0) -> Bounds {
+  Bounds {
+    left: min(@left, other.left - room),
+    top: min(@top, other.top - room),
+    right: max(@right, other.right + room),
+    bottom: max(@bottom, other.bottom + room),
+  }
+}
+
 pub fn Bounds.outline(self) -> Polygon {
   Polygon {
     corners: [

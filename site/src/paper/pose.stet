@@ -1,6 +1,7 @@
 // Where the layers lie when a flower is partly open.
-import ./layer { Hinge, Layer }
+import ./layer { Hinge, Layer, unfolded }
 import ./paper { Paper }
+import ./polygon { Bounds }
 
 // The paper's layer at `index`, with just those of its hinges that are closed.
 pub data Posed { key index: Size, hinges: List<Hinge> }
@@ -26,6 +27,14 @@ pub fn pose_of(sheet: Paper, closed: Size) -> List<Posed> {
     index,
     hinges: sheet.layers[index].hinges.filter(hinge => hinge.fold < closed),
   })
+}
+
+// The box around these layers as they lie.
+pub fn bounds_of(sheet: Paper, stack: [Posed]) -> Bounds {
+  Bounds.around(stack.flat_map(posed => {
+    piece = sheet.layers[posed.index]
+    piece.outline.corners.map(corner => unfolded(corner, piece.hinges[posed.hinges.size..]))
+  }))
 }
 
 // Opening a fold turns its flap upside down. Nothing else lay on that flap when it was lifted, so

@@ -1,4 +1,5 @@
 // Folded flowers for other tests to use.
+import random
 import ./crease { Crease }
 import ./flap { Fold }
 import ./layer { Layer }
@@ -27,6 +28,26 @@ pub fn crumpled(kind: Species, steps: [Step]) -> Paper {
   for step in steps[..min(steps.size, 10)] {
     fold = fold_for(step, sheet) else continue
     sheet = sheet.folded(fold) catch _ { continue }
+  }
+
+  sheet
+}
+
+// Paper with this many folds, made at random. It's for page tests, which are too slow to run on
+// hundreds of generated inputs. The first fold goes through the heart, since those reach farthest.
+pub fn folded_at_random(kind: Species, folds: Int, seed: Int) -> Paper {
+  var sheet = Paper(kind), dice = random.new(u32(seed * 100 + kind.petals))
+  while sheet.folds.size < folds {
+    (pick, turn, margin) = (u8(dice.below(256)), u16(dice.below(360)), u8(dice.below(256)))
+    step: Step = if sheet.folds.is_empty() {
+      :bend(0, turn, margin)
+    } else if dice.below(3) == 0 {
+      :tuck(pick)
+    } else {
+      :bend(pick, turn, margin)
+    }
+
+    sheet = sheet.folded(fold_for(step, sheet) else continue) catch _ { continue }
   }
 
   sheet

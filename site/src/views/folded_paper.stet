@@ -4,9 +4,10 @@
 import ../drawing/camera { Camera }
 import ../drawing/shapes { folding_matrix, outline_path, shadow_matrix }
 import ../paper/bloom { Bloom, full_swing }
+import ../paper/crease { Crease }
 import ../paper/paper { Paper }
 import ../paper/point { middle }
-import ../paper/pose { Posed, pose_of }
+import ../paper/pose { Posed, bounds_of, pose_of }
 
 pub view FoldedPaper(sheet: Paper, state: Bloom, lens: Camera) {
   live closed = state.closed
@@ -29,7 +30,6 @@ view Flap(sheet: Paper, fold: Size, swing: Int, lens: Camera) {
   hinge = sheet.folds.get(fold)?.crease else return
   degrees = 90.0 - 90.0 * (180.0 * F64(swing) / F64(full_swing)).to_radians().cos()
   height = degrees.to_radians().sin()
-  (left, top) = lens.percents_of(hinge.nearest_to(middle))
 
   <svg
     class="flap-shadow"
@@ -39,19 +39,35 @@ view Flap(sheet: Paper, fold: Size, swing: Int, lens: Camera) {
   >
     <g transform={shadow_matrix(hinge, degrees)}><Silhouette sheet={sheet} stack={@lifting}/></g>
   </svg>
-  for is_landing in [false, true] {
-    turn = if is_landing { degrees - 180.0 } else { degrees }
-    <svg
-      class="flap"
-      viewBox={lens.view_box()}
-      style.transform-origin="{left}% {top}%"
-      style.transform="rotate3d({hinge.normal.y}, {-hinge.normal.x}, 0, {turn}deg)"
-      style.filter="brightness({1.0 - 0.1 * height}) saturate({1.0 + 0.6 * height})"
-      aria-hidden="true"
-    >
-      <Layers sheet={sheet} stack={if is_landing { @landing } else { @lifting }}/>
-    </svg>
-  }
+  <Face sheet={sheet} stack={@lifting} hinge={hinge} turn={degrees} lens={lens}/>
+  <Face sheet={sheet} stack={@landing} hinge={hinge} turn={degrees - 180.0} lens={lens}/>
+}
+
+// One side of a flap, turned this many degrees. Its drawing is clipped, so where the paper reaches
+// beyond the stage, the drawing does too.
+view Face(sheet: Paper, stack: [Posed], hinge: Crease, turn: F64, lens: Camera) {
+  live extent = bounds_of(sheet, stack)
+
+  frame = lens.widened_for(@extent)
+  (left, top) = lens.percents_of(frame.point_at(0.0, 0.0))
+  size = 100.0 * frame.reach / lens.reach
+  (across, down) = frame.percents_of(hinge.nearest_to(middle))
+  height = turn.to_radians().sin().abs()
+
+  <svg
+    class="flap"
+    viewBox={frame.view_box()}
+    style.left="{left}%"
+    style.top="{top}%"
+    style.width="{size}%"
+    style.height="{size}%"
+    style.transform-origin="{across}% {down}%"
+    style.transform="rotate3d({hinge.normal.y}, {-hinge.normal.x}, 0, {turn}deg)"
+    style.filter="brightness({1.0 - 0.1 * height}) saturate({1.0 + 0.6 * height})"
+    aria-hidden="true"
+  >
+    <Layers sheet={sheet} stack={stack}/>
+  </svg>
 }
 
 fn flap_of(sheet: Paper, fold: Size, closed: Size) -> List<Posed> {

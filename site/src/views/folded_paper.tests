@@ -1,7 +1,7 @@
 import test_tabs { BrowserTab, css, wait }
 import ../drawn { holds_its_paper }
 import ../gestures { open_saved, open_studio, pull_middle_to }
-import ../paper/samples { Step, crumpled }
+import ../paper/samples { crumpled, folded_at_random }
 import ../paper/species { Species }
 
 with test_tabs
@@ -36,12 +36,10 @@ fn watch_swings(tab: BrowserTab, folds: Int, look: fn()) {
   }
 }
 
-test "every flap is wholly inside the drawings that swing it" (kind: Species, steps: [Step; 3]) {
-  set_time_limit(5m)
-  sheet = crumpled(kind, steps)
-  if sheet.folds.is_empty() { return }
-  tab = open_saved(sheet)
-  watch_swings(tab, sheet.folds.size, () => {
+test "every flap is wholly inside the drawings that swing it" {
+  set_time_limit(120s)
+  tab = open_saved(folded_at_random(each(Species.all), 3, each(0..4)))
+  watch_swings(tab, 3, () => {
     expect holds_its_paper(tab, ".flap-shadow + .flap") and holds_its_paper(tab, ".flap + .flap")
   })
 }
@@ -52,7 +50,7 @@ test "Chromium keeps painting while any flower's widest folds open and close" {
 
   // The first crease is 329 from the middle, and the second swings part of that flap again.
   turn = u16(kind.petals)
-  sheet = crumpled(kind, [:bend(0, turn, 8), :bend(0, turn + 3, 2)])
+  sheet = crumpled(kind, [:bend(0, turn, 8), :bend(0, turn + 5, 0)])
   tab = open_saved(sheet)
   tab.resize(390, 800)
   watch_swings(tab, 2, () => tab.screenshot("swinging"))

@@ -1,6 +1,7 @@
 import test_tabs { BrowserTab, css, wait }
-import ../drawn { numbers_in }
-import ../gestures { blot, face_down, open_studio, open_two_fold_bud, tap }
+import ../drawn { holds_its_paper, numbers_in, paper_in, view_of }
+import ../gestures { blot, face_down, open_studio, open_two_fold_bud, press, move_to, tap }
+import ../paper/point { Point }
 
 with test_tabs
 
@@ -85,4 +86,37 @@ test "a flat flower has nothing to open" {
   tab.click("Float")
   expect tab.count(css(".pond")) == 1
   expect tab.is_visible("There are no folds to open. Go back and fold some petals first.")
+}
+
+// Whether a corner of the paper is drawn here, to within the pixel that a drag is rounded to.
+fn has_corner_at(tab: BrowserTab, x: Int, y: Int) -> Bool {
+  paper_in(tab, ".resting").any(corner => corner.distance_to(Point(x * 1000, y * 1000)) < 6000.0)
+}
+
+test "paper that's folded out past the petals' tips comes back into view" {
+  set_time_limit(120s)
+  (width, (x, y), (tip_x, tip_y)) =
+    each((1280, (0, 700), (0, 1700)), (390, (0, 700), (0, 1700)), (1280, (500, 0), (1366, 500)))
+  tab = open_studio()
+  tab.resize(width, 800)
+  first_view = view_of(tab, "#surface")
+  press(tab, 0, 0)
+  move_to(tab, x, y)
+  wait(1s)
+  expect view_of(tab, "#surface") == first_view
+  tab.pointer_up()
+  wait(2s)
+  expect has_corner_at(tab, tip_x, tip_y) and holds_its_paper(tab, ".resting")
+
+  // The tip can be taken hold of.
+  press(tab, tip_x * 97 / 100, tip_y * 97 / 100)
+  move_to(tab, tip_x * 80 / 100, tip_y * 80 / 100)
+  expect tab.count(css(".flap")) == 2
+  tab.press("escape")
+  tab.pointer_up()
+
+  tab.click("Undo")
+  wait(2s)
+  expect view_of(tab, "#surface") == first_view
+  expect face_down(tab).is_empty() and tab.count(css(".suggestion")) == 6
 }

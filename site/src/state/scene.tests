@@ -1,7 +1,12 @@
 import test_tabs { BrowserTab, css, wait }
 import ../drawn { holds_its_paper, numbers_in, paper_in, view_of }
-import ../gestures { blot, face_down, open_studio, open_two_fold_bud, press, move_to, tap }
+import ../gestures {
+  blot, face_down, move_to, open_saved, open_studio, open_two_fold_bud, press, tap,
+}
 import ../paper/point { Point }
+import ../paper/polygon { Bounds }
+import ../paper/samples { folded_at_random }
+import ../paper/species { Species }
 
 with test_tabs
 
@@ -119,4 +124,27 @@ test "paper that's folded out past the petals' tips comes back into view" {
   wait(2s)
   expect view_of(tab, "#surface") == first_view
   expect face_down(tab).is_empty() and tab.count(css(".suggestion")) == 6
+}
+
+const first_screen = Bounds.around([Point(-1_120_000, -1_120_000), Point(1_120_000, 1_120_000)])
+
+test "a flower at rest is all on the stage, in every step and with any number of folds open" {
+  set_time_limit(120s)
+  tab = open_saved(folded_at_random(each(Species.all), 3, each(0..4)))
+  for name in ["Fold", "Ink", "Fold", "Float"] {
+    tab.click(name)
+    wait(8s)
+    expect holds_its_paper(tab, ".resting") and view_of(tab, "#surface") == view_of(tab, ".resting")
+  }
+
+  for open in [1, 2, 0, 3] {
+    tab.type("Folds to open", "{open}")
+    wait(8s)
+    expect tab.is_visible("{open} of 3 folds open") and holds_its_paper(tab, ".resting")
+
+    // The camera backs away only if it has to.
+    if open > 0 and first_screen.holds(Bounds.around(paper_in(tab, ".resting"))) {
+      expect view_of(tab, "#surface") == first_screen
+    }
+  }
 }

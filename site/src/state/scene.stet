@@ -1,6 +1,7 @@
 // What the stage shows. The flower and the camera each have a goal, and move toward it every frame.
 import ../drawing/camera { Camera, whole_flower }
 import ../paper/bloom { Bloom, full_swing }
+import ../paper/pose { bounds_of, pose_of }
 import ./folding
 import ./work
 
@@ -15,7 +16,6 @@ pub table Step | label: Str | pace: Int {
 const opening_pace = 1250
 
 pub var step: Step = if work.current.has_ink() { :ink } else { :fold }
-pub var lens = whole_flower
 var progress = Bloom { closed: work.current.paper.folds.size }
 
 // How many folds are to stay closed on the pond.
@@ -33,15 +33,34 @@ pub live shown = if @progress.closed >= @fold_count {
 
 live is_a_bud = work.current.paper.open_petals().is_empty()
 
+// The box around the paper, for each number of folds that can be closed.
+live extents = List.filled_by(
+  @fold_count + 1,
+  closed => bounds_of(work.current.paper, pose_of(work.current.paper, closed)),
+)
+
+pub var lens = whole_flower.widened_for(@extents[@fold_count])
+
 live lens_goal = if @step == :ink {
   Camera.close_on(work.current.paper, 0.88)
 } else if @is_a_bud and @goal == @fold_count {
   Camera.close_on(work.current.paper, 0.62)
 } else {
-  whole_flower
+  wide_view()
 }
 
 live is_moving = not @progress.rests_at(@goal) or @lens != @lens_goal
+
+// Shows the flat flower, and wherever else the paper lies from now until it reaches its goal.
+fn wide_view() -> Camera {
+  begun = @shown.closed + (if @shown.swing > 0 { 1 } else { 0 })
+  var ground = @extents[@goal]
+  for closed in min(@shown.closed, @goal)..=max(begun, @goal) {
+    ground = ground.joined(@extents[closed])
+  }
+
+  whole_flower.widened_for(ground)
+}
 
 // A flower goes on the pond closed, so that every fold is seen to open.
 pub fn go_to(next: Step) {
@@ -79,12 +98,15 @@ task animate {
 }
 
 // The camera backs away before the paper moves, and only comes close once that's still. It waits
-// during a drag, or the paper would slide under the pointer.
+// during a drag, or the paper would slide under the pointer. A flap in the air waits for nothing.
 fn advance(milliseconds: Size) {
   @progress = @shown
-  if @progress.rests_at(@goal) or @lens.reach < @lens_goal.reach {
-    if folding.drag is none { @lens = @lens.glided_toward(@lens_goal, milliseconds) }
-  } else {
+  is_too_close = @lens.reach < @lens_goal.reach
+  if (is_too_close or @progress.rests_at(@goal)) and folding.drag is none {
+    @lens = @lens.glided_toward(@lens_goal, milliseconds)
+  }
+
+  if not is_too_close or @progress.swing > 0 {
     pace = if @progress.closed < @goal { @step.pace } else { opening_pace }
     @progress.step_toward(@goal, milliseconds * full_swing / pace)
   }

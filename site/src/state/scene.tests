@@ -51,11 +51,10 @@ test "the slider holds the flower partly open" {
   expect tab.texts(css(".folds .open")) == ["Petal 2"]
 }
 
-// Where the stage draws the ink that's this deep in the middle of the bud, to the nearest ten
-// thousand steps.
-fn drawn_at(tab: BrowserTab, depth: Int) -> (F64, F64)? {
-  path = try tab.attribute(css("[clip-path='url(#zone-{depth}-{depth})'] .copy"), "d")
-  matrix = try tab.attribute(css(".layer:has([href='#ink-{depth}'])"), "transform")
+// Where the stage draws a layer's ink that's this deep, to the nearest ten thousand steps.
+fn drawn_at(tab: BrowserTab, layer: Int, depth: Int) -> (F64, F64)? {
+  path = try tab.attribute(css("[clip-path='url(#zone-{layer}-{depth})'] .copy"), "d")
+  matrix = try tab.attribute(css(".layer:has([href='#ink-{layer}'])"), "transform")
   [x, y] = numbers_in(path[1..].cut('m').0) else return none
   [a, b, c, d, e, f] = numbers_in(matrix[7..].cut(')').0) else return none
   (((a * x + c * y + e) / 1e4).round() * 10.0, ((b * x + d * y + f) / 1e4).round() * 10.0)
@@ -67,11 +66,11 @@ test "the copies part as the flower opens, and meet when it's folded again" {
   blot(tab, 30, 100, 200ms)
   tab.click("Float it open")
   wait(5s)
-  expect [0, 1, 2].filter_map(depth => drawn_at(tab, depth))
+  expect [0, 1, 2].filter_map(depth => drawn_at(tab, depth, depth))
     == [(30.0, 630.0), (30.0, -830.0), (30.0, 100.0)]
   tab.click("Fold it again")
   wait(3s)
-  expect [0, 1, 2].all(depth => drawn_at(tab, depth) == (30.0, 100.0))
+  expect [0, 1, 2].all(depth => drawn_at(tab, depth, depth) == (30.0, 100.0))
 }
 
 test "Undo on the pond takes away the fold that's opening" {
@@ -147,4 +146,55 @@ test "a flower at rest is all on the stage, in every step and with any number of
       expect view_of(tab, "#surface") == first_screen
     }
   }
+}
+
+fn fold_middle_down() -> BrowserTab {
+  tab = open_studio()
+  tab.resize(1280, 800)
+  press(tab, 0, 0)
+  move_to(tab, 0, 700)
+  tab.pointer_up()
+  tab
+}
+
+test "a flap that's let go falls, even while the camera is held back" {
+  tab = fold_middle_down()
+  press(tab, 0, -500)
+  wait(1s)
+  expect tab.count(css(".flap")) == 0 and view_of(tab, "#surface") == first_screen
+}
+
+test "an outward fold takes ink, opens and closes in full view" {
+  set_time_limit(120s)
+  tab = fold_middle_down()
+  tab.click("Ink")
+  wait(2s)
+  press(tab, 0, 850)
+  wait(1s)
+  expect tab.is_visible("Through 2 of 2 layers")
+  expect tab.texts(css("li.soaked")) == ["Heart face down", "Petal 4 face up"]
+  tab.pointer_up()
+
+  tab.click("Float it open")
+  wait(500ms)
+  expect view_of(tab, "#surface").bottom > 1_700_000
+  wait(4s)
+  (heart, petal) = (5, 8)
+  expect tab.is_visible("1 of 1 fold open") and view_of(tab, "#surface") == first_screen
+  expect drawn_at(tab, heart, 0) == (0.0, -150.0) and drawn_at(tab, petal, 1) == (0.0, 850.0)
+
+  tab.click("Fold it again")
+  wait(3s)
+  expect drawn_at(tab, heart, 0) == (0.0, 850.0) and drawn_at(tab, petal, 1) == (0.0, 850.0)
+  expect holds_its_paper(tab, ".resting")
+}
+
+test "an outward fold is in view as soon as it's reloaded, and floats open" {
+  set_time_limit(120s)
+  tab = fold_middle_down()
+  tab.reload()
+  expect has_corner_at(tab, 0, 1700) and holds_its_paper(tab, ".resting")
+  tab.click("Float")
+  wait(3s)
+  expect tab.is_visible("1 of 1 fold open")
 }

@@ -1,5 +1,5 @@
 import test_tabs { css, wait }
-import ../gestures { face_down, move_to, open_studio, press, tap }
+import ../gestures { face_down, move_to, open_studio, press, pull_middle_to, tap }
 
 with test_tabs
 
@@ -44,6 +44,15 @@ test "a fold that would turn the whole flower over is refused" {
   tab = open_studio()
   press(tab, 0, 300)
   move_to(tab, 0, 900)
+  tab.pointer_up()
+  expect tab.is_visible("Some of the flower's heart has to stay on the table.")
+  expect tab.is_disabled("Undo")
+}
+
+test "the middle can't be pulled so far that the whole heart comes with it" {
+  set_time_limit(120s)
+  tab = open_studio()
+  pull_middle_to(tab, 0, 800)
   tab.pointer_up()
   expect tab.is_visible("Some of the flower's heart has to stay on the table.")
   expect tab.is_disabled("Undo")

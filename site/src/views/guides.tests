@@ -1,5 +1,9 @@
 import test_tabs { BrowserTab, css, wait }
-import ../gestures { move_to, open_studio, press }
+import ../drawn { attribute_of }
+import ../gestures { move_to, open_saved, open_studio, press }
+import ../paper/point { Point }
+import ../paper/samples { folded_at_random }
+import ../paper/species { Species }
 
 with test_tabs
 
@@ -18,4 +22,25 @@ test "petals whose bases are folded away have no hints" {
   tab.pointer_up()
   wait(1s)
   expect arrows(tab) == [0, 0, 0, 1, 0, 0] and tab.count(css(".suggestion line")) == 1
+}
+
+// The two ends of each dashed crease.
+fn dashed_creases(tab: BrowserTab) -> List<(Point, Point)> {
+  List.filled_by(tab.count(css(".suggestion line")), index => {
+    line = ".suggestion:nth-of-type({index + 1}) line"
+    ends = ["x1", "y1", "x2", "y2"].filter_map(name => attribute_of(tab, line, name).to_int())
+    (Point(ends[0], ends[1]), Point(ends[2], ends[3]))
+  })
+}
+
+test "every dashed crease is on paper, and there's an arrow only where there's a crease" {
+  sheet = folded_at_random(each(Species.all), each(1, 3), each(0..5))
+  tab = open_saved(sheet)
+  creases = dashed_creases(tab)
+  expect tab.count(css(".suggestion path")) == creases.size
+  for (from, to) in creases {
+    for tenth in 0..=10 {
+      expect sheet.meets_circle(from.toward(to, F64(tenth) / 10.0), 150)
+    }
+  }
 }

@@ -1,6 +1,7 @@
 import ./flap { Fold, lifted_by }
 import ./layer { Hinge, Layer }
 import ./point { Point, middle }
+import ./polygon { hair }
 import ./species { Species }
 
 // These keep the page quick. Real paper gives up sooner.
@@ -85,6 +86,14 @@ pub fn Paper.meets_circle(self, center: Point, radius: Int) -> Bool {
 pub fn Paper.tuck(self, petal: Int) -> Fold? {
   root = try @layers.find_where(layer => layer.part == :petal(petal) and layer.hinges.is_empty())
   Fold { crease: @species.base_crease(petal), held: [root] }
+}
+
+// The ends of as much of a petal's base as no fold has moved.
+pub fn Paper.unmoved_base(self, petal: Int) -> (Point, Point)? {
+  root = try @layers.first_where(layer => layer.part == :petal(petal) and layer.hinges.is_empty())
+  (left, right) = @species.base(petal)
+  ends = root.outline.corners.filter(corner => corner.distance_to_segment(left, right) <= hair)
+  (try ends.min_by(end => end.distance_to(left)), try ends.min_by(end => end.distance_to(right)))
 }
 
 // The petals that still stand well out from the heart, even if their tips are folded.

@@ -5,6 +5,9 @@ import ../paper/paper { Paper }
 import ../paper/point { Point, middle }
 import ../paper/species { Species, flower_radius }
 
+// A stub of a petal's base that's shorter than this would show as a lone dash, so it gets no hint.
+const shortest_hint = 30_000.0
+
 // The flat flower's outline and its petals' numbers, chalked on the table.
 pub view Template(kind: Species) {
   <g class="template">
@@ -20,12 +23,14 @@ pub view Template(kind: Species) {
 // A dashed crease and an arrow on each petal that's still to fold, as in an origami diagram.
 pub view Suggestions(sheet: Paper) {
   for petal in sheet.open_petals() {
-    (left, right) = sheet.species.base(petal)
+    (left, right) = sheet.unmoved_base(petal) else continue
+    if left.distance_to(right) < shortest_hint { continue }
+    center = left.toward(right, 0.5)
     <g class="suggestion">
       <line x1={left.x} y1={left.y} x2={right.x} y2={right.y}/>
       <path
-        transform="rotate({sheet.species.angle(petal)}) scale(1000)"
-        d="M0 -560Q60 -400 0 -240M-12 -285L0 -240L38 -266"
+        transform="translate({center.x} {center.y}) rotate({sheet.species.angle(petal)}) scale(1000)"
+        d="M0 -195Q60 -35 0 125M-12 80L0 125L38 99"
       />
     </g>
   }

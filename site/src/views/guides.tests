@@ -1,6 +1,7 @@
 import test_tabs { BrowserTab, css, wait }
 import ../drawn { attribute_of }
 import ../gestures { move_to, open_saved, open_studio, press }
+import ../paper/aim { fold_for_drag }
 import ../paper/point { Point }
 import ../paper/samples { folded_at_random }
 import ../paper/species { Species }
@@ -43,4 +44,15 @@ test "every dashed crease is on paper, and there's an arrow only where there's a
       expect sheet.meets_circle(from.toward(to, F64(tenth) / 10.0), 150)
     }
   }
+}
+
+test "a base that's partly folded away is dashed as far as the fold" {
+  flat = Paper(:lily)
+  fold = fold_for_drag(flat, Point(0, 0), Point(500_000, 0)) else panic("it starts on the paper")
+  expect fold.crease == Crease.through(Point(250_000, 0), -90.0)
+  tab = open_saved(flat.folded(fold))
+  ends = dashed_creases(tab).flat_map(((from, to)) => [from, to])
+  expect ends.map(end => (end.x / 1000, end.y / 1000))
+    == [(250, -296), (421, 0), (421, 0), (250, 296)]
+  expect arrows(tab) == [0, 1, 1, 0, 0, 0]
 }

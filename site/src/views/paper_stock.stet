@@ -18,7 +18,16 @@ pub view PaperStock(kind: Species) {
     <stop offset="0.3" stop-color={tint.back}/>
     <stop offset="1" stop-color={tint.blush}/>
   </radialGradient>
-  <pattern id="fibers" patternUnits="userSpaceOnUse" width={tile} height={tile}>
+
+  // A tile that's measured in steps is very slow to paint on a slanting layer in a distant view.
+  <pattern
+    id="fibers"
+    patternUnits="userSpaceOnUse"
+    viewBox="0 0 {tile} {tile}"
+    width={tile / 1000}
+    height={tile / 1000}
+    patternTransform="scale(1000)"
+  >
     <path d={fibers} fill="none" stroke={tint.edge} stroke-opacity="0.16" stroke-width="900"/>
   </pattern>
 }

@@ -3,7 +3,7 @@ import ./ink/soak { Dwell }
 import ./ink/stroke { Dab }
 import ./paper/layer { Part, unfolded }
 import ./paper/point { Point }
-import ./paper/samples { Step, crumpled, is_on_an_edge, lily_with }
+import ./paper/samples { Sample, is_on_an_edge, lily_with }
 
 fn blot(x: Int, y: Int, dwell: Dwell) -> Stroke {
   Stroke { color: :indigo, brush: :fine, dabs: [Dab { at: Point(x, y), dwell }] }
@@ -64,13 +64,9 @@ fn shows_ink(made: Flower, index: Int, spot: Point) -> Bool {
     )
 }
 
-test "however it's folded, no part of a blot is drawn under dry paper" (
-  kind: Species,
-  steps: List<Step>,
-  seed: u32,
-) {
+test "however it's folded, no part of a blot is drawn under dry paper" (sample: Sample, seed: u32) {
   set_time_limit(120s)
-  var made = Flower { paper: crumpled(kind, steps) }, dice = random.new(seed)
+  var made = Flower { paper: sample.paper() }, dice = random.new(seed)
   center = made.paper.layers[0].outline.center()
   dwell = dice.below(1500)
   made.draw(Stroke { color: :soot, brush: :broad, dabs: [Dab { at: center, dwell }] })

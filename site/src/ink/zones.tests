@@ -1,6 +1,5 @@
 import random
-import ../paper/samples { Step, crumpled, is_on_an_edge, lily_with }
-import ../paper/species { Species }
+import ../paper/samples { Sample, is_on_an_edge, largest, lily_with, spot_on }
 
 // Each layer that has a zone at this point, with that zone's depth.
 fn depths_at(all: [Zone], spot: Point) -> List<(Int, Int)> {
@@ -16,17 +15,22 @@ test "the heart is deeper where more petals cover it" {
   expect depths_at(all, Point(350_000, 0)) == [(2, 0)]
 }
 
-test "zones agree with counting the layers over a point" (
-  kind: Species,
-  steps: List<Step>,
-  seed: u32,
-) {
+test "zones agree with counting the layers over a point" (sample: Sample, seed: u32) {
   set_time_limit(120s)
-  layers = crumpled(kind, steps).layers
+  compare_with_a_count(sample.paper().layers, seed)
+}
+
+test "they agree on the largest flowers too" {
+  set_time_limit(120s)
+  compare_with_a_count(each(largest).paper().layers, 1)
+}
+
+fn compare_with_a_count(layers: [Layer], seed: Int) {
   all = zones_of(layers)
   var dice = random.new(seed)
-  for _ in 0..40 {
-    spot = Point.polar(dice.float() * 360.0, dice.float() * 600_000.0)
+  for turn in 0..300 {
+    anywhere = Point.polar(dice.float() * 360.0, dice.float() * 600_000.0)
+    spot = if turn < 40 { anywhere } else { spot_on(layers, edit dice) }
     if is_on_an_edge(layers, spot) { continue }
     var expected = List<(Int, Int)>()
     for index, it in layers {

@@ -1,6 +1,6 @@
 import ./crease { Crease }
 import ./layer { Part }
-import ./samples { Step, crumpled, lily_with }
+import ./samples { Sample, lily_with }
 
 fn stack_at(sheet: Paper, point: Point) -> List<(Part, Bool)> {
   sheet.layers.filter(it => it.outline.contains(point)).map(it => (it.part, it.is_face_up()))
@@ -77,14 +77,17 @@ test "there's a limit to the layers" {
   }) fails Refusal.too_thick
 }
 
-test "folding never loses paper" (kind: Species, steps: List<Step>) {
-  before = Paper(kind).layers.sum(it => it.outline.area())
-  after = crumpled(kind, steps).layers.sum(it => it.outline.area())
+test "folding never loses paper" (sample: Sample) {
+  set_time_limit(120s)
+  sheet = sample.paper()
+  before = Paper(sheet.species).layers.sum(it => it.outline.area())
+  after = sheet.layers.sum(it => it.outline.area())
   expect (after / before).is_near(1.0, 1e-4)
 }
 
-test "folding never tears paper" (kind: Species, steps: List<Step>) {
-  layers = crumpled(kind, steps).layers
+test "folding never tears paper" (sample: Sample) {
+  set_time_limit(120s)
+  layers = sample.paper().layers
   outlines = layers.map(it => it.flat_outline())
   for later, one in layers {
     for earlier, other in layers[..later] {

@@ -1,5 +1,6 @@
 // Folded flowers for other tests to use.
 import random
+import ./aim { fold_for_drag }
 import ./crease { Crease }
 import ./flap { Fold }
 import ./layer { Layer }
@@ -20,17 +21,82 @@ pub fn lily_with(petals: [Int]) -> Paper {
   lily
 }
 
-// A step that a test can generate. A `bend` takes a layer by its center, and folds it anyhow.
-pub type Step = tuck(petal: u8) | bend(layer: u8, angle: u16, margin: u8)
+// A step that a test can generate. A `bend` takes a layer by its center, and folds it anyhow. A
+// `pull` drags that center as a hand would, so its crease may snap onto an earlier one.
+pub type Step =
+  | tuck(petal: u8)
+  | bend(layer: u8, angle: u16, margin: u8)
+  | pull(layer: u8, angle: u16, length: u8)
 
-pub fn crumpled(kind: Species, steps: [Step]) -> Paper {
-  var sheet = Paper(kind)
-  for step in steps[..min(steps.size, 10)] {
+// Paper that a test can generate. Random steps seldom make a whole bud or reach a limit, so two of
+// the cases set out to.
+pub type Sample =
+  | from_flat(Species, List<Step>)
+  | from_bud(Species, seed: u8, List<Step>)
+  | at_the_limit(Species, seed: u16)
+
+pub fn Sample.paper(self) -> Paper {
+  match self {
+    :from_flat(kind, steps) => crumpled(kind, steps)
+    :from_bud(kind, seed, steps) => after_steps(whole_bud(kind, seed), steps)
+    :at_the_limit(kind, seed) => folded_to_the_limit(kind, seed)
+  }
+}
+
+// The largest flowers, which are written out so that every run tries them.
+pub const star_bud = Sample.from_bud(:star, 0, [])
+pub const most_folds = Sample.at_the_limit(:lily, 0)
+
+pub const most_layers = Sample.from_bud(:star, 0, [
+  :bend(1, 37, 103), :bend(3, 194, 187), :bend(11, 92, 119), :bend(19, 330, 108),
+])
+pub const largest = [star_bud, most_folds, most_layers]
+
+test "the samples reach a whole Star bud, and the limits on folds and layers" {
+  expect star_bud.paper().layers.count(it => it.outline.contains(Point(0, 0))) == 13
+  expect most_folds.paper().folds.size == 30 and most_layers.paper().layers.size == 72
+}
+
+pub fn crumpled(kind: Species, steps: [Step]) -> Paper { after_steps(Paper(kind), steps) }
+
+// A step that's refused is skipped.
+fn after_steps(start: Paper, steps: [Step]) -> Paper {
+  var sheet = start
+  for step in steps {
     fold = fold_for(step, sheet) else continue
     sheet = sheet.folded(fold) catch _ { continue }
   }
 
   sheet
+}
+
+fn whole_bud(kind: Species, seed: Int) -> Paper { tucked_in(Paper(kind), seed) }
+
+// Tucks in every petal, in a random order.
+fn tucked_in(sheet: Paper, seed: Int) -> Paper {
+  var tucks = List<Step>.filled_by(sheet.species.petals, petal => :tuck(u8(petal)))
+  var dice = random.new(seed)
+  dice.shuffle(edit tucks)
+  after_steps(sheet, tucks)
+}
+
+// A bud with thirty folds, or nearly. Folding a bud soon uses up its layers, so its corners are
+// turned down before they're tucked in.
+fn folded_to_the_limit(kind: Species, seed: Int) -> Paper {
+  var sheet = Paper(kind), dice = random.new(seed)
+  for _ in 0..300 {
+    if sheet.folds.size + kind.petals == 30 { break }
+    held = dice.below(sheet.layers.size)
+    outline = sheet.layers[held].outline
+    corner = outline.corners[dice.below(outline.corners.size)]
+    on_crease = corner.toward(outline.center(), 0.1 + 0.7 * dice.float())
+    crease = Crease.through(on_crease, outline.center().angle_to(corner))
+    next = sheet.folded(Fold { crease, held: [held] }) catch _ { continue }
+    is_small = next.layers.size <= sheet.layers.size + 3
+    if is_small and next.layers.count(it => it.part == :heart) == 1 { sheet = next }
+  }
+
+  tucked_in(sheet, seed)
 }
 
 // Paper with this many folds, made at random. It's for page tests, which are too slow to run on
@@ -63,10 +129,23 @@ fn fold_for(step: Step, sheet: Paper) -> Fold? {
       on_crease = grip.plus(Point.polar(angle, -F64(Int(margin) * 41 % 400 + 1) * 1000.0))
       Fold { crease: Crease.through(on_crease, angle), held: [held] }
     }
+    :pull(index, turn, length) => {
+      grip = sheet.layers[Int(index) % sheet.layers.size].outline.center()
+      way = Point.polar(F64(turn) * 37.0, F64(Int(length) * 41 % 800 + 60) * 1000.0)
+      fold_for_drag(sheet, grip, grip.plus(way))
+    }
   }
 }
 
 // Whether a point is so near an edge that rounding decides which side it falls on.
 pub fn is_on_an_edge(layers: [Layer], spot: Point) -> Bool {
-  layers.any(it => it.outline.sides().any(side => side.distance_to(spot).abs() <= 2.0 * hair))
+  layers.any(it => it.outline.touches(spot, 2.0 * hair))
+}
+
+// A random point of a random layer, so that small layers are tried as often as large ones.
+pub fn spot_on(layers: [Layer], edit dice: random.Rng) -> Point {
+  outline = layers[dice.below(layers.size)].outline
+  index = dice.below(outline.corners.size)
+  next = outline.corners[(index + 1) % outline.corners.size]
+  outline.center().toward(outline.corners[index].toward(next, dice.float()), dice.float().sqrt())
 }

@@ -1,6 +1,6 @@
-import ./ink/copies { InkCopy, copies_of, lies_beneath }
+import ./ink/copies { InkCopy, are_apart, copies_of, leaves_nothing_out, lies_beneath }
 import ./ink/stroke { Stroke }
-import ./ink/zones { Zone, zones_of }
+import ./ink/zones { Zone, are_distinct, zones_of }
 import ./paper/flap { Fold }
 import ./paper/paper { Paper, Refusal }
 import ./paper/species { Species }
@@ -22,6 +22,12 @@ pub type Flower {
     every print in stain.copies { lies_beneath(print, stain.stroke, @paper.layers) }
   }
 
+  // The zones are those of the paper as it's folded now, and no stroke has missed one.
+  claim @stains.is_empty() or @zones.value == zones_of(@paper.layers)
+  claim are_distinct(@zones.value)
+  claim every stain in @stains { leaves_nothing_out(stain.copies, stain.stroke, @zones.value) }
+  claim every stain in @stains { are_apart(stain.copies) }
+
 pub fn Flower.new(kind: Species) -> Flower { Flower { paper: Paper(kind) } }
 
 pub fn Flower.has_ink(self) -> Bool { not @stains.is_empty() }
@@ -30,6 +36,7 @@ pub fn Flower.dabs_left(self) -> Int { max_dabs - @stains.sum(stain => stain.str
 
 // Ink sets the folds, since another would carry copies out from under their strokes.
 pub fn Flower.fold(edit self, fold: Fold) {
+  claim if not (old @stains).is_empty() { fails }
   claim if fails { identical(self, old self) } else { @paper.folds == old @paper.folds + [fold] }
 
   if @has_ink() { fail Refusal.inked }
@@ -38,7 +45,13 @@ pub fn Flower.fold(edit self, fold: Fold) {
 
 // A stroke that never touches the paper is ignored, and so is one that there's no ink left for.
 pub fn Flower.draw(edit self, line: Stroke) {
+  spec is_kept = line.dabs.size <= old @dabs_left() and any dab in line.dabs {
+    (old @paper).meets_circle(dab.at, line.brush.spread(dab.dwell))
+  }
+
   claim identical(@paper, old @paper)
+  claim @stains.map(stain => stain.stroke)
+    == old @stains.map(stain => stain.stroke) + (if is_kept { [line] } else { [] })
 
   if line.dabs.size > @dabs_left() { return }
   if not line.dabs.any(dab => @paper.meets_circle(dab.at, line.brush.spread(dab.dwell))) { return }
@@ -49,4 +62,8 @@ pub fn Flower.draw(edit self, line: Stroke) {
   }))
 }
 
-pub fn Flower.wash(edit self) { self = Flower { paper: @paper } }
+pub fn Flower.wash(edit self) {
+  claim @stains.is_empty() and identical(@paper, old @paper)
+
+  self = Flower { paper: @paper }
+}

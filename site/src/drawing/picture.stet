@@ -1,6 +1,7 @@
 // The open flower as an SVG file.
 import markup
 import ../flower { Flower }
+import ../ink/copies { find_copy }
 import ../ink/zones { Zone }
 import ../paper/species { flower_radius }
 import ./blots { bleed_path, ink_opacity, paint_path }
@@ -28,7 +29,7 @@ pub fn picture_of(made: Flower) -> Html {
 fn ink_in(zone: Zone, made: Flower) -> Html? {
   var paths = List<Html>()
   for stain in made.stains {
-    index = stain.copies.find_where(print => print.is_in(zone)) else continue
+    index = find_copy(stain.copies, zone) else continue
     (line, print) = (stain.stroke, stain.copies[index])
     paths.push("<path d='{bleed_path(line.brush, print.marks)}' fill='{line.color.bleed}'/>")
     paths.push("<path d='{paint_path(line.brush, print.marks)}' fill='{line.color.paint}'/>")

@@ -3,7 +3,7 @@ import ../paper/layer { Layer, carried, unfolded }
 import ../paper/point { Point }
 import ./soak { Dwell, time_to_reach, wetness }
 import ./stroke { Stroke, spacing }
-import ./zones { Zone }
+import ./zones { Zone, are_distinct }
 
 // What one dab of a stroke left on a layer. `at` is a point on the flat flower.
 pub data Mark { dab: Size, at: Point, wet_for: Dwell }
@@ -12,6 +12,11 @@ pub data Mark { dab: Size, at: Point, wet_for: Dwell }
 pub data InkCopy { layer: Size, depth: Size, marks: List<Mark> }
 
 pub fn InkCopy.is_in(self, zone: Zone) -> Bool { @layer == zone.layer and @depth == zone.depth }
+
+// The position of the copy to draw in a zone. The stage and the saved picture both ask this.
+pub fn find_copy(prints: [InkCopy], zone: Zone) -> Size? {
+  prints.find_where(print => print.is_in(zone))
+}
 
 // Whether folding carries each of a copy's marks exactly beneath the dab that made it, and that dab
 // lingered for long enough to get through the layers between.
@@ -23,8 +28,35 @@ pub spec fn lies_beneath(print: InkCopy, source: Stroke, layers: [Layer]) -> Boo
   }
 }
 
+// Whether every zone that a dab has soaked down to has a copy, with a mark for that dab.
+pub spec fn leaves_nothing_out(prints: [InkCopy], source: Stroke, all_zones: [Zone]) -> Bool {
+  every zone in all_zones {
+    every dab in 0..source.dabs.size {
+      if gets_to(zone, source, dab) {
+        any print in prints { print.is_in(zone) and print.has_mark_of(dab) }
+      }
+    }
+  }
+}
+
+// Whether no two copies are in the same zone, where only one of them would be drawn.
+pub spec fn are_apart(prints: [InkCopy]) -> Bool {
+  every later in 0..prints.size {
+    every earlier in 0..later {
+      prints[earlier].layer != prints[later].layer or prints[earlier].depth != prints[later].depth
+    }
+  }
+}
+
+pub spec fn InkCopy.has_mark_of(self, dab: Int) -> Bool {
+  any mark in @marks { mark.dab == dab }
+}
+
 pub fn copies_of(source: Stroke, layers: [Layer], all_zones: [Zone]) -> List<InkCopy> {
+  proved require are_distinct(all_zones)
   claim every print in result { lies_beneath(print, source, layers) }
+  claim leaves_nothing_out(result, source, all_zones)
+  claim are_apart(result)
 
   var prints = List<InkCopy>()
   for zone in all_zones {

@@ -8,21 +8,42 @@ import ../paper/polygon { Bounds, Polygon }
 import ./soak { stack_at }
 
 // `patches` are where the zone lies in the folded bud, and `boxes` are their bounds.
-pub data Zone { layer: Size, depth: Size, patches: List<Polygon> = [], boxes: List<Bounds> = [] }
+pub type Zone {
+  pub readonly layer: Size,
+  pub readonly depth: Size,
+  pub readonly patches: List<Polygon> = [],
+  boxes: List<Bounds> = [],
+}
+  claim @boxes == @patches.map(patch => patch.bounds())
 
 pub fn Zone.is_near(self, point: Point, gap: Int) -> Bool {
   spot = Bounds.around([point])
   @boxes.any(box => box.is_near(spot, gap))
 }
 
+// Whether no two zones have the same layer and depth, which is how their copies are found.
+pub spec fn are_distinct(all: [Zone]) -> Bool {
+  every later in 0..all.size {
+    every earlier in 0..later {
+      all[earlier].layer != all[later].layer or all[earlier].depth != all[later].depth
+    }
+  }
+}
+
 // The table is cut along the outline of each layer in turn, from the top down. No edge of an upper
 // layer then crosses a patch, so the depth at its center is its depth all over.
 pub fn zones_of(layers: [Layer]) -> List<Zone> {
+  claim are_distinct(result)
+
   var tiles: List<Polygon> = [Bounds.around(layers.flat_map(it => it.outline.corners)).outline()]
   var found = Map<(Size, Size), Zone>()
   for index, layer in layers {
+    invariant every name, zone in found { name == (zone.layer, zone.depth) }
+
     (inside, outside) = cut_along(layer.outline, tiles)
     for patch in inside {
+      invariant every name, zone in found { name == (zone.layer, zone.depth) }
+
       depth = stack_at(layers, patch.center()).find(index) else continue
       edit zone = found.get_or_insert((index, depth), Zone { layer: index, depth })
       zone.patches.push(patch)

@@ -1,7 +1,7 @@
 import ../drawing/blots { bleed_path, ink_opacity, paint_path, surface_marks }
 import ../drawing/shapes { outline_path }
 import ../flower { Stain }
-import ../ink/copies { Mark }
+import ../ink/copies { Mark, find_copy }
 import ../ink/stroke { Stroke }
 import ../ink/zones { Zone }
 import ../paper/paper { Paper }
@@ -30,7 +30,7 @@ view InkInZone(zone: Zone) {
   <clipPath id="zone-{zone.layer}-{zone.depth}"><path d={@outline}/></clipPath>
   <g clip-path="url(#zone-{zone.layer}-{zone.depth})" fill-opacity={ink_opacity(zone.depth)}>
     for position, stain in work.current.stains key position {
-      if stain.copies.find_where(print => print.is_in(zone)) is some(index) {
+      if find_copy(stain.copies, zone) is some(index) {
         <Blots stain={stain} index={index}/>
       }
     }

@@ -90,10 +90,10 @@ fn copy_in(zone: Zone, source: Stroke, layers: [Layer]) -> InkCopy {
 }
 
 // A dab that's outside a zone counts if its blot, or its join to the next, could reach in.
-fn reach_of(source: Stroke) -> Int { source.brush.widest_spread() + spacing }
+pub fn reach_of(source: Stroke) -> Int { source.brush.widest_spread() + spacing }
 
-spec fn gets_to(zone: Zone, source: Stroke, index: Int) -> Bool {
+pub spec fn gets_to(zone: Zone, source: Stroke, index: Int) -> Bool {
   source.dabs.get(index) is some(dab)
     and dab.dwell >= time_to_reach(zone.depth)
-    and zone.is_near(dab.at, reach_of(source))
+    and zone.has_box_near(dab.at, reach_of(source))
 }

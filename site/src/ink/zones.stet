@@ -16,9 +16,29 @@ pub type Zone {
 }
   claim @boxes == @patches.map(patch => patch.bounds())
 
+pub spec fn Zone.covers(self, point: Point) -> Bool {
+  any patch in @patches { patch.contains(point) }
+}
+
+pub spec fn Zone.has_box_near(self, point: Point, gap: Int) -> Bool {
+  any box in @boxes {
+    box.left - gap <= point.x <= box.right + gap and box.top - gap <= point.y <= box.bottom + gap
+  }
+}
+
 pub fn Zone.is_near(self, point: Point, gap: Int) -> Bool {
+  claim if @has_box_near(point, gap) { result }
+
   spot = Bounds.around([point])
   @boxes.any(box => box.is_near(spot, gap))
+}
+
+// The boxes are only a short cut, and never rule out a point that's really near.
+pub proof fn boxes_miss_nothing(zone: Zone, covered: Point, point: Point, gap: Int) {
+  require zone.covers(covered)
+  require (covered.x - point.x).abs() <= gap and (covered.y - point.y).abs() <= gap
+
+  claim zone.has_box_near(point, gap)
 }
 
 // Whether no two zones have the same layer and depth, which is how their copies are found.

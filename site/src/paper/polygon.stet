@@ -15,6 +15,8 @@ pub data Halves { near: Polygon?, far: Polygon? }
 pub data Bounds { left: Int, top: Int, right: Int, bottom: Int }
 
 pub fn Bounds.around(points: [Point]) -> Bounds {
+  claim every point in points { result.has(point) }
+
   first = points.first() else Point(0, 0)
   var box = Bounds { left: first.x, top: first.y, right: first.x, bottom: first.y }
   for point in points {
@@ -25,6 +27,10 @@ pub fn Bounds.around(points: [Point]) -> Bounds {
   }
 
   box
+}
+
+pub spec fn Bounds.has(self, point: Point) -> Bool {
+  @left <= point.x <= @right and @top <= point.y <= @bottom
 }
 
 pub fn Bounds.is_near(self, other: Bounds, gap: Int) -> Bool {
@@ -97,8 +103,21 @@ pub fn Polygon.center(self) -> Point {
 // A point is inside if a ray from it crosses the outline an odd number of times. One that's on the
 // side between two neighbors belongs to just one of them.
 pub fn Polygon.contains(self, point: Point) -> Bool {
+  claim if result { @bounds().has(point) }
+
+  spec box = @bounds()
   var is_inside = false
   for index, from in @corners {
+    // A ray from the left of the box crosses each side that passes its height, and a ray from
+    // anywhere else outside the box crosses none.
+    invariant if index > 0 and point.x < box.left {
+      is_inside == ((@corners[0].y > point.y) != (@corners[index % @corners.size].y > point.y))
+    }
+
+    invariant if index == 0 or point.x > box.right or point.y < box.top or point.y > box.bottom {
+      not is_inside
+    }
+
     to = @corner_after(index)
     if (from.y > point.y) == (to.y > point.y) { continue }
     turn = (to.x - from.x) * (point.y - from.y) - (point.x - from.x) * (to.y - from.y)

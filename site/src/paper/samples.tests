@@ -50,6 +50,7 @@ pub const most_folds = Sample.at_the_limit(:lily, 0)
 pub const most_layers = Sample.from_bud(:star, 0, [
   :bend(1, 37, 103), :bend(3, 194, 187), :bend(11, 92, 119), :bend(19, 330, 108),
 ])
+
 pub const largest = [star_bud, most_folds, most_layers]
 
 test "the samples reach a whole Star bud, and the limits on folds and layers" {

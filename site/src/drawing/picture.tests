@@ -1,5 +1,10 @@
 import ../ink/stroke { Dab, Stroke }
+import ../inked { InkGroup, Pierced, expect_soaked, read_shape, scribbles, spots_around }
+import ../paper/layer { unfolded }
+import ../paper/paper { Paper }
 import ../paper/point { Point }
+import ../paper/samples { Sample, largest }
+import ../recipe { Recipe }
 
 test "the picture has a blot on the petal that was on top, and a fainter one on the heart" {
   var lily = Flower(:lily)
@@ -14,4 +19,48 @@ test "the picture has a blot on the petal that was on top, and a fainter one on 
   expect file.contains(`"url(#zone-0-0)" fill-opacity="0.9000"><path d='M0 530000m`)
   expect file.contains(`"url(#zone-1-1)" fill-opacity="0.7500"><path d='M0 200000m`)
   expect file.contains("#0a7560") and not file.contains("zone-1-0")
+}
+
+fn between(text: Str, start: Str, end: Str) -> Str {
+  (text.cut_text(start).1 else panic("it isn't there")).cut_text(end).0
+}
+
+fn groups_in(file: Str) -> List<InkGroup> {
+  file.split_text("<clipPath ")[1..].map(part => {
+    expect between(part, `clip-path="url(#`, ")") == between(part, `id="`, `"`)
+    InkGroup {
+      clip: read_shape(between(part, `<path d="`, `"`)),
+      opacity: between(part, `fill-opacity="`, `"`).to_float() else panic("not a number"),
+      paths: between(part, "<g ", "</g>")
+        .split_text("<path ")[1..]
+        .map(path => (Text(between(path, "fill='", "'")), read_shape(between(path, "d='", "'")))),
+    }
+  })
+}
+
+// Folds the picture up again, and pushes pins through it.
+fn check_picture(sheet: Paper, seed: Int) {
+  strokes = scribbles(sheet.layers, seed)
+  made = Recipe { kind: sheet.species, folds: sheet.folds, strokes }.follow()
+    else panic("its folds were made once")
+  groups = groups_in(picture_of(made).text())
+  for spot in spots_around(strokes, sheet.layers, seed) {
+    core = sheet.layers
+      .filter(layer => layer.outline.contains(spot))
+      .map(layer => Pierced(unfolded(spot, layer.hinges), groups))
+    expect_soaked(core, strokes, spot)
+  }
+}
+
+test "a picture has each stroke on every layer that it soaked into, and on no other" (
+  sample: Sample,
+  seed: u32,
+) {
+  set_time_limit(120s)
+  check_picture(sample.paper(), seed)
+}
+
+test "so has a picture of the largest flowers" {
+  set_time_limit(120s)
+  check_picture(each(largest).paper(), 1)
 }

@@ -1,0 +1,134 @@
+// Checks the ink in an SVG against the strokes that made it. The saved picture and the stage are
+// both read into these types, and nothing here looks at a flower's zones or copies.
+import random
+import ./ink/stroke { Brush, Color, Stroke }
+import ./paper/layer { Layer }
+import ./paper/point { Point }
+import ./paper/polygon { Polygon }
+import ./paper/samples { is_on_an_edge, spot_on }
+
+// A point that's read back through thirty folds, or through a matrix, can be this many steps out.
+const slack = 100.0
+
+data Disc { center: Point, radius: F64 }
+
+// What a <path> fills.
+pub data Shape { discs: List<Disc> = [], polygons: List<Polygon> = [] }
+
+// A <g> of ink. Each of its paths has a color and a shape.
+pub data InkGroup { clip: Shape, opacity: F64, paths: List<(Text, Shape)> }
+
+pub fn read_shape(path: Str) -> Shape {
+  var shape = Shape {}
+  for part in path[1..].split('M') {
+    if part.cut('m') is (center, some(arcs)) {
+      radius = arcs[1..].cut(' ').0.to_int() else panic("not a radius")
+      expect arcs == "-{radius} 0a1 1 0 0 1 {2 * radius} 0a1 1 0 0 1 -{2 * radius} 0"
+      shape.discs.push(Disc { center: read_point(center), radius: F64(radius) })
+    } else {
+      corners = part.strip_suffix("Z") else panic("not a polygon")
+      shape.polygons.push(Polygon { corners: corners.split('L').list().map(it => read_point(it)) })
+    }
+  }
+
+  shape
+}
+
+fn read_point(text: Str) -> Point {
+  (x, some(y)) = text.cut(' ') else panic("not a point")
+  Point(x.to_int() else panic("not a number"), y.to_int() else panic("not a number"))
+}
+
+pub fn Shape.contains(self, point: Point) -> Bool {
+  @discs.any(disc => disc.center.distance_to(point) <= disc.radius)
+    or @polygons.any(polygon => polygon.contains(point))
+}
+
+fn Shape.nearly_contains(self, point: Point) -> Bool {
+  @discs.any(disc => disc.center.distance_to(point) <= disc.radius + slack)
+    or @polygons.any(polygon => polygon.contains(point) or polygon.touches(point, slack))
+}
+
+// A stroke of each brush and in its own color, which wanders over the paper and pauses here and
+// there. The first starts where the stack is thick, and rests until it's through every layer.
+pub fn scribbles(layers: [Layer], seed: Int) -> List<Stroke> {
+  var dice = random.new(seed), lines = List<Stroke>()
+  starts = List.filled_by(40, _ => spot_on(layers, edit dice))
+    .filter(spot => not is_on_an_edge(layers, spot))
+    .sorted_by(spot => -layers.count(layer => layer.outline.contains(spot)))
+  for index, brush in Brush.all {
+    start = if index == 0 { starts[0] } else { spot_on(layers, edit dice) }
+    var line = Stroke(Color.all[index], brush, start)
+    if index == 0 { line.linger(60_000) }
+    for _ in 0..4 {
+      line.extend_to(spot_on(layers, edit dice), line.dabs.size + 14)
+      line.linger(dice.below([100, 600, 4000][dice.below(3)]))
+    }
+
+    lines.push(line)
+  }
+
+  lines
+}
+
+// Points in and around these strokes, beginning with where each one starts.
+pub fn spots_around(lines: [Stroke], layers: [Layer], seed: Int) -> List<Point> {
+  var dice = random.new(seed), spots = lines.map(line => line.dabs[0].at)
+  for line in lines {
+    for _ in 0..30 {
+      aside = Point.polar(dice.float() * 360.0, dice.float() * 2.0 * F64(line.brush.radius))
+      spots.push(line.dabs[dice.below(line.dabs.size)].at.plus(aside))
+    }
+  }
+
+  spots.filter(spot => not is_on_an_edge(layers, spot))
+}
+
+// One layer's ink under a pin. `origin` is where the pin goes through it on the flat flower.
+pub data Pierced { origin: Point, groups: List<InkGroup> }
+
+pub fn Pierced.new(origin: Point, all: [InkGroup]) -> Pierced {
+  Pierced { origin, groups: all.filter(group => group.clip.contains(origin)) }
+}
+
+fn Pierced.shapes_in(self, color: Str) -> List<Shape> {
+  @groups.flat_map(group => group.paths.filter(path => path.0 == color).map(path => path.1))
+}
+
+// `core` has the layers under a spot of the bud, from the top down.
+pub fn expect_soaked(core: [Pierced], lines: [Stroke], spot: Point) {
+  var time_needed = 0
+  for depth, layer in core {
+    time_needed += 20 * depth
+
+    // Ink is drawn once, and fades with its depth.
+    expect layer.groups.size <= 1
+    expect layer.groups.all(group => group.opacity.is_near(4.5 / F64(5 + depth), 0.0002))
+
+    for line in lines {
+      expect_blots(layer, line, time_needed, spot)
+
+      // Whatever the rules for time and spread, there's no ink under dry paper.
+      if depth > 0 and layer.shapes_in(line.color.bleed).any(it => it.contains(layer.origin)) {
+        above = core[depth - 1]
+        expect above.shapes_in(line.color.bleed).any(it => it.nearly_contains(above.origin))
+      }
+    }
+  }
+}
+
+// A blot's paint goes 60% of the way to its spread, and its ragged bleed from 88% to all the way.
+// Where two blots are joined, the middle of the join is up to 4000 along from either.
+fn expect_blots(layer: Pierced, line: Stroke, time_needed: Int, spot: Point) {
+  blots = line.dabs
+    .filter(dab => dab.dwell >= time_needed)
+    .map(dab => (dab.at.distance_to(spot), F64(line.brush.spread(dab.dwell - time_needed))))
+  for (color, least, most) in [(line.color.paint, 0.6, 0.6), (line.color.bleed, 0.88, 1.0)] {
+    drawn = layer.shapes_in(color).count(shape => shape.contains(layer.origin))
+    if blots.any(((distance, spread)) => distance < least * spread - slack) {
+      expect drawn == 1
+    } else if blots.all(((distance, spread)) => distance > (most * spread).hypot(4000.0) + slack) {
+      expect drawn == 0
+    }
+  }
+}

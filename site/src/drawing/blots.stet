@@ -6,6 +6,10 @@ import ../paper/point { Point }
 import ../paper/polygon { Polygon }
 import ./shapes { outline_path }
 
+// Wetter blots have no band, and meet in a waist that's 86% of `spacing` or more from their line. A
+// wider band than this could show under them where they're dry.
+const widest_band = spacing * 85 / 100
+
 // Even the top layer's ink is a little sheer, so that colors mix where strokes cross.
 pub fn ink_opacity(depth: Size) -> Text { (0.9 * darkness(depth)).to_fixed(4) }
 
@@ -37,7 +41,7 @@ fn ribbon(marks: [Mark], radius_of: fn(Mark) -> Int) -> Text {
     next = marks.get(index + 1) else continue
     narrower = min(radius_of(mark), radius_of(next))
     if next.dab == mark.dab + 1 and narrower < spacing {
-      path.add(band(mark.at, next.at, narrower))
+      path.add(band(mark.at, next.at, min(narrower, widest_band)))
     }
   }
 

@@ -1,7 +1,8 @@
 // Reads back what the page draws, in the table's steps.
 import test_tabs { BrowserTab, css }
+import ./inked { read_shape }
 import ./paper/point { Point }
-import ./paper/polygon { Bounds }
+import ./paper/polygon { Bounds, Polygon }
 
 pub fn numbers_in(text: Str) -> List<F64> {
   text.split(' ').list().filter_map(word => word.to_float())
@@ -17,21 +18,41 @@ pub fn view_of(tab: BrowserTab, svg: Str) -> Bounds {
   Bounds.around([Point.nearest(left, top), Point.nearest(left + width, top + height)])
 }
 
+// A layer as it's drawn: its outline on the flat flower, the matrix that moves it, and the id of
+// the ink that it shows.
+pub data DrawnLayer { outline: Polygon, matrix: List<F64>, ink: Text }
+
+// The layers in an <svg>, from the top down.
+pub fn layers_in(tab: BrowserTab, svg: Str) -> List<DrawnLayer> {
+  List.filled_by(tab.count(css("{svg} .layer")), index => {
+    layer = "{svg} .layer:nth-of-type({index + 1})"
+    DrawnLayer {
+      outline: read_shape(attribute_of(tab, "{layer} .face", "d")).polygons[0],
+      matrix: numbers_in(attribute_of(tab, layer, "transform")[7..].cut(')').0),
+      ink: attribute_of(tab, "{layer} .face ~ use", "href"),
+    }
+  }).reversed()
+}
+
+// Where a point of the flat flower is drawn.
+pub fn DrawnLayer.moved(self, origin: Point) -> Point {
+  [a, b, c, d, e, f] = @matrix else panic("not a matrix")
+  (x, y) = (F64(origin.x), F64(origin.y))
+  Point.nearest(a * x + c * y + e, b * x + d * y + f)
+}
+
+// The point of the flat flower that's drawn here.
+pub fn DrawnLayer.origin_of(self, spot: Point) -> Point {
+  [a, b, c, d, e, f] = @matrix else panic("not a matrix")
+  (x, y, scale) = (F64(spot.x) - e, F64(spot.y) - f, a * d - b * c)
+  Point.nearest((d * x - c * y) / scale, (a * y - b * x) / scale)
+}
+
+pub fn DrawnLayer.corners(self) -> List<Point> { @outline.corners.map(corner => @moved(corner)) }
+
 // The corners of every layer in an <svg>, where their matrices put them.
 pub fn paper_in(tab: BrowserTab, svg: Str) -> List<Point> {
-  var corners = List<Point>()
-  for position in 1..=tab.count(css("{svg} .layer")) {
-    layer = "{svg} .layer:nth-of-type({position})"
-    matrix = attribute_of(tab, layer, "transform")
-    outline = attribute_of(tab, "{layer} .face", "d")
-    [a, b, c, d, e, f] = numbers_in(matrix[7..].cut(')').0) else panic("not a matrix")
-    for corner in outline[1..outline.size - 1].split('L') {
-      [x, y] = numbers_in(corner) else panic("not a corner")
-      corners.push(Point.nearest(a * x + c * y + e, b * x + d * y + f))
-    }
-  }
-
-  corners
+  layers_in(tab, svg).flat_map(layer => layer.corners())
 }
 
 // Whether an <svg> has paper, and all of that is inside it. A matrix is written to five places, so

@@ -1,6 +1,7 @@
 // What a person does on the stage, for the page's tests. Places are in thousands of steps.
 import json
 import test_tabs { BrowserTab, css, open_blank_tab, open_tab, wait }
+import ./ink/stroke { Stroke }
 import ./paper/paper { Paper }
 import ./recipe { Recipe }
 
@@ -11,10 +12,10 @@ pub fn open_studio() -> BrowserTab {
   tab
 }
 
-// Opens the page with this paper saved in the browser.
-pub fn open_saved(sheet: Paper) -> BrowserTab {
+// Opens the page with this paper, and any ink on it, saved in the browser.
+pub fn open_saved(sheet: Paper, strokes: [Stroke] = []) -> BrowserTab {
   tab = open_blank_tab()
-  tab.store(:local, "flower", json.encode(Recipe { kind: sheet.species, folds: sheet.folds }))
+  tab.store(:local, "flower", json.encode(Recipe { kind: sheet.species, folds: sheet.folds, strokes }))
   tab.set_frame_rate(4)
   tab.visit("/")
   tab

@@ -24,14 +24,16 @@ pub data DrawnLayer { outline: Polygon, matrix: List<F64>, ink: Text }
 
 // The layers in an <svg>, from the top down.
 pub fn layers_in(tab: BrowserTab, svg: Str) -> List<DrawnLayer> {
-  List.filled_by(tab.count(css("{svg} .layer")), index => {
-    layer = "{svg} .layer:nth-of-type({index + 1})"
-    DrawnLayer {
-      outline: read_shape(attribute_of(tab, "{layer} .face", "d")).polygons[0],
-      matrix: numbers_in(attribute_of(tab, layer, "transform")[7..].cut(')').0),
-      ink: attribute_of(tab, "{layer} .face ~ use", "href"),
-    }
-  }).reversed()
+  List
+    .filled_by(tab.count(css("{svg} .layer")), index => {
+      layer = "{svg} .layer:nth-of-type({index + 1})"
+      DrawnLayer {
+        outline: read_shape(attribute_of(tab, "{layer} .face", "d")).polygons[0],
+        matrix: numbers_in(attribute_of(tab, layer, "transform")[7..].cut(')').0),
+        ink: attribute_of(tab, "{layer} .face ~ use", "href"),
+      }
+    })
+    .reversed()
 }
 
 // Where a point of the flat flower is drawn.

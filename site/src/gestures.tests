@@ -15,7 +15,12 @@ pub fn open_studio() -> BrowserTab {
 // Opens the page with this paper, and any ink on it, saved in the browser.
 pub fn open_saved(sheet: Paper, strokes: [Stroke] = []) -> BrowserTab {
   tab = open_blank_tab()
-  tab.store(:local, "flower", json.encode(Recipe { kind: sheet.species, folds: sheet.folds, strokes }))
+  tab.store(:local, "flower", json.encode(Recipe {
+    kind: sheet.species,
+    folds: sheet.folds,
+    strokes,
+  }))
+
   tab.set_frame_rate(4)
   tab.visit("/")
   tab

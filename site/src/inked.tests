@@ -53,7 +53,8 @@ fn Shape.nearly_contains(self, point: Point) -> Bool {
 // there. The first starts where the stack is thick, and rests until it's through every layer.
 pub fn scribbles(layers: [Layer], seed: Int) -> List<Stroke> {
   var dice = random.new(seed), lines = List<Stroke>()
-  starts = List.filled_by(40, _ => spot_on(layers, edit dice))
+  starts = List
+    .filled_by(40, _ => spot_on(layers, edit dice))
     .filter(spot => not is_on_an_edge(layers, spot))
     .sorted_by(spot => -layers.count(layer => layer.outline.contains(spot)))
   for index, brush in Brush.all {

@@ -1,8 +1,11 @@
+import json
 import test_tabs { BrowserTab, css, wait }
-import ../drawn { holds_its_paper }
-import ../gestures { open_saved, open_studio, pull_middle_to }
-import ../paper/samples { crumpled, folded_at_random }
+import ../drawn { holds_its_paper, view_of }
+import ../gestures { open_saved, move_to, open_studio, press, pull_middle_to }
+import ../paper/samples { crumpled, folded_at_random, most_folds }
 import ../paper/species { Species }
+import ../recipe { Recipe }
+import ../swung { Swing }
 
 with test_tabs
 
@@ -54,4 +57,106 @@ test "Chromium keeps painting while any flower's widest folds open and close" {
   tab = open_saved(sheet)
   tab.resize(390, 800)
   watch_swings(tab, 2, () => tab.screenshot("swinging"))
+}
+
+// Sets the slider, and checks each frame until the flower stops. The folds that swung are returned.
+fn swings_until_open(tab: BrowserTab, sheet: Paper, open: Int) -> List<Int> {
+  tab.type("Folds to open", "{open}")
+  goal = sheet.folds.size - open
+  var swung = List<Int>(), last_degrees = 0.0
+  for _ in 0..10 * sheet.folds.size {
+    fold = tab.count(css(".folds .closed"))
+    if tab.count(css(".flap")) > 0 {
+      swing = Swing.on_stage(tab)
+      swing.check(sheet, fold)
+      if swung.last() == fold { expect (swing.degrees() > last_degrees) == (fold < goal) }
+      if swung.last() != fold { swung.push(fold) }
+      last_degrees = swing.degrees()
+    } else if fold == goal {
+      break
+    }
+
+    wait(500ms)
+  }
+
+  swung
+}
+
+test "each flap turns about its own crease, the last one first, and comes down where it will lie" {
+  set_time_limit(120s)
+  sheet = folded_at_random(each(Species.all), 4, each(0..2))
+  tab = open_saved(sheet)
+  tab.click("Float")
+  expect swings_until_open(tab, sheet, 3) == [3, 2, 1]
+  expect swings_until_open(tab, sheet, 1) == [1, 2]
+  expect swings_until_open(tab, sheet, 4) == [2, 1, 0]
+  expect swings_until_open(tab, sheet, 0) == [0, 1, 2, 3]
+}
+
+test "thirty folds open in reverse, and close again in order" {
+  set_time_limit(10m)
+  sheet = most_folds.paper()
+  tab = open_saved(sheet)
+  tab.click("Float")
+  in_order = List<Int>.filled_by(30, fold => fold)
+  expect swings_until_open(tab, sheet, 30) == in_order.reversed()
+  expect swings_until_open(tab, sheet, 0) == in_order
+}
+
+// The view holds still during a drag, so these flaps need larger drawings than the stage's.
+test "a flap that's pulled off the stage turns about its crease, while it's held and as it falls" {
+  set_time_limit(120s)
+  (kind, keys) = each(
+    (Species.lily, ["down", "down"]),
+    (Species.lotus, ["left", "left"]),
+    (Species.star, ["right", "up"]),
+    (Species.blossom, ["left", "down"]),
+  )
+  tab = open_saved(Paper(kind))
+  tab.focus(css("#surface"))
+  tab.key_down("space")
+  for _ in 0..6 {
+    for key in keys { tab.press(key) }
+  }
+
+  var swings: List<Swing> = [Swing.on_stage(tab)]
+  expect swings[0].is_wider_than(view_of(tab, "#surface"))
+  tab.set_frame_rate(50)
+  tab.key_up("space")
+  for _ in 0..50 {
+    wait(20ms)
+    if tab.count(css(".flap")) > 0 { swings.push(Swing.on_stage(tab)) }
+  }
+
+  saved = json.decode<Recipe>(tab.stored(:local, "flower") else "").follow() else panic("not saved")
+  for swing in swings { swing.check(saved.paper, 0) }
+  expect swings[swings.size - 1].degrees() > 179.0
+}
+
+// This is the one check of where the browser itself puts a flap, style sheets and all.
+test "Chromium lays a wide flap down just where it then rests" {
+  set_time_limit(120s)
+  tab = open_studio()
+  tab.resize(each(1280, 390), 800)
+  press(tab, 0, 0)
+  move_to(tab, 300, 500)
+  tab.pointer_up()
+
+  // Taking hold of the paper again keeps the camera still.
+  press(tab, 0, -500)
+  tab.set_frame_rate(200)
+  var falling = tab.bounding_boxes(css(".flap + .flap .face"))
+  for _ in 0..200 {
+    wait(5ms)
+    if tab.count(css(".flap")) == 0 { break }
+    falling = tab.bounding_boxes(css(".flap + .flap .face"))
+  }
+
+  landed = tab.bounding_boxes(css(".resting .face-down .face"))
+  expect landed.size == falling.size
+  for index, box in landed {
+    last = falling[index]
+    gaps = [box.x - last.x, box.y - last.y, box.width - last.width, box.height - last.height]
+    expect gaps.all(pixels => pixels.abs() < 1.0)
+  }
 }

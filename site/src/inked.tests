@@ -72,6 +72,19 @@ pub fn scribbles(layers: [Layer], seed: Int) -> List<Stroke> {
   lines
 }
 
+// Eighty strokes of a hundred dabs, which is all that a flower holds.
+pub fn all_the_ink(layers: [Layer]) -> List<Stroke> {
+  var dice = random.new(1), lines = List<Stroke>()
+  for index in 0..80 {
+    var line = Stroke(Color.all[index % 6], Brush.all[index % 3], spot_on(layers, edit dice))
+    while line.dabs.size < 100 { line.extend_to(spot_on(layers, edit dice), 100) }
+    for edit dab in line.dabs { dab.dwell = 2000 }
+    lines.push(line)
+  }
+
+  lines
+}
+
 // Points in and around these strokes, beginning with where each one starts.
 pub fn spots_around(lines: [Stroke], layers: [Layer], seed: Int) -> List<Point> {
   var dice = random.new(seed), spots = lines.map(line => line.dabs[0].at)

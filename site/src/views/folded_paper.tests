@@ -2,7 +2,8 @@ import json
 import test_tabs { BrowserTab, css, wait }
 import ../drawn { holds_its_paper, view_of }
 import ../gestures { open_saved, move_to, open_studio, press, pull_middle_to }
-import ../paper/samples { crumpled, folded_at_random, most_folds }
+import ../inked { all_the_ink, scribbles }
+import ../paper/samples { crumpled, folded_at_random, largest, most_folds }
 import ../paper/species { Species }
 import ../recipe { Recipe }
 import ../swung { Swing }
@@ -47,16 +48,58 @@ test "every flap is wholly inside the drawings that swing it" {
   })
 }
 
+// The first crease is 329 from the middle, and the second swings part of that flap again.
+fn with_wide_folds(kind: Species) -> Paper {
+  turn = u16(kind.petals)
+  crumpled(kind, [:bend(0, turn, 8), :bend(0, turn + 5, 0)])
+}
+
 test "Chromium keeps painting while any flower's widest folds open and close" {
   set_time_limit(120s)
-  kind = each(Species.all)
-
-  // The first crease is 329 from the middle, and the second swings part of that flap again.
-  turn = u16(kind.petals)
-  sheet = crumpled(kind, [:bend(0, turn, 8), :bend(0, turn + 5, 0)])
-  tab = open_saved(sheet)
+  sheet = with_wide_folds(each(Species.all))
+  tab = open_saved(sheet, if each(false, true) { scribbles(sheet.layers, 1) } else { [] })
   tab.resize(390, 800)
   watch_swings(tab, 2, () => tab.screenshot("swinging"))
+}
+
+test "it keeps painting those folds with all the ink that a flower can hold" {
+  set_time_limit(5m)
+  sheet = with_wide_folds(:lily)
+  tab = open_saved(sheet, all_the_ink(sheet.layers))
+  tab.resize(390, 800)
+  watch_swings(tab, 2, () => tab.screenshot("soaked"))
+  expect tab.count(css(".copy")) > 80
+}
+
+test "it keeps painting while the largest flowers open with ink on every layer" {
+  set_time_limit(5m)
+  sheet = each(largest).paper()
+  tab = open_saved(sheet, scribbles(sheet.layers, 1))
+  tab.resize(390, 800)
+  tab.click("Float")
+  var painted = Set<Int>()
+  for _ in 0..10 * sheet.folds.size {
+    wait(250ms)
+    fold = tab.count(css(".folds .closed"))
+    if tab.count(css(".flap")) == 0 or painted.has(fold) { continue }
+    tab.screenshot("opening")
+    painted.add(fold)
+  }
+
+  expect painted.size == sheet.folds.size and tab.count(css(".folds .open")) == sheet.folds.size
+}
+
+test "pulling the middle of an inked flower lifts nothing, and the page keeps drawing" {
+  set_time_limit(120s)
+  sheet = Paper(:lily)
+  tab = open_saved(sheet, scribbles(sheet.layers, 1))
+  tab.click("Fold")
+  wait(2s)
+  pull_middle_to(tab, 0, 700)
+  tab.screenshot("held-inked")
+  expect tab.count(css(".flap")) == 0
+  tab.pointer_up()
+  expect tab.is_visible("The ink has set these folds. Wash it off to fold again.")
 }
 
 // Sets the slider, and checks each frame until the flower stops. The folds that swung are returned.

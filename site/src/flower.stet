@@ -27,6 +27,7 @@ pub type Flower {
   claim are_distinct(@zones.value)
   claim every stain in @stains { leaves_nothing_out(stain.copies, stain.stroke, @zones.value) }
   claim every stain in @stains { are_apart(stain.copies) }
+  claim @stains.sum(stain => stain.stroke.dabs.size) <= 8000
 
 pub fn Flower.new(kind: Species) -> Flower { Flower { paper: Paper(kind) } }
 
@@ -38,6 +39,7 @@ pub fn Flower.dabs_left(self) -> Int { max_dabs - @stains.sum(stain => stain.str
 pub fn Flower.fold(edit self, fold: Fold) {
   claim if not (old @stains).is_empty() { fails }
   claim if fails { identical(self, old self) } else { @paper.folds == old @paper.folds + [fold] }
+  claim @paper.species == old @paper.species
 
   if @has_ink() { fail Refusal.inked }
   @paper = @paper.folded(fold)

@@ -23,6 +23,11 @@ pub fn Recipe.for_flower(made: Flower) -> Recipe {
 
 // It's none if a step can't be taken, as when the saved text has been tampered with.
 pub fn Recipe.follow(self) -> Flower? {
+  // A reload keeps the folds in the order that they were made.
+  claim if result is some(flower) {
+    flower.paper.species == @kind and flower.paper.folds == @folds
+  }
+
   var made = Flower(@kind)
   for fold in @folds {
     if not is_sound(fold.crease) { return none }

@@ -1,8 +1,8 @@
 // A core sample: the layers that a pin would pass through at one point of the bud.
-import ../paper/layer { Part, folded, unfolded }
+import ../paper/layer { Part, carried, folded, unfolded }
 import ../paper/paper { Paper }
 import ../paper/point { Point }
-import ./soak { Dwell, stack_at, wetness }
+import ./soak { Dwell, stack_at, time_to_reach, wetness }
 
 // `origin` is where this bit of paper lies when the flower is flat.
 pub data Sample { part: Part, is_face_up: Bool, origin: Point, is_wet: Bool }
@@ -12,6 +12,17 @@ pub fn core_at(sheet: Paper, at: Point, dwell: Dwell?) -> List<Sample> {
   // There's never a wet layer under a dry one.
   claim every lower in 0..result.size {
     every upper in 0..lower { result[upper].is_wet or not result[lower].is_wet }
+  }
+
+  // Each layer at the point has a sample, which folds back to that point, and is wet in its turn.
+  spec under = stack_at(sheet.layers, at)
+  claim result.size == under.size
+  claim every depth, sample in result {
+    pierced = sheet.layers[under[depth]]
+    sample.part == pierced.part
+      and sample.is_face_up == (pierced.hinges.size % 2 == 0)
+      and carried(sample.origin.place(), pierced.hinges) == at.place()
+      and sample.is_wet == (dwell is some(time) and time >= time_to_reach(depth))
   }
 
   stack = stack_at(sheet.layers, at)

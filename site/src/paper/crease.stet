@@ -96,3 +96,63 @@ pub proof fn mirroring_twice_changes_nothing(crease: Crease, place: Place) {
     )
   }
 }
+
+// A true reflection moves a point back along the normal, by twice its distance beyond the crease.
+// Everything here is multiplied by the normal's length squared, to keep to whole numbers.
+pub proof fn a_fold_is_a_mirror(crease: Crease, place: Place) {
+  spec normal = crease.normal
+  spec scale = normal.x * normal.x + normal.y * normal.y
+  spec beyond = place.x * normal.x + place.y * normal.y - crease.offset
+  spec image = crease.image(place)
+
+  // It's within four steps each way.
+  claim ((image.x - place.x) * scale + 2 * beyond * normal.x).abs() <= 4 * scale
+  claim ((image.y - place.y) * scale + 2 * beyond * normal.y).abs() <= 4 * scale
+
+  if normal.x.abs() >= normal.y.abs() {
+    lanes_reflect(place, normal.x, normal.y, crease.offset)
+  } else {
+    lanes_reflect(Place { x: place.y, y: place.x }, normal.y, normal.x, crease.offset)
+  }
+}
+
+proof fn lanes_reflect(place: Place, run: Int, climb: Int, offset: Int) {
+  require run != 0 and climb.abs() <= run.abs()
+
+  spec scale = run * run + climb * climb
+  spec beyond = place.x * run + place.y * climb - offset
+  spec image = image_in_lane(place, run, climb, offset)
+  claim ((image.x - place.x) * scale + 2 * beyond * run).abs() <= 4 * scale
+  claim ((image.y - place.y) * scale + 2 * beyond * climb).abs() <= 4 * scale
+
+  // All of the error comes from what three divisions leave over.
+  lane = place.y - place.x * climb / run
+  entering = place.x * climb % run
+  crossing = 2 * run * (offset - climb * lane) % scale
+  leaving = image.x * climb % run
+  error_x = (image.x - place.x) * scale + 2 * beyond * run
+  error_y = (image.y - place.y) * scale + 2 * beyond * climb
+  prove lane * run == place.y * run - place.x * climb + entering
+  prove (image.x + place.x) * scale == 2 * run * (offset - climb * lane) - crossing
+  prove image.y * run == lane * run + image.x * climb - leaving
+  prove error_x == -2 * climb * entering - crossing
+  prove error_y * run == climb * error_x + (entering - leaving) * scale
+  prove entering.abs() <= run.abs() and leaving.abs() <= run.abs() and crossing.abs() <= scale
+  products_grow(climb, entering, climb.abs(), run.abs())
+  prove 2 * climb.abs() * run.abs() <= scale
+  prove error_x.abs() <= 2 * scale
+  products_grow(climb, error_x, run.abs(), 2 * scale)
+  products_grow(entering - leaving, scale, 2 * run.abs(), scale)
+  prove (error_y * run).abs() <= 4 * scale * run.abs()
+  factors_cancel(error_y, run, 4 * scale)
+}
+
+proof fn products_grow(one: Int, other: Int, one_limit: Int, other_limit: Int) {
+  require one.abs() <= one_limit and other.abs() <= other_limit
+  claim (one * other).abs() <= one_limit * other_limit
+}
+
+proof fn factors_cancel(value: Int, factor: Int, limit: Int) {
+  require factor != 0 and (value * factor).abs() <= limit * factor.abs()
+  claim value.abs() <= limit
+}

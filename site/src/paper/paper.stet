@@ -20,6 +20,22 @@ pub type Paper {
 }
   claim every layer in @layers { follows(layer.hinges, @folds) }
 
+  // Nothing lies on the newest fold's flap, so that fold is always free to open first.
+  claim every lower in 0..@layers.size {
+    every upper in 0..lower {
+      if is_in_newest_flap(@layers[lower], @folds) { is_in_newest_flap(@layers[upper], @folds) }
+    }
+  }
+
+  // Every fold has a flap to swing, and some of the heart is never moved.
+  claim @folds.is_empty() or any layer in @layers { is_in_newest_flap(layer, @folds) }
+  claim any layer in @layers { layer.part == :heart and layer.hinges.is_empty() }
+  claim @folds.size <= 30 and @layers.size <= 72
+
+spec fn is_in_newest_flap(layer: Layer, folds: [Fold]) -> Bool {
+  any hinge in layer.hinges { hinge.fold == folds.size - 1 }
+}
+
 // Whether these hinges are some of these folds, in the order that they were made.
 pub spec fn follows(hinges: [Hinge], folds: [Fold]) -> Bool {
   (every hinge in hinges {

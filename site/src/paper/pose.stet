@@ -16,6 +16,11 @@ pub fn pose_of(sheet: Paper, closed: Size) -> List<Posed> {
       and posed.hinges == sheet.layers[posed.index].hinges.filter(hinge => hinge.fold < closed)
   }
 
+  // No layer goes missing, and so none is there twice.
+  claim every index in 0..sheet.layers.size {
+    any posed in result { posed.index == index }
+  }
+
   // Folding the flower again puts each layer back where it was, and at the same height.
   claim if closed == sheet.folds.size {
     every height in 0..result.size {
@@ -42,14 +47,19 @@ pub fn bounds_of(sheet: Paper, stack: [Posed]) -> Bounds {
 fn stacking(sheet: Paper, closed: Size) -> List<Size> {
   claim result.size == sheet.layers.size
   claim every index in result { index < sheet.layers.size }
+  claim every index in 0..sheet.layers.size { result.has(index) }
   claim if closed == sheet.folds.size {
     every height in 0..result.size { result[height] == height }
   }
 
   var order = List<Size>.filled_by(sheet.layers.size, index => index)
   for fold in reverse closed..sheet.folds.size {
+    invariant every index in 0..sheet.layers.size { order.has(index) }
+
     var flap = List<Size>(), rest = List<Size>()
-    for index in order {
+    for done, index in order {
+      invariant every seen in order[..done] { flap.has(seen) or rest.has(seen) }
+
       if sheet.layers[index].is_moved_by(fold) { flap.push(index) } else { rest.push(index) }
     }
 

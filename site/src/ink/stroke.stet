@@ -62,6 +62,14 @@ pub fn Stroke.extend_to(edit self, point: Point, most: Int) {
 }
 
 pub fn Stroke.linger(edit self, milliseconds: Dwell) {
+  // No dab moves or dries, and the one under the brush gets all of the time.
+  claim @dabs.size == old @dabs.size
+  claim every index, dab in @dabs {
+    dab.at == (old @dabs)[index].at and dab.dwell >= (old @dabs)[index].dwell
+  }
+
+  claim @tip().dwell == min((old self).tip().dwell + milliseconds, max_dwell)
+
   for behind in 0..min(wake, @dabs.size) {
     index = @dabs.size - 1 - behind
     @dabs[index].dwell = min(@dabs[index].dwell + milliseconds * (wake - behind) / wake, max_dwell)

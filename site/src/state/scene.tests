@@ -5,7 +5,7 @@ import ../gestures {
 }
 import ../paper/point { Point }
 import ../paper/polygon { Bounds }
-import ../paper/samples { folded_at_random }
+import ../paper/samples { folded_at_random, largest }
 import ../paper/species { Species }
 
 with test_tabs
@@ -145,6 +145,26 @@ test "a flower at rest is all on the stage, in every step and with any number of
     if open > 0 and first_screen.holds(Bounds.around(paper_in(tab, ".resting"))) {
       expect view_of(tab, "#surface") == first_screen
     }
+  }
+}
+
+test "the largest flowers are all on the stage too, shut, half open and flat" {
+  set_time_limit(5m)
+  sheet = each(largest).paper()
+  tab = open_saved(sheet)
+  tab.set_frame_rate(2)
+  for name in ["Ink", "Fold"] {
+    tab.click(name)
+    wait(3s)
+    expect holds_its_paper(tab, ".resting")
+  }
+
+  tab.click("Float")
+  for open in [sheet.folds.size / 2, sheet.folds.size] {
+    tab.type("Folds to open", "{open}")
+    wait(30s)
+    expect tab.is_visible("{open} of {sheet.folds.size} folds open")
+    expect holds_its_paper(tab, ".resting")
   }
 }
 

@@ -46,13 +46,6 @@ pub proof fn ink_is_where_it_soaked(made: Flower, stain: Frozen<Stain>, zone: Zo
     a_kept_dab_is_found(stain.value, made.zones.value, zone, dab)
     index = find_copy(stain.copies, zone) else 0
     prove lies_beneath(stain.copies[index], stain.stroke, made.paper.layers)
-    prove zone.layer < made.paper.layers.size
-    prove every mark in stain.copies[index].marks {
-      if mark.dab == dab {
-        center = carried(mark.at.place(), made.paper.layers[zone.layer].hinges)
-        is_within(point.place(), center, stain.stroke.brush.spread(mark.wet_for))
-      }
-    }
   }
 }
 
@@ -70,8 +63,9 @@ pub proof fn no_ink_lies_under_dry_paper(
   claim if shows_ink(made, stain.value, lower, point) { shows_ink(made, stain.value, upper, point) }
 
   if lower.covers(point) {
-    ink_is_where_it_soaked(made, stain, upper, point)
+    // Some dab soaked the lower zone here, so it soaked the upper one too.
     ink_is_where_it_soaked(made, stain, lower, point)
+    ink_is_where_it_soaked(made, stain, upper, point)
     prove every dab in 0..stain.stroke.dabs.size {
       if soaks(stain.stroke, dab, lower.depth, point) {
         soaks(stain.stroke, dab, upper.depth, point)
@@ -88,7 +82,9 @@ proof fn a_dab_that_soaks_is_kept(line: Stroke, dab: Int, zone: Zone, point: Poi
 
   source = line.dabs[dab]
   radius = line.brush.spread(wetness(source.dwell, zone.depth) else 0)
-  discs_nest(point.place(), source.at.place(), radius, radius)
+  a_disc_is_in_its_square(point.place(), source.at.place(), radius)
+
+  // The blot reaches a point of the zone, so the dab is near one of its boxes.
   boxes_miss_nothing(zone, point, source.at, reach_of(line))
 }
 
@@ -103,16 +99,9 @@ proof fn a_kept_dab_is_found(stain: Stain, all_zones: [Zone], zone: Zone, dab: I
 proof fn a_dab_soaks_what_is_above(line: Stroke, dab: Int, upper: Size, lower: Size, point: Point) {
   require upper < lower and soaks(line, dab, lower, point)
   claim soaks(line, dab, upper, point)
-
-  source = line.dabs[dab]
-  (drier, wetter) = (wetness(source.dwell, lower) else 0, wetness(source.dwell, upper) else 0)
-  stroke.a_drier_blot_is_no_wider(line.brush, drier, wetter)
-  discs_nest(point.place(), source.at.place(), line.brush.spread(drier), line.brush.spread(wetter))
 }
 
-// A disc lies inside a wider one, and inside the square around that.
-proof fn discs_nest(place: Place, center: Place, radius: Int, wider: Int) {
-  require 0 <= radius <= wider and is_within(place, center, radius)
-  claim is_within(place, center, wider)
-  claim (place.x - center.x).abs() <= wider and (place.y - center.y).abs() <= wider
+proof fn a_disc_is_in_its_square(place: Place, center: Place, radius: Int) {
+  require radius >= 0 and is_within(place, center, radius)
+  claim (place.x - center.x).abs() <= radius and (place.y - center.y).abs() <= radius
 }

@@ -126,24 +126,19 @@ proof fn lanes_reflect(place: Place, run: Int, climb: Int, offset: Int) {
   claim ((image.y - place.y) * scale + 2 * beyond * climb).abs() <= 4 * scale
 
   // All of the error comes from what three divisions leave over.
-  lane = place.y - place.x * climb / run
   entering = place.x * climb % run
-  crossing = 2 * run * (offset - climb * lane) % scale
+  crossing = 2 * run * (offset - climb * (place.y - place.x * climb / run)) % scale
   leaving = image.x * climb % run
   error_x = (image.x - place.x) * scale + 2 * beyond * run
   error_y = (image.y - place.y) * scale + 2 * beyond * climb
-  prove lane * run == place.y * run - place.x * climb + entering
-  prove (image.x + place.x) * scale == 2 * run * (offset - climb * lane) - crossing
-  prove image.y * run == lane * run + image.x * climb - leaving
+
+  // Each error is a small multiple of those remainders.
   prove error_x == -2 * climb * entering - crossing
   prove error_y * run == climb * error_x + (entering - leaving) * scale
-  prove entering.abs() <= run.abs() and leaving.abs() <= run.abs() and crossing.abs() <= scale
   products_grow(climb, entering, climb.abs(), run.abs())
   prove 2 * climb.abs() * run.abs() <= scale
-  prove error_x.abs() <= 2 * scale
   products_grow(climb, error_x, run.abs(), 2 * scale)
   products_grow(entering - leaving, scale, 2 * run.abs(), scale)
-  prove (error_y * run).abs() <= 4 * scale * run.abs()
   factors_cancel(error_y, run, 4 * scale)
 }
 

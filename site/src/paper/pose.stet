@@ -57,9 +57,7 @@ fn stacking(sheet: Paper, closed: Size) -> List<Size> {
     invariant every index in 0..sheet.layers.size { order.has(index) }
 
     var flap = List<Size>(), rest = List<Size>()
-    for done, index in order {
-      invariant every seen in order[..done] { flap.has(seen) or rest.has(seen) }
-
+    for index in order {
       if sheet.layers[index].is_moved_by(fold) { flap.push(index) } else { rest.push(index) }
     }
 

@@ -3,7 +3,7 @@ import ../drawn { attribute_of, layers_in }
 import ../gestures { open_saved }
 import ../inked { InkGroup, Pierced, expect_soaked, read_shape, scribbles, spots_around }
 import ../paper/point { Point }
-import ../paper/samples { folded_at_random, largest }
+import ../paper/samples { folded_at_random, largest, lily_with }
 import ../paper/species { Species }
 
 with test_tabs
@@ -70,4 +70,25 @@ test "a flower that's folded again has each stroke on every layer that it soaked
 test "so have the largest flowers" {
   set_time_limit(10m)
   check_stage(each(largest).paper())
+}
+
+test "no copy is left out while a flower opens, or closes after it's taken off the pond" {
+  set_time_limit(120s)
+  sheet = lily_with([0, 2, 4])
+  tab = open_saved(sheet, scribbles(sheet.layers, 1))
+  on_top = tab.count(css(".copy"))
+  tab.set_frame_rate(20)
+  tab.click("Float")
+  all = tab.count(css(".copy"))
+  expect all > on_top
+  always(
+    () => tab.count(css(".folds .closed")) == 3 or tab.count(css(".copy")) == all,
+    () => {
+      wait(6s)
+      expect tab.is_visible("3 of 3 folds open")
+      tab.click("Fold")
+      wait(3s)
+    },
+  )
+  expect tab.count(css(".folds .closed")) == 3
 }

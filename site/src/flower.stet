@@ -47,9 +47,10 @@ pub fn Flower.fold(edit self, fold: Fold) {
 
 // A stroke that never touches the paper is ignored, and so is one that there's no ink left for.
 pub fn Flower.draw(edit self, line: Stroke) {
-  spec is_kept = line.dabs.size <= old @dabs_left() and any dab in line.dabs {
-    (old @paper).meets_circle(dab.at, line.brush.spread(dab.dwell))
-  }
+  spec is_kept = (old @stains).sum(stain => stain.stroke.dabs.size) + line.dabs.size <= 8000
+    and any dab in line.dabs {
+      (old @paper).meets_circle(dab.at, line.brush.spread(dab.dwell))
+    }
 
   claim identical(@paper, old @paper)
   claim @stains.map(stain => stain.stroke)

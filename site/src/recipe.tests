@@ -1,4 +1,4 @@
-import ./inked { scribbles }
+import ./inked { all_the_ink, scribbles }
 import ./paper/samples { largest }
 
 test "no saved text can make following it panic" (saved: Recipe) { _ = saved.follow() }
@@ -16,4 +16,16 @@ test "the largest flowers come back from their saved text with every copy in its
   for line in scribbles(sheet.layers, 1) { made.draw(line) }
   expect made.stains.size == 3
   expect json.decode<Recipe>(json.encode(Recipe.for_flower(made))).follow() == made
+}
+
+// The saved text of each of the largest flowers, for slow/opening.sh.
+pub fn saved_full_of_ink() -> List<Text> {
+  largest.map(sample => {
+    sheet = sample.paper()
+    json.encode(Recipe {
+      kind: sheet.species,
+      folds: sheet.folds,
+      strokes: all_the_ink(sheet.layers),
+    })
+  })
 }

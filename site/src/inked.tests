@@ -44,6 +44,17 @@ pub fn Shape.contains(self, point: Point) -> Bool {
     or @polygons.any(polygon => polygon.contains(point))
 }
 
+// How far the browser has to trace to fill it, which is where most of a painting's time goes.
+pub fn Shape.edge_length(self) -> F64 {
+  @discs.sum(disc => 360.0.to_radians() * disc.radius) + @polygons.sum(it => perimeter(it.corners))
+}
+
+fn perimeter(corners: [Point]) -> F64 {
+  var length = 0.0
+  for index, corner in corners { length += corner.distance_to(corners[(index + 1) % corners.size]) }
+  length
+}
+
 fn Shape.nearly_contains(self, point: Point) -> Bool {
   @discs.any(disc => disc.center.distance_to(point) <= disc.radius + slack)
     or @polygons.any(polygon => polygon.contains(point) or polygon.touches(point, slack))

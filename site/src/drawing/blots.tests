@@ -1,3 +1,4 @@
+import random
 import ../inked { read_shape }
 
 // The edge of the ink from two neighboring dabs, which is ragged in thirteen different ways.
@@ -17,5 +18,31 @@ test "the join between two blots never sticks out from under the layer above" {
       edge = join.bounds().bottom - 1
       for along in 0..spacing by 250 { expect above.contains(Point(along, edge)) }
     }
+  }
+}
+
+// A hundred dabs, which turn by up to ten degrees at each, and grow wetter or drier as they go.
+fn wandering_marks(seed: Int) -> List<Mark> {
+  var dice = random.new(seed), marks = List<Mark>()
+  var at = Point(0, 0), heading = dice.float() * 360.0, wet_for = dice.below(4000)
+  for dab in 0..100 {
+    marks.push(Mark { dab, at, wet_for })
+    heading += dice.float() * 20.0 - 10.0
+    at = at.plus(Point.polar(heading, F64(spacing)))
+    wet_for = (wet_for + dice.below(201) - 100).clamp(0, 4000)
+  }
+
+  marks
+}
+
+// Discs and joins that are too small to overlap much come to seven or eight times a stroke's
+// length.
+test "the edge to paint grows with a stroke's length, and not with its width" (
+  brush: Brush,
+  seed: u32,
+) {
+  marks = wandering_marks(seed)
+  for path in [bleed_path(brush, marks), paint_path(brush, marks)] {
+    expect read_shape(path).edge_length() < 12.0 * F64(marks.size * spacing)
   }
 }

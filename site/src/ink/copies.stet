@@ -79,6 +79,12 @@ fn copy_in(zone: Zone, source: Stroke, layers: [Layer]) -> InkCopy {
     }
   }
 
+  // No dab is kept whose ink falls short of the zone, since it would be painted only to be clipped.
+  claim every mark in result.marks {
+    mark.dab < source.dabs.size
+      and zone.has_box_near(source.dabs[mark.dab].at, source.brush.spread(mark.wet_for) + spacing)
+  }
+
   var marks = List<Mark>()
   for index, dab in source.dabs {
     wet_for = wetness(dab.dwell, zone.depth) else continue

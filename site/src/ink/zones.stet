@@ -27,7 +27,7 @@ pub spec fn Zone.has_box_near(self, point: Point, gap: Int) -> Bool {
 }
 
 pub fn Zone.is_near(self, point: Point, gap: Int) -> Bool {
-  claim if @has_box_near(point, gap) { result }
+  claim result == @has_box_near(point, gap)
 
   spot = Bounds.around([point])
   @boxes.any(box => box.is_near(spot, gap))

@@ -51,7 +51,10 @@ pub fn Shape.edge_length(self) -> F64 {
 
 fn perimeter(corners: [Point]) -> F64 {
   var length = 0.0
-  for index, corner in corners { length += corner.distance_to(corners[(index + 1) % corners.size]) }
+  for index, corner in corners {
+    length += corner.distance_to(corners[(index + 1) % corners.size])
+  }
+
   length
 }
 

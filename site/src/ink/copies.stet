@@ -2,7 +2,7 @@
 import ../paper/layer { Layer, carried, unfolded }
 import ../paper/point { Point }
 import ./soak { Dwell, time_to_reach, wetness }
-import ./stroke { Stroke, spacing }
+import ./stroke { Brush, Stroke, spacing }
 import ./zones { Zone, are_distinct }
 
 // What one dab of a stroke left on a layer. `at` is a point on the flat flower.
@@ -88,7 +88,7 @@ fn copy_in(zone: Zone, source: Stroke, layers: [Layer]) -> InkCopy {
   var marks = List<Mark>()
   for index, dab in source.dabs {
     wet_for = wetness(dab.dwell, zone.depth) else continue
-    if not zone.is_near(dab.at, reach_of(source)) { continue }
+    if not zone.is_near(dab.at, reach_of(source.brush, wet_for)) { continue }
     marks.push(Mark { dab: index, at: unfolded(dab.at, layers[zone.layer].hinges), wet_for })
   }
 
@@ -96,10 +96,10 @@ fn copy_in(zone: Zone, source: Stroke, layers: [Layer]) -> InkCopy {
 }
 
 // A dab that's outside a zone counts if its blot, or its join to the next, could reach in.
-pub fn reach_of(source: Stroke) -> Int { source.brush.widest_spread() + spacing }
+pub fn reach_of(brush: Brush, wet_for: Dwell) -> Int { brush.spread(wet_for) + spacing }
 
 pub spec fn gets_to(zone: Zone, source: Stroke, index: Int) -> Bool {
   source.dabs.get(index) is some(dab)
-    and dab.dwell >= time_to_reach(zone.depth)
-    and zone.has_box_near(dab.at, reach_of(source))
+    and wetness(dab.dwell, zone.depth) is some(wet_for)
+    and zone.has_box_near(dab.at, reach_of(source.brush, wet_for))
 }

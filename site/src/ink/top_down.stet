@@ -81,11 +81,11 @@ proof fn a_dab_that_soaks_is_kept(line: Stroke, dab: Int, zone: Zone, point: Poi
   claim gets_to(zone, line, dab)
 
   source = line.dabs[dab]
-  radius = line.brush.spread(wetness(source.dwell, zone.depth) else 0)
-  a_disc_is_in_its_square(point.place(), source.at.place(), radius)
+  wet_for = wetness(source.dwell, zone.depth) else 0
+  a_disc_is_in_its_square(point.place(), source.at.place(), line.brush.spread(wet_for))
 
   // The blot reaches a point of the zone, so the dab is near one of its boxes.
-  boxes_miss_nothing(zone, point, source.at, reach_of(line))
+  boxes_miss_nothing(zone, point, source.at, reach_of(line.brush, wet_for))
 }
 
 proof fn a_kept_dab_is_found(stain: Stain, all_zones: [Zone], zone: Zone, dab: Int) {

@@ -4,6 +4,7 @@ import ../ink/soak { darkness }
 import ../ink/stroke { Brush, Stroke, spacing }
 import ../paper/point { Point }
 import ../paper/polygon { Polygon }
+import ./discs { Disc, discs_path }
 import ./shapes { outline_path }
 
 // Wetter blots have no band, and meet in a waist that's 86% of `spacing` or more from their line. A
@@ -35,9 +36,8 @@ pub fn surface_marks(line: Stroke) -> List<Mark> {
 // A disc for each mark, and a band between neighbors that are too small to run together. All of
 // them go clockwise, so that they're filled as one shape.
 fn ribbon(marks: [Mark], radius_of: fn(Mark) -> Int) -> Text {
-  var path = ""
+  var path = discs_path(marks.map(mark => Disc { center: mark.at, radius: radius_of(mark) }))
   for index, mark in marks {
-    path.add(disc(mark.at, radius_of(mark)))
     next = marks.get(index + 1) else continue
     narrower = min(radius_of(mark), radius_of(next))
     if next.dab == mark.dab + 1 and narrower < spacing {
@@ -46,11 +46,6 @@ fn ribbon(marks: [Mark], radius_of: fn(Mark) -> Int) -> Text {
   }
 
   path
-}
-
-// SVG enlarges an arc that's too small to join its ends, so each of these is a half circle.
-fn disc(center: Point, radius: Int) -> Text {
-  "M{center.x} {center.y}m{-radius} 0a1 1 0 0 1 {2 * radius} 0a1 1 0 0 1 {-2 * radius} 0"
 }
 
 fn band(from: Point, to: Point, radius: Int) -> Text {
@@ -66,5 +61,5 @@ test "marks are joined only if no dab between them stayed dry" {
   second = Mark { dab: 1, at: Point(8000, 0), wet_for: 0 }
   expect paint_path(:fine, [first, second]).contains("M0 -3960L8000 -3960L8000 3960L0 3960Z")
   expect paint_path(:fine, [first, Mark { ..second, dab: 2 }])
-    == disc(first.at, 3960) + disc(second.at, 3960)
+    == discs_path([first, second].map(mark => Disc { center: mark.at, radius: 3960 }))
 }

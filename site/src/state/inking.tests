@@ -1,5 +1,7 @@
 import test_tabs { BrowserTab, css, wait }
 import ../gestures { blot, face_down, move_to, open_studio, open_two_fold_bud, press, tap }
+import ../inked { read_shape }
+import ../paper/point { Point }
 
 with test_tabs
 
@@ -82,9 +84,10 @@ test "a stroke follows the pointer, and is clipped to where its layer lies when 
   move_to(tab, 0, 100)
   tab.pointer_up()
 
-  // There's a disc at the start, and one for every 8 along.
-  path = tab.attribute(css("#ink-0 .copy"), "d") else ""
-  expect path.bytes.count(letter => letter == 'm') == 13
+  // There's a disc at the start, and one for every 8 along. 0 is mirrored to 730.
+  paint = read_shape(tab.attribute(css("#ink-0 .copy"), "d") else "")
+  for dab in 0..13 { expect paint.contains(Point(0, 730_000 - 8000 * dab)) }
+  expect not paint.contains(Point(0, 742_000)) and not paint.contains(Point(0, 622_000))
 
   // The top layer is the bottom petal, so its outline is all below the middle.
   outline = tab.attribute(css("#zone-0-0 path"), "d") else ""

@@ -106,8 +106,14 @@ fn advance(milliseconds: Size) {
     @lens = @lens.glided_toward(@lens_goal, milliseconds)
   }
 
-  if not is_too_close or @progress.swing > 0 {
+  was_in_the_air = @progress.swing > 0
+  if not is_too_close or was_in_the_air {
     pace = if @progress.closed < @goal { @step.pace } else { opening_pace }
     @progress.step_toward(@goal, milliseconds * full_swing / pace)
+  }
+
+  // The next flap lifts as the last one lands, since a frame between would paint all the ink again.
+  if was_in_the_air and @progress.swing == 0 and not is_too_close {
+    @progress.step_toward(@goal, 1)
   }
 }

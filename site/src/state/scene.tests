@@ -5,7 +5,7 @@ import ../gestures {
 }
 import ../paper/point { Point }
 import ../paper/polygon { Bounds }
-import ../paper/samples { folded_at_random, largest }
+import ../paper/samples { folded_at_random, largest, lily_with }
 import ../paper/species { Species }
 
 with test_tabs
@@ -40,6 +40,19 @@ test "folds open in the reverse of their order, and close again in it" {
   tab.click("Fold it again")
   expect watch_flaps(tab) == ["Petal 4", "Petal 6", "Petal 2"]
   expect tab.is_visible("0 of 3 folds open")
+}
+
+test "no frame is spent between one flap and the next" {
+  set_time_limit(120s)
+  tab = open_saved(lily_with([0, 2, 4]))
+  for (button, ending) in [("Float", "3 of 3 folds open"), ("Fold it again", "0 of 3 folds open")] {
+    tab.click(button)
+    always(
+      () => tab.count(css(".folds .closed")) is 0 | 3 or tab.count(css(".flap")) == 2,
+      () => wait(6s),
+    )
+    expect tab.is_visible(ending)
+  }
 }
 
 test "the slider holds the flower partly open" {

@@ -1,7 +1,13 @@
+import json
 import test_tabs { BrowserTab, css, wait }
-import ../gestures { blot, face_down, move_to, open_studio, open_two_fold_bud, press, tap }
+import ../gestures {
+  blot, face_down, move_to, open_saved, open_studio, open_two_fold_bud, press, tap,
+}
+import ../ink/stroke { Dab }
 import ../inked { read_shape }
 import ../paper/point { Point }
+import ../paper/samples { lily_with }
+import ../recipe { Recipe }
 
 with test_tabs
 
@@ -93,4 +99,30 @@ test "a stroke follows the pointer, and is clipped to where its layer lies when 
   outline = tab.attribute(css("#zone-0-0 path"), "d") else ""
   heights = outline.split('L').list().filter_map(corner => corner.cut(' ').1?.to_int())
   expect heights.min() == 365_000 and heights.max() == 1_000_000
+}
+
+// A bud that has room for this many more dabs.
+fn open_with_ink_left(dabs: Int) -> BrowserTab {
+  used = List.filled(8000 - dabs, Dab { at: Point(0, -300_000) })
+  tab = open_saved(lily_with([0, 1, 2, 3, 4, 5]), [
+    Stroke { color: :jade, brush: :fine, dabs: used },
+  ])
+  wait(2s)
+  tab
+}
+
+fn second_stroke(tab: BrowserTab) -> Stroke {
+  json.decode<Recipe>(tab.stored(:local, "flower") else "").strokes[1]
+}
+
+test "a stroke that runs out of ink ends there, and says so at once" {
+  set_time_limit(120s)
+  tab = open_with_ink_left(20)
+  press(tab, -300, 0)
+  move_to(tab, 300, 0)
+  wait(3s)
+  was_told = tab.is_visible("This flower can't hold any more ink.")
+  tab.pointer_up()
+  expect second_stroke(tab).dabs.map(dab => dab.dwell) == List.filled(20, 0)
+  expect was_told and tab.texts(css(".toasts")).join("").split_text("any more ink").size == 2
 }

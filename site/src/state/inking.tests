@@ -1,4 +1,5 @@
 import json
+import random
 import test_tabs { BrowserTab, css, wait }
 import ../gestures {
   blot, face_down, move_to, open_saved, open_studio, open_two_fold_bud, press, tap,
@@ -125,4 +126,27 @@ test "a stroke that runs out of ink ends there, and says so at once" {
   tab.pointer_up()
   expect second_stroke(tab).dabs.map(dab => dab.dwell) == List.filled(20, 0)
   expect was_told and tab.texts(css(".toasts")).join("").split_text("any more ink").size == 2
+}
+
+// The brush jumps between spots that are 200 or more apart, and rests at each. A resting brush
+// feeds the 96 of line behind it.
+test "however much ink is left, no dab soaks for longer than the brush rested beside it" {
+  set_time_limit(120s)
+  left = each(1, 12, 40, 90, 7999)
+  (tab, spots) = (open_with_ink_left(left), [(-200, -100), (200, -100), (200, 100), (-200, 100)])
+  var dice = random.new(left), rests = List<(Point, Int)>()
+  for (x, y) in spots {
+    if rests.is_empty() { press(tab, x, y) } else { move_to(tab, x, y) }
+    milliseconds = 500 + 250 * dice.below(5)
+    wait(Duration.from_ms(milliseconds))
+    rests.push((Point(x * 1000, y * 1000), milliseconds))
+  }
+
+  tab.pointer_up()
+  dabs = second_stroke(tab).dabs
+  expect dabs.size == min(left, 126) and dabs[0].dwell >= 250
+  for dab in dabs {
+    beside = rests.filter(rest => rest.0.distance_to(dab.at) < 100_000.0)
+    expect dab.dwell <= beside.sum(rest => rest.1)
+  }
 }

@@ -51,13 +51,14 @@ pub fn Stroke.new(color: Color, brush: Brush, at: Point) -> Stroke {
 
 pub fn Stroke.tip(self) -> Dab { @dabs[@dabs.size - 1] }
 
+// Whether a point is too near the tip to need another dab.
+pub fn Stroke.reaches(self, point: Point) -> Bool { @tip().at.distance_to(point) < F64(spacing) }
+
 // Lays dabs toward a point, until the stroke has as many as `most`.
 pub fn Stroke.extend_to(edit self, point: Point, most: Int) {
-  while @dabs.size < most {
+  while @dabs.size < most and not @reaches(point) {
     from = @tip().at
-    distance = from.distance_to(point)
-    if distance < F64(spacing) { return }
-    @dabs.push(Dab { at: from.toward(point, F64(spacing) / distance) })
+    @dabs.push(Dab { at: from.toward(point, F64(spacing) / from.distance_to(point)) })
   }
 }
 

@@ -16,15 +16,24 @@ pub fn choose_brush(choice: Brush) { @brush = choice }
 
 pub fn touch(at: Point) {
   if work.current.dabs_left() > 0 { @wet = Stroke(@color, @brush, at) }
+  warn_if_full()
 }
 
 pub fn draw_to(at: Point) {
   most = work.current.dabs_left()
   if edit @wet is some(line) { line.extend_to(at, most) }
+
+  // A stroke that has run out of ink can't follow the brush, so it mustn't go on soaking.
+  if @wet is some(line) and not line.reaches(at) { lift() }
 }
 
 pub fn lift() {
-  if @wet.take() is some(line) { work.draw(line) }
+  line = @wet.take() else return
+  work.draw(line)
+  warn_if_full()
+}
+
+fn warn_if_full() {
   if work.current.dabs_left() <= 0 { toasts.show("This flower can't hold any more ink.") }
 }
 

@@ -1,4 +1,6 @@
 import test_tabs { css, open_tab, wait }
+import ./gestures { open_saved, press }
+import ./paper/samples { star_bud }
 
 with test_tabs
 
@@ -61,6 +63,17 @@ test "every step fits a phone" {
     tab.click(step)
     expect not tab.overflows_horizontally(css(".panel"))
   }
+}
+
+test "the top of a bud takes ink on a phone that's held sideways" {
+  set_time_limit(120s)
+  tab = open_saved(star_bud.paper())
+  tab.resize(740, 360)
+  tab.click("Ink")
+  wait(2s)
+  press(tab, -80, -350)
+  tab.pointer_up()
+  expect tab.count(css(".copy")) > 0
 }
 
 test "the page survives being clicked at random" {

@@ -1,6 +1,8 @@
-import test_tabs { css, open_tab, wait }
+import test_tabs { BrowserTab, css, open_tab, wait }
 import ./gestures { open_saved, press }
-import ./paper/samples { star_bud }
+import ./paper/paper { Paper }
+import ./paper/samples { folded_at_random, star_bud }
+import ./paper/species { Species }
 
 with test_tabs
 
@@ -74,6 +76,28 @@ test "the top of a bud takes ink on a phone that's held sideways" {
   press(tab, -80, -350)
   tab.pointer_up()
   expect tab.count(css(".copy")) > 0
+}
+
+fn expect_paper_clear_in_every_window(tab: BrowserTab) {
+  for width in [320, 390, 568, 736, 740, 844, 1024, 1280] {
+    for height in [320, 390, 600, 800] {
+      tab.resize(width, height)
+      paper = tab.bounding_boxes(css(".resting .face"))
+      for cover in tab.bounding_boxes(css(".history button, .readout")) {
+        expect not paper.any(layer => layer.overlaps(cover))
+      }
+    }
+  }
+}
+
+test "in a window of any shape, nothing lies over a flat flower or over paper that's being inked" {
+  set_time_limit(120s)
+  kind = each(Species.all)
+  (sheet, step) = each((Paper(kind), "Fold"), (folded_at_random(kind, 3, 0), "Ink"))
+  tab = open_saved(sheet)
+  tab.click(step)
+  wait(2s)
+  expect_paper_clear_in_every_window(tab)
 }
 
 test "the page survives being clicked at random" {

@@ -63,13 +63,16 @@ h1 em { color: #a83a56 }
 }
 
 /* Every drawing on the stage but a wide flap's covers the same square, so they share their coordinates. */
-#stage { position: relative; width: min(100cqw, 100cqh); aspect-ratio: 1; scroll-margin-top: 10rem }
+#stage { position: relative; aspect-ratio: 1; scroll-margin-top: 10rem }
 #stage svg, .flower { position: absolute; inset: 0; width: 100%; height: 100%; overflow: visible }
 #surface { touch-action: none; user-select: none; cursor: grab; will-change: transform }
 #surface * { pointer-events: none }
 .step-ink #surface { cursor: crosshair }
 .step-float #surface { cursor: default }
 .flower { perspective: 220cqmin; pointer-events: none }
+
+/* Paper fills 88% of the stage, and that has to fit between the corners' controls or below them. */
+#stage { width: min(100cqw, 100cqh, max(100cqw - 24rem, 100cqh - 6rem) / 0.88) }
 
 /* Under perspective, Chromium may paint an SVG's overflow at a pixel per step, which freezes it. */
 #stage .flap { overflow: hidden }
@@ -117,7 +120,7 @@ h1 em { color: #a83a56 }
 
 @media (max-width: 46rem) {
   .studio {
-    grid-template: "header" auto "scene" min(110vw, 80svh) "panel" 1fr / minmax(0, 1fr);
+    grid-template: "header" auto "scene" min(88vw + 6rem, 80svh) "panel" 1fr / minmax(0, 1fr);
     height: auto;
     min-height: 100dvh;
   }

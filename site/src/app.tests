@@ -1,6 +1,8 @@
-import test_tabs { BrowserTab, css, open_tab, wait }
+import test_tabs { BoundingBox, BrowserTab, css, open_tab, wait }
+import ./drawn { layers_in, view_of }
 import ./gestures { open_saved, press }
 import ./paper/paper { Paper }
+import ./paper/polygon { Bounds }
 import ./paper/samples { folded_at_random, star_bud }
 import ./paper/species { Species }
 
@@ -78,11 +80,22 @@ test "the top of a bud takes ink on a phone that's held sideways" {
   expect tab.count(css(".copy")) > 0
 }
 
+// The browser's own box around a slanting layer is too large, so this goes by the layer's corners.
 fn expect_paper_clear_in_every_window(tab: BrowserTab) {
+  frame = view_of(tab, ".resting")
+  layers = layers_in(tab, ".resting").map(layer => Bounds.around(layer.corners()))
   for width in [320, 390, 568, 736, 740, 844, 1024, 1280] {
     for height in [320, 390, 600, 800] {
       tab.resize(width, height)
-      paper = tab.bounding_boxes(css(".resting .face"))
+      stage = tab.bounding_box(css(".resting"))
+      scale = stage.width / F64(frame.right - frame.left)
+      paper = layers.map(box => BoundingBox {
+        x: stage.x + scale * F64(box.left - frame.left),
+        y: stage.y + scale * F64(box.top - frame.top),
+        width: scale * F64(box.right - box.left),
+        height: scale * F64(box.bottom - box.top),
+      })
+
       for cover in tab.bounding_boxes(css(".history button, .readout")) {
         expect not paper.any(layer => layer.overlaps(cover))
       }

@@ -1,5 +1,10 @@
 import test_tabs { BrowserTab, css, wait }
-import ../gestures { move_to, open_two_fold_bud, press }
+import ../drawn { attribute_of }
+import ../gestures { move_to, open_saved, open_two_fold_bud, press }
+import ../paper/crease { Crease }
+import ../paper/flap { Fold }
+import ../paper/point { middle }
+import ../paper/samples { star_bud }
 
 with test_tabs
 
@@ -18,6 +23,27 @@ test "the probe lists the layers under the pointer, and maps where they came fro
   expect heights.map(it => thousands(it)) == [630.0, -830.0, 100.0]
   move_to(tab, 0, 600)
   expect tab.is_visible("No paper here") and tab.count(css(".probe li")) == 0
+}
+
+// Whether each row shows its layer as face up. A row that's too thin for words has to use a color.
+fn facings_shown(tab: BrowserTab) -> List<Bool> {
+  rows = tab.bounding_boxes(css(".probe li"))
+  List.filled_by(rows.size, depth => {
+    row = ".probe li:nth-of-type({depth + 1})"
+    if rows[depth].height > 12.8 { return tab.has_text(css(row), "face up") }
+    expect tab.count(css("{row} b")) == 1 and tab.bounding_box(css("{row} b")).width > 100.0
+    attribute_of(tab, "{row} b", "style").contains("rgb(255, 250, 240)")
+  })
+}
+
+test "the probe shows which way each layer faces in a bud that's folded in half" {
+  set_time_limit(120s)
+  halve = Fold { crease: Crease.through(middle, 0.0), held: [12] }
+  tab = open_saved(star_bud.paper().folded(halve))
+  tab.click("Ink")
+  wait(2s)
+  move_to(tab, 10, 20)
+  expect facings_shown(tab) == [false] + List.filled(12, true) + List.filled(12, false) + [true]
 }
 
 test "the probe shows the ink sinking from the top" {

@@ -5,8 +5,10 @@
 
 ol { display: flex; flex-direction: column; gap: 1px; height: 13rem; margin: 0; padding: 0 }
 
-/* The rows get thinner as the stack gets thicker, and lose their words when there's no room. */
+/* The rows get thinner as the stack gets thicker. When there's no room for their words, the color
+   of the side that's up takes their place. */
 li {
+  position: relative;
   display: flex;
   flex: 0 1 1.5rem;
   align-items: center;
@@ -22,7 +24,8 @@ li {
 li i { align-self: stretch; width: 1.75rem; background: currentColor; transition: opacity 0.15s }
 li span { color: var(--foreground); white-space: nowrap }
 li small { color: var(--muted-foreground); font-size: 0.72rem }
-@container (max-height: 0.8rem) { li span { opacity: 0 } }
+li b { position: absolute; inset: 0 0 0 auto; width: 0.3rem }
+@container (max-height: 0.8rem) { li b { left: 1.75rem; width: auto } }
 
 .readout {
   position: absolute;

@@ -14,6 +14,8 @@ live samples = match inking.wet {
 }
 
 pub view LayerProbe() {
+  back = tint_of(work.current.paper.species).back
+
   <section>
     <h2>"Under the brush, and where it came from"</h2>
     <div class="probe" style.color={inking.color.paint}>
@@ -27,6 +29,7 @@ pub view LayerProbe() {
                 if sample.is_face_up { "face up" } else { "face down" }
               </small>
             </span>
+            <b style.background-color={if sample.is_face_up { cream } else { back }}></b>
           </li>
         }
       </ol>

@@ -3,6 +3,8 @@ import json
 import test_tabs { BrowserTab, css, open_blank_tab, open_tab, wait }
 import ./ink/stroke { Stroke }
 import ./paper/paper { Paper }
+import ./paper/point { Point }
+import ./paper/samples { star_bud }
 import ./recipe { Recipe }
 
 // A test's Chromium paints slowly, so the page gets few frames until they matter.
@@ -73,5 +75,26 @@ pub fn blot(tab: BrowserTab, x: Int, y: Int, dwell: Duration) {
   press(tab, x, y)
   wait(dwell)
   tab.pointer_up()
+  tab.set_frame_rate(4)
+}
+
+pub fn open_star_bud() -> BrowserTab {
+  tab = open_saved(star_bud.paper())
+  tab.resize(1280, 800)
+  tab.click("Ink")
+  wait(2s)
+  tab
+}
+
+// Presses at (20, 0) and circles the middle three times a second. The brush stays down.
+pub fn rub_the_middle(tab: BrowserTab, seconds: Int) {
+  tab.set_frame_rate(30)
+  press(tab, 20, 0)
+  for move in 1..=25 * seconds {
+    wait(40ms)
+    at = Point.polar(90.0 + 43.2 * F64(move), 20.0)
+    move_to(tab, at.x, at.y)
+  }
+
   tab.set_frame_rate(4)
 }

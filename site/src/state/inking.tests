@@ -1,13 +1,15 @@
 import json
 import random
 import test_tabs { BrowserTab, css, wait }
+import ../drawn { ink_under }
 import ../gestures {
-  blot, face_down, move_to, open_saved, open_studio, open_two_fold_bud, press, tap,
+  blot, face_down, move_to, open_saved, open_star_bud, open_studio, open_two_fold_bud, press,
+  rub_the_middle, tap,
 }
 import ../ink/stroke { Dab }
 import ../inked { read_shape }
 import ../paper/point { Point }
-import ../paper/samples { lily_with }
+import ../paper/samples { lily_with, star_bud }
 import ../recipe { Recipe }
 
 with test_tabs
@@ -149,4 +151,84 @@ test "however much ink is left, no dab soaks for longer than the brush rested be
     beside = rests.filter(rest => rest.0.distance_to(dab.at) < 100_000.0)
     expect dab.dwell <= beside.sum(rest => rest.1)
   }
+}
+
+// The ink under a spot of a Star bud. The page is left where it was, on the Ink step.
+fn star_ink_at(tab: BrowserTab, x: Int) -> List<F64> {
+  tab.click("Float")
+  opacities = ink_under(tab, star_bud.paper(), Point(x * 1000, 0))
+  tab.click("Ink")
+  wait(2s)
+  opacities
+}
+
+fn inked_layers(opacities: [F64]) -> Int { opacities.count(opacity => opacity > 0.0) }
+
+test "five seconds of small circles go through a Star bud, and the page says so" {
+  set_time_limit(120s)
+  tab = open_star_bud()
+  rub_the_middle(tab, 5)
+  expect tab.is_visible("Through 13 of 13 layers") and tab.count(css("li.soaked")) == 13
+  tab.pointer_up()
+  ink = star_ink_at(tab, 20)
+  expect inked_layers(ink) == 13 and ink.size == 13
+  for depth in 1..13 { expect ink[depth] < ink[depth - 1] }
+  tab.reload()
+  expect star_ink_at(tab, 20) == ink
+}
+
+fn open_star_with_fine_brush() -> BrowserTab {
+  tab = open_star_bud()
+  tab.click("Fine")
+  tab
+}
+
+test "a trembling hand soaks as deep as a still one" {
+  set_time_limit(120s)
+  tab = open_star_with_fine_brush()
+  tab.set_frame_rate(30)
+  press(tab, 0, 0)
+  for move in 1..=50 {
+    wait(40ms)
+    move_to(tab, Point.polar(43.2 * F64(move), 9.0).x, 0)
+  }
+
+  tab.pointer_up()
+  tab.set_frame_rate(4)
+  expect inked_layers(star_ink_at(tab, 0)) == 13
+}
+
+test "separate strokes don't add up" {
+  set_time_limit(120s)
+  tab = open_star_with_fine_brush()
+  for _ in 0..10 { blot(tab, 0, 0, 250ms) }
+  expect star_ink_at(tab, 0).map(opacity => opacity > 0.0)
+    == List.filled(5, true) + List.filled(8, false)
+}
+
+// Draws from (-300, 0) to the middle in half a second, and returns the dabs left of (-200, 0).
+fn draw_in_and_rest(tab: BrowserTab, rest: Duration) -> List<Dab> {
+  tab.set_frame_rate(50)
+  press(tab, -300, 0)
+  for move in 1..=25 {
+    wait(20ms)
+    move_to(tab, 12 * move - 300, 0)
+  }
+
+  wait(rest)
+  tab.pointer_up()
+  tab.set_frame_rate(4)
+  json.decode<Recipe>(tab.stored(:local, "flower") else "").strokes[0].dabs
+    .filter(dab => dab.at.x < -200_000)
+}
+
+test "resting at the end of a line soaks that end, and leaves the other as it was" {
+  set_time_limit(120s)
+  tab = open_star_with_fine_brush()
+  far_end = draw_in_and_rest(tab, 0s)
+  far_ink = star_ink_at(tab, -250)
+  expect far_end.size == 13 and inked_layers(far_ink) > 0
+  tab.click("Wash off the ink")
+  expect draw_in_and_rest(tab, 5s) == far_end
+  expect inked_layers(star_ink_at(tab, 0)) == 13 and star_ink_at(tab, -250) == far_ink
 }

@@ -1,36 +1,11 @@
 import test_tabs { BrowserTab, css, wait }
-import ../drawn { attribute_of, layers_in }
+import ../drawn { groups_in, layers_in }
 import ../gestures { open_saved }
-import ../inked { InkGroup, Pierced, expect_soaked, read_shape, scribbles, spots_around }
-import ../paper/point { Point }
+import ../inked { Pierced, expect_soaked, scribbles, spots_around }
 import ../paper/samples { folded_at_random, largest, lily_with }
 import ../paper/species { Species }
 
 with test_tabs
-
-// The groups of ink in the element with this id. Reading is slow, so it leaves out those that are
-// clipped away from all of these points.
-fn groups_in(tab: BrowserTab, id: Str, points: [Point]) -> List<InkGroup> {
-  var groups = List<InkGroup>()
-  for position in 1..=tab.count(css("{id} > g")) {
-    group = "{id} > g:nth-of-type({position})"
-    clip_id = attribute_of(tab, group, "clip-path")[4..].cut(')').0
-    clip = read_shape(attribute_of(tab, "{clip_id} > path", "d"))
-    if not points.any(point => clip.contains(point)) { continue }
-    paths = List.filled_by(tab.count(css("{group} > path")), index => {
-      path = "{group} > path:nth-of-type({index + 1})"
-      (attribute_of(tab, path, "fill"), read_shape(attribute_of(tab, path, "d")))
-    })
-
-    groups.push(InkGroup {
-      clip,
-      opacity: attribute_of(tab, group, "fill-opacity").to_float() else panic("not a number"),
-      paths,
-    })
-  }
-
-  groups
-}
 
 // Pushes pins through the closed bud as it's drawn, and checks the first `deepest` layers of each.
 fn check_bud(tab: BrowserTab, sheet: Paper, strokes: [Stroke], deepest: Int) {

@@ -20,6 +20,13 @@ pub fn view_of(tab: BrowserTab, svg: Str) -> Bounds {
   Bounds.around([Point.nearest(left, top), Point.nearest(left + width, top + height)])
 }
 
+// The pointer is rounded to a pixel, so this asks where it went.
+pub fn pointer_place(tab: BrowserTab) -> Point {
+  [x, y] = ["cx", "cy"].filter_map(name => attribute_of(tab, ".key-cursor", name).to_int())
+    else panic("not a point")
+  Point(x, y)
+}
+
 // A layer as it's drawn: its outline on the flat flower, the matrix that moves it, and the id of
 // the ink that it shows.
 pub data DrawnLayer { outline: Polygon, matrix: List<F64>, ink: Text }

@@ -1,7 +1,7 @@
 import json
 import random
 import test_tabs { BrowserTab, css, wait }
-import ../drawn { ink_under }
+import ../drawn { ink_under, pointer_place }
 import ../gestures {
   blot, face_down, move_to, open_saved, open_star_bud, open_studio, open_two_fold_bud, press,
   rub_the_middle, tap,
@@ -11,6 +11,7 @@ import ../inked { read_shape }
 import ../paper/point { Point }
 import ../paper/samples { lily_with, star_bud }
 import ../recipe { Recipe }
+import ../timed { Visit, expect_time_adds_up, wandering }
 
 with test_tabs
 
@@ -114,8 +115,8 @@ fn open_with_ink_left(dabs: Int) -> BrowserTab {
   tab
 }
 
-fn second_stroke(tab: BrowserTab) -> Stroke {
-  json.decode<Recipe>(tab.stored(:local, "flower") else "").strokes[1]
+fn saved_strokes(tab: BrowserTab) -> List<Stroke> {
+  json.decode<Recipe>(tab.stored(:local, "flower") else "").strokes
 }
 
 test "a stroke that runs out of ink ends there, and says so at once" {
@@ -126,7 +127,7 @@ test "a stroke that runs out of ink ends there, and says so at once" {
   wait(3s)
   was_told = tab.is_visible("This flower can't hold any more ink.")
   tab.pointer_up()
-  expect second_stroke(tab).dabs.map(dab => dab.dwell) == List.filled(20, 0)
+  expect saved_strokes(tab)[1].dabs.map(dab => dab.dwell) == List.filled(20, 0)
   expect was_told and tab.texts(css(".toasts")).join("").split_text("any more ink").size == 2
 }
 
@@ -145,7 +146,7 @@ test "however much ink is left, no dab soaks for longer than the brush rested be
   }
 
   tab.pointer_up()
-  dabs = second_stroke(tab).dabs
+  dabs = saved_strokes(tab)[1].dabs
   expect dabs.size == min(left, 126) and dabs[0].dwell >= 250
   for dab in dabs {
     beside = rests.filter(rest => rest.0.distance_to(dab.at) < 100_000.0)
@@ -218,8 +219,7 @@ fn draw_in_and_rest(tab: BrowserTab, rest: Duration) -> List<Dab> {
   wait(rest)
   tab.pointer_up()
   tab.set_frame_rate(4)
-  json.decode<Recipe>(tab.stored(:local, "flower") else "").strokes[0].dabs
-    .filter(dab => dab.at.x < -200_000)
+  saved_strokes(tab)[0].dabs.filter(dab => dab.at.x < -200_000)
 }
 
 test "resting at the end of a line soaks that end, and leaves the other as it was" {
@@ -231,4 +231,21 @@ test "resting at the end of a line soaks that end, and leaves the other as it wa
   tab.click("Wash off the ink")
   expect draw_in_and_rest(tab, 5s) == far_end
   expect inked_layers(star_ink_at(tab, 0)) == 13 and star_ink_at(tab, -250) == far_ink
+}
+
+test "however the brush wanders, each point soaks for all the time that the brush was over it" {
+  set_time_limit(120s)
+  (tab, size) = (open_two_fold_bud(), each(Brush.all))
+  tab.click(size.label)
+  tab.set_frame_rate(20)
+  var visits = List<Visit>()
+  for aim in wandering(size.radius, 60) {
+    move_to(tab, aim.at.x / 1000, aim.at.y / 1000)
+    if visits.is_empty() { tab.pointer_down() }
+    visits.push(Visit { at: pointer_place(tab), time: aim.time })
+    wait(Duration.from_ms(aim.time))
+  }
+
+  tab.pointer_up()
+  expect_time_adds_up(saved_strokes(tab)[0], visits, 50)
 }

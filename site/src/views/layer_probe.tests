@@ -1,10 +1,10 @@
 import random
 import test_tabs { BrowserTab, css, wait }
-import ../drawn { attribute_of }
+import ../drawn { attribute_of, pointer_place }
 import ../gestures { move_to, open_saved, open_two_fold_bud, press }
 import ../paper/crease { Crease }
 import ../paper/flap { Fold }
-import ../paper/point { Point, middle }
+import ../paper/point { middle }
 import ../paper/samples { largest, spot_on, star_bud }
 
 with test_tabs
@@ -55,12 +55,10 @@ test "it shows that at any thickness, all over the largest flowers" {
   wait(3s)
   var dice = random.new(1)
   for _ in 0..8 {
-    // The pointer is rounded to a pixel, so this asks where it went.
     aim = spot_on(sheet.layers, edit dice)
     move_to(tab, aim.x / 1000, aim.y / 1000)
-    [x, y] = ["cx", "cy"].filter_map(name => attribute_of(tab, ".key-cursor", name).to_int())
-      else panic("not a point")
-    under = sheet.layers.filter(layer => layer.outline.contains(Point(x, y)))
+    spot = pointer_place(tab)
+    under = sheet.layers.filter(layer => layer.outline.contains(spot))
     if under.is_empty() { continue }
     expect facings_shown(tab) == under.map(layer => layer.hinges.size % 2 == 0)
   }

@@ -1,7 +1,7 @@
 // Checks the ink in an SVG against the strokes that made it. The saved picture and the stage are
 // both read into these types, and nothing here looks at a flower's zones or copies.
 import random
-import ./ink/stroke { Brush, Color, Stroke }
+import ./ink/stroke { Brush, Color, Stay, Stroke }
 import ./paper/layer { Layer }
 import ./paper/point { Point }
 import ./paper/polygon { Polygon }
@@ -132,10 +132,10 @@ pub fn scribbles(layers: [Layer], seed: Int) -> List<Stroke> {
   for index, brush in Brush.all {
     start = if index == 0 { starts[0] } else { spot_on(layers, edit dice) }
     var line = Stroke(Color.all[index], brush, start)
-    if index == 0 { line.linger(60_000) }
+    if index == 0 { line.linger([Stay { at: start, time: 60_000 }]) }
     for _ in 0..4 {
       line.extend_to(spot_on(layers, edit dice), line.dabs.size + 14)
-      line.linger(dice.below([100, 600, 4000][dice.below(3)]))
+      line.linger([Stay { at: line.tip().at, time: dice.below([100, 600, 4000][dice.below(3)]) }])
     }
 
     lines.push(line)

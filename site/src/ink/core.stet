@@ -2,19 +2,21 @@
 import ../paper/layer { Part, carried, folded, unfolded }
 import ../paper/paper { Paper }
 import ../paper/point { Point }
-import ./soak { Dwell, stack_at, time_to_reach, wetness }
+import ./soak { stack_at }
+import ./stroke { Stroke, soaks }
 
 // `origin` is where this bit of paper lies when the flower is flat.
 pub data Sample { part: Part, is_face_up: Bool, origin: Point, is_wet: Bool }
 
-// The top layer comes first. `dwell` is none unless the brush is down.
-pub fn core_at(sheet: Paper, at: Point, dwell: Dwell?) -> List<Sample> {
+// The top layer comes first. `wet` is the stroke that's being drawn, if any.
+pub fn core_at(sheet: Paper, at: Point, wet: Stroke?) -> List<Sample> {
   // There's never a wet layer under a dry one.
   claim every lower in 0..result.size {
     every upper in 0..lower { result[upper].is_wet or not result[lower].is_wet }
   }
 
-  // Each layer at the point has a sample, which folds back to that point, and is wet in its turn.
+  // Each layer at the point has a sample, which folds back to that point, and is wet if any
+  // of the stroke has soaked down to it there.
   spec under = stack_at(sheet.layers, at)
   claim result.size == under.size
   claim every depth, sample in result {
@@ -22,7 +24,7 @@ pub fn core_at(sheet: Paper, at: Point, dwell: Dwell?) -> List<Sample> {
     sample.part == pierced.part
       and sample.is_face_up == (pierced.hinges.size % 2 == 0)
       and carried(sample.origin.place(), pierced.hinges) == at.place()
-      and sample.is_wet == (dwell is some(time) and time >= time_to_reach(depth))
+      and sample.is_wet == (wet is some(line) and any dab in 0..line.dabs.size { soaks(line, dab, depth, at) })
   }
 
   stack = stack_at(sheet.layers, at)
@@ -32,7 +34,7 @@ pub fn core_at(sheet: Paper, at: Point, dwell: Dwell?) -> List<Sample> {
       part: pierced.part,
       is_face_up: pierced.is_face_up(),
       origin: unfolded(at, pierced.hinges),
-      is_wet: dwell is some(time) and wetness(time, depth) is not none,
+      is_wet: wet is some(line) and line.has_soaked(at, depth),
     }
   })
 }

@@ -1,5 +1,5 @@
-import ../paper/point { Point }
-import ./soak { Dwell, max_dwell }
+import ../paper/point { Point, is_within }
+import ./soak { Dwell, max_dwell, wetness }
 
 // The distance between a stroke's dabs.
 pub const spacing = 8000
@@ -33,6 +33,9 @@ pub fn Brush.spread(self, wet_for: Dwell) -> Int {
 
 pub fn Brush.widest_spread(self) -> Int { @radius * 230 / 100 }
 
+// A dab soaks while the brush's middle is this near. It stands for the line halfway to the next.
+fn Brush.reach(self) -> Int { @radius + spacing / 2 }
+
 // A lower layer is never the wetter, so its blot can't reach past the one that fed it.
 pub proof fn a_drier_blot_is_no_wider(brush: Brush, drier: Dwell, wetter: Dwell) {
   require drier <= wetter
@@ -42,6 +45,9 @@ pub proof fn a_drier_blot_is_no_wider(brush: Brush, drier: Dwell, wetter: Dwell)
 
 // A place where the brush touched the bud.
 pub data Dab { at: Point, dwell: Dwell = 0 }
+
+// The brush's middle stayed here for this long.
+pub data Stay { at: Point, time: Dwell }
 
 pub data Stroke { color: Color, brush: Brush, dabs: List<Dab> } where dabs.size > 0
 
@@ -54,6 +60,23 @@ pub fn Stroke.tip(self) -> Dab { @dabs[@dabs.size - 1] }
 // Whether a point is too near the tip to need another dab.
 pub fn Stroke.reaches(self, point: Point) -> Bool { @tip().at.distance_to(point) < F64(spacing) }
 
+// Whether this dab has had time to get down to a depth, and to spread out there as far as a point.
+pub spec fn soaks(line: Stroke, dab: Int, depth: Size, point: Point) -> Bool {
+  line.dabs.get(dab) is some(source)
+    and wetness(source.dwell, depth) is some(wet_for)
+    and is_within(point.place(), source.at.place(), line.brush.spread(wet_for))
+}
+
+// Whether any pass of the stroke has got down to a depth at this point.
+pub fn Stroke.has_soaked(self, at: Point, depth: Size) -> Bool {
+  claim result == any dab in 0..@dabs.size { soaks(self, dab, depth, at) }
+
+  @dabs.any(
+    dab => wetness(dab.dwell, depth) is some(wet_for)
+      and at.is_within(dab.at, @brush.spread(wet_for))
+  )
+}
+
 // Lays dabs toward a point, until the stroke has as many as `most`.
 pub fn Stroke.extend_to(edit self, point: Point, most: Int) {
   while @dabs.size < most and not @reaches(point) {
@@ -62,17 +85,38 @@ pub fn Stroke.extend_to(edit self, point: Point, most: Int) {
   }
 }
 
-pub fn Stroke.linger(edit self, milliseconds: Dwell) {
-  // No dab moves or dries, and the one under the brush gets all of the time.
-  claim @dabs.size == old @dabs.size
+// Soaks the line for one frame, in which the brush made these stays.
+pub fn Stroke.linger(edit self, stays: [Stay]) {
+  spec frame = stays.sum(stay => stay.time)
+  claim @brush == old @brush and @dabs.size == old @dabs.size
+
+  // No dab moves or dries. Each gets all the time that the brush was over it, whichever pass drew
+  // it, and those in the wake get at least their share of the frame.
   claim every index, dab in @dabs {
-    dab.at == (old @dabs)[index].at and dab.dwell >= (old @dabs)[index].dwell
+    before = (old @dabs)[index]
+    behind = @dabs.size - 1 - index
+    dab.at == before.at
+      and dab.dwell >= before.dwell
+      and dab.dwell >= min(before.dwell + time_within(stays, dab.at, @brush.reach()), max_dwell)
+      and dab.dwell >= min(before.dwell + frame * max(wake - behind, 0) / wake, max_dwell)
   }
 
-  claim @tip().dwell == min((old self).tip().dwell + milliseconds, max_dwell)
-
-  for behind in 0..min(wake, @dabs.size) {
-    index = @dabs.size - 1 - behind
-    @dabs[index].dwell = min(@dabs[index].dwell + milliseconds * (wake - behind) / wake, max_dwell)
+  // No time is counted twice, and only the wake is fed from afar.
+  claim every index, dab in @dabs {
+    gain = dab.dwell - (old @dabs)[index].dwell
+    gain <= frame
+      and (index >= @dabs.size - wake or gain <= time_within(stays, dab.at, @brush.reach()))
   }
+
+  total = stays.sum(stay => stay.time)
+  for index in 0..@dabs.size {
+    dab = @dabs[index]
+    share = total * max(wake - (@dabs.size - 1 - index), 0) / wake
+    over = stays.filter(stay => stay.at.is_within(dab.at, @brush.reach())).sum(stay => stay.time)
+    @dabs[index].dwell = min(dab.dwell + max(share, over), max_dwell)
+  }
+}
+
+spec fn time_within(stays: [Stay], point: Point, distance: Int) -> Int {
+  stays.filter(stay => is_within(stay.at.place(), point.place(), distance)).sum(stay => stay.time)
 }

@@ -1,3 +1,5 @@
+import ../timed { Visit, expect_time_adds_up, wandering }
+
 test "dabs are evenly spaced, however the pointer jumps" {
   var line = Stroke(:indigo, :fine, Point(0, 0))
   line.extend_to(Point(5000, 0), 99)
@@ -14,13 +16,36 @@ test "a stroke stops when the ink runs out" {
 test "lingering wets the tip most, and the far end not at all" {
   var line = Stroke(:indigo, :fine, Point(0, 0))
   line.extend_to(Point(104_000, 0), 99)
-  line.linger(120)
+  line.linger([Stay { at: Point(104_000, 0), time: 120 }])
   expect line.dabs.map(dab => dab.dwell)
-    == [0, 0, 10, 20, 30, 40, 50, 60, 70, 80, 90, 100, 110, 120]
+    == [0, 0, 10, 20, 30, 40, 50, 60, 70, 80, 90, 120, 120, 120]
 }
 
 test "a brush can rest for as long as it likes" {
   var blot = Stroke(:indigo, :fine, Point(0, 0))
-  for _ in 0..3 { blot.linger(50_000) }
+  for _ in 0..3 { blot.linger([Stay { at: Point(0, 0), time: 50_000 }]) }
   expect blot.tip().dwell == 60_000
+}
+
+test "a frame's time goes to wherever the brush was in it, on any pass" {
+  var line = Stroke(:indigo, :fine, Point(0, 0))
+  line.extend_to(Point(200_000, 0), 99)
+  line.linger([Stay { at: Point(0, 0), time: 5 }, Stay { at: Point(24_000, 0), time: 7 }])
+  expect line.dabs[..7].map(dab => dab.dwell) == [5, 12, 12, 7, 7, 7, 0]
+}
+
+// The stroke that these visits draw, with a frame after every few of them.
+fn drawn_by(visits: [Visit], brush: Brush, per_frame: Int) -> Stroke {
+  var line = Stroke(:indigo, brush, visits[0].at)
+  for frame in visits.chunks(per_frame) {
+    for visit in frame { line.extend_to(visit.at, 8000) }
+    line.linger(frame.map(visit => Stay { at: visit.at, time: visit.time }))
+  }
+
+  line
+}
+
+test "time adds up along any wandering stroke" (brush: Brush, seed: u32) {
+  visits = wandering(seed, 200)
+  expect_time_adds_up(drawn_by(visits, brush, 1), visits, 0)
 }

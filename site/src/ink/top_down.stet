@@ -1,10 +1,10 @@
 // The first rule, for whole flowers: ink reaches layers from the top down, and never skips one.
 import ../flower { Flower, Stain }
 import ../paper/layer { carried }
-import ../paper/point { Place, Point }
+import ../paper/point { Place, Point, is_within }
 import ./copies { are_apart, find_copy, gets_to, leaves_nothing_out, lies_beneath, reach_of }
 import ./soak { wetness }
-import ./stroke { Stroke }
+import ./stroke { Stroke, soaks }
 import ./zones { Zone, boxes_miss_nothing }
 
 // Whether a stroke has ink to draw in this zone, at this point of the bud.
@@ -16,20 +16,6 @@ pub spec fn shows_ink(made: Flower, stain: Stain, zone: Zone, point: Point) -> B
       center = carried(mark.at.place(), made.paper.layers[zone.layer].hinges)
       is_within(point.place(), center, stain.stroke.brush.spread(mark.wet_for))
     }
-}
-
-// Whether this dab has had time to get down to a depth, and to spread out there as far as a point.
-pub spec fn soaks(line: Stroke, dab: Int, depth: Size, point: Point) -> Bool {
-  line.dabs.get(dab) is some(source)
-    and wetness(source.dwell, depth) is some(wet_for)
-    and is_within(point.place(), source.at.place(), line.brush.spread(wet_for))
-}
-
-spec fn is_within(place: Place, center: Place, radius: Int) -> Bool {
-  opaque
-
-  (across, down) = (place.x - center.x, place.y - center.y)
-  across * across + down * down <= radius * radius
 }
 
 // A zone has ink at just those points that a dab has had time to soak down and spread out to.

@@ -30,6 +30,20 @@ pub fn Point.distance_to(self, other: Point) -> F64 {
   (across * across + down * down).sqrt()
 }
 
+pub spec fn is_within(place: Place, center: Place, radius: Int) -> Bool {
+  opaque
+
+  (across, down) = (place.x - center.x, place.y - center.y)
+  across * across + down * down <= radius * radius
+}
+
+pub fn Point.is_within(self, center: Point, radius: Int) -> Bool {
+  claim result == is_within(@place(), center.place(), radius)
+
+  (across, down) = (@x - center.x, @y - center.y)
+  across * across + down * down <= radius * radius
+}
+
 pub fn Point.distance_to_segment(self, from: Point, to: Point) -> F64 {
   if from == to { return @distance_to(from) }
   (across, down) = (to.x - from.x, to.y - from.y)

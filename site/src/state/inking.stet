@@ -1,8 +1,14 @@
 // Drawing on the bud.
+import tab
 import widgets/toasts
-import ../ink/stroke { Brush, Color, Stroke }
-import ../paper/point { Point }
+import ../ink/soak { max_dwell }
+import ../ink/stroke { Brush, Color, Stay, Stroke }
+import ../paper/point { Point, middle }
 import ./work
+
+// If the page stalls while the brush moves away, there's no telling when it left. At most this
+// many milliseconds of such a gap count as lingering.
+const longest_gap = 250
 
 pub var color = Color.indigo
 pub var brush = Brush.medium
@@ -10,16 +16,26 @@ pub var brush = Brush.medium
 // The stroke that's being drawn.
 pub var wet: Stroke? = none
 
+// Where the brush has been since the last frame, and then where it is and when it got there.
+var stays = List<Stay>()
+var place = middle
+var arrived = Clock.monotonic()
+
 pub fn choose_color(choice: Color) { @color = choice }
 
 pub fn choose_brush(choice: Brush) { @brush = choice }
 
 pub fn touch(at: Point) {
   if work.current.dabs_left() > 0 { @wet = Stroke(@color, @brush, at) }
+  @stays = []
+  @place = at
+  @arrived = Clock.monotonic()
   warn_if_full()
 }
 
 pub fn draw_to(at: Point) {
+  if @wet is none { return }
+  end_stay(at)
   most = work.current.dabs_left()
   if edit @wet is some(line) { line.extend_to(at, most) }
 
@@ -28,6 +44,7 @@ pub fn draw_to(at: Point) {
 }
 
 pub fn lift() {
+  soak()
   line = @wet.take() else return
   work.draw(line)
   warn_if_full()
@@ -39,15 +56,32 @@ fn warn_if_full() {
 
 pub fn cancel() { @wet = none }
 
+fn end_stay(next: Point) {
+  now = Clock.monotonic()
+  most = if next.is_within(@place, @brush.radius) { max_dwell } else { longest_gap }
+  @stays.push(Stay { at: @place, time: min((now - @arrived).ms(), most) })
+  @place = next
+  @arrived = now
+}
+
+fn soak() {
+  end_stay(@place)
+  frame = replace(edit @stays, [])
+  if edit @wet is some(line) { line.linger(frame) }
+}
+
 task linger {
   run while @wet is not none
 
-  var last_frame = (await Window.next_frame()).round()
   loop {
-    now = (await Window.next_frame()).round()
-
-    // A hidden tab gets no frames, and that gap isn't lingering.
-    if edit @wet is some(line) { line.linger((now - last_frame).to_int_clamped(0, 250)) }
-    last_frame = now
+    _ = await Window.next_frame()
+    soak()
   }
+}
+
+// The time for which a tab is hidden isn't lingering.
+task skip_hidden_time {
+  restart on tab.visible
+
+  @arrived = Clock.monotonic()
 }

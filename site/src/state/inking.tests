@@ -249,3 +249,15 @@ test "however the brush wanders, each point soaks for all the time that the brus
   tab.pointer_up()
   expect_time_adds_up(saved_strokes(tab)[0], visits, 50)
 }
+
+test "a rest counts in full however few frames there are" {
+  tab = open_saved(lily_with([0]))
+  tab.click("Ink")
+  wait(2s)
+  tab.set_frame_rate(1)
+  tab.focus(css("#surface"))
+  tab.key_down("space")
+  wait(2300ms)
+  tab.key_up("space")
+  expect saved_strokes(tab)[0].dabs.map(dab => dab.dwell) == [2300]
+}

@@ -8,10 +8,7 @@ import ../state/hand
 import ../state/inking
 import ../state/work
 
-live samples = match inking.wet {
-  some(line) => core_at(work.current.paper, line.tip().at, line.tip().dwell)
-  none => core_at(work.current.paper, hand.place, none)
-}
+live samples = core_at(work.current.paper, inking.wet?.tip().at else hand.place, inking.wet)
 
 pub view LayerProbe() {
   back = tint_of(work.current.paper.species).back

@@ -75,6 +75,19 @@ test "the probe shows the ink sinking from the top" {
   expect tab.is_visible("Through 3 of 3 layers")
 }
 
+test "the probe shows what an earlier pass of this stroke soaked, and not another stroke's" {
+  tab = open_two_fold_bud()
+  press(tab, -100, 100)
+  wait(1s)
+  move_to(tab, 100, 100)
+  expect tab.is_visible("Through 1 of 3 layers")
+  move_to(tab, -100, 100)
+  expect tab.is_visible("Through 3 of 3 layers") and tab.count(css("li.soaked")) == 3
+  tab.pointer_up()
+  tab.pointer_down()
+  expect tab.is_visible("Through 1 of 3 layers") and tab.count(css("li.soaked")) == 1
+}
+
 test "pointing at the open flower rings the places that lay together" {
   tab = open_two_fold_bud()
   tab.click("Float it open")

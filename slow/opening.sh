@@ -1,7 +1,7 @@
 #!/bin/sh
-# Times the built page as it opens the largest flowers, blank and then with all the ink that they
-# hold. It takes some minutes. Run it from the project's top after changing how ink is drawn.
-# Any arguments are passed to Chromium.
+# Times the built page as it opens a Star bud that's been rubbed for a minute, and the largest
+# flowers with all the ink that they hold. It takes some minutes. Run it from the project's top
+# after changing how ink is drawn. Any arguments are passed to Chromium.
 set -eu
 mkdir -p tmp
 stet build

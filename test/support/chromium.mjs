@@ -1,0 +1,116 @@
+// Drives the built page in Chromium, for what page tests don't have: pixels and a real clock.
+import { spawn } from "node:child_process";
+import { once } from "node:events";
+import fs from "node:fs";
+import http from "node:http";
+import os from "node:os";
+
+const contentTypes = { js: "text/javascript", css: "text/css" };
+
+// Serves the site and starts Chromium, until this process exits. The result opens a tab.
+export async function start(site, minutes, flags = []) {
+  setTimeout(() => { throw new Error("The page is stuck."); }, minutes * 60_000);
+
+  const server = http.createServer((request, response) => {
+    const path = request.url === "/" ? "/index.html" : request.url;
+    const type = contentTypes[path.split(".").pop()];
+    if (type) response.setHeader("content-type", type);
+    fs.readFile(site + path, (_, bytes) => response.end(bytes));
+  });
+  await once(server.listen(0, "127.0.0.1"), "listening");
+  const address = `http://127.0.0.1:${server.address().port}`;
+
+  // This is the setting by which Stet runs its own Chromium without a sandbox.
+  const sandbox = process.env.STET_NO_BROWSER_SANDBOX === "1" ? ["--no-sandbox"] : [];
+  const profile = fs.mkdtempSync(`${os.tmpdir()}/lilies-`);
+  const chromium = spawn(
+    process.env.CHROME ?? process.env.CHROME_PATH ?? "chromium",
+    ["--headless", "--remote-debugging-pipe", `--user-data-dir=${profile}`, ...sandbox, ...flags],
+    { stdio: ["ignore", "ignore", "ignore", "pipe", "pipe"], detached: true },
+  );
+  process.on("exit", () => {
+    process.kill(-chromium.pid, "SIGKILL");
+    fs.rmSync(profile, { recursive: true, force: true, maxRetries: 10 });
+  });
+
+  const send = sender(chromium.stdio[3], chromium.stdio[4]);
+  return (flower) => openTab(send, address, flower);
+}
+
+// Chromium's DevTools protocol, whose messages each end in a zero byte.
+function sender(input, output) {
+  const waiting = [];
+  let received = "";
+  output.on("data", (bytes) => {
+    const messages = (received + bytes).split("\0");
+    received = messages.pop();
+    for (const message of messages.map((text) => JSON.parse(text))) waiting[message.id]?.(message);
+  });
+
+  return async (method, params, sessionId) => {
+    const reply = await new Promise((resolve) => {
+      const id = waiting.push(resolve) - 1;
+      input.write(JSON.stringify({ id, method, params, sessionId }) + "\0");
+    });
+    if (reply.error || reply.result.exceptionDetails) throw new Error(JSON.stringify(reply));
+    return reply.result;
+  };
+}
+
+// Opens the page at 1280 by 800, with this flower saved and nothing else.
+async function openTab(send, address, flower) {
+  const { targetId } = await send("Target.createTarget", { url: "about:blank" });
+  const { sessionId } = await send("Target.attachToTarget", { targetId, flatten: true });
+  const ask = (method, params = {}) => send(method, params, sessionId);
+  const screen = { width: 1280, height: 800, deviceScaleFactor: 1, mobile: false };
+  await ask("Emulation.setDeviceMetricsOverride", screen);
+  await ask("Page.enable");
+  const saved = JSON.stringify(JSON.stringify(flower));
+  const source = `localStorage.clear(); localStorage.flower = ${saved}`;
+  await ask("Page.addScriptToEvaluateOnNewDocument", { source });
+  await ask("Page.navigate", { url: address });
+
+  // Calls a function in the page, so it can't use anything from around it.
+  async function run(code, ...values) {
+    const expression = `(${code})(...${JSON.stringify(values)})`;
+    const call = { expression, awaitPromise: true, returnByValue: true };
+    return (await ask("Runtime.evaluate", call)).result.value;
+  }
+
+  await run(async () => {
+    while (!document.querySelector(".resting")) await new Promise(requestAnimationFrame);
+  });
+
+  return {
+    ask,
+    run,
+    close: () => send("Target.closeTarget", { targetId }),
+    click: (label) => run((text) => {
+      const buttons = [...document.querySelectorAll("button")];
+      buttons.find((it) => (it.ariaLabel ?? it.textContent) === text).click();
+    }, label),
+
+    // Waits until neither the paper nor the view is moving.
+    rest: () => run(async () => {
+      const view = () => document.querySelector("#surface").getAttribute("viewBox");
+      for (let still = 0; still < 5; ) {
+        const last = view();
+        await new Promise(requestAnimationFrame);
+        still = view() === last && !document.querySelector(".flap") ? still + 1 : 0;
+      }
+    }),
+
+    // Returns what turns a place on the table, where a tip is 1000 away, into a pixel.
+    async view() {
+      const [scale, left, top] = await run(() => {
+        const { a, e, f } = document.querySelector("#surface").getScreenCTM();
+        return [a * 1000, e, f];
+      });
+      return (x, y) => ({ x: left + scale * x, y: top + scale * y });
+    },
+
+    // `type` is "Pressed", "Moved" or "Released".
+    mouse: (type, pixel) =>
+      ask("Input.dispatchMouseEvent", { type: `mouse${type}`, button: "left", ...pixel }),
+  };
+}

@@ -53,3 +53,12 @@ pub fn expect_time_adds_up(line: Stroke, visits: [Visit], frame: Int) {
 
   for dab in line.dabs { expect dab.dwell <= time_near(visits, dab.at, 100_000) + frame }
 }
+
+// A minute of circles about the middle, at sixty moves a second. Each strays by up to `wobble`.
+pub fn rubbing(radius: Int, turns_a_second: Int, wobble: Int, seed: Int) -> List<Visit> {
+  var dice = random.new(seed)
+  List.filled_by(3600, move => Visit {
+    at: Point.polar(F64(6 * turns_a_second * move), F64(radius + dice.below(wobble + 1))),
+    time: if move % 3 == 0 { 16 } else { 17 },
+  })
+}

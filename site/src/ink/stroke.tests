@@ -1,4 +1,4 @@
-import ../timed { Visit, expect_time_adds_up, wandering }
+import ../timed { Visit, expect_time_adds_up, rubbing, wandering }
 
 test "dabs are evenly spaced, however the pointer jumps" {
   var line = Stroke(:indigo, :fine, Point(0, 0))
@@ -34,12 +34,12 @@ test "a frame's time goes to wherever the brush was in it, on any pass" {
   expect line.dabs[..7].map(dab => dab.dwell) == [5, 12, 12, 7, 7, 7, 0]
 }
 
-// The stroke that these visits draw, with a frame after every few of them.
-fn drawn_by(visits: [Visit], brush: Brush, per_frame: Int) -> Stroke {
+// The stroke that these visits draw, with a frame after each.
+fn drawn_by(visits: [Visit], brush: Brush) -> Stroke {
   var line = Stroke(:indigo, brush, visits[0].at)
-  for frame in visits.chunks(per_frame) {
-    for visit in frame { line.extend_to(visit.at, 8000) }
-    line.linger(frame.map(visit => Stay { at: visit.at, time: visit.time }))
+  for visit in visits {
+    line.extend_to(visit.at, 8000)
+    line.linger([Stay { at: visit.at, time: visit.time }])
   }
 
   line
@@ -47,5 +47,13 @@ fn drawn_by(visits: [Visit], brush: Brush, per_frame: Int) -> Stroke {
 
 test "time adds up along any wandering stroke" (brush: Brush, seed: u32) {
   visits = wandering(seed, 200)
-  expect_time_adds_up(drawn_by(visits, brush, 1), visits, 0)
+  expect_time_adds_up(drawn_by(visits, brush), visits, 0)
+}
+
+// A flower with a tenth of its ink opens without a pause.
+test "a minute of rubbing a spot takes under a tenth of a flower's ink" {
+  set_time_limit(120s)
+  (radius, wobble) = each((20_000, 0), (5000, 10_000), (15_000, 15_000), (40_000, 10_000))
+  visits = rubbing(radius, each(1, 3, 6), wobble, 1)
+  expect drawn_by(visits, each(Brush.all)).dabs.size < 800
 }

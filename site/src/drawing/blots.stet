@@ -40,12 +40,17 @@ fn ribbon(marks: [Mark], radius_of: fn(Mark) -> Int) -> Text {
   for index, mark in marks {
     next = marks.get(index + 1) else continue
     narrower = min(radius_of(mark), radius_of(next))
-    if next.dab == mark.dab + 1 and narrower < spacing {
+    if narrower < spacing and are_neighbors(mark, next) {
       path.add(band(mark.at, next.at, min(narrower, widest_band)))
     }
   }
 
   path
+}
+
+// Two dabs that follow each other in a stroke are far apart if it dropped some between them.
+fn are_neighbors(mark: Mark, next: Mark) -> Bool {
+  next.dab == mark.dab + 1 and mark.at.distance_to(next.at) < 1.05 * F64(spacing)
 }
 
 fn band(from: Point, to: Point, radius: Int) -> Text {
@@ -56,10 +61,11 @@ fn band(from: Point, to: Point, radius: Int) -> Text {
   ])
 }
 
-test "marks are joined only if no dab between them stayed dry" {
+test "marks are joined only if no dab between them stayed dry or was dropped" {
   first = Mark { dab: 0, at: Point(0, 0), wet_for: 0 }
   second = Mark { dab: 1, at: Point(8000, 0), wet_for: 0 }
   expect paint_path(:fine, [first, second]).contains("M0 -3960L8000 -3960L8000 3960L0 3960Z")
   expect paint_path(:fine, [first, Mark { ..second, dab: 2 }])
     == discs_path([first, second].map(mark => Disc { center: mark.at, radius: 3960 }))
+  expect not paint_path(:fine, [first, Mark { ..second, at: Point(16_000, 0) }]).has('L')
 }

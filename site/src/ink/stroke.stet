@@ -1,7 +1,7 @@
 import ../paper/point { Point, is_within }
 import ./soak { Dwell, max_dwell, wetness }
 
-// The distance between a stroke's dabs.
+// The distance at which a stroke's dabs are laid.
 pub const spacing = 8000
 
 // A resting brush also feeds the line behind it, for this many dabs.
@@ -33,8 +33,32 @@ pub fn Brush.spread(self, wet_for: Dwell) -> Int {
 
 pub fn Brush.widest_spread(self) -> Int { @radius * 230 / 100 }
 
-// A dab soaks while the brush's middle is this near. It stands for the line halfway to the next.
-fn Brush.reach(self) -> Int { @radius + spacing / 2 }
+// A dab can stand in for a later one that's this near.
+fn Brush.slack(self) -> Int { @radius / 6 }
+
+// A dab soaks while the brush's middle is this near. It stands for the line halfway to the next
+// dab, and so does any that it stands in for.
+fn Brush.reach(self) -> Int { @radius + spacing / 2 + @slack() }
+
+// Paint goes just 60% of the way to a blot's edge, so it takes a wide margin to hide that too.
+fn Brush.hides(self, wetter: Dab, drier: Dab) -> Bool {
+  claim if result { covers(self, wetter, drier) }
+
+  drier.at.is_within(wetter.at, @slack())
+    and @spread(wetter.dwell) >= @spread(drier.dwell) + 3 * @slack()
+}
+
+// Whether one dab has soaked for as long as another, and its blot holds the other's at every depth.
+spec fn covers(brush: Brush, wetter: Dab, drier: Dab) -> Bool {
+  wetter.dwell >= drier.dwell
+    and is_within(drier.at.place(), wetter.at.place(), brush.slack())
+    and every depth: Size {
+      if wetness(drier.dwell, depth) is some(brief) {
+        wetness(wetter.dwell, depth) is some(long)
+          and brush.spread(long) >= brush.spread(brief) + brush.slack()
+      }
+    }
+}
 
 // A lower layer is never the wetter, so its blot can't reach past the one that fed it.
 pub proof fn a_drier_blot_is_no_wider(brush: Brush, drier: Dwell, wetter: Dwell) {
@@ -82,7 +106,19 @@ pub fn Stroke.extend_to(edit self, point: Point, most: Int) {
   while @dabs.size < most and not @reaches(point) {
     from = @tip().at
     @dabs.push(Dab { at: from.toward(point, F64(spacing) / from.distance_to(point)) })
+    if @dabs.size > wake { @drop_if_hidden(@dabs.size - 1 - wake) }
   }
+}
+
+// Rubbing would soon pile up thousands of dabs. So one that has left the wake is dropped if it lies
+// under an earlier one, which soaks in its place from then on.
+fn Stroke.drop_if_hidden(edit self, index: Size) {
+  require index < @dabs.size
+  claim every dab in old @dabs {
+    @dabs.has(dab) or any other in @dabs { covers(@brush, other, dab) }
+  }
+
+  if @dabs[..index].any(earlier => @brush.hides(earlier, @dabs[index])) { _ = @dabs.remove(index) }
 }
 
 // Soaks the line for one frame, in which the brush made these stays.

@@ -57,3 +57,35 @@ test "a minute of rubbing a spot takes under a tenth of a flower's ink" {
   visits = rubbing(radius, each(1, 3, 6), wobble, 1)
   expect drawn_by(visits, each(Brush.all)).dabs.size < 800
 }
+
+// The stroke as it would be if every dab were kept, and only the wake were fed.
+fn fed_by_the_wake(visits: [Visit]) -> List<Dab> {
+  var dabs: List<Dab> = [Dab { at: visits[0].at }]
+  for visit in visits {
+    while dabs.last() is some(tip) and tip.at.distance_to(visit.at) >= 8000.0 {
+      dabs.push(Dab { at: tip.at.toward(visit.at, 8000.0 / tip.at.distance_to(visit.at)) })
+    }
+
+    for behind in 0..min(12, dabs.size) {
+      dabs[dabs.size - 1 - behind].dwell += visit.time * (12 - behind) / 12
+    }
+  }
+
+  dabs
+}
+
+test "every blot that the wake alone would make lies inside one that the stroke has" (
+  brush: Brush,
+  seed: u32,
+) {
+  set_time_limit(120s)
+  visits = wandering(seed, 200)
+  line = drawn_by(visits, brush)
+  for plain in fed_by_the_wake(visits) {
+    expect line.dabs.any(
+      dab => dab.dwell >= plain.dwell
+        and F64(brush.spread(dab.dwell))
+          >= F64(brush.spread(plain.dwell)) + dab.at.distance_to(plain.at)
+    )
+  }
+}

@@ -1,8 +1,11 @@
 import json
-import test_tabs { css, open_tab, wait }
-import ../gestures { blot, face_down, open_two_fold_bud }
+import test_tabs { BrowserTab, css, open_tab, wait }
+import ../gestures {
+  blot, face_down, open_saved, open_star_bud, open_studio, open_two_fold_bud, rub_the_middle,
+}
 import ../ink/stroke { Dab }
 import ../paper/point { Point }
+import ../paper/samples { lily_with }
 
 with test_tabs
 
@@ -48,4 +51,36 @@ test "a flower that's full of ink says so, and takes no more" {
   tab.reload()
   for _ in 0..2 { tab.press_in(css("#surface"), "space") }
   expect tab.is_visible("This flower can't hold any more ink.") and tab.count(css(".copy")) == 2
+}
+
+const bring_back = "Bring back my last flower"
+
+// The page is left on the Float step.
+fn save_picture(tab: BrowserTab) -> Text {
+  tab.click("Float")
+  tab.click("Save a picture")
+  (tab.downloads().last() else panic("nothing was saved")).text()
+}
+
+test "an inked flower comes back after examples, a reload and a new flower in another tab" {
+  set_time_limit(5m)
+  tab = open_star_bud()
+  rub_the_middle(tab, 5)
+  tab.pointer_up()
+  picture = save_picture(tab)
+  for button in ["New flower", "Peacock", "Fold", "Lily", "Lace"] { tab.click(button) }
+  tab.reload()
+  tab.click("Fold")
+  tab.click(bring_back)
+  expect save_picture(tab) == picture
+
+  second = open_studio()
+  second.click("Float")
+  second.click("New flower")
+  second.close()
+  wait(1s)
+  expect tab.count(css(".copy")) == 0
+  tab.click("Fold")
+  tab.click(bring_back)
+  expect save_picture(tab) == picture
 }

@@ -1,4 +1,5 @@
 import json
+import random
 import test_tabs { BrowserTab, css, open_tab, wait }
 import ../gestures {
   blot, face_down, open_saved, open_star_bud, open_studio, open_two_fold_bud, rub_the_middle,
@@ -83,4 +84,67 @@ test "an inked flower comes back after examples, a reload and a new flower in an
   tab.click("Fold")
   tab.click(bring_back)
   expect save_picture(tab) == picture
+}
+
+type Act = ink | wash | pick | watch | bring_back | undo | redo | reload | change_tab
+
+// What the person should have. A flower is their own from when they ink it until it's washed.
+data Belongings { shown: Recipe, is_own: Bool = false, kept: Recipe? = none }
+
+fn saved_recipe(tab: BrowserTab) -> Recipe {
+  json.decode<Recipe>(tab.stored(:local, "flower") else "")
+}
+
+// Does one thing from the Fold step, if it's offered.
+fn perform(act: Act, tab: BrowserTab) -> Bool {
+  button: Str = match act {
+    :ink => "Ink"
+    :wash => "Wash off the ink"
+    :pick => if saved_recipe(tab).kind == :lily { "Blossom" } else { "Lily" }
+    :watch => "Fiddleheads"
+    :bring_back => bring_back
+    :undo => "Undo"
+    :redo => "Redo"
+    :reload | :change_tab => "Fold"
+  }
+
+  if act == :reload { tab.reload() }
+  if not tab.is_visible(button) or tab.is_disabled(button) { return false }
+  tab.click(button)
+  if act == :ink { tab.press_in(css("#surface"), "space") }
+  tab.click("Fold")
+  true
+}
+
+test "whatever is done in two tabs, the last inked flower that gave way can be brought back" {
+  set_time_limit(5m)
+  tabs = [open_saved(lily_with([0, 3])), open_studio()]
+  var dice = random.new(each(0..6)), active = 0, now = Belongings { shown: saved_recipe(tabs[0]) }
+  var past = List<Belongings>(), future = List<Belongings>()
+  for _ in 0..50 {
+    act = (Act.all[..] + [Act.ink, Act.pick, Act.bring_back])[dice.below(12)]
+    if act == :change_tab { active = 1 - active }
+    if not perform(act, tabs[active]) { continue }
+    wait(250ms)
+
+    (before, shown) = (copy now, saved_recipe(tabs[active]))
+    kept = if before.is_own { some(before.shown) } else { before.kept }
+    now = match act {
+      :ink => Belongings { ..before, shown, is_own: true }
+      :wash => Belongings { ..before, shown, is_own: false }
+      :pick | :watch => Belongings { shown, kept }
+      :bring_back => Belongings {
+        shown: before.kept else panic("none was kept"),
+        is_own: true,
+        kept,
+      }
+      :undo => past.pop() else panic("nothing was done")
+      :redo => future.pop() else panic("nothing was undone")
+      :reload | :change_tab => before
+    }
+
+    if act == :undo { future.push(before) } else if now != before { past.push(before) }
+    expect shown == now.shown
+    for tab in tabs { expect tab.is_visible(bring_back) == (now.kept is not none) }
+  }
 }

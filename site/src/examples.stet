@@ -12,9 +12,20 @@ pub table Example | label: Str    | kind: Species {
 }
 
 pub fn Example.made(self) -> Flower {
-  var made = folded_bud(@kind) catch _ { panic("an example's folds can be made") }
+  var made = @bud()
   for line in @strokes() { made.draw(line) }
   made
+}
+
+// Whether a flower is this example, unchanged.
+pub fn Example.matches(self, made: Flower) -> Bool {
+  made.paper.species == @kind
+    and made.stains.map(stain => stain.stroke) == @strokes()
+    and made.paper == @bud().paper
+}
+
+fn Example.bud(self) -> Flower {
+  folded_bud(@kind) catch _ { panic("an example's folds can be made") }
 }
 
 // Every other petal goes in first, so dark copies alternate with faint ones.

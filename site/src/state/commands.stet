@@ -14,6 +14,7 @@ pub type Command =
   | go_to(Step)
   | start(Species)
   | watch(Example)
+  | bring_back
   | tuck_the_rest
   | wash
   | save_picture
@@ -36,6 +37,7 @@ pub fn run(command: Command) {
       work.replace_with(example.made())
       scene.go_to(:float)
     }
+    :bring_back => work.bring_back()
     :tuck_the_rest => folding.tuck_the_rest()
     :wash => work.wash()
     :save_picture => Files.download(picture_file(work.current))

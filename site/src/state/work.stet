@@ -1,53 +1,75 @@
-// The flower that's being made, and its history. Every change is saved in the browser.
+// The flower that's being made, the one that's kept, and their history. Every change is saved in
+// the browser.
 import storage
 import extra/undo
+import ../desk { Desk }
 import ../flower { Flower }
 import ../ink/stroke { Stroke }
 import ../paper/flap { Fold }
 import ../recipe { Recipe }
 
 live saved = storage.slot("flower", Recipe {}, on.outside_change: adopt_saved())
+live saved_kept = storage.slot<Recipe?>("kept", none, on.outside_change: adopt_kept())
 
-pub var current = saved_flower()
-var history = undo.History<Flower>.new(max_steps: 200)
+var on_desk = Desk { flower: saved_flower(), kept: kept_recipe() }
+var history = undo.History<Desk>.new(max_steps: 200)
 
+pub live current = @on_desk.flower
+pub live can_bring_back = @on_desk.kept is not none
 pub live can_undo = @history.can_undo()
 pub live can_redo = @history.can_redo()
 
 pub fn replace_with(other: Flower) {
-  @history.change(edit @current, it => it = other)
+  @history.change(edit @on_desk, it => it.replace_with(other))
+  save()
+}
+
+pub fn bring_back() {
+  @history.change(edit @on_desk, it => it.bring_back())
   save()
 }
 
 pub fn fold(next: Fold) {
-  @history.change(edit @current, it => it.fold(next))
+  @history.change(edit @on_desk, it => it.flower.fold(next))
   save()
 }
 
 pub fn draw(line: Stroke) {
-  @history.change(edit @current, it => it.draw(line))
+  @history.change(edit @on_desk, it => it.flower.draw(line))
   save()
 }
 
 pub fn wash() {
-  @history.change(edit @current, it => it.wash())
+  @history.change(edit @on_desk, it => it.flower.wash())
   save()
 }
 
 pub fn go_back() {
-  if @history.undo(edit @current) { save() }
+  if @history.undo(edit @on_desk) { save() }
 }
 
 pub fn go_forward() {
-  if @history.redo(edit @current) { save() }
+  if @history.redo(edit @on_desk) { save() }
 }
 
-fn save() { @saved.set(Recipe.for_flower(@current)) }
+// A flower isn't written over until it's safely kept.
+fn save() {
+  kept = @on_desk.kept?.value
+  if kept != @saved_kept.value or @saved_kept.has_failed { @saved_kept.set(kept) }
+  if not @saved_kept.has_failed { @saved.set(Recipe.for_flower(@current)) }
+}
 
 fn saved_flower() -> Flower { @saved.value.follow() else Flower(:lily) }
 
+fn kept_recipe() -> Frozen<Recipe>? { @saved_kept.value.map(it => Frozen.of(it)) }
+
 // The history goes, or Undo would erase what the other tab did.
 fn adopt_saved() {
-  @current = saved_flower()
+  @on_desk.flower = saved_flower()
+  @history.clear()
+}
+
+fn adopt_kept() {
+  @on_desk.kept = kept_recipe()
   @history.clear()
 }

@@ -54,7 +54,7 @@ test "a flower that's full of ink says so, and takes no more" {
   expect tab.is_visible("This flower can't hold any more ink.") and tab.count(css(".copy")) == 2
 }
 
-const bring_back = "Bring back my last flower"
+const offer = "Bring back my last flower"
 
 // The page is left on the Float step.
 fn save_picture(tab: BrowserTab) -> Text {
@@ -72,7 +72,7 @@ test "an inked flower comes back after examples, a reload and a new flower in an
   for button in ["New flower", "Peacock", "Fold", "Lily", "Lace"] { tab.click(button) }
   tab.reload()
   tab.click("Fold")
-  tab.click(bring_back)
+  tab.click(offer)
   expect save_picture(tab) == picture
 
   second = open_studio()
@@ -82,7 +82,7 @@ test "an inked flower comes back after examples, a reload and a new flower in an
   wait(1s)
   expect tab.count(css(".copy")) == 0
   tab.click("Fold")
-  tab.click(bring_back)
+  tab.click(offer)
   expect save_picture(tab) == picture
 }
 
@@ -102,7 +102,7 @@ fn perform(act: Act, tab: BrowserTab) -> Bool {
     :wash => "Wash off the ink"
     :pick => if saved_recipe(tab).kind == :lily { "Blossom" } else { "Lily" }
     :watch => "Fiddleheads"
-    :bring_back => bring_back
+    :bring_back => offer
     :undo => "Undo"
     :redo => "Redo"
     :reload | :change_tab => "Fold"
@@ -145,6 +145,44 @@ test "whatever is done in two tabs, the last inked flower that gave way can be b
 
     if act == :undo { future.push(before) } else if now != before { past.push(before) }
     expect shown == now.shown
-    for tab in tabs { expect tab.is_visible(bring_back) == (now.kept is not none) }
+    for tab in tabs { expect tab.is_visible(offer) == (now.kept is not none) }
   }
+}
+
+fn open_inked_lily() -> BrowserTab {
+  tab = open_saved(lily_with([0, 3]))
+  _ = perform(:ink, tab)
+  tab
+}
+
+test "two inked flowers change places, and Undo swaps them back" {
+  tab = open_inked_lily()
+  lily = saved_recipe(tab)
+  expect not tab.is_visible(offer)
+  for act in [Act.pick, Act.ink] { _ = perform(act, tab) }
+  blossom = saved_recipe(tab)
+  tab.click(offer)
+  expect saved_recipe(tab) == lily
+  tab.click("Undo")
+  expect saved_recipe(tab) == blossom
+  tab.reload()
+  for flower in [lily, blossom] {
+    tab.click("Fold")
+    tab.click(offer)
+    expect saved_recipe(tab) == flower
+  }
+}
+
+test "a flower isn't written over when there's no room to keep it" {
+  tab = open_inked_lily()
+  lily = saved_recipe(tab)
+  tab.set_storage_full(true)
+  tab.click("Star")
+  expect saved_recipe(tab) == lily and tab.stored(:local, "kept") is none
+  tab.set_storage_full(false)
+  tab.click("Lotus")
+  tab.reload()
+  expect saved_recipe(tab).kind == :lotus
+  tab.click(offer)
+  expect saved_recipe(tab) == lily
 }

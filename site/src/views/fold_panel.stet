@@ -22,6 +22,9 @@ pub view FoldPanel() {
     </p>
   }
   <SpeciesPicker/>
+  if work.can_bring_back {
+    <button on.click={commands.run(:bring_back)}>"Bring back my last flower"</button>
+  }
   if work.current.paper.folds.is_empty() { <ExamplePicker/> } else { <FoldList/> }
   <footer>
     if work.current.has_ink() {

@@ -1,5 +1,5 @@
 // Reads back what the page draws, in the table's steps.
-import test_tabs { BrowserTab, css }
+import test_tabs { BoundingBox, BrowserTab, css }
 import ./inked { InkGroup, read_shape }
 import ./paper/layer { unfolded }
 import ./paper/paper { Paper }
@@ -64,6 +64,29 @@ pub fn DrawnLayer.corners(self) -> List<Point> { @outline.corners.map(corner => 
 // The corners of every layer in an <svg>, where their matrices put them.
 pub fn paper_in(tab: BrowserTab, svg: Str) -> List<Point> {
   layers_in(tab, svg).flat_map(layer => layer.corners())
+}
+
+// The part of the table that's under a box of the window, when the stage shows `frame`.
+pub fn ground_under(box: BoundingBox, stage: BoundingBox, frame: Bounds) -> Polygon {
+  scale = F64(frame.right - frame.left) / stage.width
+  corner = Point(frame.left, frame.top)
+    .plus(Point.nearest(scale * (box.x - stage.x), scale * (box.y - stage.y)))
+  Bounds.around([corner, corner.plus(Point.nearest(scale * box.width, scale * box.height))]).outline()
+}
+
+// The outline of each layer that's at rest, clockwise whichever way it faces.
+pub fn resting_outlines(tab: BrowserTab) -> List<Polygon> {
+  layers_in(tab, ".resting").map(layer => {
+    outline = Polygon { corners: layer.corners() }
+    if outline.area() > 0.0 { outline } else { Polygon { corners: outline.corners.reversed() } }
+  })
+}
+
+// Whether no button, and no count of layers, lies over any of these outlines.
+pub fn is_uncovered(tab: BrowserTab, outlines: [Polygon]) -> Bool {
+  (stage, frame) = (tab.bounding_box(css(".resting")), view_of(tab, ".resting"))
+  covers = tab.bounding_boxes(css("button, .readout")).map(box => ground_under(box, stage, frame))
+  not covers.any(cover => outlines.any(outline => outline.overlaps(cover)))
 }
 
 // Whether an <svg> has paper, and all of that is inside it. A matrix is written to five places, so

@@ -1,5 +1,5 @@
 import test_tabs { BrowserTab, css, wait }
-import ../drawn { holds_its_paper, numbers_in, paper_in, view_of }
+import ../drawn { holds_its_paper, is_uncovered, numbers_in, paper_in, resting_outlines, view_of }
 import ../gestures {
   blot, face_down, move_to, open_saved, open_studio, open_two_fold_bud, press, tap,
 }
@@ -230,4 +230,36 @@ test "an outward fold is in view as soon as it's reloaded, and floats open" {
   tab.click("Float")
   wait(3s)
   expect tab.is_visible("1 of 1 fold open")
+}
+
+test "a tip that's folded out to the top left corner is clear of Undo and Redo" {
+  set_time_limit(120s)
+  tab = open_studio()
+  tab.resize(1280, 800)
+  tab.click("Lotus")
+  tap(tab, 800, 0)
+  tap(tab, 0, 800)
+  press(tab, 230, 230)
+  move_to(tab, -560, -560)
+  tab.pointer_up()
+  wait(2s)
+  expect has_corner_at(tab, -1037, -1037) and is_uncovered(tab, resting_outlines(tab))
+
+  press(tab, -1025, -1025)
+  move_to(tab, -800, -800)
+  expect tab.count(css(".flap")) == 2
+  tab.press("escape")
+  tab.pointer_up()
+
+  tab.click("Float")
+  tab.type("Folds to open", "1")
+  wait(4s)
+  tab.type("Folds to open", "0")
+  wait(4s)
+  expect has_corner_at(tab, -1037, -1037) and is_uncovered(tab, resting_outlines(tab))
+
+  tab.click("Fold")
+  tab.click("Undo")
+  wait(2s)
+  expect view_of(tab, "#surface") == first_screen
 }

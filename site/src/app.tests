@@ -1,9 +1,12 @@
 import test_tabs { BoundingBox, BrowserTab, css, open_tab, wait }
-import ./drawn { layers_in, view_of }
+import ./drawn {
+  first_screen, ground_under, holds_its_paper, is_uncovered, layers_in, resting_outlines, view_of,
+}
 import ./gestures { open_saved, press }
 import ./paper/paper { Paper }
+import ./paper/point { Point }
 import ./paper/polygon { Bounds }
-import ./paper/samples { folded_at_random, star_bud }
+import ./paper/samples { folded_at_random, star_bud, with_tip_at }
 import ./paper/species { Species }
 
 with test_tabs
@@ -80,12 +83,15 @@ test "the top of a bud takes ink on a phone that's held sideways" {
   expect tab.count(css(".copy")) > 0
 }
 
+const widths = [320, 390, 568, 736, 740, 844, 1024, 1280]
+const heights = [320, 390, 600, 800]
+
 // The browser's own box around a slanting layer is too large, so this goes by the layer's corners.
 fn expect_paper_clear_in_every_window(tab: BrowserTab) {
   frame = view_of(tab, ".resting")
   layers = layers_in(tab, ".resting").map(layer => Bounds.around(layer.corners()))
-  for width in [320, 390, 568, 736, 740, 844, 1024, 1280] {
-    for height in [320, 390, 600, 800] {
+  for width in widths {
+    for height in heights {
       tab.resize(width, height)
       stage = tab.bounding_box(css(".resting"))
       scale = stage.width / F64(frame.right - frame.left)
@@ -111,6 +117,40 @@ test "in a window of any shape, nothing lies over a flat flower or over paper th
   tab.click(step)
   wait(2s)
   expect_paper_clear_in_every_window(tab)
+}
+
+test "wherever a tip is folded to, the view backs away just if a button would lie over it" {
+  set_time_limit(5m)
+  (kind, x, y) = each(
+    (Species.lotus, -1037, -1037),
+    (Species.star, -700, -1110),
+    (Species.blossom, -1110, -1000),
+    (Species.lily, -100, -1115),
+    (Species.lotus, 1037, -1037),
+    (Species.star, -1150, -1150),
+  )
+  (tab, step) = (open_saved(with_tip_at(kind, Point(x * 1000, y * 1000))), each(Step.all))
+  tab.click(step.label)
+  if step == :float { tab.type("Folds to open", "0") }
+  tab.set_frame_rate(2)
+  wait(4s)
+  paper = resting_outlines(tab)
+  fits = paper.all(outline => first_screen.holds(outline.bounds()))
+  expect fits == (x > -1120)
+  for width in widths {
+    for height in heights {
+      tab.resize(width, height)
+      wait(2s)
+      expect is_uncovered(tab, paper)
+      (buttons, stage) = (tab.bounding_box(css(".history")), tab.bounding_box(css("#stage")))
+      hidden = ground_under(buttons, stage, first_screen)
+      if fits and step != :ink {
+        expect (view_of(tab, "#surface") != first_screen) == paper.any(it => it.overlaps(hidden))
+      }
+    }
+  }
+
+  expect holds_its_paper(tab, ".resting")
 }
 
 test "the page survives being clicked at random" {

@@ -6,6 +6,8 @@ import ./paper/paper { Paper }
 import ./paper/point { Point }
 import ./paper/polygon { Bounds, Polygon }
 
+pub const first_screen = Bounds.around([Point(-1_120_000, -1_120_000), Point(1_120_000, 1_120_000)])
+
 pub fn numbers_in(text: Str) -> List<F64> {
   text.split(' ').list().filter_map(word => word.to_float())
 }

@@ -7,7 +7,7 @@ import ./layer { Layer }
 import ./paper { Paper }
 import ./point { Point }
 import ./polygon { hair }
-import ./species { Species }
+import ./species { Species, flower_radius }
 
 // A lily with these petals tucked in, in this order.
 pub fn lily_with(petals: [Int]) -> Paper {
@@ -79,6 +79,22 @@ fn tucked_in(sheet: Paper, seed: Int) -> Paper {
   var dice = random.new(seed)
   dice.shuffle(edit tucks)
   after_steps(sheet, tucks)
+}
+
+// A flower that's folded across its heart so that the farthest petal's tip lands here. That petal's
+// neighbors are tucked in first, or they'd reach farther.
+pub fn with_tip_at(kind: Species, target: Point) -> Paper {
+  tips = List.filled_by(kind.petals, petal => Point.polar(kind.angle(petal), flower_radius))
+  tip = tips.max_by(it => it.distance_to(target)) else panic("it has no petals")
+  var tucks = List<Step>()
+  for petal, other in tips {
+    if other != tip and other.distance_to(tip) < 1.3 * flower_radius { tucks.push(:tuck(u8(petal))) }
+  }
+
+  sheet = crumpled(kind, tucks)
+  heart = sheet.layers.find_where(it => it.part == :heart) else panic("it has no heart")
+  crease = Crease.through(tip.toward(target, 0.5), target.angle_to(tip))
+  sheet.folded(Fold { crease, held: [heart] }) catch _ { panic("it was refused") }
 }
 
 // A bud with thirty folds, or nearly. Folding a bud soon uses up its layers, so its corners are

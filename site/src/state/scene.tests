@@ -1,5 +1,5 @@
 import test_tabs { BrowserTab, css, wait }
-import ../drawn { holds_its_paper, is_uncovered, numbers_in, paper_in, resting_outlines, view_of }
+import ../drawn { first_screen, holds_its_paper, is_uncovered, numbers_in, paper_in, resting_outlines, view_of }
 import ../gestures {
   blot, face_down, move_to, open_saved, open_studio, open_two_fold_bud, press, tap,
 }
@@ -137,8 +137,6 @@ test "paper that's folded out past the petals' tips comes back into view" {
   expect view_of(tab, "#surface") == first_view
   expect face_down(tab).is_empty() and tab.count(css(".suggestion")) == 6
 }
-
-const first_screen = Bounds.around([Point(-1_120_000, -1_120_000), Point(1_120_000, 1_120_000)])
 
 test "a flower at rest is all on the stage, in every step and with any number of folds open" {
   set_time_limit(120s)

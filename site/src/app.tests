@@ -123,8 +123,8 @@ test "wherever a tip is folded to, the view backs away just if a button would li
   set_time_limit(5m)
   (kind, x, y) = each(
     (Species.lotus, -1037, -1037),
-    (Species.star, -700, -1110),
-    (Species.blossom, -1110, -1000),
+    (Species.blossom, -700, -1110),
+    (Species.star, -1110, -1000),
     (Species.lily, -100, -1115),
     (Species.lotus, 1037, -1037),
     (Species.star, -1150, -1150),

@@ -73,7 +73,8 @@ pub fn ground_under(box: BoundingBox, stage: BoundingBox, frame: Bounds) -> Poly
   scale = F64(frame.right - frame.left) / stage.width
   corner = Point(frame.left, frame.top)
     .plus(Point.nearest(scale * (box.x - stage.x), scale * (box.y - stage.y)))
-  Bounds.around([corner, corner.plus(Point.nearest(scale * box.width, scale * box.height))]).outline()
+  Bounds.around([corner, corner.plus(Point.nearest(scale * box.width, scale * box.height))])
+    .outline()
 }
 
 // The outline of each layer that's at rest, clockwise whichever way it faces.

@@ -11,7 +11,10 @@ pub fn wandering(seed: Int, moves: Int) -> List<Visit> {
   var dice = random.new(seed), visits = List<Visit>(), anchor = Point(0, 0), sway = 0.0
   for move in 0..moves {
     if move % 20 == 0 {
-      if dice.below(2) == 0 { anchor = Point.polar(dice.float() * 360.0, dice.float() * 200_000.0) }
+      if dice.below(2) == 0 {
+        anchor = Point.polar(dice.float() * 360.0, dice.float() * 200_000.0)
+      }
+
       sway = [6000.0, 12_000.0, 25_000.0, 70_000.0][dice.below(4)]
     }
 
@@ -51,7 +54,9 @@ pub fn expect_time_adds_up(line: Stroke, visits: [Visit], frame: Int) {
     expect (over.map(dab => dab.dwell).max() else -1) >= least
   }
 
-  for dab in line.dabs { expect dab.dwell <= time_near(visits, dab.at, 100_000) + frame }
+  for dab in line.dabs {
+    expect dab.dwell <= time_near(visits, dab.at, 100_000) + frame
+  }
 }
 
 // A minute of circles about the middle, at sixty moves a second. Each strays by up to `wobble`.

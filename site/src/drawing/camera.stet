@@ -1,6 +1,6 @@
 import ../paper/paper { Paper }
 import ../paper/point { Point, middle }
-import ../paper/polygon { Bounds }
+import ../paper/polygon { Bounds, Polygon }
 import ../paper/species { flower_radius }
 
 // The square of the table that's in view. `reach` is from its center to its sides.
@@ -8,8 +8,14 @@ pub data Camera { center: Point, reach: F64 }
 
 pub const whole_flower = Camera { center: middle, reach: flower_radius * 1.12 }
 
-// A view that's widened leaves this much beyond the paper, which keeps it clear of Undo and Redo.
+// A view that's widened leaves this much beyond the paper.
 const margin = 250_000
+
+// The style sheet keeps buttons off the middle 88% of the stage, and this leaves some room.
+const clear_share = 0.85
+
+// A box over the view, in shares of its width and height.
+pub data Cover { left: F64, top: F64, right: F64, bottom: F64 }
 
 // A close look at folded paper, which fills this share of the view.
 pub fn Camera.close_on(sheet: Paper, share: F64) -> Camera {
@@ -19,6 +25,14 @@ pub fn Camera.close_on(sheet: Paper, share: F64) -> Camera {
 // This view if it shows all of the box, or else one that shows both.
 pub fn Camera.widened_for(self, box: Bounds) -> Camera {
   if @bounds().holds(box) { self } else { framing(@bounds().joined(box, room: margin), 1.0) }
+}
+
+// This view, or a more distant one if some of the paper in it would be under the cover.
+pub fn Camera.clear_of(self, cover: Cover, paper: [Polygon]) -> Camera {
+  corners = [@point_at(cover.left, cover.top), @point_at(cover.right, cover.bottom)]
+  hidden = Bounds.around(corners).outline()
+  if not paper.any(outline => outline.overlaps(hidden)) { return self }
+  Camera { ..self, reach: @reach / clear_share }
 }
 
 fn framing(box: Bounds, share: F64) -> Camera {

@@ -24,7 +24,8 @@ pub fn core_at(sheet: Paper, at: Point, wet: Stroke?) -> List<Sample> {
     sample.part == pierced.part
       and sample.is_face_up == (pierced.hinges.size % 2 == 0)
       and carried(sample.origin.place(), pierced.hinges) == at.place()
-      and sample.is_wet == (wet is some(line) and any dab in 0..line.dabs.size { soaks(line, dab, depth, at) })
+      and sample.is_wet
+        == (wet is some(line) and any dab in 0..line.dabs.size { soaks(line, dab, depth, at) })
   }
 
   stack = stack_at(sheet.layers, at)

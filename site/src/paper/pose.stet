@@ -1,7 +1,7 @@
 // Where the layers lie when a flower is partly open.
-import ./layer { Hinge, Layer, unfolded }
+import ./layer { Hinge, Layer }
 import ./paper { Paper }
-import ./polygon { Bounds }
+import ./polygon { Bounds, Polygon }
 
 // The paper's layer at `index`, with just those of its hinges that are closed.
 pub data Posed { key index: Size, hinges: List<Hinge> }
@@ -34,12 +34,16 @@ pub fn pose_of(sheet: Paper, closed: Size) -> List<Posed> {
   })
 }
 
-// The box around these layers as they lie.
-pub fn bounds_of(sheet: Paper, stack: [Posed]) -> Bounds {
-  Bounds.around(stack.flat_map(posed => {
+// The outlines of these layers as they lie.
+pub fn outlines_of(sheet: Paper, stack: [Posed]) -> List<Polygon> {
+  stack.map(posed => {
     piece = sheet.layers[posed.index]
-    piece.outline.corners.map(corner => unfolded(corner, piece.hinges[posed.hinges.size..]))
-  }))
+    Layer { ..piece, hinges: piece.hinges[posed.hinges.size..] }.flat_outline()
+  })
+}
+
+pub fn bounds_of(sheet: Paper, stack: [Posed]) -> Bounds {
+  Bounds.around(outlines_of(sheet, stack).flat_map(outline => outline.corners))
 }
 
 // Opening a fold turns its flap upside down. Nothing else lay on that flap when it was lifted, so

@@ -88,7 +88,9 @@ pub fn with_tip_at(kind: Species, target: Point) -> Paper {
   tip = tips.max_by(it => it.distance_to(target)) else panic("it has no petals")
   var tucks = List<Step>()
   for petal, other in tips {
-    if other != tip and other.distance_to(tip) < 1.3 * flower_radius { tucks.push(:tuck(u8(petal))) }
+    if other != tip and other.distance_to(tip) < 1.3 * flower_radius {
+      tucks.push(:tuck(u8(petal)))
+    }
   }
 
   sheet = crumpled(kind, tucks)

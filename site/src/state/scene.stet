@@ -1,7 +1,8 @@
 // What the stage shows. The flower and the camera each have a goal, and move toward it every frame.
-import ../drawing/camera { Camera, whole_flower }
+import page
+import ../drawing/camera { Camera, Cover, whole_flower }
 import ../paper/bloom { Bloom, full_swing }
-import ../paper/pose { bounds_of, pose_of }
+import ../paper/pose { bounds_of, outlines_of, pose_of }
 import ./folding
 import ./work
 
@@ -41,7 +42,13 @@ live extents = List.filled_by(
 
 pub var lens = whole_flower.widened_for(@extents[@fold_count])
 
-live lens_goal = if @step == :ink {
+// Where Undo and Redo lie on the stage, which depends on the window.
+var buttons: Cover? = none
+
+live at_goal = outlines_of(work.current.paper, pose_of(work.current.paper, @goal))
+live lens_goal = if @buttons is some(cover) { @framed.clear_of(cover, @at_goal) } else { @framed }
+
+live framed = if @step == :ink {
   Camera.close_on(work.current.paper, 0.88)
 } else if @is_a_bud and @goal == @fold_count {
   Camera.close_on(work.current.paper, 0.62)
@@ -85,6 +92,21 @@ pub fn settle() {
 
 // A flap that's let go falls from where it was held.
 pub fn carry_on_from(state: Bloom) { @progress = state }
+
+task watch_buttons {
+  await page.watch_rect("#stage", _ => @buttons = measure_buttons())
+}
+
+fn measure_buttons() -> Cover? {
+  (stage, box) = (try page.rect("#stage"), try page.rect(".history"))
+  if not box.overlaps(stage) { return none }
+  Cover {
+    left: (box.x - stage.x) / stage.width,
+    top: (box.y - stage.y) / stage.height,
+    right: (box.x + box.width - stage.x) / stage.width,
+    bottom: (box.y + box.height - stage.y) / stage.height,
+  }
+}
 
 task animate {
   run while @is_moving

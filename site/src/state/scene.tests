@@ -1,5 +1,7 @@
 import test_tabs { BrowserTab, css, wait }
-import ../drawn { first_screen, holds_its_paper, is_uncovered, numbers_in, paper_in, resting_outlines, view_of }
+import ../drawn {
+  first_screen, holds_its_paper, is_uncovered, numbers_in, paper_in, resting_outlines, view_of,
+}
 import ../gestures {
   blot, face_down, move_to, open_saved, open_studio, open_two_fold_bud, press, tap,
 }

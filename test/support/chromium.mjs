@@ -4,6 +4,7 @@ import { once } from "node:events";
 import fs from "node:fs";
 import http from "node:http";
 import os from "node:os";
+import { setTimeout as sleep } from "node:timers/promises";
 
 const contentTypes = { js: "text/javascript", css: "text/css" };
 
@@ -34,7 +35,10 @@ export async function start(site, minutes, flags = []) {
   });
 
   const send = sender(chromium.stdio[3], chromium.stdio[4]);
-  return (flower) => openTab(send, address, flower);
+  const downloads = `${profile}/downloads`;
+  fs.mkdirSync(downloads);
+  await send("Browser.setDownloadBehavior", { behavior: "allow", downloadPath: downloads });
+  return (flower) => openTab(send, address, downloads, flower);
 }
 
 // Chromium's DevTools protocol, whose messages each end in a zero byte.
@@ -58,7 +62,7 @@ function sender(input, output) {
 }
 
 // Opens the page at 1280 by 800, with this flower saved and nothing else.
-async function openTab(send, address, flower) {
+async function openTab(send, address, downloads, flower) {
   const { targetId } = await send("Target.createTarget", { url: "about:blank" });
   const { sessionId } = await send("Target.attachToTarget", { targetId, flatten: true });
   const ask = (method, params = {}) => send(method, params, sessionId);
@@ -103,10 +107,34 @@ async function openTab(send, address, flower) {
     // Returns what turns a place on the table, where a tip is 1000 away, into a pixel.
     async view() {
       const [scale, left, top] = await run(() => {
-        const { a, e, f } = document.querySelector("#surface").getScreenCTM();
+        const svg = document.querySelector("#surface") ?? document.documentElement;
+        const { a, e, f } = svg.getScreenCTM();
         return [a * 1000, e, f];
       });
       return (x, y) => ({ x: left + scale * x, y: top + scale * y });
+    },
+
+    // Goes to a picture that the page is saving, in place of the page.
+    async showDownload(name) {
+      const file = `${downloads}/${name}`;
+      while (!fs.existsSync(file)) await sleep(50);
+      await ask("Page.navigate", { url: `file://${file}` });
+      while (!(await run(() => document.rootElement && document.readyState === "complete"))) {
+        await sleep(50);
+      }
+    },
+
+    // The red, green and blue that the window shows at each of these places on the table.
+    async colorsAt(places) {
+      const pixel = await this.view();
+      const { data } = await ask("Page.captureScreenshot");
+      return run(async (png, pixels) => {
+        const bytes = Uint8Array.from(atob(png), (byte) => byte.charCodeAt(0));
+        const image = await createImageBitmap(new Blob([bytes]));
+        const canvas = new OffscreenCanvas(image.width, image.height).getContext("2d");
+        canvas.drawImage(image, 0, 0);
+        return pixels.map(({ x, y }) => [...canvas.getImageData(x, y, 1, 1).data.slice(0, 3)]);
+      }, data, places.map((place) => pixel(...place)));
     },
 
     // `type` is "Pressed", "Moved" or "Released".

@@ -1,0 +1,146 @@
+#!/usr/bin/env node
+// Reads the colors that Chromium really paints, on the stage and in the saved picture. Page tests
+// read only the markup, so they miss a style or an attribute that hides what it says.
+import { start } from "./support/chromium.mjs";
+
+const open = await start(process.env.SITE, 5);
+const flatLily = { kind: "lily" };
+
+const cream = [255, 250, 240];
+const pink = [242, 179, 184];
+
+// A fiber, a petal's blush or the shade on a turning flap moves a color by less than this. Any two
+// colors that are told apart here differ by over twice as much.
+const tolerance = 28;
+
+const isNear = (one, other, most = tolerance) =>
+  one.every((level, index) => Math.abs(level - other[index]) <= most);
+
+function expect(isRight, text) {
+  if (!isRight) throw new Error(text);
+}
+
+function expectColor(seen, wanted, what) {
+  expect(isNear(seen, wanted), `${what} is ${seen}, and should be near ${wanted}`);
+}
+
+// Indigo's bleed and then its paint on cream paper, with this many layers above.
+function indigoAt(depth) {
+  const opacity = 4.5 / (5 + depth);
+  const over = (under, ink, share) => under.map((level, i) => level + (ink[i] - level) * share);
+  return over(over(cream, [63, 134, 232], 0.4 * opacity), [26, 44, 134], opacity);
+}
+
+async function savePicture(tab, name) {
+  await tab.click("Float");
+  await tab.click("Save a picture");
+  await tab.showDownload(name);
+}
+
+async function theStageShowsThePeacockAsItsPictureDoes() {
+  const tab = await open(flatLily);
+  await tab.click("Peacock");
+  await tab.run(async () => {
+    while (document.querySelector(".folds li:not(.open)")) await new Promise(requestAnimationFrame);
+  });
+  await tab.rest();
+
+  // The heart lay under all eight petals.
+  const [middle, bare] = await tab.colorsAt([[0, 0], [110, -270]]);
+  expectColor(middle, indigoAt(8), "the Peacock's middle");
+  expectColor(bare, cream, "its bare paper");
+
+  // These are along each petal's midrib. One that's at the edge of some ink could go either way.
+  const places = [], around = [[0, 0], [-5, -5], [-5, 5], [5, -5], [5, 5]];
+  for (let angle = 0; angle < 6; angle += Math.PI / 4) {
+    for (let far = 10; far < 950; far += 20) {
+      places.push([far * Math.cos(angle), far * Math.sin(angle)]);
+    }
+  }
+
+  const onStage = await tab.colorsAt(places);
+  await savePicture(tab, "lotus.svg");
+  const inPicture =
+    await tab.colorsAt(places.flatMap(([x, y]) => around.map(([dx, dy]) => [x + dx, y + dy])));
+  let inked = 0;
+  for (const [index, seen] of onStage.entries()) {
+    const [wanted, ...beside] = inPicture.splice(0, around.length);
+    if (!beside.every((color) => isNear(color, wanted, 6))) continue;
+    expectColor(seen, wanted, `the stage at ${places[index]}`);
+    if (!isNear(wanted, cream, 2 * tolerance)) inked += 1;
+  }
+
+  expect(inked >= 100, `only ${inked} inked places were compared`);
+  await tab.close();
+}
+
+async function aLineIsInkedWhereItCrossesItself() {
+  const tab = await open(flatLily);
+  await tab.click("Ink");
+  await tab.rest();
+
+  // It's a figure of eight that starts at its right end, so the middle is places 15 and 45.
+  const line = Array.from({ length: 61 }, (_, step) => {
+    const angle = (step * Math.PI) / 30;
+    return [300 * Math.cos(angle), 200 * Math.sin(2 * angle)];
+  });
+  const pixel = await tab.view();
+  await tab.mouse("Pressed", pixel(...line[0]));
+  for (const place of line) await tab.mouse("Moved", pixel(...place));
+
+  async function expectAllInked(where) {
+    for (const [index, seen] of (await tab.colorsAt(line)).entries()) {
+      expectColor(seen, indigoAt(0), `place ${index} of the line ${where}`);
+    }
+  }
+
+  await expectAllInked("while it's wet");
+  await tab.mouse("Released", pixel(...line[60]));
+  await expectAllInked("on the stage");
+  await savePicture(tab, "lily.svg");
+  await expectAllInked("in the picture");
+  await tab.close();
+}
+
+// This runs in the page. From now on, its frames get only the time that `swingTo` gives them.
+function stopTheClock() {
+  const nextFrame = requestAnimationFrame;
+  window.frameTime = performance.now();
+  window.requestAnimationFrame = (draw) => nextFrame(() => draw(frameTime));
+}
+
+// This runs in the page, until the flap is this many degrees from lying open.
+async function swingTo(degrees) {
+  const turn = () => document.querySelector(".flap")?.style.transform.match(/(\S+)deg/)[1];
+  while (!(Math.abs(turn() - degrees) < 3)) {
+    window.frameTime += 10;
+    await new Promise(requestAnimationFrame);
+  }
+}
+
+async function aTurningPetalShowsTheSideThatFacesUp() {
+  const tab = await open(flatLily);
+  const tip = (await tab.view())(0, -800);
+  await tab.mouse("Pressed", tip);
+  await tab.mouse("Released", tip);
+  await tab.rest();
+  await tab.run(stopTheClock);
+
+  for (const [button, angles] of [["Float", [160, 130, 40, 20]], ["Fold it again", [40, 130]]]) {
+    await tab.click(button);
+    for (const degrees of angles) {
+      await tab.run(swingTo, degrees);
+
+      // This is 100 along the petal from its crease, which is at -365.
+      const [seen] = await tab.colorsAt([[0, -365 - 100 * Math.cos((degrees * Math.PI) / 180)]]);
+      expectColor(seen, degrees < 90 ? cream : pink, `a petal at ${degrees} degrees`);
+    }
+  }
+
+  await tab.close();
+}
+
+await theStageShowsThePeacockAsItsPictureDoes();
+await aLineIsInkedWhereItCrossesItself();
+await aTurningPetalShowsTheSideThatFacesUp();
+process.exit(0);

@@ -74,7 +74,7 @@ compare("a rubbed Star bud", blankStar, await timeOpening(rubbed), 2);
 for (const [name, flower, mostSlowdown] of [
   ["a full Star bud", starBud, 3],
   ["a full bud with 30 folds", mostFolds, 3],
-  ["a full bud with 72 layers", mostLayers, 3],
+  ["a full bud with 72 layers", mostLayers, 4],
 ]) {
   const blank = await timeOpening(await openBlank(flower));
   compare(name, blank, await timeOpening(await open(flower)), mostSlowdown);

@@ -2,6 +2,7 @@ import test_tabs { BrowserTab, css, wait }
 import ../drawn { attribute_of }
 import ../gestures { move_to, open_saved, open_studio, press }
 import ../paper/aim { fold_for_drag }
+import ../paper/flap { Fold }
 import ../paper/point { Point }
 import ../paper/samples { folded_at_random }
 import ../paper/species { Species }
@@ -55,4 +56,13 @@ test "a base that's partly folded away is dashed as far as the fold" {
   expect ends.map(end => (end.x / 1000, end.y / 1000))
     == [(250, -296), (421, 0), (421, 0), (250, 296)]
   expect arrows(tab) == [0, 1, 1, 0, 0, 0]
+}
+
+test "a stub of base that's under 30 long gets no hint" {
+  (stub, hints) = each((29_000, 0), (31_000, 1))
+  corner = Species.lily.base(0).1
+  crease = Crease.through(Point(corner.x - stub, 0), -90.0)
+  tab = open_saved(Paper(:lily).folded(Fold { crease, held: [0] }))
+  expect arrows(tab)[0] == hints
+  expect dashed_creases(tab).count(((from, to)) => from.distance_to(to) < 40_000.0) == 2 * hints
 }

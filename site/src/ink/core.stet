@@ -4,6 +4,7 @@ import ../paper/paper { Paper }
 import ../paper/point { Point }
 import ./soak { stack_at }
 import ./stroke { Stroke, soaks }
+import ./top_down { a_dab_soaks_what_is_above }
 
 // `origin` is where this bit of paper lies when the flower is flat.
 pub data Sample { part: Part, is_face_up: Bool, origin: Point, is_wet: Bool }
@@ -29,6 +30,18 @@ pub fn core_at(sheet: Paper, at: Point, wet: Stroke?) -> List<Sample> {
   }
 
   stack = stack_at(sheet.layers, at)
+  if wet is some(line) {
+    prove every lower in 0..stack.size {
+      every upper in 0..lower {
+        every dab in 0..line.dabs.size {
+          if soaks(line, dab, lower, at) { soaks(line, dab, upper, at) }
+        }
+      }
+    } by {
+      a_dab_soaks_what_is_above(line, dab, upper, lower, at)
+    }
+  }
+
   List.filled_by(stack.size, depth => {
     pierced = sheet.layers[stack[depth]]
     Sample {

@@ -146,6 +146,11 @@ pub fn Stroke.linger(edit self, stays: [Stay]) {
 
   total = stays.sum(stay => stay.time)
   for index in 0..@dabs.size {
+    invariant every done in 0..index {
+      gain = @dabs[done].dwell - (old @dabs)[done].dwell
+      done >= @dabs.size - wake or gain <= time_within(stays, @dabs[done].at, @brush.reach())
+    }
+
     dab = @dabs[index]
     share = total * max(wake - (@dabs.size - 1 - index), 0) / wake
     over = stays.filter(stay => stay.at.is_within(dab.at, @brush.reach())).sum(stay => stay.time)

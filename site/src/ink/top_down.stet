@@ -82,7 +82,13 @@ proof fn a_kept_dab_is_found(stain: Stain, all_zones: [Zone], zone: Zone, dab: I
     and stain.copies[index].has_mark_of(dab)
 }
 
-proof fn a_dab_soaks_what_is_above(line: Stroke, dab: Int, upper: Size, lower: Size, point: Point) {
+pub proof fn a_dab_soaks_what_is_above(
+  line: Stroke,
+  dab: Int,
+  upper: Size,
+  lower: Size,
+  point: Point,
+) {
   require upper < lower and soaks(line, dab, lower, point)
   claim soaks(line, dab, upper, point)
 }

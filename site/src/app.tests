@@ -153,6 +153,21 @@ test "wherever a tip is folded to, the view backs away just if a button would li
   expect holds_its_paper(tab, ".resting")
 }
 
+test "in a window of any shape, a notice and its button don't lie over the paper" {
+  set_time_limit(120s)
+  tab = open_tab("/")
+  tab.set_frame_rate(4)
+  for button in ["Fiddleheads", "Fold", "Star"] { tab.click(button) }
+  wait(2s)
+  paper = resting_outlines(tab)
+  for width in widths {
+    for height in heights {
+      tab.resize(width, height)
+      expect tab.count(css(".toasts [data-kind]")) == 1 and is_uncovered(tab, paper)
+    }
+  }
+}
+
 test "the page survives being clicked at random" {
   set_time_limit(120s)
   tab = open_tab("/")

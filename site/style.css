@@ -98,8 +98,8 @@ h1 em { color: #a83a56 }
 .history button { color: inherit; background: #10162a80; border-color: #fff2; box-shadow: none }
 .history button:enabled:hover { background: #10162a }
 
-/* Notices go over the scene, where they cover no controls. */
-.toasts { --toasts-inset: 0.75rem 23.75rem auto auto }
+/* Notices go just above the panel's footer, where they cover no paper. */
+.toasts { --toasts-inset: auto 1rem 4.25rem auto }
 
 /* A row of pictures to choose from. */
 .choices { display: grid; grid-auto-flow: column; grid-auto-columns: 1fr; gap: 0.4rem }

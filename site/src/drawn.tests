@@ -88,7 +88,8 @@ pub fn resting_outlines(tab: BrowserTab) -> List<Polygon> {
 // Whether no button, notice or count of layers lies over any of these outlines.
 pub fn is_uncovered(tab: BrowserTab, outlines: [Polygon]) -> Bool {
   (stage, frame) = (tab.bounding_box(css(".resting")), view_of(tab, ".resting"))
-  covers = tab.bounding_boxes(css("button, .readout, .toasts [data-kind]")).map(box => ground_under(box, stage, frame))
+  covers = tab.bounding_boxes(css("button, .readout, .toasts [data-kind]"))
+    .map(box => ground_under(box, stage, frame))
   not covers.any(cover => outlines.any(outline => outline.overlaps(cover)))
 }
 

@@ -38,7 +38,11 @@ fn Brush.slack(self) -> Int { @radius / 6 }
 
 // A dab soaks while the brush's middle is this near. It stands for the line halfway to the next
 // dab, and so does any that it stands in for.
-fn Brush.reach(self) -> Int { @radius + spacing / 2 + @slack() }
+fn Brush.reach(self) -> Int {
+  claim @radius <= result <= 100_000
+
+  @radius + spacing / 2 + @slack()
+}
 
 // Paint goes just 60% of the way to a blot's edge, so it takes a wide margin to hide that too.
 fn Brush.hides(self, wetter: Dab, drier: Dab) -> Bool {
@@ -121,43 +125,49 @@ fn Stroke.drop_if_hidden(edit self, index: Size) {
   if @dabs[..index].any(earlier => @brush.hides(earlier, @dabs[index])) { _ = @dabs.remove(index) }
 }
 
-// Soaks the line for one frame, in which the brush made these stays.
-pub fn Stroke.linger(edit self, stays: [Stay]) {
-  spec frame = stays.sum(stay => stay.time)
+// Soaks the line while the brush made these stays. Up to `most` of that time also feeds the wake.
+pub fn Stroke.linger(edit self, stays: [Stay], most: Dwell = max_dwell) {
+  spec elapsed = stays.sum(stay => stay.time)
+  spec fed = min(elapsed, most)
   claim @brush == old @brush and @dabs.size == old @dabs.size
 
   // No dab moves or dries. Each gets all the time that the brush was over it, whichever pass drew
-  // it, and those in the wake get at least their share of the frame.
+  // it, and those in the wake get at least their share.
   claim every index, dab in @dabs {
     before = (old @dabs)[index]
     behind = @dabs.size - 1 - index
     dab.at == before.at
       and dab.dwell >= before.dwell
       and dab.dwell >= min(before.dwell + time_within(stays, dab.at, @brush.reach()), max_dwell)
-      and dab.dwell >= min(before.dwell + frame * max(wake - behind, 0) / wake, max_dwell)
+      and dab.dwell >= min(before.dwell + fed * max(wake - behind, 0) / wake, max_dwell)
   }
 
   // No time is counted twice, and only the wake is fed from afar.
   claim every index, dab in @dabs {
     gain = dab.dwell - (old @dabs)[index].dwell
-    gain <= frame
+    gain <= elapsed
       and (index >= @dabs.size - wake or gain <= time_within(stays, dab.at, @brush.reach()))
   }
 
-  total = stays.sum(stay => stay.time)
-  for index in 0..@dabs.size {
-    invariant every done in 0..index {
-      gain = @dabs[done].dwell - (old @dabs)[done].dwell
-      done >= @dabs.size - wake or gain <= time_within(stays, @dabs[done].at, @brush.reach())
-    }
-
+  wake_time = min(stays.sum(stay => stay.time), most)
+  @dabs = List.filled_by(@dabs.size, index => {
     dab = @dabs[index]
-    share = total * max(wake - (@dabs.size - 1 - index), 0) / wake
-    over = stays.filter(stay => stay.at.is_within(dab.at, @brush.reach())).sum(stay => stay.time)
-    @dabs[index].dwell = min(dab.dwell + max(share, over), max_dwell)
-  }
+    share = wake_share(wake_time, @dabs.size - 1 - index)
+    over = time_within(stays, dab.at, @brush.reach())
+    Dab { ..dab, dwell: min(dab.dwell + max(share, over), max_dwell) }
+  })
 }
 
-spec fn time_within(stays: [Stay], point: Point, distance: Int) -> Int {
-  stays.filter(stay => is_within(stay.at.place(), point.place(), distance)).sum(stay => stay.time)
+fn wake_share(time: Dwell, behind: Size) -> Dwell {
+  claim result <= time and if behind >= wake { result == 0 }
+
+  time * max(wake - behind, 0) / wake
+}
+
+fn time_within(stays: [Stay], spot: Point, distance: Int) -> Int {
+  claim result
+    == stays.filter(stay => is_within(stay.at.place(), spot.place(), distance)).sum(it => it.time)
+  claim 0 <= result <= stays.sum(stay => stay.time)
+
+  stays.filter(stay => stay.at.is_within(spot, distance)).sum(stay => stay.time)
 }

@@ -89,3 +89,10 @@ test "every blot that the wake alone would make lies inside one that the stroke 
     )
   }
 }
+
+test "a flick that's lifted at once takes none of the last rest's time with it" {
+  var line = Stroke(:indigo, :fine, Point(0, 0))
+  line.extend_to(Point(200_000, 0), 99)
+  line.linger([Stay { at: Point(0, 0), time: 200 }], most: 0)
+  expect line.dabs.map(dab => dab.dwell) == List.filled(3, 200) + List.filled(23, 0)
+}

@@ -1,7 +1,7 @@
 // Drawing on the bud.
 import tab
 import widgets/toasts
-import ../ink/soak { max_dwell }
+import ../ink/soak { Dwell, max_dwell }
 import ../ink/stroke { Brush, Color, Stay, Stroke }
 import ../paper/point { Point, middle }
 import ./work
@@ -44,7 +44,8 @@ pub fn draw_to(at: Point) {
 }
 
 pub fn lift() {
-  soak()
+  // The brush may have only just got here, so what's left of the frame doesn't feed its wake.
+  soak(0)
   line = @wet.take() else return
   work.draw(line)
   warn_if_full()
@@ -64,10 +65,10 @@ fn end_stay(next: Point) {
   @arrived = now
 }
 
-fn soak() {
+fn soak(most_for_wake: Dwell) {
   end_stay(@place)
   frame = replace(edit @stays, [])
-  if edit @wet is some(line) { line.linger(frame) }
+  if edit @wet is some(line) { line.linger(frame, most: most_for_wake) }
 }
 
 task linger {
@@ -75,7 +76,7 @@ task linger {
 
   loop {
     _ = await Window.next_frame()
-    soak()
+    soak(longest_gap)
   }
 }
 

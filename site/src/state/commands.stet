@@ -37,7 +37,12 @@ pub fn run(command: Command) {
       work.replace_with(example.made())
       scene.go_to(:float)
     }
-    :bring_back => work.bring_back()
+    :bring_back => {
+      work.bring_back()
+
+      // It comes back shut, since a well-inked flower is slow to close.
+      scene.settle()
+    }
     :tuck_the_rest => folding.tuck_the_rest()
     :wash => work.wash()
     :save_picture => Files.download(picture_file(work.current))

@@ -159,10 +159,12 @@ test "two inked flowers change places, and Undo swaps them back" {
   tab = open_inked_lily()
   lily = saved_recipe(tab)
   expect not tab.is_visible(offer)
-  for act in [Act.pick, Act.ink] { _ = perform(act, tab) }
+  _ = perform(:pick, tab)
+  tab.click("Float")
+  _ = perform(:ink, tab)
   blossom = saved_recipe(tab)
   tab.click(offer)
-  expect saved_recipe(tab) == lily
+  expect saved_recipe(tab) == lily and face_down(tab) == ["Petal 1", "Petal 4"]
   tab.click("Undo")
   expect saved_recipe(tab) == blossom
   tab.reload()

@@ -1,5 +1,4 @@
 // Drawing on the bud.
-import tab
 import widgets/toasts
 import ../ink/soak { Dwell, max_dwell }
 import ../ink/stroke { Brush, Color, Stay, Stroke }
@@ -82,7 +81,8 @@ task linger {
 
 // The time for which a tab is hidden isn't lingering.
 task skip_hidden_time {
-  restart on tab.visible
-
-  @arrived = Clock.monotonic()
+  loop {
+    await Window.wait_for(["visibilitychange"])
+    @arrived = Clock.monotonic()
+  }
 }

@@ -160,6 +160,8 @@ test "two inked flowers change places, and Undo swaps them back" {
   lily = saved_recipe(tab)
   expect not tab.is_visible(offer)
   _ = perform(:pick, tab)
+
+  // The pond leaves the stage with no folds shut, so the lily's have to be shut for it.
   tab.click("Float")
   _ = perform(:ink, tab)
   blossom = saved_recipe(tab)

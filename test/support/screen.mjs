@@ -1,0 +1,82 @@
+// A screen of any frame rate, on a clock that moves only when it's told to. A page test's clock
+// moves in whole milliseconds, and a real one doesn't.
+
+// This runs in the page.
+function takeTheClock() {
+  let now = Math.ceil(performance.now()), waiting = new Map(), lastId = 1e9;
+  performance.now = () => now;
+  window.requestAnimationFrame = (draw) => (waiting.set(++lastId, draw), lastId);
+  window.cancelAnimationFrame = (id) => waiting.delete(id);
+
+  const channel = new MessageChannel();
+  const letThePageRun = () => new Promise((resolve) => {
+    channel.port1.onmessage = resolve;
+    channel.port2.postMessage(null);
+  });
+
+  // The result moves the clock to so many milliseconds from now, through every frame on the way.
+  window.startFrames = (rate) => {
+    const began = now;
+    let frame = 1;
+    return async (time) => {
+      await letThePageRun();
+      for (; (frame * 1000) / rate <= time; frame++) {
+        now = began + (frame * 1000) / rate;
+        const due = [...waiting.values()];
+        waiting.clear();
+        for (const draw of due) draw(now);
+        await letThePageRun();
+      }
+
+      now = began + time;
+    };
+  };
+}
+
+// This runs in the page.
+async function drawStroke(rate, visits) {
+  const surface = document.querySelector("#surface"), { a, e, f } = surface.getScreenCTM();
+  const send = (type, { x, y }) => surface.dispatchEvent(new PointerEvent(type, {
+    bubbles: true, pointerId: 1, clientX: e + 1000 * a * x, clientY: f + 1000 * a * y,
+  }));
+
+  const goTo = startFrames(rate);
+  let time = 0;
+  for (const [index, visit] of visits.entries()) {
+    send(index === 0 ? "pointerdown" : "pointermove", visit);
+    await goTo((time += visit.time));
+  }
+
+  const readout = document.querySelector(".readout").textContent;
+  send("pointerup", visits.at(-1));
+  await goTo(time);
+  return readout;
+}
+
+// Opens a Star with every petal folded, on the Ink step.
+export async function openStarBud(open) {
+  const tab = await open({ kind: "star" });
+  await tab.click("Fold every petal");
+  await tab.click("Ink");
+  await tab.rest();
+  return tab;
+}
+
+// Washes off the ink, and returns the dabs that its first stroke had. A tip is 1000 away.
+export async function takeDabs(tab) {
+  const { strokes } = await tab.run(() => JSON.parse(localStorage.flower));
+  await tab.click("Wash off the ink");
+  return strokes[0].dabs.map(({ at, dwell }) => ({ x: at.x / 1000, y: at.y / 1000, dwell }));
+}
+
+export async function screenFor(tab) {
+  await tab.run(takeTheClock);
+  return {
+    // The brush stays at each visit's `x` and `y` for its `time`. The result has what the page said
+    // just before the brush lifted.
+    async draw(rate, visits) {
+      const readout = await tab.run(drawStroke, rate, visits);
+      return { readout, dabs: await takeDabs(tab) };
+    },
+  };
+}

@@ -70,6 +70,66 @@ async function theLineBehindARestSoaksAlike(screen) {
   );
 }
 
+// Numbers from 0 to 1, which are the same on every run.
+let seed = 1;
+const random = () => (seed = (seed * 48_271) % 2_147_483_647) / 2_147_483_647;
+
+// It trembles, rubs and jumps by turns, and its moves are from a tenth of a millisecond apart.
+function wandering() {
+  let anchor, sway, pace;
+  return Array.from({ length: 160 }, (_, move) => {
+    if (move % 20 === 0) {
+      anchor = { x: 300 * random() - 150, y: 300 * random() - 150 };
+      [sway, pace] = [4 * 16 ** random(), 60 ** random()];
+    }
+
+    const [x, y] = [anchor.x + sway * (random() - 0.5), anchor.y + sway * (random() - 0.5)];
+    return { x, y, time: 0.1 + pace * random() };
+  });
+}
+
+// It keeps leaving a spot at the same point in a millisecond, so a fraction that was carried from
+// one place to the next would always be taken from that spot.
+function flicking() {
+  const share = 0.3 + 0.4 * random();
+  return Array.from({ length: 60 }, (_, move) => (
+    move % 2 === 0 ? { x: 0, y: 0, time: 10 + share } : { x: 50, y: 0, time: 10 - share }
+  ));
+}
+
+const distance = (one, other) => Math.hypot(one.x - other.x, one.y - other.y);
+
+const timeNear = (visits, spot, reach) =>
+  visits.reduce((sum, visit) => sum + (distance(visit, spot) <= reach ? visit.time : 0), 0);
+
+// The Medium brush has a radius of 26, and even a dry dab wets the paper within 14 of it. These
+// strokes are short, so they may lose only a rounding, or a long one would lose more than 20.
+async function everySpotGetsItsTimeAndNoMore(screen, rate) {
+  for (const hand of [wandering, flicking]) {
+    const visits = hand(), { dabs } = await screen.draw(rate, visits);
+    const short = Math.max(...visits.map((spot, drawn) => {
+      const over = dabs.filter((dab) => distance(dab, spot) <= 14);
+      return timeNear(visits.slice(drawn), spot, 26) - Math.max(...over.map((dab) => dab.dwell));
+    }));
+    const extra = Math.max(...dabs.map((dab) => dab.dwell - timeNear(visits, dab, 100)));
+    report(
+      short < 2 && extra <= 1000 / rate,
+      `${rate} frames a second, ${hand.name}: ${short.toFixed(1)} short, ${extra.toFixed(1)} extra`,
+    );
+  }
+}
+
+// The line is drawn in an instant, so all that it gets is from the rest. The brush covers its last
+// five dabs. Before those, each gets a twelfth of the rest less than the next.
+async function aRestFeedsTheLineBehindItInFull(screen, rate) {
+  const rest = 1000 + 1000 * random();
+  const { dabs } = await screen.draw(rate, [{ x: -161, y: 0, time: 0 }, ...still(rest)]);
+  const error = Math.max(...dabs.reverse().map(({ dwell }, behind) => (
+    Math.abs(dwell - (behind < 5 ? rest : (rest * Math.max(12 - behind, 0)) / 12))
+  )));
+  report(error < 2, `${rate} frames a second: the line behind a rest is ${error.toFixed(1)} out`);
+}
+
 // This runs in the page. It notes the time just before and after the page hears each of these.
 function timePresses() {
   window.heard = [];
@@ -114,4 +174,12 @@ for (const rate of rates) {
 }
 
 await theLineBehindARestSoaksAlike(screen);
+
+// These go from one frame a second to two thousand.
+for (let octave = 0; octave < 11; octave++) {
+  const rate = Math.round(100 * 2 ** (octave + random())) / 100;
+  await everySpotGetsItsTimeAndNoMore(screen, rate);
+  await aRestFeedsTheLineBehindItInFull(screen, rate);
+}
+
 process.exit(hasFailed ? 1 : 0);

@@ -1,7 +1,7 @@
 // Checks the ink in an SVG against the strokes that made it. The saved picture and the stage are
 // both read into these types, and nothing here looks at a flower's zones or copies.
 import random
-import ./ink/stroke { Brush, Color, Stay, Stroke }
+import ./ink/stroke { Brush, Color, Stay, Stroke, WetLine }
 import ./paper/layer { Layer }
 import ./paper/point { Point }
 import ./paper/polygon { Polygon }
@@ -131,14 +131,15 @@ pub fn scribbles(layers: [Layer], seed: Int) -> List<Stroke> {
     .sorted_by(spot => -layers.count(layer => layer.outline.contains(spot)))
   for index, brush in Brush.all {
     start = if index == 0 { starts[0] } else { spot_on(layers, edit dice) }
-    var line = Stroke(Color.all[index], brush, start)
-    if index == 0 { line.linger([Stay { at: start, time: 60_000 }]) }
+    var line = WetLine(Color.all[index], brush, start)
+    if index == 0 { line.linger([Stay { at: start, micros: 60_000_000 }]) }
     for _ in 0..4 {
-      line.extend_to(spot_on(layers, edit dice), line.dabs.size + 14)
-      line.linger([Stay { at: line.tip().at, time: dice.below([100, 600, 4000][dice.below(3)]) }])
+      line.extend_to(spot_on(layers, edit dice), line.stroke().dabs.size + 14)
+      pause = dice.below([100, 600, 4000][dice.below(3)])
+      line.linger([Stay { at: line.stroke().tip().at, micros: 1000 * pause }])
     }
 
-    lines.push(line)
+    lines.push(line.stroke())
   }
 
   lines
@@ -148,8 +149,9 @@ pub fn scribbles(layers: [Layer], seed: Int) -> List<Stroke> {
 pub fn all_the_ink(layers: [Layer]) -> List<Stroke> {
   var dice = random.new(1), lines = List<Stroke>()
   for index in 0..80 {
-    var line = Stroke(Color.all[index % 6], Brush.all[index % 3], spot_on(layers, edit dice))
-    while line.dabs.size < 100 { line.extend_to(spot_on(layers, edit dice), 100) }
+    var drawn = WetLine(Color.all[index % 6], Brush.all[index % 3], spot_on(layers, edit dice))
+    while drawn.stroke().dabs.size < 100 { drawn.extend_to(spot_on(layers, edit dice), 100) }
+    var line = drawn.stroke()
     for edit dab in line.dabs { dab.dwell = 2000 }
     lines.push(line)
   }

@@ -7,6 +7,14 @@ pub const spacing = 8000
 // A resting brush also feeds the line behind it, for this many dabs.
 const wake = 12
 
+// A line that's being drawn counts its time in ticks. They're so fine that each dab's share of a
+// microsecond is whole, so nothing is rounded off however many frames there are.
+const microsecond = wake
+const millisecond = 1000 * microsecond
+const max_ticks = max_dwell * millisecond
+
+type Ticks = Int where 0 <= it <= max_ticks
+
 // Ink separates as it spreads, and leaves a paler, brighter `bleed` around its `paint`.
 pub table Color | label: Str | paint: Literal | bleed: Literal {
   indigo        | "Indigo"   | "#1a2c86"      | "#3f86e866"
@@ -74,9 +82,6 @@ pub proof fn a_drier_blot_is_no_wider(brush: Brush, drier: Dwell, wetter: Dwell)
 // A place where the brush touched the bud.
 pub data Dab { at: Point, dwell: Dwell = 0 }
 
-// The brush's middle stayed here for this long.
-pub data Stay { at: Point, time: Dwell }
-
 pub data Stroke { color: Color, brush: Brush, dabs: List<Dab> } where dabs.size > 0
 
 pub fn Stroke.new(color: Color, brush: Brush, at: Point) -> Stroke {
@@ -84,9 +89,6 @@ pub fn Stroke.new(color: Color, brush: Brush, at: Point) -> Stroke {
 }
 
 pub fn Stroke.tip(self) -> Dab { @dabs[@dabs.size - 1] }
-
-// Whether a point is too near the tip to need another dab.
-pub fn Stroke.reaches(self, point: Point) -> Bool { @tip().at.distance_to(point) < F64(spacing) }
 
 // Whether this dab has had time to get down to a depth, and to spread out there as far as a point.
 pub spec fn soaks(line: Stroke, dab: Int, depth: Size, point: Point) -> Bool {
@@ -105,69 +107,117 @@ pub fn Stroke.has_soaked(self, at: Point, depth: Size) -> Bool {
   )
 }
 
-// Lays dabs toward a point, until the stroke has as many as `most`.
-pub fn Stroke.extend_to(edit self, point: Point, most: Int) {
+// The brush's middle stayed here for this many microseconds.
+pub data Stay { at: Point, micros: Size }
+
+data WetDab { at: Point, soaked: Ticks = 0 }
+
+fn WetDab.rounded(self) -> Dab { Dab { at: @at, dwell: @soaked / millisecond } }
+
+// A stroke that's still being drawn.
+pub type WetLine { color: Color, brush: Brush, dabs: List<WetDab> } where dabs.size > 0
+
+pub fn WetLine.new(color: Color, brush: Brush, at: Point) -> WetLine {
+  WetLine { color, brush, dabs: [WetDab { at }] }
+}
+
+// The stroke so far.
+pub fn WetLine.stroke(self) -> Stroke {
+  claim result.color == @color and result.brush == @brush and result.dabs.size == @dabs.size
+
+  // However long the line took, each dab is short by less than a millisecond.
+  claim every index, dab in result.dabs {
+    dab.at == @dabs[index].at and 0 <= @dabs[index].soaked - dab.dwell * millisecond < millisecond
+  }
+
+  Stroke { color: @color, brush: @brush, dabs: @dabs.map(dab => dab.rounded()) }
+}
+
+fn WetLine.tip(self) -> Point { @dabs[@dabs.size - 1].at }
+
+// Whether a point is too near the tip to need another dab.
+pub fn WetLine.reaches(self, point: Point) -> Bool { @tip().distance_to(point) < F64(spacing) }
+
+// Lays dabs toward a point, until the line has as many as `most`.
+pub fn WetLine.extend_to(edit self, point: Point, most: Int) {
   while @dabs.size < most and not @reaches(point) {
-    from = @tip().at
-    @dabs.push(Dab { at: from.toward(point, F64(spacing) / from.distance_to(point)) })
+    from = @tip()
+    @dabs.push(WetDab { at: from.toward(point, F64(spacing) / from.distance_to(point)) })
     if @dabs.size > wake { @drop_if_hidden(@dabs.size - 1 - wake) }
   }
 }
 
 // Rubbing would soon pile up thousands of dabs. So one that has left the wake is dropped if it lies
 // under an earlier one, which soaks in its place from then on.
-fn Stroke.drop_if_hidden(edit self, index: Size) {
+fn WetLine.drop_if_hidden(edit self, index: Size) {
   require index < @dabs.size
   claim every dab in old @dabs {
-    @dabs.has(dab) or any other in @dabs { covers(@brush, other, dab) }
+    @dabs.has(dab) or any other in @dabs { covers(@brush, other.rounded(), dab.rounded()) }
   }
 
-  if @dabs[..index].any(earlier => @brush.hides(earlier, @dabs[index])) { _ = @dabs.remove(index) }
+  later = @dabs[index].rounded()
+  if @dabs[..index].any(earlier => @brush.hides(earlier.rounded(), later)) {
+    _ = @dabs.remove(index)
+  }
 }
 
-// Soaks the line while the brush made these stays. Up to `most` of that time also feeds the wake.
-pub fn Stroke.linger(edit self, stays: [Stay], most: Dwell = max_dwell) {
-  spec elapsed = stays.sum(stay => stay.time)
-  spec fed = min(elapsed, most)
-  claim @brush == old @brush and @dabs.size == old @dabs.size
+// Soaks the line while the brush made these stays. They feed the wake for up to `most`
+// microseconds, or for as long as the brush was at the tip if that's longer.
+pub fn WetLine.linger(edit self, stays: [Stay], most: Size = 1000 * max_dwell) {
+  spec elapsed = stays.sum(stay => stay.micros)
+  spec fed = max(min(elapsed, most), time_within(stays, old @tip(), spacing))
+  claim @color == old @color and @brush == old @brush and @dabs.size == old @dabs.size
 
   // No dab moves or dries. Each gets all the time that the brush was over it, whichever pass drew
-  // it, and those in the wake get at least their share.
+  // it, or its exact share of the wake if that's more.
   claim every index, dab in @dabs {
     before = (old @dabs)[index]
-    behind = @dabs.size - 1 - index
+    over = time_within(stays, dab.at, @brush.reach()) * microsecond
+    share = fed * max(wake - (@dabs.size - 1 - index), 0)
     dab.at == before.at
-      and dab.dwell >= before.dwell
-      and dab.dwell >= min(before.dwell + time_within(stays, dab.at, @brush.reach()), max_dwell)
-      and dab.dwell >= min(before.dwell + fed * max(wake - behind, 0) / wake, max_dwell)
+      and dab.soaked >= before.soaked
+      and dab.soaked == min(before.soaked + max(over, share), max_ticks)
   }
 
   // No time is counted twice, and only the wake is fed from afar.
   claim every index, dab in @dabs {
-    gain = dab.dwell - (old @dabs)[index].dwell
-    gain <= elapsed
-      and (index >= @dabs.size - wake or gain <= time_within(stays, dab.at, @brush.reach()))
+    gain = dab.soaked - (old @dabs)[index].soaked
+    gain <= elapsed * microsecond
+      and (index >= @dabs.size - wake
+        or gain <= time_within(stays, dab.at, @brush.reach()) * microsecond)
   }
 
-  wake_time = min(stays.sum(stay => stay.time), most)
+  // What a rest gives each dab is just in proportion to its length, so frames make no difference.
+  claim if stays is [stay] and stay.at.is_within(old @tip(), spacing) {
+    every index, dab in @dabs {
+      is_under = stay.at.is_within(dab.at, @brush.reach())
+      rate = if is_under { microsecond } else { max(wake - (@dabs.size - 1 - index), 0) }
+      dab.soaked == min((old @dabs)[index].soaked + stay.micros * rate, max_ticks)
+    }
+  }
+
+  rest = time_within(stays, @tip(), spacing)
+  wake_time = max(min(stays.sum(stay => stay.micros), most), rest)
   @dabs = List.filled_by(@dabs.size, index => {
     dab = @dabs[index]
     share = wake_share(wake_time, @dabs.size - 1 - index)
-    over = time_within(stays, dab.at, @brush.reach())
-    Dab { ..dab, dwell: min(dab.dwell + max(share, over), max_dwell) }
+    over = time_within(stays, dab.at, @brush.reach()) * microsecond
+    WetDab { ..dab, soaked: min(dab.soaked + max(share, over), max_ticks) }
   })
 }
 
-fn wake_share(time: Dwell, behind: Size) -> Dwell {
-  claim result <= time and if behind >= wake { result == 0 }
+// The ticks that a dab gets from feeding the wake for this many microseconds.
+fn wake_share(micros: Int, behind: Size) -> Int {
+  require micros >= 0
+  claim result <= micros * microsecond and if behind >= wake { result == 0 }
 
-  time * max(wake - behind, 0) / wake
+  micros * max(wake - behind, 0)
 }
 
 fn time_within(stays: [Stay], spot: Point, distance: Int) -> Int {
   claim result
-    == stays.filter(stay => is_within(stay.at.place(), spot.place(), distance)).sum(it => it.time)
-  claim 0 <= result <= stays.sum(stay => stay.time)
+    == stays.filter(stay => is_within(stay.at.place(), spot.place(), distance)).sum(it => it.micros)
+  claim 0 <= result <= stays.sum(stay => stay.micros)
 
-  stays.filter(stay => stay.at.is_within(spot, distance)).sum(stay => stay.time)
+  stays.filter(stay => stay.at.is_within(spot, distance)).sum(stay => stay.micros)
 }

@@ -1,19 +1,19 @@
 // Drawing on the bud.
 import widgets/toasts
-import ../ink/soak { Dwell, max_dwell }
-import ../ink/stroke { Brush, Color, Stay, Stroke }
+import ../ink/stroke { Brush, Color, Stay, Stroke, WetLine }
 import ../paper/point { Point, middle }
 import ./work
 
 // If the page stalls while the brush moves away, there's no telling when it left. At most this
-// many milliseconds of such a gap count as lingering.
-const longest_gap = 250
+// much of such a gap counts as lingering.
+const longest_gap = 250ms
 
 pub var color = Color.indigo
 pub var brush = Brush.medium
 
 // The stroke that's being drawn.
-pub var wet: Stroke? = none
+var drawn: WetLine? = none
+pub live wet: Stroke? = @drawn?.stroke()
 
 // Where the brush has been since the last frame, and then where it is and when it got there.
 var stays = List<Stay>()
@@ -25,7 +25,7 @@ pub fn choose_color(choice: Color) { @color = choice }
 pub fn choose_brush(choice: Brush) { @brush = choice }
 
 pub fn touch(at: Point) {
-  if work.current.dabs_left() > 0 { @wet = Stroke(@color, @brush, at) }
+  if work.current.dabs_left() > 0 { @drawn = WetLine(@color, @brush, at) }
   @stays = []
   @place = at
   @arrived = Clock.monotonic()
@@ -33,20 +33,20 @@ pub fn touch(at: Point) {
 }
 
 pub fn draw_to(at: Point) {
-  if @wet is none { return }
+  if @drawn is none { return }
   end_stay(at)
   most = work.current.dabs_left()
-  if edit @wet is some(line) { line.extend_to(at, most) }
+  if edit @drawn is some(line) { line.extend_to(at, most) }
 
   // A stroke that has run out of ink can't follow the brush, so it mustn't go on soaking.
-  if @wet is some(line) and not line.reaches(at) { lift() }
+  if @drawn is some(line) and not line.reaches(at) { lift() }
 }
 
 pub fn lift() {
-  // The brush may have only just got here, so what's left of the frame doesn't feed its wake.
-  soak(0)
-  line = @wet.take() else return
-  work.draw(line)
+  // The brush may have only just got here, so only a rest at the tip feeds its wake.
+  soak(0s)
+  line = @drawn.take() else return
+  work.draw(line.stroke())
   warn_if_full()
 }
 
@@ -54,24 +54,25 @@ fn warn_if_full() {
   if work.current.dabs_left() <= 0 { toasts.show("This flower can't hold any more ink.") }
 }
 
-pub fn cancel() { @wet = none }
+pub fn cancel() { @drawn = none }
 
 fn end_stay(next: Point) {
   now = Clock.monotonic()
-  most = if next.is_within(@place, @brush.radius) { max_dwell } else { longest_gap }
-  @stays.push(Stay { at: @place, time: min((now - @arrived).ms(), most) })
+  gap = now - @arrived
+  time = if next.is_within(@place, @brush.radius) { gap } else { min(gap, longest_gap) }
+  @stays.push(Stay { at: @place, micros: time.micros() })
   @place = next
   @arrived = now
 }
 
-fn soak(most_for_wake: Dwell) {
+fn soak(most_for_wake: Duration) {
   end_stay(@place)
   frame = replace(edit @stays, [])
-  if edit @wet is some(line) { line.linger(frame, most: most_for_wake) }
+  if edit @drawn is some(line) { line.linger(frame, most: most_for_wake.micros()) }
 }
 
 task linger {
-  run while @wet is not none
+  run while @drawn is not none
 
   loop {
     _ = await Window.next_frame()

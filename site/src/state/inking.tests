@@ -261,3 +261,12 @@ test "a rest counts in full however few frames there are" {
   tab.key_up("space")
   expect saved_strokes(tab)[0].dabs.map(dab => dab.dwell) == [2300]
 }
+
+// test/timing.mjs tries these on other screens, whose frames aren't whole milliseconds.
+test "a press inks just the layers that it had time to reach" {
+  set_time_limit(120s)
+  (tab, (time, layers)) = (open_star_bud(), each((1610ms, 13), (1500ms, 12)))
+  blot(tab, 0, 0, time)
+  expect star_ink_at(tab, 0).map(opacity => opacity > 0.0)
+    == List.filled_by(13, depth => depth < layers)
+}

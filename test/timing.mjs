@@ -130,6 +130,20 @@ async function aRestFeedsTheLineBehindItInFull(screen, rate) {
   report(error < 2, `${rate} frames a second: the line behind a rest is ${error.toFixed(1)} out`);
 }
 
+// The view backs away first. The result is how long the last fold then takes to open.
+async function floatOneFoldOpen(tab, screen, rate) {
+  await tab.click("Ink");
+  await screen.draw(rate, still(0));
+  await tab.click("Float");
+  await screen.timeUntil(rate, ".folds .moving", 2000);
+  return screen.timeUntil(rate, ".folds .open", 3000);
+}
+
+async function aBudOpensOnTheFastestScreen(tab, screen) {
+  const time = await floatOneFoldOpen(tab, screen, 1000);
+  report(time < Infinity, `1000 frames a second: a fold opens in ${time}`);
+}
+
 // This runs in the page. It notes the time just before and after the page hears each of these.
 function timePresses() {
   window.heard = [];
@@ -182,4 +196,5 @@ for (let octave = 0; octave < 11; octave++) {
   await aRestFeedsTheLineBehindItInFull(screen, rate);
 }
 
+await aBudOpensOnTheFastestScreen(tab, screen);
 process.exit(hasFailed ? 1 : 0);

@@ -53,6 +53,17 @@ async function drawStroke(rate, visits) {
   return readout;
 }
 
+// This runs in the page.
+async function timeUntil(rate, selector, most) {
+  const goTo = startFrames(rate);
+  for (let frame = 1; (frame * 1000) / rate <= most; frame++) {
+    await goTo((frame * 1000) / rate);
+    if (document.querySelector(selector)) return (frame * 1000) / rate;
+  }
+
+  return null;
+}
+
 // Opens a Star with every petal folded, on the Ink step.
 export async function openStarBud(open) {
   const tab = await open({ kind: "star" });
@@ -78,5 +89,9 @@ export async function screenFor(tab) {
       const readout = await tab.run(drawStroke, rate, visits);
       return { readout, dabs: await takeDabs(tab) };
     },
+
+    // How long it takes for the page to have a match, or Infinity if that's longer than `most`.
+    timeUntil: async (rate, selector, most) =>
+      (await tab.run(timeUntil, rate, selector, most)) ?? Infinity,
   };
 }

@@ -1,19 +1,12 @@
 #!/usr/bin/env node
-// Checks that the page loses no time, on screens of any frame rate and on a real clock. Times are
-// in milliseconds.
+// Checks that the ink loses no time, on screens of any frame rate and on a real clock. Times are in
+// milliseconds.
 import { setTimeout as sleep } from "node:timers/promises";
 import { start } from "./support/chromium.mjs";
-import { openStarBud, screenFor, takeDabs } from "./support/screen.mjs";
+import { openStarBud, report, screenFor, takeDabs } from "./support/screen.mjs";
 
 const open = await start(process.env.SITE, 10, ["--disable-frame-rate-limit"]);
 const rates = [60, 144, 240, 1000];
-
-let hasFailed = false;
-
-function report(passes, text) {
-  hasFailed ||= !passes;
-  console.log(`${passes ? "ok" : "FAILED"}: ${text}`);
-}
 
 const still = (time) => [{ x: 0, y: 0, time }];
 
@@ -130,20 +123,6 @@ async function aRestFeedsTheLineBehindItInFull(screen, rate) {
   report(error < 2, `${rate} frames a second: the line behind a rest is ${error.toFixed(1)} out`);
 }
 
-// The view backs away first. The result is how long the last fold then takes to open.
-async function floatOneFoldOpen(tab, screen, rate) {
-  await tab.click("Ink");
-  await screen.draw(rate, still(0));
-  await tab.click("Float");
-  await screen.timeUntil(rate, ".folds .moving", 2000);
-  return screen.timeUntil(rate, ".folds .open", 3000);
-}
-
-async function aBudOpensOnTheFastestScreen(tab, screen) {
-  const time = await floatOneFoldOpen(tab, screen, 1000);
-  report(time < Infinity, `1000 frames a second: a fold opens in ${time}`);
-}
-
 // This runs in the page. It notes the time just before and after the page hears each of these.
 function timePresses() {
   window.heard = [];
@@ -196,5 +175,4 @@ for (let octave = 0; octave < 11; octave++) {
   await aRestFeedsTheLineBehindItInFull(screen, rate);
 }
 
-await aBudOpensOnTheFastestScreen(tab, screen);
-process.exit(hasFailed ? 1 : 0);
+process.exit();

@@ -95,3 +95,9 @@ export async function screenFor(tab) {
       (await tab.run(timeUntil, rate, selector, most)) ?? Infinity,
   };
 }
+
+// Prints a result. One that fails makes the script fail when it exits.
+export function report(passes, text) {
+  if (!passes) process.exitCode = 1;
+  console.log(`${passes ? "ok" : "FAILED"}: ${text}`);
+}

@@ -61,9 +61,9 @@ pub fn Camera.percents_of(self, at: Point) -> (F64, F64) {
   (50.0 + 50.0 * F64(at.x - @center.x) / @reach, 50.0 + 50.0 * F64(at.y - @center.y) / @reach)
 }
 
-pub fn Camera.glided_toward(self, goal: Camera, milliseconds: Int) -> Camera {
+pub fn Camera.glided_toward(self, goal: Camera, milliseconds: F64) -> Camera {
   if @center.distance_to(goal.center) + (@reach - goal.reach).abs() < 3000.0 { return goal }
-  share = 1.0 - (F64(milliseconds) / -130.0).exp()
+  share = 1.0 - (milliseconds / -130.0).exp()
   Camera {
     center: @center.toward(goal.center, share),
     reach: @reach + (goal.reach - @reach) * share,

@@ -19,6 +19,9 @@ const opening_pace = 1250
 pub var step: Step = if work.current.has_ink() { :ink } else { :fold }
 var progress = Bloom { closed: work.current.paper.folds.size }
 
+// A flap swings in whole steps, and a short frame may earn it only part of one.
+var spare_swing = 0.0
+
 // How many folds are to stay closed on the pond.
 var kept_closed: Size = 0
 
@@ -114,14 +117,14 @@ task animate {
   var last_frame = await Window.next_frame()
   loop {
     now = await Window.next_frame()
-    advance((now - last_frame).to_int_clamped(0, 500))
+    advance((now - last_frame).clamp(0.0, 500.0))
     last_frame = now
   }
 }
 
 // The camera backs away before the paper moves, and only comes close once that's still. It waits
 // during a drag, or the paper would slide under the pointer. A flap in the air waits for nothing.
-fn advance(milliseconds: Size) {
+fn advance(milliseconds: F64) {
   @progress = @shown
   is_too_close = @lens.reach < @lens_goal.reach
   if (is_too_close or @progress.rests_at(@goal)) and folding.drag is none {
@@ -131,7 +134,9 @@ fn advance(milliseconds: Size) {
   was_in_the_air = @progress.swing > 0
   if not is_too_close or was_in_the_air {
     pace = if @progress.closed < @goal { @step.pace } else { opening_pace }
-    @progress.step_toward(@goal, milliseconds * full_swing / pace)
+    swing = @spare_swing + milliseconds * F64(full_swing) / F64(pace)
+    @progress.step_toward(@goal, swing.floor().to_int_clamped())
+    @spare_swing = swing - swing.floor()
   }
 
   // The next flap lifts as the last one lands, since a frame between would paint all the ink again.

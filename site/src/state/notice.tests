@@ -1,11 +1,13 @@
-import test_tabs { BoundingBox, BrowserTab, css, wait }
+import random
+import test_tabs { BrowserTab, css, wait }
 import ../drawn { is_uncovered, resting_outlines }
-import ../gestures { blot, open_studio, press }
+import ../gestures { blot, move_to, open_studio, press }
 
 with test_tabs
 
 const inked = "The ink has set these folds. Wash it off to fold again."
 const fresh = "Here's a fresh sheet. Undo brings the last flower back."
+const heart = "Some of the flower's heart has to stay on the table."
 const unsaved = "Your changes couldn't be saved on this device."
 
 // Stet puts notices of its own in #notices.
@@ -35,14 +37,8 @@ fn tap_petal_four(tab: BrowserTab) {
 }
 
 fn leaves_the_controls_clear(tab: BrowserTab) -> Bool {
-  middles = tab.bounding_boxes(css("[role=tab], .history button")).map(box => BoundingBox {
-    x: box.x + box.width / 2.0,
-    y: box.y + box.height / 2.0,
-    width: 1.0,
-    height: 1.0,
-  })
-
-  tab.bounding_boxes(css(any_notice)).all(box => not middles.any(middle => middle.overlaps(box)))
+  controls = tab.bounding_boxes(css("[role=tab], .history button"))
+  tab.bounding_boxes(css(any_notice)).all(box => not controls.any(it => it.overlaps(box)))
 }
 
 test "three taps give one notice, which covers nothing and goes five seconds after the last" {
@@ -84,4 +80,65 @@ test "the notice that a flower wasn't saved is the only one too" {
   tab.set_storage_full(false)
   tab.click("Star")
   expect shows_only(tab, none)
+}
+
+type Act = fold | ink | float | use_the_step | pick | pause
+
+// Does what the step is for, and returns the notice that's due. The fold that it tries is refused.
+fn use_step(tab: BrowserTab, step: Act, has_ink: Bool) -> Text? {
+  if step == :float {
+    tab.click("New flower")
+    return if has_ink { fresh } else { none }
+  }
+
+  press(tab, 0, 300)
+  if step == :fold { move_to(tab, 0, 900) }
+  tab.pointer_up()
+  if step == :ink { none } else if has_ink { inked } else { heart }
+}
+
+test "whatever is done, just the latest notice shows, for five seconds or until the step changes" {
+  set_time_limit(5m)
+  tab = open_dotted_lily()
+  var dice = random.new(each(0..3)), step = Act.fold, has_ink = true, is_lily = true
+  var due: Text? = none, age = 0
+  for _ in 0..50 {
+    act = (Act.all[..] + [Act.use_the_step, Act.use_the_step, Act.pause])[dice.below(9)]
+    var next = step, raised: Text? = none
+    match act {
+      :fold | :ink | :float => {
+        tab.click(["Fold", "Ink", "Float"][Int(act)])
+        next = act
+      }
+      :use_the_step => {
+        raised = use_step(tab, step, has_ink)
+        has_ink = step == :ink or (step == :fold and has_ink)
+        if step == :float { next = :fold }
+      }
+      :pick => if step == :fold {
+        tab.click(if is_lily { "Lotus" } else { "Lily" })
+        if has_ink { raised = fresh }
+        (has_ink, is_lily) = (false, not is_lily)
+      }
+      :pause => {}
+    }
+
+    if raised is not none or next != step { (due, age, step) = (raised, 0, next) }
+    expect shows_only(tab, if age < 5000 { due } else { none })
+    always(() => tab.count(css(any_notice)) <= 1, () => wait(1200ms))
+    age += 1200
+    expect shows_only(tab, if age < 5000 { due } else { none })
+  }
+}
+
+test "in a window of any shape, a notice lies over no tab, nor over Undo or Redo" {
+  set_time_limit(120s)
+  tab = open_dotted_lily()
+  tap_petal_four(tab)
+  for width in [320, 360, 390, 568, 736, 740, 1280] {
+    for height in [320, 390, 800] {
+      tab.resize(width, height)
+      expect shows_only(tab, inked) and leaves_the_controls_clear(tab)
+    }
+  }
 }

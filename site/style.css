@@ -101,6 +101,9 @@ h1 em { color: #a83a56 }
 /* Notices go just above the panel's footer, where they cover no paper. */
 .toasts { --toasts-inset: auto 1rem 4.25rem auto }
 
+/* A notice's own button would only repeat its ×. See state/notice.stet. */
+.toast > button:not(.toast-dismiss) { display: none }
+
 /* A row of pictures to choose from. */
 .choices { display: grid; grid-auto-flow: column; grid-auto-columns: 1fr; gap: 0.4rem }
 .choices svg { width: 2.9rem; height: auto }
@@ -128,5 +131,8 @@ h1 em { color: #a83a56 }
   .scene { align-items: end }
   .panel { overflow: visible }
   .studio > header { padding-top: 0.75rem }
+
+  /* Two lines of a notice have to fit over the title, and above the tabs. */
   .toasts { --toasts-inset: 0.25rem 0.75rem auto auto }
+  .toast { margin: 0; padding-block: 0.25rem; font-size: 0.875rem; line-height: 1.2 }
 }

@@ -5,6 +5,7 @@ import widgets/toasts
 import widgets/tooltips
 import ./state/commands
 import ./state/hand
+import ./state/notice
 import ./state/scene { Step }
 import ./state/work
 import ./views/float_panel { FloatPanel }
@@ -13,6 +14,10 @@ import ./views/ink_panel { InkPanel }
 import ./views/layer_probe { DepthReadout }
 import ./views/pond { Pond }
 import ./views/stage { Stage }
+
+// Every toast goes through notice.show, which takes down the last one.
+claim never uses toasts.show
+claim never uses toasts.show_with_button except [notice.show]
 
 const keys = [
   shortcuts.Command { id: commands.Command.undo, label: "Undo", keys: "mod+z" },

@@ -1,12 +1,12 @@
 // What the buttons do. Each first drops any gesture that's under way, since that was aimed at the
 // flower as it was.
-import widgets/toasts
 import ../drawing/picture { picture_of }
 import ../examples { Example }
 import ../flower { Flower }
 import ../paper/species { Species }
 import ./folding
 import ./hand
+import ./notice
 import ./scene { Step }
 import ./work
 
@@ -26,12 +26,12 @@ pub fn run(command: Command) {
   match command {
     :go_to(step) => scene.go_to(step)
     :start(kind) => {
-      if work.current.has_ink() {
-        toasts.show("Here's a fresh sheet. Undo brings the last flower back.")
-      }
-
+      had_ink = work.current.has_ink()
       work.replace_with(Flower(kind))
       scene.go_to(:fold)
+      if had_ink {
+        notice.show("Here's a fresh sheet. Undo brings the last flower back.")
+      }
     }
     :watch(example) => {
       work.replace_with(example.made())

@@ -1,10 +1,10 @@
 // Folding by hand.
-import widgets/toasts
 import ../paper/aim { fold_for_drag, fold_for_tap }
 import ../paper/bloom { Bloom }
 import ../paper/flap { Fold }
 import ../paper/paper { Paper, Refusal }
 import ../paper/point { Point }
+import ./notice
 import ./scene
 import ./work
 
@@ -69,7 +69,7 @@ table reason_for(refusal: Refusal) -> Str {
 // Makes a fold, or says why it can't be made.
 fn make(fold: Fold) -> Bool {
   work.fold(fold) catch refusal {
-    toasts.show(reason_for(refusal))
+    notice.show(reason_for(refusal))
     return false
   }
 

@@ -1,7 +1,7 @@
 // Drawing on the bud.
-import widgets/toasts
 import ../ink/stroke { Brush, Color, Stay, Stroke, WetLine }
 import ../paper/point { Point, middle }
+import ./notice
 import ./work
 
 // If the page stalls while the brush moves away, there's no telling when it left. At most this
@@ -51,7 +51,7 @@ pub fn lift() {
 }
 
 fn warn_if_full() {
-  if work.current.dabs_left() <= 0 { toasts.show("This flower can't hold any more ink.") }
+  if work.current.dabs_left() <= 0 { notice.show("This flower can't hold any more ink.") }
 }
 
 pub fn cancel() { @drawn = none }

@@ -1,7 +1,7 @@
 import random
-import test_tabs { BrowserTab, css, wait }
+import test_tabs { BrowserTab, css, open_blank_tab, wait }
 import ../drawn { is_uncovered, resting_outlines }
-import ../gestures { blot, move_to, open_studio, press }
+import ../gestures { blot, move_to, press }
 
 with test_tabs
 
@@ -20,8 +20,11 @@ fn shows_only(tab: BrowserTab, text: Str?) -> Bool {
 }
 
 // A flat Lily with a dot of ink, on a phone's Fold step.
-fn open_dotted_lily() -> BrowserTab {
-  tab = open_studio()
+fn open_dotted_lily(has_touch: Bool = false) -> BrowserTab {
+  tab = open_blank_tab()
+  if has_touch { tab.add_touch_screen() }
+  tab.set_frame_rate(4)
+  tab.visit("/")
   tab.resize(390, 800)
   tab.click("Ink")
   wait(2s)
@@ -133,7 +136,9 @@ test "whatever is done, just the latest notice shows, for five seconds or until 
 
 test "in a window of any shape, a notice lies over no tab, nor over Undo or Redo" {
   set_time_limit(120s)
-  tab = open_dotted_lily()
+
+  // The look is larger on a touch screen.
+  tab = open_dotted_lily(has_touch: each(false, true))
   tap_petal_four(tab)
   for width in [320, 360, 390, 568, 736, 740, 1280] {
     for height in [320, 390, 800] {
@@ -141,4 +146,18 @@ test "in a window of any shape, a notice lies over no tab, nor over Undo or Redo
       expect shows_only(tab, inked) and leaves_the_controls_clear(tab)
     }
   }
+}
+
+test "a notice can be dismissed, and the next still gets its five seconds" {
+  set_time_limit(120s)
+  tab = open_dotted_lily()
+  tap_petal_four(tab)
+  wait(3s)
+  tab.click("Dismiss")
+  expect shows_only(tab, none)
+  tap_petal_four(tab)
+  wait(4990ms)
+  expect shows_only(tab, inked)
+  wait(20ms)
+  expect shows_only(tab, none)
 }

@@ -4,6 +4,7 @@ import ../drawing/camera { Camera, Cover, whole_flower }
 import ../paper/bloom { Bloom, full_swing }
 import ../paper/pose { bounds_of, outlines_of, pose_of }
 import ./folding
+import ./notice
 import ./work
 
 // `pace` is how many milliseconds a fold takes to close.
@@ -79,6 +80,7 @@ pub fn go_to(next: Step) {
     @kept_closed = 0
   }
 
+  if next != @step { notice.clear() }
   @step = next
 
   // On a phone, the button that was pressed may be far below the stage.

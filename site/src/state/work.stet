@@ -7,12 +7,21 @@ import ../flower { Flower }
 import ../ink/stroke { Stroke }
 import ../paper/flap { Fold }
 import ../recipe { Recipe }
+import ./notice
 
-live saved = storage.slot("flower", Recipe {}, on.outside_change: adopt_saved())
-live saved_kept = storage.slot<Recipe?>("kept", none, on.outside_change: adopt_kept())
+const unsaved = "Your changes couldn't be saved on this device."
+
+live saved =
+  storage.slot("flower", Recipe {}, shows_notice: false, on.outside_change: adopt_saved())
+
+live saved_kept =
+  storage.slot<Recipe?>("kept", none, shows_notice: false, on.outside_change: adopt_kept())
 
 var on_desk = Desk { flower: saved_flower(), kept: kept_recipe() }
 var history = undo.History<Desk>.new(max_steps: 200)
+
+// How many saves in a row have failed.
+var failed_saves = 0
 
 pub live current = @on_desk.flower
 pub live can_bring_back = @on_desk.kept is not none
@@ -57,6 +66,14 @@ fn save() {
   kept = @on_desk.kept?.value
   if kept != @saved_kept.value or @saved_kept.has_failed { @saved_kept.set(kept) }
   if not @saved_kept.has_failed { @saved.set(Recipe.for_flower(@current)) }
+  @failed_saves = if @saved_kept.has_failed or @saved.has_failed { @failed_saves + 1 } else { 0 }
+}
+
+// A task runs after the handler that saved, so no other notice from that can hide this one.
+task warn_if_unsaved {
+  restart on @failed_saves
+
+  if @failed_saves > 0 { notice.show(unsaved, duration: 0s) } else { notice.take_back(unsaved) }
 }
 
 fn saved_flower() -> Flower { @saved.value.follow() else Flower(:lily) }

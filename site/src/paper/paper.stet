@@ -124,9 +124,18 @@ pub fn Paper.open_petals(self) -> List<Int> {
   petals.sorted()
 }
 
-// A fold is named for the part that it moved, if it moved just one.
+// No flower has more petals than this counts.
+const numbers: List<Text> = [
+  "No", "One", "Two", "Three", "Four", "Five", "Six", "Seven", "Eight", "Nine", "Ten", "Eleven",
+  "Twelve",
+]
+
+// A fold is named for what it lifted. The count is in words, since it follows the fold's number.
 pub fn Paper.name_of_fold(self, fold: Size) -> Text {
   parts = @layers.filter(layer => layer.is_moved_by(fold)).map(layer => layer.part)
-  count = Set.of(parts).size
-  if count == 1 { parts[0].label() } else { "{count} parts" }
+  if Set.of(parts).size == 1 { return parts[0].label() }
+
+  count = Set.of(parts.filter(part => part != :heart)).size
+  petals = "{numbers[count]} {if count == 1 { "petal" } else { "petals" }}"
+  if parts.has(:heart) { "Heart and {petals.lower_ascii()}" } else { petals }
 }

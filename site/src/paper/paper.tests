@@ -1,6 +1,6 @@
 import ./crease { Crease }
 import ./layer { Part }
-import ./samples { Sample, lily_with }
+import ./samples { Sample, folded_at_random, lily_with, star_bud }
 
 fn stack_at(sheet: Paper, point: Point) -> List<(Part, Bool)> {
   sheet.layers.filter(it => it.outline.contains(point)).map(it => (it.part, it.is_face_up()))
@@ -103,5 +103,25 @@ test "folding never tears paper" (sample: Sample) {
 
 test "a fold is named for what it moved" {
   halved = fold_down(lily_with([3]), 0, -300_000)
-  expect halved.name_of_fold(0) == "Petal 4" and halved.name_of_fold(1) == "5 parts"
+  expect halved.name_of_fold(0) == "Petal 4" and halved.name_of_fold(1) == "Heart and four petals"
 }
+
+// Folds along a level line, holding every layer that's beyond it.
+fn fold_all_above(sheet: Paper, y: Int) -> Paper {
+  held = List.filled_by(sheet.layers.size, index => Int(index))
+  sheet.folded(Fold { crease: Crease.through(Point(0, y), 0.0), held })
+}
+
+test "a fold of several parts counts each petal once, in words" {
+  (sheet, y, name) = each(
+    (lily_with([0]), -450_000, "Two petals"),
+    (fold_all_above(Paper(:lily), -480_000), -420_000, "Three petals"),
+    (star_bud.paper(), 0, "Heart and twelve petals"),
+  )
+  expect fold_all_above(sheet, y).name_of_fold(sheet.folds.size) == name
+}
+
+// The second fold turns down a corner where the first crease meets a petal's base.
+expect folded_at_random(:lily, 2, 199).name_of_fold(1) == "Heart and one petal"
+
+expect Species.all.all(kind => kind.petals < numbers.size)

@@ -1,5 +1,6 @@
-import test_tabs { css, wait }
-import ../gestures { face_down, move_to, open_studio, press, pull_middle_to, tap }
+import test_tabs { BrowserTab, css, wait }
+import ../gestures { face_down, move_to, open_saved, open_studio, press, pull_middle_to, tap }
+import ../paper/samples { most_layers }
 
 with test_tabs
 
@@ -88,4 +89,45 @@ test "a flap swings up toward the viewer, around its crease" {
   // The crease is at 365, in a view that runs from -1120 to 1120.
   expect style.contains("transform-origin: 50% 66.29")
     and style.contains("rotate3d(10000, 0, 0, 162.8")
+}
+
+// On a phone or a desk, every name is inside its box, and every box is inside the list.
+fn expect_whole_names(tab: BrowserTab) {
+  for width in [320, 390, 1280] {
+    tab.resize(width, 800)
+    expect not tab.overflows_horizontally(css("html"))
+    expect not tab.overflows_horizontally(css(".folds"))
+    for row in 1..=tab.count(css(".folds li")) {
+      expect not tab.overflows_horizontally(css(".folds li:nth-child({row})"))
+    }
+  }
+}
+
+test "a fold of several parts is listed by what it lifted" {
+  set_time_limit(120s)
+  tab = open_studio()
+  tab.resize(1280, 800)
+  tab.click("Lotus")
+  tap(tab, 800, 0)
+  tap(tab, 0, 800)
+  press(tab, 230, 230)
+  move_to(tab, -560, -560)
+  tab.pointer_up()
+  for step in ["Fold", "Float"] {
+    tab.click(step)
+    expect tab.texts(css(".folds li")) == ["Petal 3", "Petal 5", "Heart and seven petals"]
+    expect_whole_names(tab)
+
+    // The footer sticks to the foot of a phone's window. Fold's list starts below that.
+    tab.resize(390, 800)
+    if step == "Fold" { tab.scroll_by(css(".lead"), 0.0, 400.0) }
+    expect not tab.bounding_box(css(".folds")).overlaps(tab.bounding_box(css("footer")))
+  }
+}
+
+test "long names that follow each other are all listed whole" {
+  set_time_limit(120s)
+  tab = open_saved(most_layers.paper())
+  expect tab.texts(css(".folds li")).count(name => name.ends_with("petals")) >= 3
+  expect_whole_names(tab)
 }

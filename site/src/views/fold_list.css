@@ -1,6 +1,7 @@
+/* A long name widens its column, and wraps if that's not enough. */
 .folds {
   display: grid;
-  grid-template-columns: repeat(3, 1fr);
+  grid-template-columns: repeat(3, minmax(5rem, auto));
   gap: 0.3rem;
   margin: 0;
   padding: 0;
@@ -13,7 +14,6 @@ li {
   padding: 0.2rem 0.5rem;
   border: 1px solid var(--rule);
   border-radius: 0.4rem;
-  white-space: nowrap;
 }
 
 .closed { background: #fff }

@@ -14,6 +14,7 @@ pub table Example | label: Str    | kind: Species {
 pub fn Example.made(self) -> Flower {
   var made = @bud()
   for line in @strokes() { made.draw(line) }
+  made.dry()
   made
 }
 

@@ -16,7 +16,12 @@ pub type Flower {
   pub readonly paper: Paper,
   pub readonly stains: List<Frozen<Stain>> = [],
   pub readonly zones: Frozen<List<Zone>> = Frozen.of([]),
+
+  // All the ink is dried at once, so the wet strokes are always the last ones.
+  pub readonly wet_count: Size = 0,
 }
+  claim @wet_count <= @stains.size
+
   // With every fold closed, every copy is beneath the stroke that made it.
   claim every stain in @stains {
     every print in stain.copies { lies_beneath(print, stain.stroke, @paper.layers) }
@@ -55,6 +60,7 @@ pub fn Flower.draw(edit self, line: Stroke) {
   claim identical(@paper, old @paper)
   claim @stains.map(stain => stain.stroke)
     == old @stains.map(stain => stain.stroke) + (if is_kept { [line] } else { [] })
+  claim @wet_count == old @wet_count + (if is_kept { 1 } else { 0 })
 
   if line.dabs.size > @dabs_left() { return }
   if not line.dabs.any(dab => @paper.meets_circle(dab.at, line.brush.spread(dab.dwell))) { return }
@@ -63,6 +69,15 @@ pub fn Flower.draw(edit self, line: Stroke) {
     stroke: line,
     copies: copies_of(line, @paper.layers, @zones.value),
   }))
+  @wet_count += 1
+}
+
+pub fn Flower.dry(edit self) {
+  claim @wet_count == 0
+  claim identical(@paper, old @paper) and identical(@zones, old @zones)
+  claim identical(@stains, old @stains)
+
+  @wet_count = 0
 }
 
 pub fn Flower.wash(edit self) {

@@ -4,7 +4,7 @@ import test_tabs { BrowserTab, css, open_blank_tab, open_tab, wait }
 import ./ink/stroke { Stroke }
 import ./paper/paper { Paper }
 import ./paper/point { Point }
-import ./paper/samples { star_bud }
+import ./paper/samples { lily_with, star_bud }
 import ./recipe { Recipe }
 
 // A test's Chromium paints slowly, so the page gets few frames until they matter.
@@ -78,12 +78,30 @@ pub fn blot(tab: BrowserTab, x: Int, y: Int, dwell: Duration) {
   tab.set_frame_rate(4)
 }
 
-pub fn open_star_bud() -> BrowserTab {
-  tab = open_saved(star_bud.paper())
+pub fn open_to_ink(sheet: Paper, strokes: [Stroke] = []) -> BrowserTab {
+  tab = open_saved(sheet, strokes)
   tab.resize(1280, 800)
   tab.click("Ink")
   wait(2s)
   tab
+}
+
+pub fn open_star_bud() -> BrowserTab { open_to_ink(star_bud.paper()) }
+
+pub fn lily_bud() -> Paper { lily_with([0, 1, 2, 3, 4, 5]) }
+
+// It reaches three layers.
+pub fn short_dot(tab: BrowserTab, x: Int, y: Int) { blot(tab, x, y, 90ms) }
+
+pub fn saved_recipe(tab: BrowserTab) -> Recipe {
+  json.decode<Recipe>(tab.stored(:local, "flower") else "")
+}
+
+// The page is left on the Float step.
+pub fn save_picture(tab: BrowserTab) -> Text {
+  tab.click("Float")
+  tab.click("Save a picture")
+  (tab.downloads().last() else panic("nothing was saved")).text()
 }
 
 // Presses at (20, 0) and circles the middle three times a second. The brush stays down.

@@ -9,8 +9,15 @@ import ./paper/species { Species }
 // No screen reaches this far, and the geometry can't overflow within it.
 const table_reach = 100_000_000
 
-// All that was done to a flower, which is enough to make it again.
-pub data Recipe { kind: Species = :lily, folds: List<Fold> = [], strokes: List<Stroke> = [] }
+// All that was done to a flower, which is enough to make it again. The last `wet_count` of its
+// strokes are wet.
+pub data Recipe {
+  kind: Species = :lily,
+  folds: List<Fold> = [],
+  strokes: List<Stroke> = [],
+  wet_count: Size = 0,
+}
+
 Recipe is Json
 
 pub fn Recipe.for_flower(made: Flower) -> Recipe {
@@ -18,6 +25,7 @@ pub fn Recipe.for_flower(made: Flower) -> Recipe {
     kind: made.paper.species,
     folds: made.paper.folds,
     strokes: made.stains.map(stain => stain.stroke),
+    wet_count: made.wet_count,
   }
 }
 
@@ -34,9 +42,10 @@ pub fn Recipe.follow(self) -> Flower? {
     made.fold(fold) catch _ { return none }
   }
 
-  for line in @strokes {
+  for index, line in @strokes {
     if not line.dabs.all(dab => is_within(dab.at, table_reach)) { return none }
     made.draw(line)
+    if index < @strokes.size - @wet_count { made.dry() }
   }
 
   made

@@ -16,6 +16,7 @@ pub type Command =
   | watch(Example)
   | bring_back
   | tuck_the_rest
+  | dry
   | wash
   | save_picture
   | undo
@@ -44,6 +45,7 @@ pub fn run(command: Command) {
       scene.settle()
     }
     :tuck_the_rest => folding.tuck_the_rest()
+    :dry => work.dry()
     :wash => work.wash()
     :save_picture => Files.download(picture_file(work.current))
     :undo => work.go_back()

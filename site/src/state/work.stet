@@ -48,6 +48,11 @@ pub fn draw(line: Stroke) {
   save()
 }
 
+pub fn dry() {
+  @history.change(edit @on_desk, it => it.flower.dry())
+  save()
+}
+
 pub fn wash() {
   @history.change(edit @on_desk, it => it.flower.wash())
   save()

@@ -3,6 +3,7 @@ import random
 import test_tabs { BrowserTab, css, open_tab, wait }
 import ../gestures {
   blot, face_down, open_saved, open_star_bud, open_studio, open_two_fold_bud, rub_the_middle,
+  save_picture, saved_recipe,
 }
 import ../ink/stroke { Dab }
 import ../paper/point { Point }
@@ -56,13 +57,6 @@ test "a flower that's full of ink says so, and takes no more" {
 
 const offer = "Bring back my last flower"
 
-// The page is left on the Float step.
-fn save_picture(tab: BrowserTab) -> Text {
-  tab.click("Float")
-  tab.click("Save a picture")
-  (tab.downloads().last() else panic("nothing was saved")).text()
-}
-
 test "an inked flower comes back after examples, a reload and a new flower in another tab" {
   set_time_limit(5m)
   tab = open_star_bud()
@@ -90,10 +84,6 @@ type Act = ink | wash | pick | watch | bring_back | undo | redo | reload | chang
 
 // What the person should have. A flower is their own from when they ink it until it's washed.
 data Belongings { shown: Recipe, is_own: Bool = false, kept: Recipe? = none }
-
-fn saved_recipe(tab: BrowserTab) -> Recipe {
-  json.decode<Recipe>(tab.stored(:local, "flower") else "")
-}
 
 // Does one thing from the Fold step, if it's offered.
 fn perform(act: Act, tab: BrowserTab) -> Bool {

@@ -3,6 +3,7 @@ import ../state/commands
 import ../state/inking
 import ../state/work
 import ./layer_probe { LayerProbe }
+import ./wet_ink { WetInk }
 
 pub view InkPanel() {
   if work.current.paper.folds.is_empty() {
@@ -47,6 +48,7 @@ pub view InkPanel() {
     }
   </div>
   <LayerProbe/>
+  <WetInk/>
   <footer>
     <button disabled={not work.current.has_ink()} on.click={commands.run(:wash)}>
       "Wash off the ink"

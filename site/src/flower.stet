@@ -1,5 +1,5 @@
 import ./ink/copies { InkCopy, are_apart, copies_of, leaves_nothing_out, lies_beneath }
-import ./ink/stroke { Stroke }
+import ./ink/stroke { Stroke, is_squeezed }
 import ./ink/zones { Zone, are_distinct, zones_of }
 import ./paper/flap { Fold }
 import ./paper/paper { Paper, Refusal }
@@ -70,6 +70,35 @@ pub fn Flower.draw(edit self, line: Stroke) {
     copies: copies_of(line, @paper.layers, @zones.value),
   }))
   @wet_count += 1
+}
+
+pub fn Flower.dry_count(self) -> Size { @stains.size - @wet_count }
+
+// Soaks every wet stroke for this many more milliseconds.
+pub fn Flower.squeeze(edit self, time: Size) {
+  claim is_squeezed_flower(old self, self, time)
+  claim @dabs_left() == old @dabs_left()
+
+  @stains = List.filled_by(@stains.size, index => {
+    if index < @dry_count() { return @stains[index] }
+    line = @stains[index].stroke.squeezed(time)
+    Frozen.of(Stain { stroke: line, copies: copies_of(line, @paper.layers, @zones.value) })
+  })
+}
+
+// Whether the wet strokes have soaked for this much longer, and nothing else has changed.
+pub spec fn is_squeezed_flower(before: Flower, after: Flower, time: Int) -> Bool {
+  identical(after.paper, before.paper)
+    and identical(after.zones, before.zones)
+    and after.wet_count == before.wet_count
+    and after.stains.size == before.stains.size
+    and every index, stain in before.stains {
+      if index < before.stains.size - before.wet_count {
+        identical(after.stains[index], stain)
+      } else {
+        is_squeezed(stain.stroke, after.stains[index].stroke, time)
+      }
+    }
 }
 
 pub fn Flower.dry(edit self) {

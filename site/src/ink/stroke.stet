@@ -90,6 +90,24 @@ pub fn Stroke.new(color: Color, brush: Brush, at: Point) -> Stroke {
 
 pub fn Stroke.tip(self) -> Dab { @dabs[@dabs.size - 1] }
 
+// The stroke as if the brush had lingered for this many more milliseconds all along it.
+pub fn Stroke.squeezed(self, time: Size) -> Stroke {
+  claim is_squeezed(self, result, time)
+
+  dabs = @dabs.map(dab => Dab { ..dab, dwell: min(dab.dwell + time, max_dwell) })
+  Stroke { ..self, dabs }
+}
+
+// Whether every dab has stayed where it was and gained this much time, up to a minute in all.
+pub spec fn is_squeezed(before: Stroke, after: Stroke, time: Int) -> Bool {
+  after.color == before.color
+    and after.brush == before.brush
+    and after.dabs.size == before.dabs.size
+    and every index, dab in after.dabs {
+      dab.at == before.dabs[index].at and dab.dwell == min(before.dabs[index].dwell + time, 60_000)
+    }
+}
+
 // Whether this dab has had time to get down to a depth, and to spread out there as far as a point.
 pub spec fn soaks(line: Stroke, dab: Int, depth: Size, point: Point) -> Bool {
   line.dabs.get(dab) is some(source)

@@ -1,0 +1,61 @@
+import ../inked { scribbles }
+import ../paper/paper { Paper }
+import ../paper/samples { Sample, largest, lily_with, star_bud }
+import ../recipe { Recipe }
+import ./stroke { Dab }
+
+fn inked(sheet: Paper, strokes: [Stroke], wet_count: Size) -> Flower {
+  Recipe { kind: sheet.species, folds: sheet.folds, strokes, wet_count }.follow()
+    else panic("its folds were made once")
+}
+
+fn line_of(dwells: [Dwell]) -> Stroke {
+  dabs = List.filled_by(dwells.size, dab => Dab { at: Point(8000 * dab, 0), dwell: dwells[dab] })
+  Stroke { color: :indigo, brush: :medium, dabs }
+}
+
+const lily_bud = lily_with([0, 1, 2, 3, 4, 5])
+
+test "squeezes add up to a minute in all, and leave dry ink alone" {
+  var made = inked(lily_bud, [line_of([90]), line_of([0, 59_000]), line_of([90])], 2)
+  for time in [160, 0, 4840] { made.squeeze(time) }
+  expect made == inked(lily_bud, [line_of([90]), line_of([5000, 60_000]), line_of([5090])], 2)
+}
+
+fn expect_same_as_lingering(sheet: Paper, seed: Int, time: Size) {
+  var lines = scribbles(sheet.layers, seed), made = inked(sheet, lines, 2)
+  made.squeeze(time)
+  for edit line in lines[1..] {
+    for edit dab in line.dabs { dab.dwell = min(dab.dwell + time, 60_000) }
+  }
+
+  expect made == inked(sheet, lines, 2)
+  expect Recipe.for_flower(made).follow() == made
+}
+
+test "a squeezed flower is the one that lingering would have made" (
+  sample: Sample,
+  seed: u32,
+  time: u16,
+) {
+  set_time_limit(120s)
+  expect_same_as_lingering(sample.paper(), seed, time)
+}
+
+test "so is each of the largest flowers" {
+  set_time_limit(120s)
+  expect_same_as_lingering(each(largest).paper(), 1, each(300, 60_000))
+}
+
+test "progress goes by the least soaked point that's wet, and by the thickest place" {
+  made = inked(lily_bud, [line_of([0]), line_of([900, 90, 500]), line_of([200])], 2)
+  expect [0, 29, 30, 160, 329, 330, 100_000].map(time => progress_of(made, time)?.through)
+    == [3, 3, 4, 5, 6, 7, 7]
+  expect progress_of(inked(lily_bud, [line_of([0])], 0), 500) is none
+
+  // This dot is on a tip, where there's only one layer.
+  tip = Stroke(:jade, :fine, Point(0, 900_000))
+  expect progress_of(inked(lily_with([0, 1]), [tip], 1), 20) == Progress { through: 2, layers: 3 }
+  expect progress_of(inked(star_bud.paper(), [line_of([0])], 1), 1559)
+    == Progress { through: 12, layers: 13 }
+}

@@ -7,6 +7,7 @@ import ./state/commands
 import ./state/hand
 import ./state/notice
 import ./state/scene { Step }
+import ./state/squeezing
 import ./state/work
 import ./views/float_panel { FloatPanel }
 import ./views/fold_panel { FoldPanel }
@@ -29,8 +30,15 @@ view Page() {
 
   <main
     class="studio light step-{scene.step.name}"
-    on.keydown.escape={hand.cancel()}
-    on.keydown={if @listener.press(event, keys) is some(command) { commands.run(command) }}
+    on.keydown.escape={
+      hand.cancel()
+      squeezing.cancel()
+    }
+    on.keydown={
+      squeezing.key_down(event)
+      if @listener.press(event, keys) is some(command) { commands.run(command) }
+    }
+    on.keyup={squeezing.key_up(event)}
   >
     <header>
       <h1>"Ink Through " <em>"Folded Lilies"</em></h1>

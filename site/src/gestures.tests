@@ -93,6 +93,18 @@ pub fn lily_bud() -> Paper { lily_with([0, 1, 2, 3, 4, 5]) }
 // It reaches three layers.
 pub fn short_dot(tab: BrowserTab, x: Int, y: Int) { blot(tab, x, y, 90ms) }
 
+// Presses the button with the mouse, and holds it for this long without letting go.
+pub fn hold_squeeze(tab: BrowserTab, time: Duration) {
+  tab.hover("Squeeze the bud")
+  tab.pointer_down()
+  wait(time)
+}
+
+pub fn squeeze(tab: BrowserTab, time: Duration) {
+  hold_squeeze(tab, time)
+  tab.pointer_up()
+}
+
 pub fn saved_recipe(tab: BrowserTab) -> Recipe {
   json.decode<Recipe>(tab.stored(:local, "flower") else "")
 }

@@ -1,5 +1,5 @@
 // What the buttons do. Each first drops any gesture that's under way, since that was aimed at the
-// flower as it was.
+// flower as it was. A squeeze ends, and is kept.
 import ../drawing/picture { picture_of }
 import ../examples { Example }
 import ../flower { Flower }
@@ -8,6 +8,7 @@ import ./folding
 import ./hand
 import ./notice
 import ./scene { Step }
+import ./squeezing
 import ./work
 
 pub type Command =
@@ -24,6 +25,8 @@ pub type Command =
 
 pub fn run(command: Command) {
   hand.cancel()
+  squeezing.finish()
+  squeezing.move_on()
   match command {
     :go_to(step) => scene.go_to(step)
     :start(kind) => {

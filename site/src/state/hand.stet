@@ -2,6 +2,7 @@
 import ./folding
 import ./inking
 import ./scene
+import ./squeezing
 
 // A place on the stage, in shares of its width and height.
 pub data Spot { across: F64, down: F64 }
@@ -16,7 +17,7 @@ pub var is_over_stage = false
 pub live place = scene.lens.point_at(@last_spot.across, @last_spot.down)
 
 pub fn press(id: Int, spot: Spot) {
-  if is_kept_from(id) { return }
+  if is_kept_from(id) or squeezing.is_held { return }
   move(id, spot)
   @owner = id
   match scene.step {
@@ -34,6 +35,7 @@ pub fn move(id: Int, spot: Spot) {
   if is_kept_from(id) { return }
   @last_spot = spot
   @is_over_stage = true
+  squeezing.move_on()
   folding.pull_to(@place)
   inking.draw_to(@place)
 }

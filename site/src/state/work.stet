@@ -48,6 +48,13 @@ pub fn draw(line: Stroke) {
   save()
 }
 
+// It's a step of Undo even if the ink had already soaked for as long as it can.
+pub fn squeeze(time: Size) {
+  @history.record(@on_desk)
+  @on_desk.flower.squeeze(time)
+  save()
+}
+
 pub fn dry() {
   @history.change(edit @on_desk, it => it.flower.dry())
   save()

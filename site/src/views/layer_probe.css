@@ -39,5 +39,8 @@ li b { position: absolute; inset: 0 0 0 auto; width: 0.3rem }
   pointer-events: none;
 }
 
+/* These words take two short lines, to stay clear of the paper and of Redo. */
+.readout.squeezed { width: 8.75rem; padding: 0.2rem 0; font-size: 0.85rem; line-height: 1.08; text-align: center }
+
 .twin circle { fill: #0a2a38c0; stroke: #fff; stroke-width: 1.5 }
 .twin text { fill: #fff; font-size: 12px; text-anchor: middle; dominant-baseline: central }

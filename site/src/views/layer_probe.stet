@@ -6,6 +6,7 @@ import ../ink/core { core_at, core_through }
 import ../ink/soak { darkness }
 import ../state/hand
 import ../state/inking
+import ../state/squeezing
 import ../state/work
 
 live samples = core_at(work.current.paper, inking.wet?.tip().at else hand.place, inking.wet)
@@ -54,8 +55,10 @@ view OriginMap() {
 pub view DepthReadout() {
   layers = @samples.size.with_noun("layer", "layers")
 
-  <p class="readout">
-    if @samples.is_empty() {
+  <p class="readout" class.squeezed={squeezing.progress is not none}>
+    if squeezing.progress is some(so_far) {
+      "Squeezed through {so_far.through} of {so_far.layers.with_noun("layer", "layers")}"
+    } else if @samples.is_empty() {
       "No paper here"
     } else if inking.wet is none {
       "{layers} here"

@@ -1,2 +1,7 @@
 .wet-ink { display: flex; align-items: center; gap: 0.5rem }
 p { margin: 0; font-size: 0.8rem; color: var(--muted-foreground) }
+
+/* A finger that rests on it mustn't scroll the page or select its words. */
+.squeeze button { width: 100%; touch-action: none; user-select: none; -webkit-touch-callout: none }
+.squeeze button:disabled { pointer-events: none }
+.squeeze button.held { background: var(--primary); border-color: var(--primary); color: #fff }

@@ -6,7 +6,9 @@ with test_tabs
 fn says(tab: BrowserTab, text: Str) -> Bool { tab.texts(css(".wet-ink p")) == [text] }
 
 fn is_all_dry(tab: BrowserTab) -> Bool {
-  says(tab, "No strokes are wet") and tab.is_disabled("Dry the ink")
+  says(tab, "No strokes are wet")
+    and tab.is_disabled("Squeeze the bud")
+    and tab.is_disabled("Dry the ink")
 }
 
 test "drying is one step of Undo, is saved, and leaves the picture as it was" {

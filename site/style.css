@@ -12,10 +12,13 @@
 /* The scene fills the window, beside a column of controls. */
 .studio {
   display: grid;
-  grid-template: "scene header" auto "scene panel" minmax(0, 1fr) / minmax(0, 1fr) 23rem;
+  grid-template: "scene header" auto "scene panel" minmax(0, 1fr) / minmax(0, 1fr) var(--controls, 23rem);
   height: 100dvh;
   background: var(--desk);
 }
+
+/* Where there's room, the Ink step's column widens for its pattern. */
+.studio.step-ink { --controls: clamp(23rem, 40vw, 32rem) }
 
 .studio > header { grid-area: header; padding: 1.25rem 1.5rem 0 }
 h1 { margin: 0; font-size: 1.7rem; font-weight: 500; letter-spacing: -0.01em }
@@ -130,6 +133,7 @@ h1 em { color: #a83a56 }
 
   .scene { align-items: end }
   .panel { overflow: visible }
+  .step-ink .panel { padding-top: 0.5rem }
   .studio > header { padding-top: 0.75rem }
 
   /* Two lines of a notice have to fit over the title, and above the tabs. */

@@ -69,6 +69,7 @@ pub fn Flower.draw(edit self, line: Stroke) {
     stroke: line,
     copies: copies_of(line, @paper.layers, @zones.value),
   }))
+
   @wet_count += 1
 }
 

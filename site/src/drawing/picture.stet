@@ -1,13 +1,13 @@
 // The open flower as an SVG file.
 import markup
 import ../flower { Flower }
-import ../ink/copies { find_copy }
 import ../ink/zones { Zone }
 import ../paper/species { flower_radius }
-import ./blots { bleed_path, ink_opacity, paint_path }
+import ./blots { ink_opacity }
 import ./camera { whole_flower }
 import ./shapes { outline_path }
 import ./tints { cream, tint_of }
+import ./zone_ink { clip_of, paths_in }
 
 // It has no background, and shows the creases, so that it can be printed, cut out and folded.
 pub fn picture_of(made: Flower) -> Html {
@@ -27,16 +27,10 @@ pub fn picture_of(made: Flower) -> Html {
 }
 
 fn ink_in(zone: Zone, made: Flower) -> Html? {
-  var paths = List<Html>()
-  for stain in made.stains {
-    index = find_copy(stain.copies, zone) else continue
-    (line, print) = (stain.stroke, stain.copies[index])
-    paths.push("<path d='{bleed_path(line.brush, print.marks)}' fill='{line.color.bleed}'/>")
-    paths.push("<path d='{paint_path(line.brush, print.marks)}' fill='{line.color.paint}'/>")
-  }
-
+  paths: List<Html> =
+    paths_in(zone, made.stains).map(path => "<path d='{path.outline}' fill='{path.fill}'/>")
   if paths.is_empty() { return none }
-  outline = outline_path(zone.patches.map(patch => made.paper.layers[zone.layer].flattened(patch)))
+  outline = clip_of(zone, made.paper)
   group: Html = """
     <clipPath id="zone-{zone.layer}-{zone.depth}"><path d="{outline}"/></clipPath>
     <g clip-path="url(#zone-{zone.layer}-{zone.depth})" fill-opacity="{ink_opacity(zone.depth)}">{paths}</g>

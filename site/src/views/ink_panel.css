@@ -8,3 +8,18 @@
 }
 
 .wells button[aria-pressed="true"] { box-shadow: 0 0 0 2px var(--desk), 0 0 0 4px var(--primary) }
+
+.soaking { display: grid; gap: 1rem }
+
+/* On a phone, the pattern and the squeeze button come first, so that they show with the bud. */
+@media (max-width: 46rem) {
+  .soaking {
+    order: -1;
+    grid-template: "squeeze pattern" auto "layers pattern" 1fr "layers dry" auto / 9.5rem minmax(0, 19rem);
+    align-items: start;
+    gap: 0.25rem 0.5rem;
+  }
+
+  .lead { order: 1 }
+  footer { order: 2 }
+}

@@ -47,8 +47,7 @@ pub view InkPanel() {
       </button>
     }
   </div>
-  <LayerProbe/>
-  <WetInk/>
+  <div class="soaking"><WetInk/><LayerProbe/></div>
   <footer>
     <button disabled={not work.current.has_ink()} on.click={commands.run(:wash)}>
       "Wash off the ink"

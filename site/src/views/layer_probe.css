@@ -1,7 +1,6 @@
-.probe { display: grid; grid-template-columns: 9.5rem 1fr; gap: 0.5rem; align-items: start }
-.probe svg { width: 100%; height: auto }
-.probe circle { fill: #fff; stroke: currentColor; stroke-width: 16000 }
-.probe circle.soaked { fill: currentColor }
+.probe { display: grid; grid-template: auto auto / 9.5rem 1fr; grid-auto-flow: column; column-gap: 0.5rem; align-items: start }
+.probe circle { fill: none; stroke: #10162a80; stroke-dasharray: 2 2; vector-effect: non-scaling-stroke }
+.probe circle.soaked { stroke-dasharray: none }
 
 ol { display: flex; flex-direction: column; gap: 1px; height: 13rem; margin: 0; padding: 0 }
 
@@ -26,6 +25,14 @@ li span { color: var(--foreground); white-space: nowrap }
 li small { color: var(--muted-foreground); font-size: 0.72rem }
 li b { position: absolute; inset: 0 0 0 auto; width: 0.3rem }
 @container (max-height: 0.8rem) { li b { left: 1.75rem; width: auto } }
+
+@media (max-width: 46rem) {
+  .probe { display: contents }
+  .probe h2 { display: none }
+  .probe :global(.pattern) { grid-area: pattern }
+  ol { grid-area: layers }
+  li { flex-basis: 1.15rem }
+}
 
 .readout {
   position: absolute;

@@ -1,6 +1,4 @@
 // The layers under the pointer: where each came from, which way it faces and whether it's wet.
-import ../drawing/camera { whole_flower }
-import ../drawing/shapes { outline_path }
 import ../drawing/tints { cream, tint_of }
 import ../ink/core { core_at, core_through }
 import ../ink/soak { darkness }
@@ -8,48 +6,41 @@ import ../state/hand
 import ../state/inking
 import ../state/squeezing
 import ../state/work
+import ./pattern { Pattern }
 
 live samples = core_at(work.current.paper, inking.wet?.tip().at else hand.place, inking.wet)
 
 pub view LayerProbe() {
   back = tint_of(work.current.paper.species).back
 
-  <section>
-    <h2>"Under the brush, and where it came from"</h2>
-    <div class="probe" style.color={inking.color.paint}>
-      <ol>
-        for depth, sample in @samples key depth {
-          <li class.soaked={sample.is_wet}>
-            <i style.opacity={if sample.is_wet { darkness(depth) } else { 0.0 }}></i>
-            <span>
-              "{sample.part.label()} "
-              <small>
-                if sample.is_face_up { "face up" } else { "face down" }
-              </small>
-            </span>
-            <b style.background-color={if sample.is_face_up { cream } else { back }}></b>
-          </li>
-        }
-      </ol>
-      <OriginMap/>
-    </div>
+  <section class="probe" style.color={inking.color.paint}>
+    <h2>"Under the brush"</h2>
+    <ol>
+      for depth, sample in @samples key depth {
+        <li class.soaked={sample.is_wet}>
+          <i style.opacity={if sample.is_wet { darkness(depth) } else { 0.0 }}></i>
+          <span>
+            "{sample.part.label()} "
+            <small>
+              if sample.is_face_up { "face up" } else { "face down" }
+            </small>
+          </span>
+          <b style.background-color={if sample.is_face_up { cream } else { back }}></b>
+        </li>
+      }
+    </ol>
+    <h2>"How it will open"</h2>
+    <Pattern><Origins/></Pattern>
   </section>
 }
 
-view OriginMap() {
-  live outline = outline_path(work.current.paper.layers.map(layer => layer.flat_outline()))
+// Each ring is wider than the brush's widest blot, so that it hides none of that.
+view Origins() {
+  radius = inking.brush.widest_spread() + 15_000
 
-  <svg viewBox={whole_flower.view_box()} role="img" aria-label="Those layers on the flat flower">
-    <path
-      d={@outline}
-      fill={cream}
-      stroke={tint_of(work.current.paper.species).edge}
-      stroke-width="9000"
-    />
-    for depth, sample in @samples key depth {
-      <circle class.soaked={sample.is_wet} cx={sample.origin.x} cy={sample.origin.y} r="45000"/>
-    }
-  </svg>
+  for depth, sample in @samples key depth {
+    <circle class.soaked={sample.is_wet} cx={sample.origin.x} cy={sample.origin.y} r={radius}/>
+  }
 }
 
 pub view DepthReadout() {

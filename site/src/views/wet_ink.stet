@@ -12,14 +12,16 @@ pub view WetInk() {
     <div class="squeeze" on.mousedown={if inking.wet is not none { event.prevent_default() }}>
       <SqueezeButton/>
     </div>
-    <button disabled={count == 0} on.click={commands.run(:dry)}>"Dry the ink"</button>
-    <p role="status">
-      if count == 0 {
-        "No strokes are wet"
-      } else {
-        "{count.with_noun("stroke is", "strokes are")} wet"
-      }
-    </p>
+    <div class="dry">
+      <button disabled={count == 0} on.click={commands.run(:dry)}>"Dry the ink"</button>
+      <p role="status">
+        if count == 0 {
+          "No strokes are wet"
+        } else {
+          "{count.with_noun("stroke is", "strokes are")} wet"
+        }
+      </p>
+    </div>
   </div>
 }
 

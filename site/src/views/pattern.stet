@@ -1,0 +1,72 @@
+// The open flower with all its ink, as it will be on the pond.
+import ../drawing/batches { batches_of }
+import ../drawing/blots { ink_opacity }
+import ../drawing/camera { Camera }
+import ../drawing/shapes { outline_path }
+import ../drawing/tints { tint_of }
+import ../drawing/zone_ink { clip_of, paths_in }
+import ../flower { Stain }
+import ../paper/point { middle }
+import ../paper/species { flower_radius }
+import ../state/work
+
+const frame = Camera { center: middle, reach: flower_radius * 1.03 }
+
+live folded = work.current.paper
+live all_zones = work.current.zones
+
+// `children` are drawn over the ink, in the flat flower's steps.
+pub view Pattern(children: view()) {
+  <div class="pattern" role="img" aria-label="The pattern on the open flower">
+    <BlankFlower/>
+    <AllInk/>
+    <svg class="marks" viewBox={frame.view_box()}>children()</svg>
+  </div>
+}
+
+view BlankFlower() {
+  <svg viewBox={frame.view_box()}>
+    for position, zone in @all_zones.value key position {
+      <clipPath id="pattern-{zone.layer}-{zone.depth}"><path d={clip_of(zone, @folded)}/></clipPath>
+    }
+    <path
+      class="paper"
+      d={outline_path(@folded.layers.map(layer => layer.flat_outline()))}
+      stroke={tint_of(@folded.species).edge}
+    />
+  </svg>
+}
+
+view AllInk() {
+  var shown = List<List<Frozen<Stain>>>()
+  var shown_on = @folded
+
+  // A flower's whole ink would stall the page, so each frame brings just one batch up to date.
+  task catch_up {
+    restart on @folded, work.current.stains
+
+    (stains, batches) = (work.current.stains, batches_of(work.current.stains))
+    @shown.truncate(if @shown_on == @folded { batches.size } else { 0 })
+    @shown_on = @folded
+    for index, batch in batches {
+      if index == @shown.size { @shown.push([]) }
+      if @shown[index] == stains[batch.from..batch.to] { continue }
+      @shown[index] = stains[batch.from..batch.to]
+      _ = await Window.next_frame()
+    }
+  }
+
+  for index, stains in @shown key index { <Ink stains={stains}/> }
+}
+
+view Ink(stains: [Frozen<Stain>]) {
+  <svg class="ink" viewBox={frame.view_box()}>
+    for position, zone in @all_zones.value key position {
+      paths = paths_in(zone, stains)
+      if paths.is_empty() { continue }
+      <g clip-path="url(#pattern-{zone.layer}-{zone.depth})" fill-opacity={ink_opacity(zone.depth)}>
+        for index, path in paths key index { <path d={path.outline} fill={path.fill}/> }
+      </g>
+    }
+  </svg>
+}

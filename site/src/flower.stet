@@ -6,7 +6,7 @@ import ./paper/paper { Paper, Refusal }
 import ./paper/species { Species }
 
 // A flower holds this much ink, which is enough to cross the bud about eighty times.
-const max_dabs = 8000
+pub const max_dabs = 8000
 
 // A stroke on the bud, and all that it left on the layers.
 pub data Stain { stroke: Stroke, copies: List<InkCopy> }
@@ -50,6 +50,18 @@ pub fn Flower.fold(edit self, fold: Fold) {
   @paper = @paper.folded(fold)
 }
 
+// Zones are slow to cut, so a flower has none until it's about to be inked.
+pub fn Flower.with_zones(self) -> Flower {
+  claim result.zones.value == zones_of(@paper.layers)
+
+  if @has_ink() { self } else { Flower { ..copy self, zones: Frozen.of(zones_of(@paper.layers)) } }
+}
+
+// What a stroke would leave in the flower's zones. The pattern shows this while it's being drawn.
+pub fn Flower.stain_of(self, line: Stroke) -> Frozen<Stain> {
+  Frozen.of(Stain { stroke: line, copies: copies_of(line, @paper.layers, @zones.value) })
+}
+
 // A stroke that never touches the paper is ignored, and so is one that there's no ink left for.
 pub fn Flower.draw(edit self, line: Stroke) {
   spec is_kept = (old @stains).sum(stain => stain.stroke.dabs.size) + line.dabs.size <= 8000
@@ -61,15 +73,14 @@ pub fn Flower.draw(edit self, line: Stroke) {
   claim @stains.map(stain => stain.stroke)
     == old @stains.map(stain => stain.stroke) + (if is_kept { [line] } else { [] })
   claim @wet_count == old @wet_count + (if is_kept { 1 } else { 0 })
+  claim if is_kept {
+    @stains == old @stains + [(old self).with_zones().stain_of(line)]
+  }
 
   if line.dabs.size > @dabs_left() { return }
   if not line.dabs.any(dab => @paper.meets_circle(dab.at, line.brush.spread(dab.dwell))) { return }
-  if not @has_ink() { @zones = Frozen.of(zones_of(@paper.layers)) }
-  @stains.push(Frozen.of(Stain {
-    stroke: line,
-    copies: copies_of(line, @paper.layers, @zones.value),
-  }))
-
+  self = @with_zones()
+  @stains.push(@stain_of(line))
   @wet_count += 1
 }
 
@@ -79,12 +90,17 @@ pub fn Flower.dry_count(self) -> Size { @stains.size - @wet_count }
 pub fn Flower.squeeze(edit self, time: Size) {
   claim is_squeezed_flower(old self, self, time)
   claim @dabs_left() == old @dabs_left()
+  claim every index, stain in @stains { stain == (old self).squeezed_stain(index, time) }
 
-  @stains = List.filled_by(@stains.size, index => {
-    if index < @dry_count() { return @stains[index] }
-    line = @stains[index].stroke.squeezed(time)
-    Frozen.of(Stain { stroke: line, copies: copies_of(line, @paper.layers, @zones.value) })
-  })
+  @stains = List.filled_by(@stains.size, index => @squeezed_stain(index, time))
+}
+
+// What a squeeze would make of one stain. The pattern shows this while the squeeze goes on.
+pub fn Flower.squeezed_stain(self, index: Size, time: Size) -> Frozen<Stain> {
+  require index < @stains.size
+
+  if index < @dry_count() { return @stains[index] }
+  @stain_of(@stains[index].stroke.squeezed(time))
 }
 
 // Whether the wet strokes have soaked for this much longer, and nothing else has changed.

@@ -15,12 +15,13 @@ pub fn open_studio() -> BrowserTab {
 }
 
 // Opens the page with this paper, and any ink on it, saved in the browser.
-pub fn open_saved(sheet: Paper, strokes: [Stroke] = []) -> BrowserTab {
+pub fn open_saved(sheet: Paper, strokes: [Stroke] = [], wet_count: Size = 0) -> BrowserTab {
   tab = open_blank_tab()
   tab.store(:local, "flower", json.encode(Recipe {
     kind: sheet.species,
     folds: sheet.folds,
     strokes,
+    wet_count,
   }))
 
   tab.set_frame_rate(4)
@@ -78,8 +79,8 @@ pub fn blot(tab: BrowserTab, x: Int, y: Int, dwell: Duration) {
   tab.set_frame_rate(4)
 }
 
-pub fn open_to_ink(sheet: Paper, strokes: [Stroke] = []) -> BrowserTab {
-  tab = open_saved(sheet, strokes)
+pub fn open_to_ink(sheet: Paper, strokes: [Stroke] = [], wet_count: Size = 0) -> BrowserTab {
+  tab = open_saved(sheet, strokes, wet_count: wet_count)
   tab.resize(1280, 800)
   tab.click("Ink")
   wait(2s)

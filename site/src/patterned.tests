@@ -85,5 +85,6 @@ pub fn inked_among(
 }
 
 // Where the layers under the middle of a Lily's bud lie when it's open, from the top down.
-pub const lily_middles: List<(Int, Int)> =
-  [(-632, -365), (-632, 365), (0, 730), (632, 365), (632, -365), (0, -730), (0, 0)]
+pub const lily_middles: List<(Int, Int)> = [
+  (-632, -365), (-632, 365), (0, 730), (632, 365), (632, -365), (0, -730), (0, 0),
+]

@@ -14,7 +14,7 @@ data Grip { holder: Holder, began: F64 }
 var grip: Grip? = none
 
 // The milliseconds for which it had been held at the latest frame.
-var held: Size = 0
+pub var held: Size = 0
 
 // The flower's progress is still told after a squeeze, until something else is done.
 var has_just_ended = false

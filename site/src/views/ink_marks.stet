@@ -5,6 +5,7 @@ import ../ink/copies { Mark, find_copy }
 import ../ink/stroke { Stroke }
 import ../ink/zones { Zone }
 import ../paper/paper { Paper }
+import ../state/preview
 import ../state/scene
 import ../state/work
 
@@ -29,7 +30,7 @@ view InkInZone(zone: Zone) {
 
   <clipPath id="zone-{zone.layer}-{zone.depth}"><path d={@outline}/></clipPath>
   <g clip-path="url(#zone-{zone.layer}-{zone.depth})" fill-opacity={ink_opacity(zone.depth)}>
-    for position, stain in work.current.stains key position {
+    for position, stain in preview.stains key position {
       if find_copy(stain.copies, zone) is some(index) {
         <Blots stain={stain} index={index}/>
       }

@@ -8,25 +8,26 @@ import ../drawing/zone_ink { clip_of, paths_in }
 import ../flower { Stain }
 import ../paper/point { middle }
 import ../paper/species { flower_radius }
+import ../state/preview
 import ../state/work
 
 const frame = Camera { center: middle, reach: flower_radius * 1.03 }
 
 live folded = work.current.paper
-live all_zones = work.current.zones
 
 // `children` are drawn over the ink, in the flat flower's steps.
 pub view Pattern(children: view()) {
   <div class="pattern" role="img" aria-label="The pattern on the open flower">
     <BlankFlower/>
     <AllInk/>
+    if preview.draft is some(stain) { <Ink stains={[stain]}/> }
     <svg class="marks" viewBox={frame.view_box()}>children()</svg>
   </div>
 }
 
 view BlankFlower() {
   <svg viewBox={frame.view_box()}>
-    for position, zone in @all_zones.value key position {
+    for position, zone in preview.zones.value key position {
       <clipPath id="pattern-{zone.layer}-{zone.depth}"><path d={clip_of(zone, @folded)}/></clipPath>
     }
     <path
@@ -43,9 +44,10 @@ view AllInk() {
 
   // A flower's whole ink would stall the page, so each frame brings just one batch up to date.
   task catch_up {
-    restart on @folded, work.current.stains
+    run while not preview.is_brush_first
+    restart on @folded, preview.stains
 
-    (stains, batches) = (work.current.stains, batches_of(work.current.stains))
+    (stains, batches) = (preview.stains, batches_of(preview.stains))
     @shown.truncate(if @shown_on == @folded { batches.size } else { 0 })
     @shown_on = @folded
     for index, batch in batches {
@@ -61,7 +63,7 @@ view AllInk() {
 
 view Ink(stains: [Frozen<Stain>]) {
   <svg class="ink" viewBox={frame.view_box()}>
-    for position, zone in @all_zones.value key position {
+    for position, zone in preview.zones.value key position {
       paths = paths_in(zone, stains)
       if paths.is_empty() { continue }
       <g clip-path="url(#pattern-{zone.layer}-{zone.depth})" fill-opacity={ink_opacity(zone.depth)}>

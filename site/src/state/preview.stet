@@ -1,0 +1,68 @@
+// The ink as it would be if the stroke or the squeeze that's under way ended now. It's too slow to
+// work out at every frame, so it trails a little.
+import ../drawing/batches { batches_of }
+import ../flower { Stain, max_dabs }
+import ./inking
+import ./squeezing
+import ./work
+
+// This much ink is always followed. More may have to wait until the hand lets go.
+const quick_dabs = max_dabs / 10
+
+// A stroke is shown again after a rest of this many times what that last took, which leaves most
+// frames to the brush.
+const rest_ratio = 4
+const longest_rest = 250ms
+
+live flower = work.current.with_zones()
+pub live zones = @flower.zones
+
+var drawn: Frozen<Stain>? = none
+var squeezed: List<Frozen<Stain>>? = none
+
+live is_drawing = inking.wet is not none
+
+// The stroke that's being drawn, which goes on top of the rest.
+pub live draft = if @is_drawing { @drawn } else { none }
+pub live stains = (if squeezing.is_held { @squeezed } else { none }) else work.current.stains
+
+// Whether there's so much ink that the brush should come before the pattern.
+pub live is_brush_first =
+  inking.wet is some(line) and max_dabs - work.current.dabs_left() + line.dabs.size > quick_dabs
+
+task follow_stroke {
+  restart on @is_drawing
+
+  @drawn = none
+  while inking.wet is some(line) {
+    began = Clock.monotonic()
+    @drawn = @flower.stain_of(line)
+
+    // It has been painted by the second frame.
+    for _ in 0..2 { _ = await Window.next_frame() }
+    rest = (Clock.monotonic() - began) * rest_ratio
+    if rest > longest_rest and @is_brush_first { return }
+    await sleep(min(rest, longest_rest))
+  }
+}
+
+task follow_squeeze {
+  restart on squeezing.is_held, work.current.stains
+
+  @squeezed = none
+  if not squeezing.is_held { return }
+  made = work.current
+  if made.stains[made.dry_count()..].sum(stain => stain.stroke.dabs.size) > quick_dabs { return }
+
+  var ahead = made.stains
+  loop {
+    for batch in batches_of(made.stains).filter(it => it.to > made.dry_count()) {
+      _ = await Window.next_frame()
+      for index in batch.from..batch.to {
+        ahead[index] = made.squeezed_stain(index, squeezing.held)
+      }
+
+      @squeezed = ahead
+    }
+  }
+}

@@ -53,8 +53,26 @@ pub fn core_at(sheet: Paper, at: Point, wet: Stroke?) -> List<Sample> {
   })
 }
 
+// A place in the bud, and how many layers lie over some paper there. Rounding can leave paper at
+// its very edge with no depth.
+pub data Berth { at: Point, depth: Size? }
+
+// Where a point on the flat flower lies once the flower is folded. It's none if there's no paper.
+pub fn berth_of(sheet: Paper, origin: Point) -> Berth? {
+  // The core at that place has that very paper at that depth.
+  claim if result is some(berth) and berth.depth is some(depth) {
+    under = stack_at(sheet.layers, berth.at)
+    depth < under.size
+      and carried(origin.place(), sheet.layers[under[depth]].hinges) == berth.at.place()
+  }
+
+  owner = try sheet.layers.find_where(layer => layer.flat_outline().contains(origin))
+  at = folded(origin, sheet.layers[owner].hinges)
+  Berth { at, depth: stack_at(sheet.layers, at).find(owner) }
+}
+
 // The core that a point on the flat flower is part of, once the flower is folded.
 pub fn core_through(sheet: Paper, origin: Point) -> List<Sample> {
-  owner = sheet.layers.first_where(layer => layer.flat_outline().contains(origin)) else return []
-  core_at(sheet, folded(origin, owner.hinges), none)
+  berth = berth_of(sheet, origin) else return []
+  core_at(sheet, berth.at, none)
 }

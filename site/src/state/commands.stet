@@ -7,6 +7,7 @@ import ../paper/species { Species }
 import ./folding
 import ./hand
 import ./notice
+import ./pointing
 import ./scene { Step }
 import ./squeezing
 import ./work
@@ -25,6 +26,7 @@ pub type Command =
 
 pub fn run(command: Command) {
   hand.cancel()
+  pointing.stop()
   squeezing.finish()
   squeezing.move_on()
   match command {

@@ -1,6 +1,7 @@
 // The pointer on the stage. One pointer works the paper at a time, and any others are ignored.
 import ./folding
 import ./inking
+import ./pointing
 import ./scene
 import ./squeezing
 
@@ -35,6 +36,7 @@ pub fn move(id: Int, spot: Spot) {
   if is_kept_from(id) { return }
   @last_spot = spot
   @is_over_stage = true
+  pointing.stop()
   squeezing.move_on()
   folding.pull_to(@place)
   inking.draw_to(@place)

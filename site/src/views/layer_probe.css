@@ -2,7 +2,7 @@
 .probe circle { fill: none; stroke: #10162a80; stroke-dasharray: 2 2; vector-effect: non-scaling-stroke }
 .probe circle.soaked { stroke-dasharray: none }
 
-ol { display: flex; flex-direction: column; gap: 1px; height: 13rem; margin: 0; padding: 0 }
+ol { display: flex; flex-direction: column; gap: 1px; height: 13rem; margin: 0; padding: 0; isolation: isolate }
 
 /* The rows get thinner as the stack gets thicker. When there's no room for their words, the color
    of the side that's up takes their place. */
@@ -24,6 +24,8 @@ li i { align-self: stretch; width: 1.75rem; background: currentColor; transition
 li span { color: var(--foreground); white-space: nowrap }
 li small { color: var(--muted-foreground); font-size: 0.72rem }
 li b { position: absolute; inset: 0 0 0 auto; width: 0.3rem }
+li[aria-current="true"] { z-index: 1; outline: 2px solid #e79a2b }
+li[aria-current="true"] span { font-weight: 600 }
 @container (max-height: 0.8rem) { li b { left: 1.75rem; width: auto } }
 
 @media (max-width: 46rem) {
@@ -48,6 +50,9 @@ li b { position: absolute; inset: 0 0 0 auto; width: 0.3rem }
 
 /* These words take two short lines, to stay clear of the paper and of Redo. */
 .readout.squeezed { width: 8.75rem; padding: 0.2rem 0; font-size: 0.85rem; line-height: 1.08; text-align: center }
+
+.found circle { fill: none; stroke: #e79a2b; stroke-width: 3; vector-effect: non-scaling-stroke }
+.found .rim { stroke: #10162a; stroke-width: 6 }
 
 .twin circle { fill: #0a2a38c0; stroke: #fff; stroke-width: 1.5 }
 .twin text { fill: #fff; font-size: 12px; text-anchor: middle; dominant-baseline: central }

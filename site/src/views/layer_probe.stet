@@ -4,11 +4,14 @@ import ../ink/core { core_at, core_through }
 import ../ink/soak { darkness }
 import ../state/hand
 import ../state/inking
+import ../state/pointing
+import ../state/scene
 import ../state/squeezing
 import ../state/work
 import ./pattern { Pattern }
 
-live samples = core_at(work.current.paper, inking.wet?.tip().at else hand.place, inking.wet)
+live probed = inking.wet?.tip().at else pointing.found?.at else hand.place
+live samples = core_at(work.current.paper, @probed, inking.wet)
 
 pub view LayerProbe() {
   back = tint_of(work.current.paper.species).back
@@ -17,7 +20,7 @@ pub view LayerProbe() {
     <h2>"Under the brush"</h2>
     <ol>
       for depth, sample in @samples key depth {
-        <li class.soaked={sample.is_wet}>
+        <li class.soaked={sample.is_wet} aria-current={pointing.found?.depth == depth}>
           <i style.opacity={if sample.is_wet { darkness(depth) } else { 0.0 }}></i>
           <span>
             "{sample.part.label()} "
@@ -41,6 +44,16 @@ view Origins() {
   for depth, sample in @samples key depth {
     <circle class.soaked={sample.is_wet} cx={sample.origin.x} cy={sample.origin.y} r={radius}/>
   }
+}
+
+// Rings the spot on the bud where the paper that's pointed at in the pattern lies.
+pub view FoundSpot() {
+  at = pointing.found?.at else return
+
+  <g class="found" transform="translate({at.x} {at.y}) scale({scene.lens.reach / 400.0})">
+    <circle class="rim" r="20"/>
+    <circle r="20"/>
+  </g>
 }
 
 pub view DepthReadout() {

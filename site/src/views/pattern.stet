@@ -8,6 +8,7 @@ import ../drawing/zone_ink { clip_of, paths_in }
 import ../flower { Stain }
 import ../paper/point { middle }
 import ../paper/species { flower_radius }
+import ../state/pointing
 import ../state/preview
 import ../state/work
 
@@ -21,8 +22,22 @@ pub view Pattern(children: view()) {
     <BlankFlower/>
     <AllInk/>
     if preview.draft is some(stain) { <Ink stains={[stain]}/> }
-    <svg class="marks" viewBox={frame.view_box()}>children()</svg>
+    // A finger leaves as soon as it lifts, so what it tapped stays picked out.
+    <svg
+      class="marks"
+      viewBox={frame.view_box()}
+      on.pointerdown={point_with(event)}
+      on.pointermove={point_with(event)}
+      on.pointerleave={if not event.touch and not event.pen { pointing.stop() }}
+      on.pointercancel={pointing.stop()}
+    >
+      children()
+    </svg>
   </div>
+}
+
+fn point_with(event: PointerEvent) {
+  pointing.point_at(frame.point_at(event.x / event.width, event.y / event.height))
 }
 
 view BlankFlower() {

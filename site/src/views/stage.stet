@@ -8,7 +8,7 @@ import ../state/work
 import ./folded_paper { FoldedPaper }
 import ./guides { CreaseLine, Suggestions, Template, Trail }
 import ./ink_marks { InkOnLayers, WetStroke }
-import ./layer_probe { Twins }
+import ./layer_probe { FoundSpot, Twins }
 import ./paper_stock { PaperStock }
 
 pub view Stage() {
@@ -44,6 +44,7 @@ pub view Stage() {
     >
       if scene.step == :fold and not work.current.has_ink() { <FoldingGuides/> }
       if scene.step == :float and scene.shown.rests_at(0) and hand.is_over_stage { <Twins/> }
+      if scene.step == :ink { <FoundSpot/> }
       if inking.wet is some(line) { <WetStroke line={line} sheet={work.current.paper}/> }
       <circle class="key-cursor" cx={hand.place.x} cy={hand.place.y} r={scene.lens.reach / 40.0}/>
     </svg>

@@ -50,23 +50,42 @@ async function theStageShowsThePeacockAsItsPictureDoes() {
   expectColor(middle, indigoAt(8), "the Peacock's middle");
   expectColor(bare, cream, "its bare paper");
 
-  // These are along each petal's midrib. One that's at the edge of some ink could go either way.
-  const places = [], around = [[0, 0], [-5, -5], [-5, 5], [5, -5], [5, 5]];
+  await expectAsInPicture(tab, "#surface", { blur: 5, step: 20 });
+}
+
+async function thePatternShowsThePeacockAsItsPictureDoes() {
+  const tab = await open(flatLily);
+  await tab.click("Peacock");
+  await tab.click("Ink");
+  await tab.rest();
+
+  // The brush is over the middle, so this is marked, and the mark mustn't hide it.
+  const [middle] = await tab.colorsAt([[0, 0]], ".pattern svg");
+  expectColor(middle, indigoAt(8), "the pattern's middle");
+
+  await tab.mouse("Moved", (await tab.view())(-400, 400));
+  await expectAsInPicture(tab, ".pattern svg", { blur: 8, step: 10 });
+}
+
+// Compares a drawing of the Peacock with its picture, along each petal's midrib. A place that's
+// within `blur` of the edge of some ink could go either way.
+async function expectAsInPicture(tab, svg, { blur, step }) {
+  const places = [], around = [[0, 0], [-blur, -blur], [-blur, blur], [blur, -blur], [blur, blur]];
   for (let angle = 0; angle < 6; angle += Math.PI / 4) {
-    for (let far = 10; far < 950; far += 20) {
+    for (let far = 10; far < 950; far += step) {
       places.push([far * Math.cos(angle), far * Math.sin(angle)]);
     }
   }
 
-  const onStage = await tab.colorsAt(places);
+  const drawn = await tab.colorsAt(places, svg);
   await savePicture(tab, "lotus.svg");
   const inPicture =
     await tab.colorsAt(places.flatMap(([x, y]) => around.map(([dx, dy]) => [x + dx, y + dy])));
   let inked = 0;
-  for (const [index, seen] of onStage.entries()) {
+  for (const [index, seen] of drawn.entries()) {
     const [wanted, ...beside] = inPicture.splice(0, around.length);
     if (!beside.every((color) => isNear(color, wanted, 6))) continue;
-    expectColor(seen, wanted, `the stage at ${places[index]}`);
+    expectColor(seen, wanted, `${svg} at ${places[index]}`);
     if (!isNear(wanted, cream, 2 * tolerance)) inked += 1;
   }
 
@@ -141,6 +160,7 @@ async function aTurningPetalShowsTheSideThatFacesUp() {
 }
 
 await theStageShowsThePeacockAsItsPictureDoes();
+await thePatternShowsThePeacockAsItsPictureDoes();
 await aLineIsInkedWhereItCrossesItself();
 await aTurningPetalShowsTheSideThatFacesUp();
 process.exit(0);

@@ -105,14 +105,20 @@ async function openTab(send, address, downloads, flower) {
     }),
 
     // Returns what turns a place on the table, where a tip is 1000 away, into a pixel.
-    async view() {
-      const [scale, left, top] = await run(() => {
-        const svg = document.querySelector("#surface") ?? document.documentElement;
+    async view(drawing = "#surface") {
+      const [scale, left, top] = await run((query) => {
+        const svg = document.querySelector(query) ?? document.documentElement;
         const { a, e, f } = svg.getScreenCTM();
         return [a * 1000, e, f];
-      });
+      }, drawing);
       return (x, y) => ({ x: left + scale * x, y: top + scale * y });
     },
+
+    // The pixel in the middle of an element.
+    middleOf: (selector) => run((query) => {
+      const { x, y, width, height } = document.querySelector(query).getBoundingClientRect();
+      return { x: x + width / 2, y: y + height / 2 };
+    }, selector),
 
     // Goes to a picture that the page is saving, in place of the page.
     async showDownload(name) {
@@ -125,8 +131,8 @@ async function openTab(send, address, downloads, flower) {
     },
 
     // The red, green and blue that the window shows at each of these places on the table.
-    async colorsAt(places) {
-      const pixel = await this.view();
+    async colorsAt(places, drawing) {
+      const pixel = await this.view(drawing);
       const { data } = await ask("Page.captureScreenshot");
       return run(async (png, pixels) => {
         const bytes = Uint8Array.from(atob(png), (byte) => byte.charCodeAt(0));

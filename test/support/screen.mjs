@@ -5,6 +5,7 @@
 function takeTheClock() {
   let now = Math.ceil(performance.now()), waiting = new Map(), lastId = 1e9;
   performance.now = () => now;
+  Object.defineProperty(Event.prototype, "timeStamp", { get: () => now });
   window.requestAnimationFrame = (draw) => (waiting.set(++lastId, draw), lastId);
   window.cancelAnimationFrame = (id) => waiting.delete(id);
 
@@ -53,6 +54,20 @@ async function drawStroke(rate, visits) {
   return readout;
 }
 
+// This runs in the page. The press comes a third of the way through a frame.
+async function holdSqueeze(rate, time) {
+  const button = document.querySelector(".squeeze button");
+  const send = (type) =>
+    button.dispatchEvent(new PointerEvent(type, { bubbles: true, pointerId: 1 }));
+
+  const goTo = startFrames(rate), began = 1000 / rate / 3;
+  await goTo(began);
+  send("pointerdown");
+  await goTo(began + time);
+  send("pointerup");
+  await goTo(began + time);
+}
+
 // This runs in the page.
 async function timeUntil(rate, selector, most) {
   const goTo = startFrames(rate);
@@ -73,9 +88,32 @@ export async function openStarBud(open) {
   return tab;
 }
 
+export const savedFlower = (tab) => tab.run(() => JSON.parse(localStorage.flower));
+
+// Opens a Star bud with this many wet rings of a hundred dabs, of which eighty are all that it
+// holds. The dabs have soaked for different times, from `dwell` up.
+export async function openWetStarBud(open, rings, { dwell = 0, brush = "medium" } = {}) {
+  const blank = await openStarBud(open), bud = await savedFlower(blank);
+  await blank.close();
+
+  const strokes = Array.from({ length: rings }, (_, ring) => ({
+    color: ["indigo", "crimson", "jade"][ring % 3],
+    brush,
+    dabs: Array.from({ length: 100 }, (_, dab) => {
+      const [x, y] = [Math.cos, Math.sin].map((along) => (
+        Math.round(2000 * (80 - ring) * along(ring) + 127_000 * along((dab * Math.PI) / 50))
+      ));
+      return { at: { x, y }, dwell: dwell + dab };
+    }),
+  }));
+  const tab = await open({ ...bud, strokes, wet_count: rings });
+  await tab.rest();
+  return tab;
+}
+
 // Washes off the ink, and returns the dabs that its first stroke had. A tip is 1000 away.
 export async function takeDabs(tab) {
-  const { strokes } = await tab.run(() => JSON.parse(localStorage.flower));
+  const { strokes } = await savedFlower(tab);
   await tab.click("Wash off the ink");
   return strokes[0].dabs.map(({ at, dwell }) => ({ x: at.x / 1000, y: at.y / 1000, dwell }));
 }
@@ -89,6 +127,8 @@ export async function screenFor(tab) {
       const readout = await tab.run(drawStroke, rate, visits);
       return { readout, dabs: await takeDabs(tab) };
     },
+
+    squeeze: (rate, time) => tab.run(holdSqueeze, rate, time),
 
     // How long it takes for the page to have a match, or Infinity if that's longer than `most`.
     timeUntil: async (rate, selector, most) =>

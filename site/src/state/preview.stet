@@ -14,6 +14,9 @@ const quick_dabs = max_dabs / 10
 const rest_ratio = 4
 const longest_rest = 250ms
 
+// A squeeze is shown a batch to a frame, with this rest once they've all been shown.
+const rest_in_a_squeeze = 40ms
+
 live flower = work.current.with_zones()
 pub live zones = @flower.zones
 
@@ -64,5 +67,7 @@ task follow_squeeze {
 
       @squeezed = ahead
     }
+
+    await sleep(rest_in_a_squeeze)
   }
 }

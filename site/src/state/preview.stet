@@ -10,9 +10,9 @@ import ./work
 const quick_dabs = max_dabs / 10
 
 // A stroke is shown again after a rest of this many times what that last took, which leaves most
-// frames to the brush.
+// frames to the brush. The rest is cut short if the pattern would trail by more than this.
 const rest_ratio = 4
-const longest_rest = 250ms
+const longest_trail = 400ms
 
 // A squeeze is shown a batch to a frame, with this rest once they've all been shown.
 const rest_in_a_squeeze = 40ms
@@ -43,9 +43,10 @@ task follow_stroke {
 
     // It has been painted by the second frame.
     for _ in 0..2 { _ = await Window.next_frame() }
-    rest = (Clock.monotonic() - began) * rest_ratio
-    if rest > longest_rest and @is_brush_first { return }
-    await sleep(min(rest, longest_rest))
+    cost = Clock.monotonic() - began
+    (rest, spare) = (cost * rest_ratio, max(longest_trail - cost * 2, 0s))
+    if rest > spare and @is_brush_first { return }
+    await sleep(min(rest, spare))
   }
 }
 

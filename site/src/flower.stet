@@ -54,7 +54,11 @@ pub fn Flower.fold(edit self, fold: Fold) {
 pub fn Flower.with_zones(self) -> Flower {
   claim result.zones.value == zones_of(@paper.layers)
 
-  if @has_ink() { self } else { Flower { ..copy self, zones: Frozen.of(zones_of(@paper.layers)) } }
+  if @has_ink() {
+    self
+  } else {
+    Flower { ..copy self, zones: Frozen.of(zones_of(@paper.layers)) }
+  }
 }
 
 // What a stroke would leave in the flower's zones. The pattern shows this while it's being drawn.
@@ -130,4 +134,35 @@ pub fn Flower.wash(edit self) {
   claim @stains.is_empty() and identical(@paper, old @paper)
 
   self = Flower { paper: @paper }
+}
+
+// A flower without the copies of its wet ink, for Undo to keep. Each squeeze makes those afresh, so
+// its steps couldn't share them, and on a full flower they take tens of megabytes.
+pub type PackedFlower { dry: Flower, wet: List<Stroke> }
+  claim @wet.is_empty() or @dry.zones.value == zones_of(@dry.paper.layers)
+  claim @dry.stains.sum(stain => stain.stroke.dabs.size) + @wet.sum(line => line.dabs.size) <= 8000
+
+pub fn Flower.packed(self) -> PackedFlower {
+  claim identical(result.dry.paper, @paper) and result.dry.stains == @stains[..@dry_count()]
+  claim result.wet == @stains[@dry_count()..].map(stain => stain.stroke)
+
+  PackedFlower {
+    dry: Flower { paper: @paper, zones: @zones, stains: @stains[..@dry_count()] },
+    wet: @stains[@dry_count()..].map(stain => stain.stroke),
+  }
+}
+
+// To save time, it shares whichever stains `like` already has.
+pub fn PackedFlower.unpacked(self, like: Flower) -> Flower {
+  claim identical(result.paper, @dry.paper) and result.wet_count == @wet.size
+  claim result.stains.map(stain => stain.stroke) == @dry.stains.map(stain => stain.stroke) + @wet
+
+  is_same_paper = like.paper == @dry.paper
+  wet = List.filled_by(@wet.size, index => {
+    known = like.stains.get(@dry.stains.size + index)
+    if is_same_paper and known is some(stain) and stain.stroke == @wet[index] { return stain }
+    @dry.stain_of(@wet[index])
+  })
+
+  Flower { paper: @dry.paper, zones: @dry.zones, stains: @dry.stains + wet, wet_count: wet.size }
 }

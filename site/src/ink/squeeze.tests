@@ -59,3 +59,15 @@ test "progress goes by the least soaked point that's wet, and by the thickest pl
   expect progress_of(inked(star_bud.paper(), [line_of([0])], 1), 1559)
     == Progress { through: 12, layers: 13 }
 }
+
+test "a flower that's packed for Undo comes back the same, whatever has become of it since" {
+  set_time_limit(120s)
+  lines = scribbles(lily_bud.layers, 1)
+  made = inked(lily_bud, lines, each(0..=3))
+  var squeezed = copy made
+  squeezed.squeeze(100)
+  refolded = inked(lily_with([5, 4, 3, 2, 1, 0]), lines, 3)
+  for like in [made, squeezed, refolded, inked(lily_bud, lines[..2], 0), Flower(:star)] {
+    expect made.packed().unpacked(like) == made
+  }
+}

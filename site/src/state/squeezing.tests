@@ -3,6 +3,8 @@ import ../gestures {
   blot, hold_squeeze, lily_bud, move_to, open_studio, open_to_ink, press, save_picture,
   saved_recipe, short_dot, squeeze,
 }
+import ../inked { all_the_ink }
+import ../paper/samples { star_bud }
 
 with test_tabs
 
@@ -173,4 +175,17 @@ test "a squeeze is dropped if another tab dries the ink" {
   expect dwells(tab) == [90] and tab.is_disabled("Undo")
   short_dot(tab, 100, 0)
   expect dwells(tab) == [90, 90]
+}
+
+// The copies of this much ink take over 3 MB, and each squeeze makes them afresh.
+test "the steps of Undo don't each keep the copies of the squeezed ink" {
+  set_time_limit(5m)
+  bud = star_bud.paper()
+  tab = open_to_ink(bud, all_the_ink(bud.layers)[..10], wet_count: 10)
+  squeeze(tab, 10ms)
+  wait(2s)
+  before = tab.memory()
+  for _ in 0..10 { squeeze(tab, 10ms) }
+  wait(2s)
+  expect tab.memory() - before < 10_000_000
 }

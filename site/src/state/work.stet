@@ -3,13 +3,15 @@
 import storage
 import extra/undo
 import ../desk { Desk }
-import ../flower { Flower }
+import ../flower { Flower, PackedFlower }
 import ../ink/stroke { Stroke }
 import ../paper/flap { Fold }
 import ../recipe { Recipe }
 import ./notice
 
 const unsaved = "Your changes couldn't be saved on this device."
+
+data UndoStep { flower: PackedFlower, kept: Frozen<Recipe>? }
 
 live saved =
   storage.slot("flower", Recipe {}, shows_notice: false, on.outside_change: adopt_saved())
@@ -18,7 +20,7 @@ live saved_kept =
   storage.slot<Recipe?>("kept", none, shows_notice: false, on.outside_change: adopt_kept())
 
 var on_desk = Desk { flower: saved_flower(), kept: kept_recipe() }
-var history = undo.History<Desk>.new(max_steps: 200)
+var history = undo.History<UndoStep>.new(max_steps: 200)
 
 // How many saves in a row have failed.
 var failed_saves = 0
@@ -28,49 +30,51 @@ pub live can_bring_back = @on_desk.kept is not none
 pub live can_undo = @history.can_undo()
 pub live can_redo = @history.can_redo()
 
-pub fn replace_with(other: Flower) {
-  @history.change(edit @on_desk, it => it.replace_with(other))
-  save()
-}
+pub fn replace_with(other: Flower) { change(it => it.replace_with(other)) }
 
-pub fn bring_back() {
-  @history.change(edit @on_desk, it => it.bring_back())
-  save()
-}
+pub fn bring_back() { change(it => it.bring_back()) }
 
-pub fn fold(next: Fold) {
-  @history.change(edit @on_desk, it => it.flower.fold(next))
-  save()
-}
+pub fn fold(next: Fold) { change(it => it.flower.fold(next)) }
 
-pub fn draw(line: Stroke) {
-  @history.change(edit @on_desk, it => it.flower.draw(line))
-  save()
-}
+pub fn draw(line: Stroke) { change(it => it.flower.draw(line)) }
 
 // It's a step of Undo even if the ink had already soaked for as long as it can.
 pub fn squeeze(time: Size) {
-  @history.record(@on_desk)
+  @history.record(step_for(@on_desk))
   @on_desk.flower.squeeze(time)
   save()
 }
 
-pub fn dry() {
-  @history.change(edit @on_desk, it => it.flower.dry())
-  save()
-}
+pub fn dry() { change(it => it.flower.dry()) }
 
-pub fn wash() {
-  @history.change(edit @on_desk, it => it.flower.wash())
+pub fn wash() { change(it => it.flower.wash()) }
+
+fn change<E>(make_change: fn(edit Desk) fails E) fails E {
+  var after = @on_desk
+  make_change(edit after)
+  if after != @on_desk {
+    @history.record(step_for(@on_desk))
+    @on_desk = after
+  }
+
   save()
 }
 
 pub fn go_back() {
-  if @history.undo(edit @on_desk) { save() }
+  var step = step_for(@on_desk)
+  if @history.undo(edit step) { go_to(step) }
 }
 
 pub fn go_forward() {
-  if @history.redo(edit @on_desk) { save() }
+  var step = step_for(@on_desk)
+  if @history.redo(edit step) { go_to(step) }
+}
+
+fn step_for(now: Desk) -> UndoStep { UndoStep { flower: now.flower.packed(), kept: now.kept } }
+
+fn go_to(step: UndoStep) {
+  @on_desk = Desk { flower: step.flower.unpacked(@current), kept: step.kept }
+  save()
 }
 
 // A flower isn't written over until it's safely kept.

@@ -23,15 +23,23 @@ pub live zones = @flower.zones
 var drawn: Frozen<Stain>? = none
 var squeezed: List<Frozen<Stain>>? = none
 
+// The stage paints all of its ink at any change, so it follows only once every batch has changed.
+var squeezed_on_stage: List<Frozen<Stain>>? = none
+
 live is_drawing = inking.wet is not none
 
 // The stroke that's being drawn, which goes on top of the rest.
 pub live draft = if @is_drawing { @drawn } else { none }
-pub live stains = (if squeezing.is_held { @squeezed } else { none }) else work.current.stains
+pub live stains = while_held(@squeezed)
+pub live stains_on_stage = while_held(@squeezed_on_stage)
 
 // Whether there's so much ink that the brush should come before the pattern.
 pub live is_brush_first =
   inking.wet is some(line) and max_dabs - work.current.dabs_left() + line.dabs.size > quick_dabs
+
+fn while_held(ahead: List<Frozen<Stain>>?) -> List<Frozen<Stain>> {
+  if squeezing.is_held and ahead is some(all) { all } else { work.current.stains }
+}
 
 task follow_stroke {
   restart on @is_drawing
@@ -54,6 +62,7 @@ task follow_squeeze {
   restart on squeezing.is_held, work.current.stains
 
   @squeezed = none
+  @squeezed_on_stage = none
   if not squeezing.is_held { return }
   made = work.current
   if made.stains[made.dry_count()..].sum(stain => stain.stroke.dabs.size) > quick_dabs { return }
@@ -69,6 +78,7 @@ task follow_squeeze {
       @squeezed = ahead
     }
 
+    @squeezed_on_stage = ahead
     await sleep(rest_in_a_squeeze)
   }
 }

@@ -30,7 +30,7 @@ view InkInZone(zone: Zone) {
 
   <clipPath id="zone-{zone.layer}-{zone.depth}"><path d={@outline}/></clipPath>
   <g clip-path="url(#zone-{zone.layer}-{zone.depth})" fill-opacity={ink_opacity(zone.depth)}>
-    for position, stain in preview.stains key position {
+    for position, stain in preview.stains_on_stage key position {
       if find_copy(stain.copies, zone) is some(index) {
         <Blots stain={stain} index={index}/>
       }

@@ -49,7 +49,7 @@ li[aria-current="true"] span { font-weight: 600 }
 }
 
 /* These words take two short lines, to stay clear of the paper and of Redo. */
-.readout.squeezed { width: 8.75rem; padding: 0.2rem 0; font-size: 0.85rem; line-height: 1.08; text-align: center }
+.readout.squeezed { width: 9.25rem; padding: 0.2rem 0.7rem; font-size: 0.85rem; line-height: 1.08; text-align: center; text-wrap: balance }
 
 .found circle { fill: none; stroke: #e79a2b; stroke-width: 3; vector-effect: non-scaling-stroke }
 .found .rim { stroke: #10162a; stroke-width: 6 }

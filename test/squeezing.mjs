@@ -3,7 +3,7 @@
 // a real clock. Times are in milliseconds.
 import { setTimeout as sleep } from "node:timers/promises";
 import { start } from "./support/chromium.mjs";
-import { openWetStarBud, report, savedFlower, screenFor } from "./support/screen.mjs";
+import { openWetStarBud, report, savedFlower, screenFor, stall } from "./support/screen.mjs";
 
 const open = await start(process.env.SITE, 10);
 
@@ -40,11 +40,6 @@ async function hold(tab, time, before = {}) {
   const ended = await send("Released");
   await Promise.all(sent);
   return ended - began;
-}
-
-// This runs in the page.
-function stall() {
-  for (const until = performance.now() + 400; performance.now() < until; );
 }
 
 // This runs in the page. A window that loses the focus, as it does when its tab is about to be

@@ -123,17 +123,16 @@ async function aRestFeedsTheLineBehindItInFull(screen, rate) {
   report(error < 2, `${rate} frames a second: the line behind a rest is ${error.toFixed(1)} out`);
 }
 
-// This runs in the page. It notes the time just before and after the page hears each of these.
+// This runs in the page. It notes when each of these happened, and when the page had heard it.
 function timePresses() {
   window.heard = [];
   for (const type of ["pointerdown", "pointerup"]) {
-    for (const isBefore of [true, false]) {
-      addEventListener(type, () => heard.push(performance.now()), isBefore);
-    }
+    addEventListener(type, (event) => heard.push(event.timeStamp, performance.now()));
   }
 }
 
-// A busy machine is late with a press or its end, so this goes by when the page heard them.
+// A busy machine is late with a press or its end, so this goes by the browser's own times. Frames
+// go on soaking until the page hears of the end.
 async function aRealPressSoaksForAsLongAsItLasted(tab) {
   const pixel = await tab.view();
   await tab.run(timePresses);
@@ -148,10 +147,10 @@ async function aRealPressSoaksForAsLongAsItLasted(tab) {
     }
 
     await tab.mouse("Released", pixel(0, 0));
-    const [beforeDown, afterDown, beforeUp, afterUp] = await tab.run(() => heard.splice(0));
-    const [{ dwell }] = await takeDabs(tab), least = beforeUp - afterDown;
+    const [down, , up, heardUp] = await tab.run(() => heard.splice(0));
+    const [{ dwell }] = await takeDabs(tab), least = up - down;
     report(
-      dwell >= least - 20 && dwell <= afterUp - beforeDown + 1,
+      dwell >= least - 20 && dwell <= heardUp - down + 1,
       `a real clock, ${hand.name} for ${least.toFixed(0)}: soaked for ${dwell}`,
     );
   }

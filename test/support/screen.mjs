@@ -79,6 +79,11 @@ async function timeUntil(rate, selector, most) {
   return null;
 }
 
+// This runs in the page.
+export function stall() {
+  for (const until = performance.now() + 400; performance.now() < until; );
+}
+
 // Opens a Star with every petal folded, on the Ink step.
 export async function openStarBud(open) {
   const tab = await open({ kind: "star" });

@@ -1,4 +1,5 @@
 // The pointer on the stage. One pointer works the paper at a time, and any others are ignored.
+import browser
 import ./folding
 import ./inking
 import ./pointing
@@ -17,7 +18,7 @@ pub var is_over_stage = false
 // Where on the table the pointer is, or last was.
 pub live place = scene.lens.point_at(@last_spot.across, @last_spot.down)
 
-pub fn press(id: Int, spot: Spot) {
+pub fn press(id: Int, spot: Spot, stamp: F64) {
   if is_kept_from(id) or squeezing.is_held { return }
   move(id, spot)
   @owner = id
@@ -26,7 +27,7 @@ pub fn press(id: Int, spot: Spot) {
     :ink => {
       // Ink goes on the closed bud, so that has to be what's shown.
       scene.settle()
-      inking.touch(@place)
+      inking.touch(@place, time_of(stamp))
     }
     :float => {}
   }
@@ -46,14 +47,20 @@ fn is_kept_from(id: Int) -> Bool { @owner is some(other) and other != id }
 
 pub fn leave() { @is_over_stage = false }
 
-pub fn lift(id: Int) {
+pub fn lift(id: Int, stamp: F64) {
   if @owner != id { return }
   @owner = none
   match scene.step {
     :fold => folding.let_go()
-    :ink => inking.lift()
+    :ink => inking.lift(time_of(stamp))
     :float => {}
   }
+}
+
+// When an event with this time stamp happened. The page is late to hear of one while the pattern
+// is catching up.
+fn time_of(stamp: F64) -> MonotonicTime {
+  Clock.monotonic() - (1000.0 * (window.performance.now() - stamp)).to_int_clamped() * 1us
 }
 
 // Drops the gesture that's under way, and leaves the flower as it was.

@@ -24,27 +24,28 @@ pub fn choose_color(choice: Color) { @color = choice }
 
 pub fn choose_brush(choice: Brush) { @brush = choice }
 
-pub fn touch(at: Point) {
+pub fn touch(at: Point, time: MonotonicTime) {
   if work.current.dabs_left() > 0 { @drawn = WetLine(@color, @brush, at) }
   @stays = []
   @place = at
-  @arrived = Clock.monotonic()
+  @arrived = time
   warn_if_full()
 }
 
 pub fn draw_to(at: Point) {
   if @drawn is none { return }
-  end_stay(at)
+  now = Clock.monotonic()
+  end_stay(at, now)
   most = work.current.dabs_left()
   if edit @drawn is some(line) { line.extend_to(at, most) }
 
   // A stroke that has run out of ink can't follow the brush, so it mustn't go on soaking.
-  if @drawn is some(line) and not line.reaches(at) { lift() }
+  if @drawn is some(line) and not line.reaches(at) { lift(now) }
 }
 
-pub fn lift() {
+pub fn lift(time: MonotonicTime) {
   // The brush may have only just got here, so only a rest at the tip feeds its wake.
-  soak(0s)
+  soak(0s, time)
   line = @drawn.take() else return
   work.draw(line.stroke())
   warn_if_full()
@@ -56,17 +57,17 @@ fn warn_if_full() {
 
 pub fn cancel() { @drawn = none }
 
-fn end_stay(next: Point) {
-  now = Clock.monotonic()
-  gap = now - @arrived
+fn end_stay(next: Point, now: MonotonicTime) {
+  // A lift that's heard late can be from before the last frame.
+  gap = max(now - @arrived, 0s)
   time = if next.is_within(@place, @brush.radius) { gap } else { min(gap, longest_gap) }
   @stays.push(Stay { at: @place, micros: time.micros() })
   @place = next
   @arrived = now
 }
 
-fn soak(most_for_wake: Duration) {
-  end_stay(@place)
+fn soak(most_for_wake: Duration, now: MonotonicTime) {
+  end_stay(@place, now)
   frame = replace(edit @stays, [])
   if edit @drawn is some(line) { line.linger(frame, most: most_for_wake.micros()) }
 }
@@ -76,7 +77,7 @@ task linger {
 
   loop {
     _ = await Window.next_frame()
-    soak(longest_gap)
+    soak(longest_gap, Clock.monotonic())
   }
 }
 

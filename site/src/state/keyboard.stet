@@ -13,7 +13,7 @@ pub fn key_down(event: KeyEvent) {
     "ArrowRight" => nudge(stride, 0.0)
     "ArrowUp" => nudge(0.0, -stride)
     "ArrowDown" => nudge(0.0, stride)
-    " " => if not event.repeat { hand.press(id, hand.last_spot) }
+    " " => if not event.repeat { hand.press(id, hand.last_spot, event.time_stamp) }
     else => return
   }
 
@@ -21,7 +21,7 @@ pub fn key_down(event: KeyEvent) {
 }
 
 pub fn key_up(event: KeyEvent) {
-  if event.key == " " { hand.lift(id) }
+  if event.key == " " { hand.lift(id, event.time_stamp) }
 }
 
 pub fn lose_focus() {

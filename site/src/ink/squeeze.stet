@@ -41,6 +41,7 @@ pub proof fn a_squeeze_takes_no_ink_away(
 
   claim shows_ink(after, after.stains[index].value, zone, point)
 
+  // Ink shows just where some dab has soaked, both before and after.
   ink_is_where_it_soaked(before, before.stains[index], zone, point)
   ink_is_where_it_soaked(after, after.stains[index], zone, point)
   (earlier, later) = (before.stains[index].stroke, after.stains[index].stroke)

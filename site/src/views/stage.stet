@@ -36,7 +36,9 @@ pub view Stage() {
       on.keydown={keyboard.key_down(event)}
       on.keyup={keyboard.key_up(event)}
       on.blur={keyboard.lose_focus()}
-      on.pointerdown={if event.button == 0 { hand.press(event.id, spot_of(event), event.time_stamp) }}
+      on.pointerdown={
+        if event.button == 0 { hand.press(event.id, spot_of(event), event.time_stamp) }
+      }
       on.pointermove={hand.move(event.id, spot_of(event))}
       on.pointerup={hand.lift(event.id, event.time_stamp)}
       on.pointerleave={hand.leave()}

@@ -14,6 +14,21 @@ test "an example is kept only once it's been drawn on" {
   expect drawn_on.flower == mine
 }
 
+test "an example counts as changed for just as long as its Heart is kept clean" {
+  var desk = Desk { flower: each(Example.all).made() }
+  expect not desk.flower.keeps_heart_clean
+  desk.flower.keep_heart_clean(true)
+  var switched_back = copy desk
+  mine = copy desk.flower
+  desk.replace_with(Flower(:lily))
+  desk.bring_back()
+  expect desk.flower == mine
+
+  switched_back.flower.keep_heart_clean(false)
+  switched_back.replace_with(Flower(:lily))
+  expect switched_back.kept is none
+}
+
 // An example that was saved earlier is known by its ink, so that mustn't change unnoticed.
 test "the examples have the dabs that they've always had" {
   dabs = Example.all.map(it => it.made().stains.flat_map(stain => stain.stroke.dabs))

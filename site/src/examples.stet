@@ -21,6 +21,7 @@ pub fn Example.made(self) -> Flower {
 // Whether a flower is this example, unchanged.
 pub fn Example.matches(self, made: Flower) -> Bool {
   made.paper.species == @kind
+    and not made.keeps_heart_clean
     and made.stains.map(stain => stain.stroke) == @strokes()
     and made.paper == @bud().paper
 }

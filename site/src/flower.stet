@@ -19,6 +19,9 @@ pub type Flower {
 
   // All the ink is dried at once, so the wet strokes are always the last ones.
   pub readonly wet_count: Size = 0,
+
+  // This only hides ink. The stains are the same either way, so switching it off loses nothing.
+  pub readonly keeps_heart_clean: Bool = false,
 }
   claim @wet_count <= @stains.size
 
@@ -44,7 +47,7 @@ pub fn Flower.dabs_left(self) -> Int { max_dabs - @stains.sum(stain => stain.str
 pub fn Flower.fold(edit self, fold: Fold) {
   claim if not (old @stains).is_empty() { fails }
   claim if fails { identical(self, old self) } else { @paper.folds == old @paper.folds + [fold] }
-  claim @paper.species == old @paper.species
+  claim @paper.species == old @paper.species and @keeps_heart_clean == old @keeps_heart_clean
 
   if @has_ink() { fail Refusal.inked }
   @paper = @paper.folded(fold)
@@ -73,7 +76,7 @@ pub fn Flower.draw(edit self, line: Stroke) {
       (old @paper).meets_circle(dab.at, line.brush.spread(dab.dwell))
     }
 
-  claim identical(@paper, old @paper)
+  claim identical(@paper, old @paper) and @keeps_heart_clean == old @keeps_heart_clean
   claim @stains.map(stain => stain.stroke)
     == old @stains.map(stain => stain.stroke) + (if is_kept { [line] } else { [] })
   claim @wet_count == old @wet_count + (if is_kept { 1 } else { 0 })
@@ -112,6 +115,7 @@ pub spec fn is_squeezed_flower(before: Flower, after: Flower, time: Int) -> Bool
   identical(after.paper, before.paper)
     and identical(after.zones, before.zones)
     and after.wet_count == before.wet_count
+    and after.keeps_heart_clean == before.keeps_heart_clean
     and after.stains.size == before.stains.size
     and every index, stain in before.stains {
       if index < before.stains.size - before.wet_count {
@@ -125,15 +129,40 @@ pub spec fn is_squeezed_flower(before: Flower, after: Flower, time: Int) -> Bool
 pub fn Flower.dry(edit self) {
   claim @wet_count == 0
   claim identical(@paper, old @paper) and identical(@zones, old @zones)
-  claim identical(@stains, old @stains)
+  claim identical(@stains, old @stains) and @keeps_heart_clean == old @keeps_heart_clean
 
   @wet_count = 0
 }
 
 pub fn Flower.wash(edit self) {
   claim @stains.is_empty() and identical(@paper, old @paper)
+  claim @keeps_heart_clean == old @keeps_heart_clean
 
-  self = Flower { paper: @paper }
+  self = Flower { paper: @paper, keeps_heart_clean: @keeps_heart_clean }
+}
+
+pub fn Flower.keep_heart_clean(edit self, is_on: Bool) {
+  claim @keeps_heart_clean == is_on and are_alike(self, old self)
+
+  @keeps_heart_clean = is_on
+}
+
+// Whether two flowers are the same in all but their switches.
+pub spec fn are_alike(one: Flower, other: Flower) -> Bool {
+  identical(one.paper, other.paper)
+    and identical(one.stains, other.stains)
+    and identical(one.zones, other.zones)
+    and one.wet_count == other.wet_count
+}
+
+pub proof fn switching_back_changes_nothing(made: Flower, is_on: Bool) {
+  claim identical(switched(switched(made, is_on), made.keeps_heart_clean), made)
+}
+
+spec fn switched(made: Flower, is_on: Bool) -> Flower {
+  var after = made
+  after.keep_heart_clean(is_on)
+  after
 }
 
 // A flower without the copies of its wet ink, for Undo to keep. Each squeeze makes those afresh, so
@@ -145,9 +174,15 @@ pub type PackedFlower { dry: Flower, wet: List<Stroke> }
 pub fn Flower.packed(self) -> PackedFlower {
   claim identical(result.dry.paper, @paper) and result.dry.stains == @stains[..@dry_count()]
   claim result.wet == @stains[@dry_count()..].map(stain => stain.stroke)
+  claim result.dry.keeps_heart_clean == @keeps_heart_clean
 
   PackedFlower {
-    dry: Flower { paper: @paper, zones: @zones, stains: @stains[..@dry_count()] },
+    dry: Flower {
+      paper: @paper,
+      zones: @zones,
+      stains: @stains[..@dry_count()],
+      keeps_heart_clean: @keeps_heart_clean,
+    },
     wet: @stains[@dry_count()..].map(stain => stain.stroke),
   }
 }
@@ -156,6 +191,7 @@ pub fn Flower.packed(self) -> PackedFlower {
 pub fn PackedFlower.unpacked(self, like: Flower) -> Flower {
   claim identical(result.paper, @dry.paper) and result.wet_count == @wet.size
   claim result.stains.map(stain => stain.stroke) == @dry.stains.map(stain => stain.stroke) + @wet
+  claim result.keeps_heart_clean == @dry.keeps_heart_clean
 
   is_same_paper = like.paper == @dry.paper
   wet = List.filled_by(@wet.size, index => {
@@ -164,5 +200,5 @@ pub fn PackedFlower.unpacked(self, like: Flower) -> Flower {
     @dry.stain_of(@wet[index])
   })
 
-  Flower { paper: @dry.paper, zones: @dry.zones, stains: @dry.stains + wet, wet_count: wet.size }
+  Flower { ..@dry, stains: @dry.stains + wet, wet_count: wet.size }
 }

@@ -4,6 +4,7 @@ import ./ink/stroke { Dab }
 import ./paper/layer { Part, unfolded }
 import ./paper/point { Point }
 import ./paper/samples { Sample, is_on_an_edge, lily_with }
+import ./recipe { Recipe }
 
 fn blot(x: Int, y: Int, dwell: Dwell) -> Stroke {
   Stroke { color: :indigo, brush: :fine, dabs: [Dab { at: Point(x, y), dwell }] }
@@ -47,6 +48,44 @@ test "an inked flower takes no more folds until it's washed" {
   lily.wash()
   lily.fold(tuck)
   expect lily.paper.folds == [tuck]
+}
+
+type Act =
+  | tuck(petal: u8)
+  | dot(x: i8, y: i8, dwell: u8)
+  | squeeze(time: u8)
+  | dry
+  | wash
+  | pack
+  | reload
+  | switch(is_on: Bool)
+
+fn perform(act: Act, edit made: Flower) {
+  match act {
+    :tuck(petal) => made.fold(made.paper.tuck(petal % 6) else return) catch _ { return }
+    :dot(x, y, dwell) => made.draw(blot(4000 * Int(x), 4000 * Int(y), dwell))
+    :squeeze(time) => made.squeeze(time)
+    :dry => made.dry()
+    :wash => made.wash()
+    :pack => made = made.packed().unpacked(Flower(:star))
+    :reload => made = Recipe.for_flower(made).follow() else panic("it was made once")
+    :switch(is_on) => made.keep_heart_clean(is_on)
+  }
+}
+
+test "the switch lasts through anything, and switching it off gives the flower made without it" (
+  acts: List<Act>,
+) {
+  set_time_limit(120s)
+  var made = Flower(:lily), plain = Flower(:lily), is_on = false
+  for act in acts {
+    perform(act, edit made)
+    if act is :switch(choice) { is_on = choice } else { perform(act, edit plain) }
+    expect made.keeps_heart_clean == is_on
+  }
+
+  made.keep_heart_clean(false)
+  expect made == plain
 }
 
 // Whether a layer is drawn with ink at this point of the bud: under one of its marks, and inside

@@ -16,6 +16,7 @@ pub data Recipe {
   folds: List<Fold> = [],
   strokes: List<Stroke> = [],
   wet_count: Size = 0,
+  keeps_heart_clean: Bool = false,
 }
 
 Recipe is Json
@@ -26,6 +27,7 @@ pub fn Recipe.for_flower(made: Flower) -> Recipe {
     folds: made.paper.folds,
     strokes: made.stains.map(stain => stain.stroke),
     wet_count: made.wet_count,
+    keeps_heart_clean: made.keeps_heart_clean,
   }
 }
 
@@ -35,6 +37,8 @@ pub fn Recipe.follow(self) -> Flower? {
   claim if result is some(flower) {
     flower.paper.species == @kind and flower.paper.folds == @folds
   }
+
+  claim if result is some(flower) { flower.keeps_heart_clean == @keeps_heart_clean }
 
   var made = Flower(@kind)
   for fold in @folds {
@@ -48,6 +52,7 @@ pub fn Recipe.follow(self) -> Flower? {
     if index < @strokes.size - @wet_count { made.dry() }
   }
 
+  made.keep_heart_clean(@keeps_heart_clean)
   made
 }
 

@@ -2,6 +2,7 @@ import ./ink/copies { InkCopy, are_apart, copies_of, leaves_nothing_out, lies_be
 import ./ink/stroke { Stroke, is_squeezed }
 import ./ink/zones { Zone, are_distinct, zones_of }
 import ./paper/flap { Fold }
+import ./paper/layer { Part }
 import ./paper/paper { Paper, Refusal }
 import ./paper/species { Species }
 
@@ -62,6 +63,19 @@ pub fn Flower.with_zones(self) -> Flower {
   } else {
     Flower { ..copy self, zones: Frozen.of(zones_of(@paper.layers)) }
   }
+}
+
+// The zones, or the parts of them, where ink shows. Every drawing of ink is clipped to these.
+pub fn Flower.shown_zones(self) -> Frozen<List<Zone>> {
+  claim if @keeps_heart_clean {
+    every zone in result.value { @paper.layers.get(zone.layer)?.part != Part.heart }
+  } else {
+    identical(result, @zones)
+  }
+
+  if not @keeps_heart_clean { return @zones }
+  left = @zones.value.map(zone => zone.unshielded(@paper.layers))
+  Frozen.of(left.filter(zone => not zone.patches.is_empty()))
 }
 
 // What a stroke would leave in the flower's zones. The pattern shows this while it's being drawn.

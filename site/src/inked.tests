@@ -205,6 +205,14 @@ pub fn expect_soaked(core: [Pierced], lines: [Stroke], spot: Point) {
   }
 }
 
+// The same while the Heart is kept clean: ink is as usual down to the Heart, and goes no further.
+pub fn expect_soaked_to_the_heart(core: [Pierced], lines: [Stroke], spot: Point, layers: [Layer]) {
+  under = layers.filter(layer => layer.outline.contains(spot))
+  heart = under[..core.size].find_where(layer => layer.part == :heart) else core.size
+  expect_soaked(core[..heart], lines, spot)
+  expect core[heart..].all(layer => layer.groups.is_empty())
+}
+
 // A blot's paint goes 60% of the way to its spread, and its ragged bleed from 88% to all the way.
 // Where two blots are joined, the middle of the join is up to 4000 along from either.
 fn expect_blots(layer: Pierced, line: Stroke, time_needed: Int, spot: Point) {

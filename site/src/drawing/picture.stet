@@ -13,7 +13,7 @@ import ./zone_ink { clip_of, paths_in }
 pub fn picture_of(made: Flower) -> Html {
   tint = tint_of(made.paper.species)
   outline = outline_path(made.paper.layers.map(layer => layer.flat_outline()))
-  ink = made.zones.value.filter_map(zone => ink_in(zone, made))
+  ink = made.shown_zones().value.filter_map(zone => ink_in(zone, made))
 
   """
     <svg xmlns="http://www.w3.org/2000/svg" viewBox="{whole_flower.view_box()}" width="19cm" height="19cm">

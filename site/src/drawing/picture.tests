@@ -1,9 +1,12 @@
 import ../ink/stroke { Dab, Stroke }
-import ../inked { InkGroup, Pierced, expect_soaked, read_shape, scribbles, spots_around }
+import ../inked {
+  InkGroup, Pierced, expect_soaked, expect_soaked_to_the_heart, read_shape, scribbles, spots_around,
+}
 import ../paper/layer { unfolded }
 import ../paper/paper { Paper }
 import ../paper/point { Point }
-import ../paper/samples { Sample, largest }
+import ../paper/samples { Sample, largest, lily_folded_across }
+import ../patterned { darkness_at }
 import ../recipe { Recipe }
 
 test "the picture has a blot on the petal that was on top, and a fainter one on the heart" {
@@ -38,17 +41,39 @@ fn groups_in(file: Str) -> List<InkGroup> {
   })
 }
 
-// Folds the picture up again, and pushes pins through it.
+test "a clean Heart keeps ink from just as much of a petal as it's folded over" {
+  strokes = [500_000, 750_000].map(y => Stroke {
+    color: :indigo,
+    brush: :medium,
+    dabs: [Dab { at: Point(0, y), dwell: 1000 }],
+  })
+
+  // The first dot is on the Heart and then Petal 4, and the second on Petal 1 and then Petal 4.
+  places = [-200_000, 500_000, -450_000, 750_000].map(y => Point(0, y))
+  var made = Recipe { folds: lily_folded_across().folds, strokes }.follow()
+    else panic("its fold was made once")
+  for (is_on, darkness) in [(true, [0.0, 0.0, 0.9, 0.75]), (false, [0.9, 0.75, 0.9, 0.75])] {
+    made.keep_heart_clean(is_on)
+    groups = groups_in(picture_of(made).text())
+    expect places.map(at => darkness_at(groups, at)) == darkness
+  }
+}
+
+// Folds the picture up again, and pushes pins through it, with and without a clean Heart.
 fn check_picture(sheet: Paper, seed: Int) {
   strokes = scribbles(sheet.layers, seed)
-  made = Recipe { kind: sheet.species, folds: sheet.folds, strokes }.follow()
+  var made = Recipe { kind: sheet.species, folds: sheet.folds, strokes }.follow()
     else panic("its folds were made once")
   groups = groups_in(picture_of(made).text())
+  made.keep_heart_clean(true)
+  clean_groups = groups_in(picture_of(made).text())
   for spot in spots_around(strokes, sheet.layers, seed) {
-    core = sheet.layers
+    origins = sheet.layers
       .filter(layer => layer.outline.contains(spot))
-      .map(layer => Pierced(unfolded(spot, layer.hinges), groups))
-    expect_soaked(core, strokes, spot)
+      .map(layer => unfolded(spot, layer.hinges))
+    expect_soaked(origins.map(at => Pierced(at, groups)), strokes, spot)
+    clean_core = origins.map(at => Pierced(at, clean_groups))
+    expect_soaked_to_the_heart(clean_core, strokes, spot, sheet.layers)
   }
 }
 

@@ -51,6 +51,18 @@ spec fn is_top_down(stack: [Size]) -> Bool {
   }
 }
 
+// Whether keeping the Heart clean keeps ink off this layer at this point. Ink never skips a layer,
+// so it can't get to paper that the Heart is folded over.
+pub fn is_shielded(layers: [Layer], index: Size, point: Point) -> Bool {
+  require index < layers.size
+  claim result == (layers[index].part == :heart or any upper in 0..index {
+    layers[upper].part == :heart and layers[upper].outline.contains(point)
+  })
+
+  layers[index].part == :heart
+    or layers[..index].any(upper => upper.part == :heart and upper.outline.contains(point))
+}
+
 // Wherever a layer is wet, every layer that's over it there is wet too, and has been for longer.
 pub proof fn ink_skips_no_layer(
   layers: [Layer],

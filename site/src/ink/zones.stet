@@ -5,7 +5,7 @@ import ../paper/crease { Crease }
 import ../paper/layer { Layer }
 import ../paper/point { Point }
 import ../paper/polygon { Bounds, Polygon }
-import ./soak { stack_at }
+import ./soak { is_shielded, stack_at }
 
 // `patches` are where the zone lies in the folded bud, and `boxes` are their bounds.
 pub type Zone {
@@ -31,6 +31,15 @@ pub fn Zone.is_near(self, point: Point, gap: Int) -> Bool {
 
   spot = Bounds.around([point])
   @boxes.any(box => box.is_near(spot, gap))
+}
+
+// What's left of a zone for ink while the Heart is kept clean. No upper layer's edge crosses a
+// patch, so its center speaks for all of it.
+pub fn Zone.unshielded(self, layers: [Layer]) -> Zone {
+  require @layer < layers.size
+
+  patches = @patches.filter(patch => not is_shielded(layers, @layer, patch.center()))
+  Zone { layer: @layer, depth: @depth, patches, boxes: patches.map(patch => patch.bounds()) }
 }
 
 // The boxes are only a short cut, and never rule out a point that's really near.

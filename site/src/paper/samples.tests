@@ -21,6 +21,14 @@ pub fn lily_with(petals: [Int]) -> Paper {
   lily
 }
 
+// A flat lily whose top is folded down across its Heart, 150 below the middle. That brings the Heart
+// over the base of Petal 4, and Petal 1 over its tip.
+pub fn lily_folded_across() -> Paper {
+  Paper(:lily).folded(Fold { crease: Crease.through(Point(0, 150_000), 0.0), held: [0] }) catch _ {
+    panic("it was refused")
+  }
+}
+
 // A step that a test can generate. A `bend` takes a layer by its center, and folds it anyhow. A
 // `pull` drags that center as a hand would, so its crease may snap onto an earlier one.
 pub type Step =

@@ -33,6 +33,7 @@ h1 em { color: #a83a56 }
   overflow-y: auto;
 }
 
+.step-ink .panel { gap: 0.75rem }
 .panel > * { flex: none; margin: 0 }
 
 .panel > footer {
@@ -133,7 +134,7 @@ h1 em { color: #a83a56 }
 
   .scene { align-items: end }
   .panel { overflow: visible }
-  .step-ink .panel { padding-top: 0.5rem }
+  .step-ink .panel { gap: 1rem; padding-top: 0.5rem }
   .studio > header { padding-top: 0.75rem }
 
   /* Two lines of a notice have to fit over the title, and above the tabs. */

@@ -21,6 +21,23 @@ pub data Shape { discs: List<Disc> = [], polygons: List<Polygon> = [], arcs: Lis
 // A <g> of ink. Each of its paths has a color and a shape.
 pub data InkGroup { clip: Shape, opacity: F64, paths: List<(Text, Shape)> }
 
+fn between(text: Str, start: Str, end: Str) -> Str {
+  (text.cut_text(start).1 else panic("it isn't there")).cut_text(end).0
+}
+
+pub fn read_picture(file: Str) -> List<InkGroup> {
+  file.split_text("<clipPath ")[1..].map(part => {
+    expect between(part, `clip-path="url(#`, ")") == between(part, `id="`, `"`)
+    InkGroup {
+      clip: read_shape(between(part, `<path d="`, `"`)),
+      opacity: between(part, `fill-opacity="`, `"`).to_float() else panic("not a number"),
+      paths: between(part, "<g ", "</g>")
+        .split_text("<path ")[1..]
+        .map(path => (Text(between(path, "fill='", "'")), read_shape(between(path, "d='", "'")))),
+    }
+  })
+}
+
 pub fn read_shape(path: Str) -> Shape {
   var shape = Shape {}
   for part in path[1..].split('M') {

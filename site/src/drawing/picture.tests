@@ -1,6 +1,6 @@
 import ../ink/stroke { Dab, Stroke }
 import ../inked {
-  InkGroup, Pierced, expect_soaked, expect_soaked_to_the_heart, read_shape, scribbles, spots_around,
+  Pierced, expect_soaked, expect_soaked_to_the_heart, read_picture, scribbles, spots_around,
 }
 import ../paper/layer { unfolded }
 import ../paper/paper { Paper }
@@ -24,23 +24,6 @@ test "the picture has a blot on the petal that was on top, and a fainter one on 
   expect file.contains("#0a7560") and not file.contains("zone-1-0")
 }
 
-fn between(text: Str, start: Str, end: Str) -> Str {
-  (text.cut_text(start).1 else panic("it isn't there")).cut_text(end).0
-}
-
-fn groups_in(file: Str) -> List<InkGroup> {
-  file.split_text("<clipPath ")[1..].map(part => {
-    expect between(part, `clip-path="url(#`, ")") == between(part, `id="`, `"`)
-    InkGroup {
-      clip: read_shape(between(part, `<path d="`, `"`)),
-      opacity: between(part, `fill-opacity="`, `"`).to_float() else panic("not a number"),
-      paths: between(part, "<g ", "</g>")
-        .split_text("<path ")[1..]
-        .map(path => (Text(between(path, "fill='", "'")), read_shape(between(path, "d='", "'")))),
-    }
-  })
-}
-
 test "a clean Heart keeps ink from just as much of a petal as it's folded over" {
   strokes = [500_000, 750_000].map(y => Stroke {
     color: :indigo,
@@ -54,7 +37,7 @@ test "a clean Heart keeps ink from just as much of a petal as it's folded over" 
     else panic("its fold was made once")
   for (is_on, darkness) in [(true, [0.0, 0.0, 0.9, 0.75]), (false, [0.9, 0.75, 0.9, 0.75])] {
     made.keep_heart_clean(is_on)
-    groups = groups_in(picture_of(made).text())
+    groups = read_picture(picture_of(made).text())
     expect places.map(at => darkness_at(groups, at)) == darkness
   }
 }
@@ -64,9 +47,9 @@ fn check_picture(sheet: Paper, seed: Int) {
   strokes = scribbles(sheet.layers, seed)
   var made = Recipe { kind: sheet.species, folds: sheet.folds, strokes }.follow()
     else panic("its folds were made once")
-  groups = groups_in(picture_of(made).text())
+  groups = read_picture(picture_of(made).text())
   made.keep_heart_clean(true)
-  clean_groups = groups_in(picture_of(made).text())
+  clean_groups = read_picture(picture_of(made).text())
   for spot in spots_around(strokes, sheet.layers, seed) {
     origins = sheet.layers
       .filter(layer => layer.outline.contains(spot))

@@ -98,6 +98,16 @@ pub fn Paper.meets_circle(self, center: Point, radius: Int) -> Bool {
   @layers.any(layer => layer.outline.contains(center) or layer.outline.touches(center, F64(radius)))
 }
 
+pub fn Paper.has_heart_over_a_petal(self) -> Bool {
+  for index, upper in @layers {
+    if upper.part != :heart { continue }
+    petals = @layers[index..].filter(lower => lower.part != :heart)
+    if petals.any(petal => petal.outline.overlaps(upper.outline)) { return true }
+  }
+
+  false
+}
+
 // The fold that tucks a petal in at its base, or none if it no longer sticks out there.
 pub fn Paper.tuck(self, petal: Int) -> Fold? {
   root = try @layers.find_where(layer => layer.part == :petal(petal) and layer.hinges.is_empty())

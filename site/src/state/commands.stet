@@ -19,6 +19,7 @@ pub type Command =
   | bring_back
   | tuck_the_rest
   | dry
+  | keep_heart_clean(Bool)
   | wash
   | save_picture
   | undo
@@ -51,6 +52,7 @@ pub fn run(command: Command) {
     }
     :tuck_the_rest => folding.tuck_the_rest()
     :dry => work.dry()
+    :keep_heart_clean(is_on) => work.keep_heart_clean(is_on)
     :wash => work.wash()
     :save_picture => Files.download(picture_file(work.current))
     :undo => work.go_back()

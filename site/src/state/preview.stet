@@ -18,7 +18,7 @@ const longest_trail = 400ms
 const rest_in_a_squeeze = 40ms
 
 live flower = work.current.with_zones()
-pub live zones = @flower.zones
+pub live zones = @flower.shown_zones()
 
 var drawn: Frozen<Stain>? = none
 var squeezed: List<Frozen<Stain>>? = none

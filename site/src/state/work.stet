@@ -47,6 +47,8 @@ pub fn squeeze(time: Size) {
 
 pub fn dry() { change(it => it.flower.dry()) }
 
+pub fn keep_heart_clean(is_on: Bool) { change(it => it.flower.keep_heart_clean(is_on)) }
+
 pub fn wash() { change(it => it.flower.wash()) }
 
 fn change<E>(make_change: fn(edit Desk) fails E) fails E {

@@ -13,7 +13,7 @@ import ../state/work
 pub view InkOnLayers() {
   // Most of a closed bud's ink is out of sight, and leaving that out keeps drawing smooth.
   live is_sealed = scene.step != :float and scene.shown.rests_at(scene.fold_count)
-  live all_zones = work.current.zones
+  live all_zones = work.current.shown_zones()
 
   for layer in 0..work.current.paper.layers.size {
     <g id="ink-{layer}">
@@ -51,7 +51,13 @@ view Ink(line: Stroke, marks: [Mark]) {
 
 // The stroke that's still being drawn.
 pub view WetStroke(line: Stroke, sheet: Paper) {
-  live outline = outline_path(sheet.layers.map(layer => layer.outline))
+  live inkable = if work.current.keeps_heart_clean {
+    preview.zones.value.filter(zone => zone.depth == 0).flat_map(zone => zone.patches)
+  } else {
+    sheet.layers.map(layer => layer.outline)
+  }
+
+  live outline = outline_path(@inkable)
 
   <clipPath id="bud"><path d={@outline}/></clipPath>
   <g class="wet" fill-opacity={ink_opacity(0)} clip-path="url(#bud)">

@@ -9,7 +9,8 @@
 
 .wells button[aria-pressed="true"] { box-shadow: 0 0 0 2px var(--desk), 0 0 0 4px var(--primary) }
 
-.soaking { display: grid; gap: 1rem }
+.clean-heart { align-self: start; align-items: center; min-height: 1.5rem }
+.soaking { display: grid; gap: 0.75rem }
 
 /* On a phone, the pattern and the squeeze button come first, so that they show with the bud. */
 @media (max-width: 46rem) {

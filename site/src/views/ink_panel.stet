@@ -6,9 +6,16 @@ import ./layer_probe { LayerProbe }
 import ./wet_ink { WetInk }
 
 pub view InkPanel() {
+  live is_ink_stopped =
+    work.current.keeps_heart_clean and work.current.paper.has_heart_over_a_petal()
+
   if work.current.paper.folds.is_empty() {
     <p class="lead">
       "This flower is still flat, so ink will mark just one layer. Fold it first to get copies."
+    </p>
+  } else if @is_ink_stopped {
+    <p class="lead">
+      "The Heart is folded over some petals. While it's kept clean, no ink gets through it."
     </p>
   } else {
     <p class="lead">
@@ -47,6 +54,15 @@ pub view InkPanel() {
       </button>
     }
   </div>
+  <label class="clean-heart">
+    <input
+      type="checkbox"
+      role="switch"
+      checked={work.current.keeps_heart_clean}
+      on.change={commands.run(:keep_heart_clean(checked))}
+    />
+    "Keep the Heart clean"
+  </label>
   <div class="soaking"><WetInk/><LayerProbe/></div>
   <footer>
     <button disabled={not work.current.has_ink()} on.click={commands.run(:wash)}>

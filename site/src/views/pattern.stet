@@ -42,7 +42,7 @@ fn point_with(event: PointerEvent) {
 
 view BlankFlower() {
   <svg viewBox={frame.view_box()}>
-    for position, zone in preview.zones.value key position {
+    for zone in preview.zones.value key (zone.layer, zone.depth) {
       <clipPath id="pattern-{zone.layer}-{zone.depth}"><path d={clip_of(zone, @folded)}/></clipPath>
     }
     <path
@@ -78,7 +78,7 @@ view AllInk() {
 
 view Ink(stains: [Frozen<Stain>]) {
   <svg class="ink" viewBox={frame.view_box()}>
-    for position, zone in preview.zones.value key position {
+    for zone in preview.zones.value key (zone.layer, zone.depth) {
       paths = paths_in(zone, stains)
       if paths.is_empty() { continue }
       <g clip-path="url(#pattern-{zone.layer}-{zone.depth})" fill-opacity={ink_opacity(zone.depth)}>

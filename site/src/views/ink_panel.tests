@@ -1,0 +1,165 @@
+import test_tabs { BrowserTab, css, open_blank_tab, wait }
+import ../drawn { attribute_of }
+import ../gestures {
+  blot, hold_squeeze, lily_bud, move_to, open_studio, open_to_ink, press, save_picture,
+  saved_recipe, short_dot,
+}
+import ../inked { InkGroup, read_picture, read_shape }
+import ../paper/paper { Paper }
+import ../paper/point { Point }
+import ../paper/samples { lily_folded_across }
+import ../patterned { darkness_at, groups_of, inked_among, lily_middles, pattern_ink, pond_ink }
+
+with test_tabs
+
+const switch = "Keep the Heart clean"
+
+fn inked_in(groups: [InkGroup], places: [(Int, Int)]) -> List<(Int, Int)> {
+  places.filter(((x, y)) => darkness_at(groups, Point(1000 * x, 1000 * y)) > 0.0)
+}
+
+// Checks the pattern, the pond and the saved picture, and comes back to the Ink step.
+fn expect_inked(tab: BrowserTab, places: [(Int, Int)], wanted: [(Int, Int)]) {
+  expect inked_among(tab, places) == wanted
+  expect inked_in(read_picture(save_picture(tab)), places) == wanted
+  expect inked_in(groups_of(pond_ink(tab)), places) == wanted
+  tab.click("Ink")
+  wait(2s)
+}
+
+// Which of these heights, down the middle of the stage, can show the stroke that's being drawn.
+fn open_to_the_brush(tab: BrowserTab, heights: [Int]) -> List<Int> {
+  clip = read_shape(attribute_of(tab, "#bud > path", "d"))
+  heights.filter(y => clip.contains(Point(1000, 1000 * y)))
+}
+
+test "a dot inks every petal and not the Heart, until the switch goes off" {
+  set_time_limit(120s)
+  tab = open_to_ink(lily_bud())
+  blot(tab, 0, 0, 1s)
+  plain = save_picture(tab)
+  for button in ["Ink", "Wash off the ink", switch] { tab.click(button) }
+  wait(2s)
+  tab.set_frame_rate(50)
+  press(tab, 0, 0)
+  wait(1s)
+  expect inked_among(tab, lily_middles) == lily_middles[..6]
+  tab.pointer_up()
+  tab.set_frame_rate(4)
+  expect_inked(tab, lily_middles, lily_middles[..6])
+  tab.click(switch)
+  expect_inked(tab, lily_middles, lily_middles)
+  expect save_picture(tab) == plain
+}
+
+test "the keyboard clears the Peacock's Heart and leaves its petals, in one step of Undo" {
+  set_time_limit(120s)
+  tab = open_studio()
+  tab.click("Peacock")
+  (peacock, picture) = (pond_ink(tab), save_picture(tab))
+
+  // The Heart is the ninth layer.
+  var petals = copy peacock
+  petals.retain((zone, _) => not zone.starts_with("8-"))
+  expect petals != peacock
+
+  tab.click("Ink")
+  wait(3s)
+  expect not tab.is_checked(switch)
+  tab.press_in(switch, "space")
+  expect tab.is_checked(switch) and pattern_ink(tab) == petals
+  tab.press("ctrl+z")
+  expect not tab.is_checked(switch) and pattern_ink(tab) == peacock
+  expect save_picture(tab) == picture
+  tab.click("Redo")
+  expect pond_ink(tab) == petals
+}
+
+test "a line on a flat flower stops at the petal's base, even while it's being drawn" {
+  set_time_limit(120s)
+  tab = open_to_ink(Paper(:lily))
+  tab.click(switch)
+  heights = [0, -300, -364, -366, -500]
+  places = heights.map(y => (0, y))
+  press(tab, 0, 0)
+  move_to(tab, 0, -600)
+  wait(2s)
+  expect open_to_the_brush(tab, heights) == [-366, -500] and inked_among(tab, places) == places[3..]
+  tab.pointer_up()
+  expect inked_in(groups_of(pond_ink(tab)), places) == places[3..]
+  expect_inked(tab, places, places[3..])
+  tab.click(switch)
+  expect_inked(tab, places, places)
+}
+
+test "the brush leaves a Heart that's on top clean, and the step says what stops the ink" {
+  set_time_limit(120s)
+  tab = open_to_ink(lily_folded_across())
+  expect tab.has_text(css(".lead"), "Draw on the bud")
+  tab.click(switch)
+  expect tab.has_text(css(".lead"), "The Heart is folded over some petals")
+  press(tab, 0, 500)
+  expect open_to_the_brush(tab, [200, 500, 660, 670, 900]) == [670, 900]
+  tab.pointer_up()
+  for button in ["Fold", "Star", "Fold every petal", "Ink", switch] { tab.click(button) }
+  expect tab.is_checked(switch) and tab.has_text(css(".lead"), "Draw on the bud")
+}
+
+test "the switch lasts through a reload, being brought back and washing" {
+  set_time_limit(120s)
+  tab = open_to_ink(lily_bud())
+  tab.click(switch)
+  blot(tab, 0, 0, 1s)
+  tab.reload()
+  expect tab.is_checked(switch)
+  expect_inked(tab, lily_middles, lily_middles[..6])
+  for button in ["Float", "New flower", "Ink"] { tab.click(button) }
+  expect not tab.is_checked(switch)
+  for button in ["Fold", "Bring back my last flower", "Ink"] { tab.click(button) }
+  expect tab.is_checked(switch) and tab.is_visible("1 stroke is wet")
+  tab.click("Wash off the ink")
+  expect tab.is_checked(switch) and tab.is_visible("No strokes are wet")
+}
+
+// This is how a flower was saved before there was a switch.
+const old_flower = `{"kind":"lily","folds":[],"strokes":[{"color":"indigo","brush":"fine","dabs":[{"at":{"x":0,"y":0},"dwell":90}]}],"wet_count":1}`
+
+test "a flower that was saved before there was a switch has it off" {
+  set_time_limit(120s)
+  tab = open_studio()
+  tab.store(:local, "flower", old_flower)
+  tab.reload()
+  expect not tab.is_checked(switch)
+  expect_inked(tab, [(0, 0)], [(0, 0)])
+}
+
+test "the switch ends a squeeze and keeps it, and another tab follows" {
+  set_time_limit(120s)
+  tab = open_to_ink(lily_bud())
+  short_dot(tab, 0, 0)
+  other = open_studio()
+  hold_squeeze(tab, 1s)
+  tab.press_in(switch, "space")
+  wait(1s)
+  tab.pointer_up()
+  expect saved_recipe(tab).strokes[0].dabs[0].dwell == 1090
+  expect other.is_checked(switch) and inked_among(other, lily_middles) == lily_middles[..6]
+  for layers in [7, 3] {
+    tab.click("Undo")
+    expect inked_among(tab, lily_middles) == lily_middles[..layers]
+  }
+}
+
+test "a tap works the switch on a phone" {
+  set_time_limit(120s)
+  tab = open_blank_tab()
+  tab.add_touch_screen()
+  tab.resize(390, 800)
+  tab.visit("/")
+  tab.click("Ink")
+  expect tab.bounding_box(css(".clean-heart")).height >= 24.0
+  for is_on in [true, false] {
+    tab.tap(switch)
+    expect tab.is_checked(switch) == is_on and saved_recipe(tab).keeps_heart_clean == is_on
+  }
+}

@@ -2,7 +2,7 @@
 import ../paper/layer { Part, carried, folded, unfolded }
 import ../paper/paper { Paper }
 import ../paper/point { Point }
-import ./soak { stack_at }
+import ./soak { is_shielded, stack_at }
 import ./stroke { Stroke, soaks }
 import ./top_down { a_dab_soaks_what_is_above }
 
@@ -10,14 +10,16 @@ import ./top_down { a_dab_soaks_what_is_above }
 pub data Sample { part: Part, is_face_up: Bool, origin: Point, is_wet: Bool }
 
 // The top layer comes first. `wet` is the stroke that's being drawn, if any.
-pub fn core_at(sheet: Paper, at: Point, wet: Stroke?) -> List<Sample> {
+pub fn core_at(sheet: Paper, at: Point, wet: Stroke?, keeps_heart_clean: Bool) -> List<Sample> {
   // There's never a wet layer under a dry one.
   claim every lower in 0..result.size {
     every upper in 0..lower { result[upper].is_wet or not result[lower].is_wet }
   }
 
+  claim if keeps_heart_clean { every sample in result { sample.part != :heart or not sample.is_wet } }
+
   // Each layer at the point has a sample, which folds back to that point, and is wet if any
-  // of the stroke has soaked down to it there.
+  // of the stroke has soaked down to it there without meeting a clean Heart.
   spec under = stack_at(sheet.layers, at)
   claim result.size == under.size
   claim every depth, sample in result {
@@ -26,7 +28,7 @@ pub fn core_at(sheet: Paper, at: Point, wet: Stroke?) -> List<Sample> {
       and sample.is_face_up == (pierced.hinges.size % 2 == 0)
       and carried(sample.origin.place(), pierced.hinges) == at.place()
       and sample.is_wet
-        == (wet is some(line) and any dab in 0..line.dabs.size { soaks(line, dab, depth, at) })
+        == (not (keeps_heart_clean and is_shielded(sheet.layers, under[depth], at)) and wet is some(line) and any dab in 0..line.dabs.size { soaks(line, dab, depth, at) })
   }
 
   stack = stack_at(sheet.layers, at)
@@ -44,11 +46,12 @@ pub fn core_at(sheet: Paper, at: Point, wet: Stroke?) -> List<Sample> {
 
   List.filled_by(stack.size, depth => {
     pierced = sheet.layers[stack[depth]]
+    is_kept_clean = keeps_heart_clean and is_shielded(sheet.layers, stack[depth], at)
     Sample {
       part: pierced.part,
       is_face_up: pierced.is_face_up(),
       origin: unfolded(at, pierced.hinges),
-      is_wet: wet is some(line) and line.has_soaked(at, depth),
+      is_wet: not is_kept_clean and wet is some(line) and line.has_soaked(at, depth),
     }
   })
 }
@@ -74,5 +77,5 @@ pub fn berth_of(sheet: Paper, origin: Point) -> Berth? {
 // The core that a point on the flat flower is part of, once the flower is folded.
 pub fn core_through(sheet: Paper, origin: Point) -> List<Sample> {
   berth = berth_of(sheet, origin) else return []
-  core_at(sheet, berth.at, none)
+  core_at(sheet, berth.at, none, false)
 }

@@ -1,7 +1,8 @@
 // What a squeeze does to the ink that shows, and how far it has gone.
 import ../flower { Flower, is_squeezed_flower }
+import ../paper/layer { Layer }
 import ../paper/point { Point }
-import ./soak { Dwell, max_dwell, time_to_reach, wetness }
+import ./soak { Dwell, max_dwell, stack_at, time_to_reach, wetness }
 import ./stroke { Stroke, is_squeezed, soaks }
 import ./top_down { ink_is_where_it_soaked, shows_ink }
 import ./zones { Zone }
@@ -12,9 +13,36 @@ pub data Progress { through: Size, layers: Size }
 // How far a squeeze of this many milliseconds gets. It's none if no ink is wet.
 pub fn progress_of(made: Flower, time: Size) -> Progress? {
   wet = made.stains[made.dry_count()..]
-  least = try wet.flat_map(stain => stain.stroke.dabs.map(dab => dab.dwell)).min()
+  least =
+    try wet.filter_map(stain => stain.stroke.dabs.min_by(dab => dab.dwell)).min_by(dab => dab.dwell)
   layers = 1 + try made.zones.value.map(zone => zone.depth).max()
-  Progress { through: layers_reached(min(least + time, max_dwell), layers), layers }
+  inkable = if made.keeps_heart_clean {
+    layers_over_the_heart(made.paper.layers, try place_as_thick_as(layers, made, least.at))
+  } else {
+    layers
+  }
+
+  Progress { through: layers_reached(min(least.dwell + time, max_dwell), inkable), layers }
+}
+
+// The Heart can lie at different depths in places that are equally thick, so this takes the
+// nearest.
+fn place_as_thick_as(layers: Size, made: Flower, near: Point) -> Point? {
+  if stack_at(made.paper.layers, near).size == layers { return near }
+  made.zones.value
+    .filter(zone => zone.depth + 1 == layers)
+    .flat_map(zone => zone.patches.map(patch => patch.center()))
+    .min_by(center => center.distance_to(near))
+}
+
+// It's all the layers at the point if the Heart isn't among them.
+fn layers_over_the_heart(layers: [Layer], point: Point) -> Size {
+  spec under = stack_at(layers, point)
+  claim result == under.size or (result < under.size and layers[under[result]].part == :heart)
+  claim every depth in 0..result { layers[under[depth]].part != :heart }
+
+  stack = stack_at(layers, point)
+  stack.find_where(index => layers[index].part == :heart) else stack.size
 }
 
 fn layers_reached(dwell: Dwell, layers: Size) -> Size {

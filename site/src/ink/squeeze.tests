@@ -1,6 +1,6 @@
 import ../inked { scribbles }
 import ../paper/paper { Paper }
-import ../paper/samples { Sample, largest, lily_with, star_bud }
+import ../paper/samples { Sample, largest, lily_folded_across, lily_with, star_bud }
 import ../recipe { Recipe }
 import ./stroke { Dab }
 
@@ -58,6 +58,26 @@ test "progress goes by the least soaked point that's wet, and by the thickest pl
   expect progress_of(inked(lily_with([0, 1]), [tip], 1), 20) == Progress { through: 2, layers: 3 }
   expect progress_of(inked(star_bud.paper(), [line_of([0])], 1), 1559)
     == Progress { through: 12, layers: 13 }
+}
+
+// How far a dot at this height gets, and in how many layers, while the Heart is kept clean.
+fn clean_progress(sheet: Paper, y: Int, time: Size) -> (Size, Size)? {
+  var made = inked(sheet, [Stroke(:jade, :fine, Point(0, y))], 1)
+  made.keep_heart_clean(true)
+  progress_of(made, time).map(it => (it.through, it.layers))
+}
+
+test "progress counts neither a clean Heart nor what's under it as soaked" {
+  for (time, through) in [(0, 1), (299, 5), (300, 6), (420, 6), (60_000, 6)] {
+    expect clean_progress(lily_bud, 0, time) == (through, 7)
+  }
+
+  // All of a flat flower is equally thick, and so are both of these places on the folded one.
+  expect clean_progress(Paper(:lily), -360_000, 500) == (0, 1)
+  expect clean_progress(Paper(:lily), -370_000, 500) == (1, 1)
+  expect clean_progress(lily_folded_across(), 500_000, 500) == (0, 2)
+  expect clean_progress(lily_folded_across(), 750_000, 500) == (2, 2)
+  expect clean_progress(lily_with([0, 1]), 900_000, 500) == (2, 3)
 }
 
 test "a flower that's packed for Undo comes back the same, whatever has become of it since" {

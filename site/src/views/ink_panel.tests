@@ -2,7 +2,7 @@ import test_tabs { BrowserTab, css, open_blank_tab, wait }
 import ../drawn { attribute_of }
 import ../gestures {
   blot, hold_squeeze, lily_bud, move_to, open_studio, open_to_ink, press, save_picture,
-  saved_recipe, short_dot,
+  saved_recipe, short_dot, squeeze,
 }
 import ../inked { InkGroup, read_picture, read_shape }
 import ../paper/paper { Paper }
@@ -43,6 +43,8 @@ test "a dot inks every petal and not the Heart, until the switch goes off" {
   tab.set_frame_rate(50)
   press(tab, 0, 0)
   wait(1s)
+  expect tab.is_visible("Through 6 of 7 layers") and tab.count(css("circle.soaked")) == 6
+  expect tab.texts(css(".probe li:not(.soaked)")) == ["Heart face up"]
   expect inked_among(tab, lily_middles) == lily_middles[..6]
   tab.pointer_up()
   tab.set_frame_rate(4)
@@ -50,6 +52,22 @@ test "a dot inks every petal and not the Heart, until the switch goes off" {
   tab.click(switch)
   expect_inked(tab, lily_middles, lily_middles)
   expect save_picture(tab) == plain
+}
+
+test "a squeeze stops short of the Heart, which has its ink once the switch goes off" {
+  set_time_limit(120s)
+  tab = open_studio()
+  for button in ["Star", "Fold every petal", "Ink the bud", switch] { tab.click(button) }
+  wait(4s)
+  short_dot(tab, 0, 0)
+  squeeze(tab, 2s)
+  expect tab.is_visible("Squeezed through 12 of 13 layers")
+  places = [(0, -730), (0, 0)]
+  expect_inked(tab, places, [(0, -730)])
+  tab.click("Dry the ink")
+  expect inked_among(tab, places) == [(0, -730)]
+  tab.click(switch)
+  expect_inked(tab, places, places)
 }
 
 test "the keyboard clears the Peacock's Heart and leaves its petals, in one step of Undo" {
@@ -100,6 +118,9 @@ test "the brush leaves a Heart that's on top clean, and the step says what stops
   expect tab.has_text(css(".lead"), "The Heart is folded over some petals")
   press(tab, 0, 500)
   expect open_to_the_brush(tab, [200, 500, 660, 670, 900]) == [670, 900]
+  wait(1s)
+  expect tab.is_visible("Through 0 of 2 layers")
+  expect tab.texts(css(".probe li:not(.soaked)")) == ["Heart face down", "Petal 4 face up"]
   tab.pointer_up()
   for button in ["Fold", "Star", "Fold every petal", "Ink", switch] { tab.click(button) }
   expect tab.is_checked(switch) and tab.has_text(css(".lead"), "Draw on the bud")

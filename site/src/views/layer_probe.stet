@@ -11,7 +11,7 @@ import ../state/work
 import ./pattern { Pattern }
 
 live probed = inking.wet?.tip().at else pointing.found?.at else hand.place
-live samples = core_at(work.current.paper, @probed, inking.wet)
+live samples = core_at(work.current.paper, @probed, inking.wet, work.current.keeps_heart_clean)
 
 pub view LayerProbe() {
   back = tint_of(work.current.paper.species).back

@@ -33,7 +33,7 @@ h1 em { color: #a83a56 }
   overflow-y: auto;
 }
 
-.step-ink .panel { gap: 0.75rem }
+.step-ink .panel { gap: 0.6rem }
 .panel > * { flex: none; margin: 0 }
 
 .panel > footer {
@@ -124,6 +124,15 @@ h1 em { color: #a83a56 }
 
 .choices button:hover { background: #fff8 }
 .choices button[aria-pressed="true"] { background: #fff; border-color: var(--primary) }
+
+/* In a short window, the Ink step's controls close up to leave room for the pattern. */
+@media (width > 46rem) and (height < 50rem) {
+  .step-ink .panel { gap: 0.5rem; padding-top: 0.5rem }
+  .step-ink .panel > footer { padding-top: 0.25rem }
+  .step-ink .lead { font-size: 0.95rem; line-height: 1.2 }
+  .step-ink .choices button { display: flex; justify-content: center; align-items: center }
+  .step-ink .choices svg { width: 2.4rem }
+}
 
 @media (max-width: 46rem) {
   .studio {

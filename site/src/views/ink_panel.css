@@ -10,7 +10,7 @@
 .wells button[aria-pressed="true"] { box-shadow: 0 0 0 2px var(--desk), 0 0 0 4px var(--primary) }
 
 .clean-heart { align-self: start; align-items: center; min-height: 1.5rem }
-.soaking { display: grid; gap: 0.75rem }
+.soaking { display: grid; gap: inherit }
 
 /* On a phone, the pattern and the squeeze button come first, so that they show with the bud. */
 @media (max-width: 46rem) {

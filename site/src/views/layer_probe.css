@@ -28,6 +28,11 @@ li[aria-current="true"] { z-index: 1; outline: 2px solid #e79a2b }
 li[aria-current="true"] span { font-weight: 600 }
 @container (max-height: 0.8rem) { li b { left: 1.75rem; width: auto } }
 
+/* The pattern shrinks to the height that the rest of the step leaves, until it's as short as the list. */
+@media (width > 46rem) {
+  .probe :global(.pattern) { max-width: max(13rem, 100dvh - 27.5rem) }
+}
+
 @media (max-width: 46rem) {
   .probe { display: contents }
   .probe h2 { display: none }

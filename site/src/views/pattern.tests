@@ -120,11 +120,11 @@ test "Undo takes the pattern from one flower to another, and never mixes them" {
 }
 
 // A Star's bud in a window of this size, while a dot on it is being squeezed.
-fn open_squeezed(width: Int, has_touch: Bool) -> BrowserTab {
+fn open_squeezed(width: Int, height: Int, has_touch: Bool) -> BrowserTab {
   tab = open_blank_tab()
   if has_touch { tab.add_touch_screen() }
   tab.set_frame_rate(4)
-  tab.resize(width, 800)
+  tab.resize(width, height)
   tab.visit("/")
   for button in ["Star", "Fold every petal", "Ink the bud"] { tab.click(button) }
   wait(4s)
@@ -134,29 +134,53 @@ fn open_squeezed(width: Int, has_touch: Bool) -> BrowserTab {
 }
 
 // Whether these are all in the window, and clear of each other.
-fn show_together(tab: BrowserTab, selector: Str, width: F64) -> Bool {
+fn show_together(tab: BrowserTab, selector: Str, width: F64, height: F64 = 800.0) -> Bool {
   boxes: List<BoundingBox> = tab.bounding_boxes(css(selector))
   boxes.all(
     box => box.x >= 0.0
       and box.y >= 0.0
       and box.x + box.width <= width
-      and box.y + box.height <= 800.0
+      and box.y + box.height <= height
       and boxes.count(other => other.overlaps(box)) == 1
   )
 }
 
+// The footer sticks to the window, so it shows even if the panel is too long.
+fn can_scroll(tab: BrowserTab) -> Bool {
+  before = tab.bounding_box(css(".lead"))
+  tab.scroll_by(css(".panel"), 0, 100)
+  wait(1s)
+  tab.bounding_box(css(".lead")) != before
+}
+
+const whole_step = "h1, .lead, button, .clean-heart, .dry p, .probe ol, .pattern, .readout"
+
 test "at 1280 by 800 the whole step fits, with a large pattern" {
   set_time_limit(120s)
-  tab = open_squeezed(1280, each(false, true))
+  tab = open_squeezed(1280, 800, each(false, true))
   expect tab.bounding_box(css(".pattern .paper")).width >= 280.0
-  expect show_together(tab, "h1, .lead, button, .dry p, .probe ol, .pattern, .readout", 1280.0)
+  expect show_together(tab, whole_step, 1280.0)
   expect not tab.bounding_box(css(".soaking")).overlaps(tab.bounding_box(css(".panel footer")))
   expect is_uncovered(tab, resting_outlines(tab))
+  expect not can_scroll(tab)
+}
+
+test "at 1366 by 650 it fits too, with a smaller one" {
+  set_time_limit(120s)
+  tab = open_squeezed(1366, 650, each(false, true))
+  expect tab.bounding_box(css(".pattern .paper")).width >= 180.0
+  expect show_together(tab, whole_step, 1366.0, height: 650.0)
+  expect show_together(tab, "#stage, header, .lead, .soaking, .panel footer", 1366.0, height: 650.0)
+  expect is_uncovered(tab, resting_outlines(tab))
+  for height in [650, 700, 750, 799, 800, 550] {
+    tab.resize(1366, height)
+    expect can_scroll(tab) == (height < 650)
+  }
 }
 
 test "at 390 by 800 the bud, the pattern and the squeeze button show together" {
   set_time_limit(120s)
-  tab = open_squeezed(390, each(false, true))
+  tab = open_squeezed(390, 800, each(false, true))
   expect tab.bounding_box(css(".pattern .paper")).width >= 150.0
   expect show_together(tab, "h1, #stage, .pattern, .squeeze, .panel footer", 390.0)
   expect show_together(tab, ".history, .readout", 390.0)

@@ -1,6 +1,7 @@
 import ./ink/copies { InkCopy, are_apart, copies_of, leaves_nothing_out, lies_beneath }
+import ./ink/soak { meets_the_heart }
 import ./ink/stroke { Stroke, is_squeezed }
-import ./ink/zones { Zone, are_distinct, zones_of }
+import ./ink/zones { Zone, are_distinct, is_left_of, zones_of }
 import ./paper/flap { Fold }
 import ./paper/layer { Part }
 import ./paper/paper { Paper, Refusal }
@@ -67,15 +68,29 @@ pub fn Flower.with_zones(self) -> Flower {
 
 // The zones, or the parts of them, where ink shows. Every drawing of ink is clipped to these.
 pub fn Flower.shown_zones(self) -> Frozen<List<Zone>> {
+  claim @shows_just(result.value)
+
+  // A clean Heart has nowhere for ink to be drawn.
   claim if @keeps_heart_clean {
     every zone in result.value { @paper.layers.get(zone.layer)?.part != Part.heart }
-  } else {
-    identical(result, @zones)
   }
 
   if not @keeps_heart_clean { return @zones }
   left = @zones.value.map(zone => zone.unshielded(@paper.layers))
   Frozen.of(left.filter(zone => not zone.patches.is_empty()))
+}
+
+pub spec fn Flower.shows_just(self, shown: [Zone]) -> Bool {
+  if not @keeps_heart_clean { return shown == @zones.value }
+  (every left in shown {
+    any whole in @zones.value { is_left_of(left, whole, @paper.layers) }
+  })
+    and every whole in @zones.value {
+      (any left in shown { is_left_of(left, whole, @paper.layers) })
+        or every patch in whole.patches {
+          meets_the_heart(@paper.layers, whole.layer, patch.center())
+        }
+    }
 }
 
 // What a stroke would leave in the flower's zones. The pattern shows this while it's being drawn.

@@ -2,7 +2,7 @@
 import ../paper/layer { Part, carried, folded, unfolded }
 import ../paper/paper { Paper }
 import ../paper/point { Point }
-import ./soak { is_shielded, stack_at }
+import ./soak { is_shielded, meets_the_heart, stack_at }
 import ./stroke { Stroke, soaks }
 import ./top_down { a_dab_soaks_what_is_above }
 
@@ -16,7 +16,9 @@ pub fn core_at(sheet: Paper, at: Point, wet: Stroke?, keeps_heart_clean: Bool) -
     every upper in 0..lower { result[upper].is_wet or not result[lower].is_wet }
   }
 
-  claim if keeps_heart_clean { every sample in result { sample.part != :heart or not sample.is_wet } }
+  claim if keeps_heart_clean {
+    every sample in result { sample.part != :heart or not sample.is_wet }
+  }
 
   // Each layer at the point has a sample, which folds back to that point, and is wet if any
   // of the stroke has soaked down to it there without meeting a clean Heart.
@@ -28,7 +30,9 @@ pub fn core_at(sheet: Paper, at: Point, wet: Stroke?, keeps_heart_clean: Bool) -
       and sample.is_face_up == (pierced.hinges.size % 2 == 0)
       and carried(sample.origin.place(), pierced.hinges) == at.place()
       and sample.is_wet
-        == (not (keeps_heart_clean and is_shielded(sheet.layers, under[depth], at)) and wet is some(line) and any dab in 0..line.dabs.size { soaks(line, dab, depth, at) })
+        == (not (keeps_heart_clean and meets_the_heart(sheet.layers, under[depth], at))
+          and wet is some(line)
+          and any dab in 0..line.dabs.size { soaks(line, dab, depth, at) })
   }
 
   stack = stack_at(sheet.layers, at)

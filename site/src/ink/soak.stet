@@ -55,12 +55,18 @@ spec fn is_top_down(stack: [Size]) -> Bool {
 // so it can't get to paper that the Heart is folded over.
 pub fn is_shielded(layers: [Layer], index: Size, point: Point) -> Bool {
   require index < layers.size
-  claim result == (layers[index].part == :heart or any upper in 0..index {
-    layers[upper].part == :heart and layers[upper].outline.contains(point)
-  })
+  claim result == meets_the_heart(layers, index, point)
 
   layers[index].part == :heart
     or layers[..index].any(upper => upper.part == :heart and upper.outline.contains(point))
+}
+
+// Whether a pin that's pushed down to this layer goes into the Heart.
+pub spec fn meets_the_heart(layers: [Layer], index: Size, point: Point) -> Bool {
+  index < layers.size
+    and (layers[index].part == :heart or any upper in 0..index {
+      layers[upper].part == :heart and layers[upper].outline.contains(point)
+    })
 }
 
 // Wherever a layer is wet, every layer that's over it there is wet too, and has been for longer.

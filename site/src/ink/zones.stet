@@ -5,7 +5,7 @@ import ../paper/crease { Crease }
 import ../paper/layer { Layer }
 import ../paper/point { Point }
 import ../paper/polygon { Bounds, Polygon }
-import ./soak { is_shielded, stack_at }
+import ./soak { is_shielded, meets_the_heart, stack_at }
 
 // `patches` are where the zone lies in the folded bud, and `boxes` are their bounds.
 pub type Zone {
@@ -37,9 +37,22 @@ pub fn Zone.is_near(self, point: Point, gap: Int) -> Bool {
 // patch, so its center speaks for all of it.
 pub fn Zone.unshielded(self, layers: [Layer]) -> Zone {
   require @layer < layers.size
+  claim is_left_of(result, self, layers)
 
   patches = @patches.filter(patch => not is_shielded(layers, @layer, patch.center()))
   Zone { layer: @layer, depth: @depth, patches, boxes: patches.map(patch => patch.bounds()) }
+}
+
+pub spec fn is_left_of(left: Zone, whole: Zone, layers: [Layer]) -> Bool {
+  left.layer == whole.layer
+    and left.depth == whole.depth
+    and whole.layer < layers.size
+    and (every patch in left.patches {
+      whole.patches.has(patch) and not meets_the_heart(layers, whole.layer, patch.center())
+    })
+    and every patch in whole.patches {
+      left.patches.has(patch) or meets_the_heart(layers, whole.layer, patch.center())
+    }
 }
 
 // The boxes are only a short cut, and never rule out a point that's really near.

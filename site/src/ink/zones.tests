@@ -38,5 +38,13 @@ fn compare_with_a_count(layers: [Layer], seed: Int) {
     }
 
     expect depths_at(all, spot) == expected
+
+    // A clean Heart shields a whole patch or none of it, so the same layers have to be over it all.
+    for zone in all {
+      for patch in zone.patches.filter(it => it.contains(spot)) {
+        over = layers[..zone.layer].map(upper => upper.outline)
+        expect over.all(outline => outline.contains(spot) == outline.contains(patch.center()))
+      }
+    }
   }
 }

@@ -21,8 +21,8 @@ pub fn lily_with(petals: [Int]) -> Paper {
   lily
 }
 
-// A flat lily whose top is folded down across its Heart, 150 below the middle. That brings the Heart
-// over the base of Petal 4, and Petal 1 over its tip.
+// A flat lily whose top is folded down across its Heart, 150 below the middle. That brings the
+// Heart over the base of Petal 4, and Petal 1 over its tip.
 pub fn lily_folded_across() -> Paper {
   Paper(:lily).folded(Fold { crease: Crease.through(Point(0, 150_000), 0.0), held: [0] }) catch _ {
     panic("it was refused")

@@ -50,17 +50,10 @@ pub proof fn only_shielded_ink_is_hidden(
 
   if made.keeps_heart_clean {
     a_patch_is_shielded_all_over(made, zone, point)
-    prove every left in shown {
-      if left.layer == zone.layer and left.depth == zone.depth {
-        is_left_of(left, zone, made.paper.layers)
-      }
-    }
 
     prove every left in shown {
       if is_left_of(left, zone, made.paper.layers) { left.covers(point) == not is_hidden }
     }
-
-    prove is_hidden or any left in shown { is_left_of(left, zone, made.paper.layers) }
   }
 }
 
@@ -95,5 +88,4 @@ pub proof fn no_layer_is_skipped(
   only_shielded_ink_is_hidden(made, shown, stain.value, upper, point)
   only_shielded_ink_is_hidden(made, shown, stain.value, lower, point)
   no_ink_lies_under_dry_paper(made, stain, upper, lower, point)
-  prove upper.layer < lower.layer and made.paper.layers[upper.layer].outline.contains(point)
 }

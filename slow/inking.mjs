@@ -69,18 +69,25 @@ async function openLace() {
   return tab;
 }
 
+async function openCleanLace() {
+  const tab = await openLace();
+  await tab.run(() => document.querySelector(".clean-heart").click());
+  return tab;
+}
+
 // The slow lines soak through every layer, and leave the flower with nearly a tenth of its ink.
 for (const [name, opened, brush, seconds, speed] of [
   ["the Lace", openLace, "Medium", 5, 450],
   ["the Lace", openLace, "Medium", 20, 900],
   ["the Lace", openLace, "Broad", 45, 54],
+  ["the Lace with a clean Heart", openCleanLace, "Medium", 5, 450],
   ["a blank Star bud", () => openStarBud(open), "Broad", 100, 60],
 ]) {
   const tab = await opened();
   await tab.click(brush);
   const { dabs, rate, trail } = await draw(tab, seconds, speed);
   report(
-    (name !== "the Lace" || rate > 45) && (dabs > 800 || trail <= 500),
+    (!name.startsWith("the Lace") || rate > 45) && (dabs > 800 || trail <= 500),
     `drawing on ${name} for ${seconds} s, to ${dabs} dabs: ${rate} frames a second` +
       (dabs > 800 ? "" : `, and the pattern trails by ${trail}`),
   );

@@ -121,6 +121,35 @@ async function aLineIsInkedWhereItCrossesItself() {
   await tab.close();
 }
 
+async function aCleanHeartIsBareUnderALine() {
+  const tab = await open({ ...flatLily, keeps_heart_clean: true });
+  await tab.click("Ink");
+  await tab.click("Broad");
+  await tab.rest();
+  const pixel = await tab.view();
+  await tab.mouse("Pressed", pixel(0, 0));
+  await tab.mouse("Moved", pixel(0, -800));
+  await tab.run(async () => {
+    while (!document.querySelector(".pattern .ink path")) await new Promise(requestAnimationFrame);
+  });
+
+  // Petal 1's base is at -365.
+  async function expectInkOnThePetalAlone(where, svg) {
+    const places = [0, -300, -350, -380, -500].map((y) => [0, y]);
+    for (const [index, seen] of (await tab.colorsAt(places, svg)).entries()) {
+      expectColor(seen, index < 3 ? cream : indigoAt(0), `${places[index]} ${where}`);
+    }
+  }
+
+  await expectInkOnThePetalAlone("under the brush");
+  await expectInkOnThePetalAlone("in the pattern", ".pattern svg");
+  await tab.mouse("Released", pixel(0, -800));
+  await expectInkOnThePetalAlone("on the stage");
+  await savePicture(tab, "lily.svg");
+  await expectInkOnThePetalAlone("in the picture");
+  await tab.close();
+}
+
 // This runs in the page. From now on, its frames get only the time that `swingTo` gives them.
 function stopTheClock() {
   const nextFrame = requestAnimationFrame;
@@ -162,5 +191,6 @@ async function aTurningPetalShowsTheSideThatFacesUp() {
 await theStageShowsThePeacockAsItsPictureDoes();
 await thePatternShowsThePeacockAsItsPictureDoes();
 await aLineIsInkedWhereItCrossesItself();
+await aCleanHeartIsBareUnderALine();
 await aTurningPetalShowsTheSideThatFacesUp();
 process.exit(0);

@@ -128,6 +128,9 @@ async function openTab(send, address, downloads, flower) {
       while (!(await run(() => document.rootElement && document.readyState === "complete"))) {
         await sleep(50);
       }
+
+      // The next picture may have the same name.
+      fs.rmSync(file);
     },
 
     // The red, green and blue that the window shows at each of these places on the table.

@@ -2,11 +2,12 @@ import test_tabs { BoundingBox, BrowserTab, css, open_blank_tab, wait }
 import ../drawn { is_uncovered, resting_outlines }
 import ../gestures { hold_squeeze, lily_bud, open_studio, open_to_ink, short_dot, squeeze }
 import ../ink/stroke { Color, Dab, Stroke }
-import ../inked { scribbles }
+import ../inked { Pierced, expect_soaked_to_the_heart, scribbles, spots_around }
+import ../paper/layer { unfolded }
 import ../paper/point { Point }
-import ../paper/samples { folded_at_random, largest }
+import ../paper/samples { folded_at_random, largest, most_layers }
 import ../paper/species { Species }
-import ../patterned { inked_among, lily_middles, pattern_ink, pond_ink }
+import ../patterned { groups_of, inked_among, lily_middles, pattern_ink, pond_ink }
 
 with test_tabs
 
@@ -26,6 +27,25 @@ test "so has that of the largest flowers" {
   set_time_limit(10m)
   sheet = each(largest).paper()
   expect_same_on_the_pond(open_to_ink(sheet, scribbles(sheet.layers, 1)))
+}
+
+test "it has the pond's ink with the Heart kept clean, which is the ink that's above the Heart" {
+  set_time_limit(10m)
+  sheet = each(Species.all.map(kind => folded_at_random(kind, 3, 0)) + [most_layers.paper()])
+  strokes = scribbles(sheet.layers, 1)
+  tab = open_to_ink(sheet, strokes)
+  tab.click("Keep the Heart clean")
+  seen = pattern_ink(tab)
+  groups = groups_of(seen)
+  for spot in spots_around(strokes, sheet.layers, 1) {
+    core = sheet.layers
+      .filter(layer => layer.outline.contains(spot))
+      .map(layer => Pierced(unfolded(spot, layer.hinges), groups))
+    expect_soaked_to_the_heart(core, strokes, spot, sheet.layers)
+  }
+
+  tab.click("Float")
+  expect pond_ink(tab) == seen
 }
 
 test "strokes keep their order when there are too many to draw at once" {

@@ -20,7 +20,8 @@ live folded = work.current.paper
 pub view Pattern(children: view()) {
   <div class="pattern" role="img" aria-label="The pattern on the open flower">
     <BlankFlower/>
-    <AllInk/>
+    // The switch changes every batch, so they start over and fill in one at a time.
+    <AllInk key={work.current.keeps_heart_clean}/>
     if preview.draft is some(stain) { <Ink stains={[stain]}/> }
     // A finger leaves as soon as it lifts, so what it tapped stays picked out.
     <svg
@@ -42,7 +43,7 @@ fn point_with(event: PointerEvent) {
 
 view BlankFlower() {
   <svg viewBox={frame.view_box()}>
-    for zone in preview.zones.value key (zone.layer, zone.depth) {
+    for position, zone in preview.zones.value key position {
       <clipPath id="pattern-{zone.layer}-{zone.depth}"><path d={clip_of(zone, @folded)}/></clipPath>
     }
     <path
@@ -78,7 +79,7 @@ view AllInk() {
 
 view Ink(stains: [Frozen<Stain>]) {
   <svg class="ink" viewBox={frame.view_box()}>
-    for zone in preview.zones.value key (zone.layer, zone.depth) {
+    for position, zone in preview.zones.value key position {
       paths = paths_in(zone, stains)
       if paths.is_empty() { continue }
       <g clip-path="url(#pattern-{zone.layer}-{zone.depth})" fill-opacity={ink_opacity(zone.depth)}>

@@ -71,7 +71,7 @@ async function openTab(send, address, downloads, flower) {
   await ask("Page.enable");
   const saved = JSON.stringify(JSON.stringify(flower));
   const source = `localStorage.clear(); localStorage.flower = ${saved}`;
-  await ask("Page.addScriptToEvaluateOnNewDocument", { source });
+  const setUp = await ask("Page.addScriptToEvaluateOnNewDocument", { source });
   await ask("Page.navigate", { url: address });
 
   // Calls a function in the page, so it can't use anything from around it.
@@ -81,13 +81,22 @@ async function openTab(send, address, downloads, flower) {
     return (await ask("Runtime.evaluate", call)).result.value;
   }
 
-  await run(async () => {
+  const untilDrawn = () => run(async () => {
     while (!document.querySelector(".resting")) await new Promise(requestAnimationFrame);
   });
+
+  await untilDrawn();
+  await ask("Page.removeScriptToEvaluateOnNewDocument", setUp);
 
   return {
     ask,
     run,
+
+    async reload() {
+      await ask("Page.navigate", { url: address });
+      await untilDrawn();
+    },
+
     close: () => send("Target.closeTarget", { targetId }),
     click: (label) => run((text) => {
       const buttons = [...document.querySelectorAll("button")];

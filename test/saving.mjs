@@ -2,7 +2,7 @@
 // Checks that a save that fails costs no flower that had been saved. A page test's full storage
 // refuses every write, but a real one takes those that fit, and so may take just part of a change.
 import { start } from "./support/chromium.mjs";
-import { report } from "./support/screen.mjs";
+import { random, report } from "./support/screen.mjs";
 
 const open = await start(process.env.SITE, 10);
 const offer = "Bring back my last flower";
@@ -20,7 +20,19 @@ function fillStorage(room) {
   localStorage.other = "x".repeat(Math.max(size - room, 0));
 }
 
-const makeRoom = (tab) => tab.run(() => localStorage.removeItem("other"));
+// This runs in the page. The browser takes this many more writes, and then refuses all the rest.
+function refuseWritesAfter(count) {
+  const setItem = (window.trueSetItem ??= Storage.prototype.setItem);
+  Storage.prototype.setItem = function (...values) {
+    if (count-- <= 0) throw new DOMException("Refused", "QuotaExceededError");
+    setItem.apply(this, values);
+  };
+}
+
+const makeRoom = (tab) => tab.run(() => {
+  Storage.prototype.setItem = window.trueSetItem ?? Storage.prototype.setItem;
+  localStorage.removeItem("other");
+});
 
 const shows = (tab, words) => tab.run((text) => document.body.textContent.includes(text), words);
 const saysUnsaved = (tab) => shows(tab, "Your changes couldn't be saved");
@@ -97,6 +109,66 @@ async function undoingLosesNothing(getsRoom) {
   await tab.close();
 }
 
+const below = (count) => Math.floor(count * random());
+
+// Does one thing. `desk` is what the person should have, and the result is what they should have
+// next.
+async function doSomething(tab, desk) {
+  const { shown, kept, past, future } = desk, keptNext = shown.strokes > 0 ? shown : kept;
+  const changed = (change) => ({ ...desk, ...change, past: desk, future: undefined });
+  const acts = [
+    [shown.strokes < 4, async () => {
+      await tab.click("Ink");
+      const pixel = await tab.middleOf("#surface");
+      for (const type of ["Pressed", "Released"]) await tab.mouse(type, pixel);
+      return changed({ shown: { ...shown, strokes: shown.strokes + 1 } });
+    }],
+    [shown.strokes > 0, async () => {
+      const kind = ["Lily", "Lotus", "Star"].filter((it) => it !== shown.kind)[below(2)];
+      await tab.click(kind);
+      return changed({ shown: { kind, strokes: 0 }, kept: keptNext });
+    }],
+    [shown.strokes > 1, async () => {
+      await tab.click("Wash off the ink");
+      return changed({ shown: { ...shown, strokes: 0 } });
+    }],
+    [kept && nameOf(kept) !== nameOf(shown), async () => {
+      await tab.click(offer);
+      return changed({ shown: kept, kept: keptNext });
+    }],
+    [past, async () => (await tab.click("Undo"), { ...past, future: desk })],
+    [future, async () => (await tab.click("Redo"), future)],
+  ].filter(([isOffered]) => isOffered);
+  await tab.click("Fold");
+  return acts[below(acts.length)][1]();
+}
+
+// The room comes and goes. A change counts as saved unless the page says that it wasn't.
+async function aReloadGivesWhatWasLastSavedTogether() {
+  const tab = await open({ kind: "lily" });
+  let desk = { shown: { kind: "Lily", strokes: 0 } }, failures = 0;
+  for (let round = 0; round < 40; round++) {
+    let saved = desk;
+    for (let left = 1 + below(5); left > 0; left--) {
+      await makeRoom(tab);
+      const trouble = left > 2 ? 0 : below(9);
+      if (trouble > 4) await tab.run(refuseWritesAfter, below(2));
+      else if (trouble > 0) await tab.run(fillStorage, below(2) * below(200));
+
+      desk = await doSomething(tab, desk);
+      if (!(await saysUnsaved(tab))) saved = desk;
+      else if (trouble > 0) failures += 1;
+      else report(false, `${namesOf(desk)} wasn't saved, though there was room`);
+    }
+
+    desk = await reloaded(tab);
+    report(namesOf(desk) === namesOf(saved), `saved ${namesOf(saved)}, and got ${namesOf(desk)}`);
+  }
+
+  report(failures >= 15, `${failures} of those saves failed`);
+}
+
 await bringingBackLosesNothing();
 for (const getsRoom of [false, true]) await undoingLosesNothing(getsRoom);
+await aReloadGivesWhatWasLastSavedTogether();
 process.exit();

@@ -3,7 +3,7 @@
 // milliseconds.
 import { setTimeout as sleep } from "node:timers/promises";
 import { start } from "./support/chromium.mjs";
-import { openStarBud, report, screenFor, takeDabs } from "./support/screen.mjs";
+import { openStarBud, random, report, screenFor, takeDabs } from "./support/screen.mjs";
 
 const open = await start(process.env.SITE, 10, ["--disable-frame-rate-limit"]);
 const rates = [60, 144, 240, 1000];
@@ -62,10 +62,6 @@ async function theLineBehindARestSoaksAlike(screen) {
     `the line behind a rest soaks for ${behind.join(", ")}`,
   );
 }
-
-// Numbers from 0 to 1, which are the same on every run.
-let seed = 1;
-const random = () => (seed = (seed * 48_271) % 2_147_483_647) / 2_147_483_647;
 
 // It trembles, rubs and jumps by turns, and its moves are from a tenth of a millisecond apart.
 function wandering() {

@@ -141,6 +141,10 @@ export async function screenFor(tab) {
   };
 }
 
+// Numbers from 0 to 1, which are the same on every run.
+let seed = 1;
+export const random = () => (seed = (seed * 48_271) % 2_147_483_647) / 2_147_483_647;
+
 // Prints a result. One that fails makes the script fail when it exits.
 export function report(passes, text) {
   if (!passes) process.exitCode = 1;

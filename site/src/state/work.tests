@@ -180,3 +180,24 @@ test "a flower isn't written over when there's no room to keep it" {
   tab.click(offer)
   expect saved_recipe(tab) == lily
 }
+
+test "a change that wasn't saved isn't mixed into what another tab saves next" {
+  tab = open_inked_lily()
+  lily = saved_recipe(tab)
+  for act in [Act.pick, Act.ink] { _ = perform(act, tab) }
+  other = open_studio()
+  tab.set_storage_full(true)
+  tab.click("Star")
+  tab.set_storage_full(false)
+
+  // The other tab goes on with the Blossom, so that never gave way.
+  for inker in [other, tab] {
+    _ = perform(:ink, inker)
+    wait(1s)
+  }
+
+  tab.reload()
+  expect saved_recipe(tab).kind == :blossom and saved_recipe(tab).strokes.size == 3
+  for button in ["Fold", offer] { tab.click(button) }
+  expect saved_recipe(tab) == lily
+}

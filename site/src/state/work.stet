@@ -1,5 +1,6 @@
 // The flower that's being made, the one that's kept, and their history. Every change is saved in
 // the browser.
+import json
 import storage
 import extra/undo
 import ../desk { Desk }
@@ -7,19 +8,23 @@ import ../flower { Flower, PackedFlower }
 import ../ink/stroke { Stroke }
 import ../paper/flap { Fold }
 import ../recipe { Recipe }
+import ../saving { Pair, Saved, Stored, Write }
 import ./notice
 
 const unsaved = "Your changes couldn't be saved on this device."
 
 data UndoStep { flower: PackedFlower, kept: Frozen<Recipe>? }
 
-live saved =
-  storage.slot("flower", Recipe {}, shows_notice: false, on.outside_change: adopt_saved())
+// These are only written. Once a slot is refused a value, it goes on giving that in place of what
+// the browser has, and hears no other tab.
+live flower_slot = storage.slot("flower", Saved {}, shows_notice: false)
+live kept_slot = storage.slot<Recipe?>("kept", none, shows_notice: false)
 
-live saved_kept =
-  storage.slot<Recipe?>("kept", none, shows_notice: false, on.outside_change: adopt_kept())
+live flower_watch = storage.watch("flower", on.outside_change: adopt_stored())
+live kept_watch = storage.watch("kept", on.outside_change: adopt_stored())
 
-var on_desk = Desk { flower: saved_flower(), kept: kept_recipe() }
+var stored = read_stored()
+var on_desk = desk_for(@stored.pair())
 var history = undo.History<UndoStep>.new(max_steps: 200)
 
 // How many saves in a row have failed.
@@ -79,12 +84,28 @@ fn go_to(step: UndoStep) {
   save()
 }
 
-// A flower isn't written over until it's safely kept.
 fn save() {
-  kept = @on_desk.kept?.value
-  if kept != @saved_kept.value or @saved_kept.has_failed { @saved_kept.set(kept) }
-  if not @saved_kept.has_failed { @saved.set(Recipe.for_flower(@current)) }
-  @failed_saves = if @saved_kept.has_failed or @saved.has_failed { @failed_saves + 1 } else { 0 }
+  pair = Pair { flower: Recipe.for_flower(@current), kept: @on_desk.kept?.value }
+  @failed_saves += 1
+  for write in @stored.writes_for(pair) {
+    if not make(write) { return }
+    @stored = @stored.after(write)
+    @failed_saves = 0
+  }
+}
+
+// Returns false if the browser refused it.
+fn make(write: Write) -> Bool {
+  match write {
+    :flower(next) => {
+      @flower_slot.set(next)
+      not @flower_slot.has_failed
+    }
+    :kept(next) => {
+      @kept_slot.set(next)
+      not @kept_slot.has_failed
+    }
+  }
 }
 
 // A task runs after the handler that saved, so no other notice from that can hide this one.
@@ -94,17 +115,23 @@ task warn_if_unsaved {
   if @failed_saves > 0 { notice.show(unsaved, duration: 0s) } else { notice.take_back(unsaved) }
 }
 
-fn saved_flower() -> Flower { @saved.value.follow() else Flower(:lily) }
-
-fn kept_recipe() -> Frozen<Recipe>? { @saved_kept.value.map(it => Frozen.of(it)) }
-
-// The history goes, or Undo would erase what the other tab did.
-fn adopt_saved() {
-  @on_desk.flower = saved_flower()
-  @history.clear()
+fn read_stored() -> Stored {
+  Stored {
+    saved: json.try_decode<Saved>(Storage.get(:local, "flower") else "") else Saved {},
+    kept: json.try_decode<Recipe>(Storage.get(:local, "kept") else ""),
+  }
 }
 
-fn adopt_kept() {
-  @on_desk.kept = kept_recipe()
+fn desk_for(pair: Pair) -> Desk {
+  Desk { flower: pair.flower.follow() else Flower(:lily), kept: pair.kept.map(it => Frozen.of(it)) }
+}
+
+// Another tab's flowers take the place of both of these, even if there's a change to them that
+// couldn't be saved. The history goes too, or Undo would erase what the other tab did.
+fn adopt_stored() {
+  known = @stored.pair()
+  @stored = read_stored()
+  if @stored.pair() == known { return }
+  @on_desk = desk_for(@stored.pair())
   @history.clear()
 }

@@ -201,3 +201,21 @@ test "a change that wasn't saved isn't mixed into what another tab saves next" {
   for button in ["Fold", offer] { tab.click(button) }
   expect saved_recipe(tab) == lily
 }
+
+// That's how they're left if there's no room to tidy up, or the tab closes first.
+test "a kept flower that was saved inside the current one comes before the one under its own key" {
+  (tab, star) = (open_studio(), Recipe { kind: :star })
+  kept = each(some(star), none)
+  tab.store(:local, "kept", json.encode(Recipe { kind: :lotus }))
+  tab.store(:local, "flower", json.encode(Saved { kept: some(kept) }))
+  for _ in 0..2 {
+    tab.reload()
+    expect tab.is_visible(offer) == (kept is not none)
+    tab.click("Blossom")
+  }
+
+  if kept is not none {
+    tab.click(offer)
+    expect saved_recipe(tab) == star
+  }
+}

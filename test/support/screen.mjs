@@ -80,8 +80,8 @@ async function timeUntil(rate, selector, most) {
 }
 
 // This runs in the page.
-export function stall() {
-  for (const until = performance.now() + 400; performance.now() < until; );
+export function stall(time = 400) {
+  for (const until = performance.now() + time; performance.now() < until; );
 }
 
 // Opens a Star with every petal folded, on the Ink step.

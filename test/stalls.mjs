@@ -3,7 +3,8 @@
 // the middle.
 import { setTimeout as sleep } from "node:timers/promises";
 import { start } from "./support/chromium.mjs";
-import { openStarBud, report, savedFlower, stall, takeDabs } from "./support/screen.mjs";
+import { distance, timeErrors, wandering } from "./support/hands.mjs";
+import { openStarBud, random, report, savedFlower, stall, takeDabs } from "./support/screen.mjs";
 
 const open = await start(process.env.SITE, 10);
 
@@ -25,8 +26,8 @@ async function aPressOnAStalledPageLosesNoTime(tab) {
   }
 }
 
-// The brush stays at each visit's `x` and `y` for its `time`, starting at the time `began`. Each
-// event is stamped with when it was due, however late it's sent.
+// Makes the visits from the time `began`. Each event is stamped with when it was due, however late
+// it's sent.
 async function play(tab, pixel, visits, began) {
   const sent = [];
   let due = began;
@@ -105,8 +106,102 @@ async function aTapSoaksForAsLongAsItLasted(tab, time) {
   );
 }
 
+// This runs in the page. Each stall comes this long after the last, in a frame or between two.
+async function stallInTurn(stalls) {
+  for (const { after, time, isInFrame } of stalls) {
+    await new Promise((resolve) => setTimeout(resolve, after));
+    if (isInFrame) await new Promise(requestAnimationFrame);
+    for (const until = performance.now() + time; performance.now() < until; );
+  }
+}
+
+// The page stalls at random, from just before the stroke until after it.
+async function drawOnABusyPage(tab, visits) {
+  const pixel = await tab.view(), stalls = [];
+  for (let left = lengthOf(visits) + 50; left > 0; ) {
+    const [after, time] = [200 * random() ** 3, 30 * 40 ** random()];
+    stalls.push({ after, time, isInFrame: random() < 0.5 });
+    left -= after + time;
+  }
+
+  await Promise.all([tab.run(stallInTurn, stalls), play(tab, pixel, visits, Date.now() + 50)]);
+  return undoStroke(tab);
+}
+
+const lengthOf = (visits) => visits.reduce((sum, visit) => sum + visit.time, 0);
+
+// It crosses the bud once, and now and then it rests and then darts on.
+function weaving() {
+  const [height, turns] = [50 + 150 * random(), 1 + 2 * random()], visits = [];
+  for (let x = -300; x < 300; ) {
+    const rests = random() < 0.05;
+    const y = height * Math.sin((turns * Math.PI * x) / 300);
+    visits.push({ x, y, time: rests ? 600 * random() : 1 + 15 * random() });
+    x += rests ? 40 : 12 * random();
+  }
+
+  return visits;
+}
+
+const tapping = () => Array.from({ length: 1 + Math.floor(4 * random()) }, () => (
+  { x: 3 * random(), y: 3 * random(), time: 10 * 40 ** random() }
+));
+
+function distanceToPath(spot, visits) {
+  return Math.min(...visits.map((to, index) => {
+    const from = visits[index - 1] ?? to, [across, down] = [to.x - from.x, to.y - from.y];
+    const along = ((spot.x - from.x) * across + (spot.y - from.y) * down) / distance(from, to) ** 2;
+    const share = Math.min(Math.max(along || 0, 0), 1);
+    return distance(spot, { x: from.x + share * across, y: from.y + share * down });
+  }));
+}
+
+// Dabs are laid 8 apart, so they can cut a corner by that much.
+async function inkKeepsToTheBrushAndItsTime(tab, hand) {
+  const visits = hand(), dabs = await drawOnABusyPage(tab, visits);
+  const astray = Math.max(...dabs.map((dab) => distanceToPath(dab, visits)));
+  const { short, extra } = timeErrors(visits, dabs);
+  report(
+    astray <= 8 && short <= 20 && extra <= 20,
+    `${hand.name} on a busy page: ${astray.toFixed(1)} astray, ${short.toFixed(1)} short, ` +
+      `${extra.toFixed(1)} extra`,
+  );
+}
+
+async function aBusyPageGivesTheSameLineAsAnIdleOne(tab) {
+  const visits = weaving(), busy = await drawOnABusyPage(tab, visits);
+  await play(tab, await tab.view(), visits, Date.now());
+  const idle = await undoStroke(tab);
+  const isAlike = (dab, index) =>
+    distance(dab, idle[index]) < 0.1 && Math.abs(dab.dwell - idle[index].dwell) <= 20;
+  report(
+    busy.length === idle.length && busy.every(isAlike),
+    `a busy page laid ${busy.length} dabs, which should be like an idle one's ${idle.length}`,
+  );
+}
+
+// If the page heard only of where it ended, it would take this drag for a tap.
+async function aDragThatComesBackFoldsNothing() {
+  const tab = await open({ kind: "lily" }), pixel = await tab.view();
+  const visits = [800, 700, 500, 700, 800].map((y) => ({ x: 0, y, time: 20 }));
+  await Promise.all([tab.run(stall, 1000), play(tab, pixel, visits, Date.now() + 100)]);
+  const { folds = [] } = await savedFlower(tab);
+  report(folds.length === 0, `a drag that came back on a stalled page made ${folds.length} folds`);
+  await tab.close();
+}
+
+await aDragThatComesBackFoldsNothing();
+
 const bud = await openStarBud(open);
 await aPressOnAStalledPageLosesNoTime(bud);
+for (let round = 0; round < 3; round++) {
+  for (const hand of [tapping, tapping, weaving, wandering]) {
+    await inkKeepsToTheBrushAndItsTime(bud, hand);
+  }
+
+  await aBusyPageGivesTheSameLineAsAnIdleOne(bud);
+}
+
 await bud.close();
 
 const shaded = await openShadedStar();

@@ -3,6 +3,7 @@
 // milliseconds.
 import { setTimeout as sleep } from "node:timers/promises";
 import { start } from "./support/chromium.mjs";
+import { timeErrors, wandering } from "./support/hands.mjs";
 import { openStarBud, random, report, screenFor, takeDabs } from "./support/screen.mjs";
 
 const open = await start(process.env.SITE, 10, ["--disable-frame-rate-limit"]);
@@ -63,20 +64,6 @@ async function theLineBehindARestSoaksAlike(screen) {
   );
 }
 
-// It trembles, rubs and jumps by turns, and its moves are from a tenth of a millisecond apart.
-function wandering() {
-  let anchor, sway, pace;
-  return Array.from({ length: 160 }, (_, move) => {
-    if (move % 20 === 0) {
-      anchor = { x: 300 * random() - 150, y: 300 * random() - 150 };
-      [sway, pace] = [4 * 16 ** random(), 60 ** random()];
-    }
-
-    const [x, y] = [anchor.x + sway * (random() - 0.5), anchor.y + sway * (random() - 0.5)];
-    return { x, y, time: 0.1 + pace * random() };
-  });
-}
-
 // It keeps leaving a spot at the same point in a millisecond, so a fraction that was carried from
 // one place to the next would always be taken from that spot.
 function flicking() {
@@ -86,21 +73,11 @@ function flicking() {
   ));
 }
 
-const distance = (one, other) => Math.hypot(one.x - other.x, one.y - other.y);
-
-const timeNear = (visits, spot, reach) =>
-  visits.reduce((sum, visit) => sum + (distance(visit, spot) <= reach ? visit.time : 0), 0);
-
-// The Medium brush has a radius of 26, and even a dry dab wets the paper within 14 of it. These
-// strokes are short, so they may lose only a rounding, or a long one would lose more than 20.
+// These strokes are short, so they may lose only a rounding, or a long one would lose more than 20.
 async function everySpotGetsItsTimeAndNoMore(screen, rate) {
   for (const hand of [wandering, flicking]) {
     const visits = hand(), { dabs } = await screen.draw(rate, visits);
-    const short = Math.max(...visits.map((spot, drawn) => {
-      const over = dabs.filter((dab) => distance(dab, spot) <= 14);
-      return timeNear(visits.slice(drawn), spot, 26) - Math.max(...over.map((dab) => dab.dwell));
-    }));
-    const extra = Math.max(...dabs.map((dab) => dab.dwell - timeNear(visits, dab, 100)));
+    const { short, extra } = timeErrors(visits, dabs);
     report(
       short < 2 && extra <= 1000 / rate,
       `${rate} frames a second, ${hand.name}: ${short.toFixed(1)} short, ${extra.toFixed(1)} extra`,

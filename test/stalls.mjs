@@ -190,6 +190,17 @@ async function aDragThatComesBackFoldsNothing() {
   await tab.close();
 }
 
+// Such a browser gives just the last of the moves that the page was too busy for.
+async function aBrowserThatReportsNoPathStillDraws(tab) {
+  await tab.run(() => delete PointerEvent.prototype.getCoalescedEvents);
+  const visits = [-200, -100, 0, 100, 200].map((x) => ({ x, y: 0, time: 50 }));
+  const dabs = await drawOnABusyPage(tab, visits), dwell = Math.max(...dabs.map((it) => it.dwell));
+  report(
+    dabs.length >= 50 && dwell <= lengthOf(visits) + 20,
+    `with no path reported, a line has ${dabs.length} dabs, which soaked for up to ${dwell}`,
+  );
+}
+
 await aDragThatComesBackFoldsNothing();
 
 const bud = await openStarBud(open);
@@ -202,6 +213,7 @@ for (let round = 0; round < 3; round++) {
   await aBusyPageGivesTheSameLineAsAnIdleOne(bud);
 }
 
+await aBrowserThatReportsNoPathStillDraws(bud);
 await bud.close();
 
 const shaded = await openShadedStar();

@@ -79,7 +79,7 @@ async function everySpotGetsItsTimeAndNoMore(screen, rate) {
     const visits = hand(), { dabs } = await screen.draw(rate, visits);
     const { short, extra } = timeErrors(visits, dabs);
     report(
-      short < 2 && extra <= 1000 / rate,
+      short < 2 && extra < 2,
       `${rate} frames a second, ${hand.name}: ${short.toFixed(1)} short, ${extra.toFixed(1)} extra`,
     );
   }
@@ -96,16 +96,38 @@ async function aRestFeedsTheLineBehindItInFull(screen, rate) {
   report(error < 2, `${rate} frames a second: the line behind a rest is ${error.toFixed(1)} out`);
 }
 
-// This runs in the page. It notes when each of these happened, and when the page had heard it.
+// This runs in the page. The tab is hidden for ten seconds of the press, and gets no frames then.
+async function pressWhileHiddenAndShown() {
+  const surface = document.querySelector("#surface"), { e, f } = surface.getScreenCTM();
+  const send = (type) => surface.dispatchEvent(
+    new PointerEvent(type, { bubbles: true, pointerId: 1, clientX: e, clientY: f }),
+  );
+
+  send("pointerdown");
+  for (const [rate, time] of [[50, 200], [0, 10_000]]) {
+    await startFrames(rate)(time);
+    document.dispatchEvent(new Event("visibilitychange", { bubbles: true }));
+  }
+
+  await startFrames(50)(100);
+  send("pointerup");
+}
+
+async function hiddenTimeIsNotLingering(tab) {
+  await tab.run(pressWhileHiddenAndShown);
+  const [{ dwell }] = await takeDabs(tab);
+  report(Math.abs(dwell - 300) <= 1, `a press that was seen for 300: soaked for ${dwell}`);
+}
+
+// This runs in the page. It notes when each of these happened.
 function timePresses() {
   window.heard = [];
   for (const type of ["pointerdown", "pointerup"]) {
-    addEventListener(type, (event) => heard.push(event.timeStamp, performance.now()));
+    addEventListener(type, (event) => heard.push(event.timeStamp));
   }
 }
 
-// A busy machine is late with a press or its end, so this goes by the browser's own times. Frames
-// go on soaking until the page hears of the end.
+// A busy machine is late with a press or its end, so this goes by the browser's own times.
 async function aRealPressSoaksForAsLongAsItLasted(tab) {
   const pixel = await tab.view();
   await tab.run(timePresses);
@@ -120,10 +142,10 @@ async function aRealPressSoaksForAsLongAsItLasted(tab) {
     }
 
     await tab.mouse("Released", pixel(0, 0));
-    const [down, , up, heardUp] = await tab.run(() => heard.splice(0));
+    const [down, up] = await tab.run(() => heard.splice(0));
     const [{ dwell }] = await takeDabs(tab), least = up - down;
     report(
-      dwell >= least - 20 && dwell <= heardUp - down + 1,
+      dwell >= least - 20 && dwell <= least + 1,
       `a real clock, ${hand.name} for ${least.toFixed(0)}: soaked for ${dwell}`,
     );
   }
@@ -139,6 +161,7 @@ for (const rate of rates) {
 }
 
 await theLineBehindARestSoaksAlike(screen);
+await hiddenTimeIsNotLingering(tab);
 
 // These go from one frame a second to two thousand.
 for (let octave = 0; octave < 11; octave++) {

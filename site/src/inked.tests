@@ -1,7 +1,7 @@
 // Checks the ink in an SVG against the strokes that made it. The saved picture and the stage are
 // both read into these types, and nothing here looks at a flower's zones or copies.
 import random
-import ./ink/stroke { Brush, Color, Stay, Stroke, WetLine }
+import ./ink/stroke { Brush, Color, Stroke, WetLine }
 import ./paper/layer { Layer }
 import ./paper/point { Point }
 import ./paper/polygon { Polygon }
@@ -149,11 +149,11 @@ pub fn scribbles(layers: [Layer], seed: Int) -> List<Stroke> {
   for index, brush in Brush.all {
     start = if index == 0 { starts[0] } else { spot_on(layers, edit dice) }
     var line = WetLine(Color.all[index], brush, start)
-    if index == 0 { line.linger([Stay { at: start, micros: 60_000_000 }]) }
+    if index == 0 { line.linger(start, 60_000_000) }
     for _ in 0..4 {
       line.extend_to(spot_on(layers, edit dice), line.stroke().dabs.size + 14)
       pause = dice.below([100, 600, 4000][dice.below(3)])
-      line.linger([Stay { at: line.stroke().tip().at, micros: 1000 * pause }])
+      line.linger(line.stroke().tip().at, 1000 * pause)
     }
 
     lines.push(line.stroke())

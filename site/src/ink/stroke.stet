@@ -8,7 +8,7 @@ pub const spacing = 8000
 const wake = 12
 
 // A line that's being drawn counts its time in ticks. They're so fine that each dab's share of a
-// microsecond is whole, so nothing is rounded off however many frames there are.
+// microsecond is whole, so nothing is rounded off however many moves there are.
 const microsecond = wake
 const millisecond = 1000 * microsecond
 const max_ticks = max_dwell * millisecond
@@ -125,9 +125,6 @@ pub fn Stroke.has_soaked(self, at: Point, depth: Size) -> Bool {
   )
 }
 
-// The brush's middle stayed here for this many microseconds.
-pub data Stay { at: Point, micros: Size }
-
 data WetDab { at: Point, soaked: Ticks = 0 }
 
 fn WetDab.rounded(self) -> Dab { Dab { at: @at, dwell: @soaked / millisecond } }
@@ -179,63 +176,84 @@ fn WetLine.drop_if_hidden(edit self, index: Size) {
   }
 }
 
-// Soaks the line while the brush made these stays. They feed the wake for up to `most`
-// microseconds, or for as long as the brush was at the tip if that's longer.
-pub fn WetLine.linger(edit self, stays: [Stay], most: Size = 1000 * max_dwell) {
-  spec elapsed = stays.sum(stay => stay.micros)
-  spec fed = max(min(elapsed, most), time_within(stays, old @tip(), spacing))
+// Soaks the line while the brush's middle stays at a place for this many microseconds.
+pub fn WetLine.linger(edit self, at: Point, micros: Size) {
   claim @color == old @color and @brush == old @brush and @dabs.size == old @dabs.size
 
-  // No dab moves or dries. Each gets all the time that the brush was over it, whichever pass drew
-  // it, or its exact share of the wake if that's more.
+  // No dab moves. Each gets all the time if the brush is over it, whichever pass drew it, or else
+  // its exact share of the wake. That's in proportion to the time, however a rest is divided up.
   claim every index, dab in @dabs {
     before = (old @dabs)[index]
-    over = time_within(stays, dab.at, @brush.reach()) * microsecond
-    share = fed * max(wake - (@dabs.size - 1 - index), 0)
-    dab.at == before.at
-      and dab.soaked >= before.soaked
-      and dab.soaked == min(before.soaked + max(over, share), max_ticks)
+    is_under = is_within(at.place(), dab.at.place(), @brush.reach())
+    rate = if is_under { microsecond } else { max(wake - (@dabs.size - 1 - index), 0) }
+    dab.at == before.at and dab.soaked == min(before.soaked + micros * rate, max_ticks)
   }
 
-  // No time is counted twice, and only the wake is fed from afar.
+  // No dab dries, no time is counted twice, and only the wake is fed from afar.
   claim every index, dab in @dabs {
     gain = dab.soaked - (old @dabs)[index].soaked
-    gain <= elapsed * microsecond
-      and (index >= @dabs.size - wake
-        or gain <= time_within(stays, dab.at, @brush.reach()) * microsecond)
+    0 <= gain <= micros * microsecond
+      and (gain == 0 or index >= @dabs.size - wake or at.is_within(dab.at, @brush.reach()))
   }
 
-  // What a rest gives each dab is just in proportion to its length, so frames make no difference.
-  claim if stays is [stay] and stay.at.is_within(old @tip(), spacing) {
-    every index, dab in @dabs {
-      is_under = stay.at.is_within(dab.at, @brush.reach())
-      rate = if is_under { microsecond } else { max(wake - (@dabs.size - 1 - index), 0) }
-      dab.soaked == min((old @dabs)[index].soaked + stay.micros * rate, max_ticks)
+  (reach, last) = (@brush.reach(), @dabs.size - 1)
+  for index in 0..=last {
+    rate = if at.is_within(@dabs[index].at, reach) { microsecond } else { wake - (last - index) }
+    if rate > 0 {
+      @dabs[index].soaked = min(@dabs[index].soaked + micros * rate, max_ticks)
+    }
+  }
+}
+
+// A brush that's down, and its line as of the latest move. Times are microseconds, and say when the
+// hand did something. So a stroke is the same however late the page hears of it.
+pub type HeldBrush {
+  line: WetLine,
+  place: Point,
+  pub readonly pressed: Int,
+  pub readonly moved: Int,
+}
+  // No dab has soaked for longer than the brush has been down.
+  claim @pressed <= @moved
+  claim every dab in @line.dabs { dab.soaked <= (@moved - @pressed) * microsecond }
+
+pub fn HeldBrush.new(color: Color, brush: Brush, at: Point, time: Int) -> HeldBrush {
+  claim result.pressed == time and result.moved == time and result.place == at
+
+  HeldBrush { line: WetLine(color, brush, at), place: at, pressed: time, moved: time }
+}
+
+// The brush stayed where it was until this time, and then went to a point. The line follows it
+// until it has as many dabs as `most`.
+pub fn HeldBrush.move_to(edit self, point: Point, time: Int, most: Int) {
+  claim @pressed == old @pressed and @moved == max(old @moved, time) and @place == point
+
+  @rest_until(time)
+  @line.extend_to(point, most)
+  @place = point
+}
+
+pub fn HeldBrush.is_out_of_ink(self) -> Bool { not @line.reaches(@place) }
+
+// The stroke if the brush lifts at this time.
+pub fn HeldBrush.stroke_at(self, time: Int) -> Stroke {
+  claim every dab in result.dabs { 1000 * dab.dwell <= max(time, @moved) - @pressed }
+
+  // None of the last rest is lost, however long it was.
+  claim result.dabs.size == @line.dabs.size
+  claim every index, dab in result.dabs {
+    if @place.is_within(dab.at, @line.brush.radius) {
+      dab.dwell >= min(@line.dabs[index].rounded().dwell + (time - @moved) / 1000, max_dwell)
     }
   }
 
-  rest = time_within(stays, @tip(), spacing)
-  wake_time = max(min(stays.sum(stay => stay.micros), most), rest)
-  @dabs = List.filled_by(@dabs.size, index => {
-    dab = @dabs[index]
-    share = wake_share(wake_time, @dabs.size - 1 - index)
-    over = time_within(stays, dab.at, @brush.reach()) * microsecond
-    WetDab { ..dab, soaked: min(dab.soaked + max(share, over), max_ticks) }
-  })
+  var lifted = self
+  lifted.rest_until(time)
+  lifted.line.stroke()
 }
 
-// The ticks that a dab gets from feeding the wake for this many microseconds.
-fn wake_share(micros: Int, behind: Size) -> Int {
-  require micros >= 0
-  claim result <= micros * microsecond and if behind >= wake { result == 0 }
-
-  micros * max(wake - behind, 0)
-}
-
-fn time_within(stays: [Stay], spot: Point, distance: Int) -> Int {
-  claim result
-    == stays.filter(stay => is_within(stay.at.place(), spot.place(), distance)).sum(it => it.micros)
-  claim 0 <= result <= stays.sum(stay => stay.micros)
-
-  stays.filter(stay => stay.at.is_within(spot, distance)).sum(stay => stay.micros)
+fn HeldBrush.rest_until(edit self, time: Int) {
+  if time <= @moved { return }
+  @line.linger(@place, time - @moved)
+  @moved = time
 }

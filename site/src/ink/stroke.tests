@@ -16,33 +16,33 @@ test "a stroke stops when the ink runs out" {
 test "lingering wets the tip most, and the far end not at all" {
   var line = WetLine(:indigo, :fine, Point(0, 0))
   line.extend_to(Point(104_000, 0), 99)
-  line.linger([Stay { at: Point(104_000, 0), micros: 120_000 }])
+  line.linger(Point(104_000, 0), 120_000)
   expect line.stroke().dabs.map(dab => dab.dwell)
     == [0, 0, 10, 20, 30, 40, 50, 60, 70, 80, 90, 120, 120, 120]
 }
 
 test "a brush can rest for as long as it likes" {
   var blot = WetLine(:indigo, :fine, Point(0, 0))
-  for _ in 0..3 { blot.linger([Stay { at: Point(0, 0), micros: 50_000_000 }]) }
+  for _ in 0..3 { blot.linger(Point(0, 0), 50_000_000) }
   expect blot.stroke().tip().dwell == 60_000
 }
 
-test "a frame's time goes to wherever the brush was in it, on any pass" {
+test "time goes to wherever the brush stays, on any pass" {
   var line = WetLine(:indigo, :fine, Point(0, 0))
   line.extend_to(Point(200_000, 0), 99)
-  line.linger([Stay { at: Point(0, 0), micros: 5000 }, Stay { at: Point(24_000, 0), micros: 7000 }])
+  line.linger(Point(0, 0), 5000)
+  line.linger(Point(24_000, 0), 7000)
   expect line.stroke().dabs[..7].map(dab => dab.dwell) == [5, 12, 12, 7, 7, 7, 0]
 }
 
-// The stroke that these visits draw, with a frame after each.
 fn drawn_by(visits: [Visit], brush: Brush) -> Stroke {
-  var line = WetLine(:indigo, brush, visits[0].at)
+  var held = HeldBrush(:indigo, brush, visits[0].at, 0), time = 0
   for visit in visits {
-    line.extend_to(visit.at, 8000)
-    line.linger([Stay { at: visit.at, micros: 1000 * visit.time }])
+    held.move_to(visit.at, time, 8000)
+    time += 1000 * visit.time
   }
 
-  line.stroke()
+  held.stroke_at(time)
 }
 
 test "time adds up along any wandering stroke" (brush: Brush, seed: u32) {
@@ -91,19 +91,18 @@ test "every blot that the wake alone would make lies inside one that the stroke 
 }
 
 test "a flick that's lifted at once takes none of the last rest's time with it" {
-  var line = WetLine(:indigo, :fine, Point(0, 0))
-  line.extend_to(Point(200_000, 0), 99)
-  line.linger([Stay { at: Point(0, 0), micros: 200_000 }], most: 0)
-  expect line.stroke().dabs.map(dab => dab.dwell) == List.filled(3, 200) + List.filled(23, 0)
+  dabs = drawn_by(
+    [Visit { at: Point(0, 0), time: 200 }, Visit { at: Point(200_000, 0), time: 0 }],
+    :fine,
+  ).dabs
+  expect dabs.map(dab => dab.dwell) == [200] + List.filled(25, 0)
 }
 
-test "a rest feeds the wake in full, in one long frame or in frames of a microsecond" {
+test "a rest feeds the wake in full, all at once or a microsecond at a time" {
   var line = WetLine(:indigo, :fine, Point(0, 0))
   line.extend_to(Point(88_000, 0), 99)
-  frames = each(1, 12_000)
-  for _ in 0..frames {
-    line.linger([Stay { at: Point(90_000, 0), micros: 12_000 / frames }], most: 0)
-  }
+  parts = each(1, 12_000)
+  for _ in 0..parts { line.linger(Point(90_000, 0), 12_000 / parts) }
 
   expect line.stroke().dabs.map(dab => dab.dwell) == [1, 2, 3, 4, 5, 6, 7, 8, 9, 12, 12, 12]
 }

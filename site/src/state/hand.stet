@@ -1,5 +1,4 @@
 // The pointer on the stage. One pointer works the paper at a time, and any others are ignored.
-import browser
 import ./folding
 import ./inking
 import ./pointing
@@ -20,27 +19,27 @@ pub live place = scene.lens.point_at(@last_spot.across, @last_spot.down)
 
 pub fn press(id: Int, spot: Spot, stamp: F64) {
   if is_kept_from(id) or squeezing.is_held { return }
-  move(id, spot)
+  move(id, spot, stamp)
   @owner = id
   match scene.step {
     :fold => folding.take_hold(@place)
     :ink => {
       // Ink goes on the closed bud, so that has to be what's shown.
       scene.settle()
-      inking.touch(@place, time_of(stamp))
+      inking.touch(@place, stamp)
     }
     :float => {}
   }
 }
 
-pub fn move(id: Int, spot: Spot) {
+pub fn move(id: Int, spot: Spot, stamp: F64) {
   if is_kept_from(id) { return }
   @last_spot = spot
   @is_over_stage = true
   pointing.stop()
   squeezing.move_on()
   folding.pull_to(@place)
-  inking.draw_to(@place)
+  inking.draw_to(@place, stamp)
 }
 
 fn is_kept_from(id: Int) -> Bool { @owner is some(other) and other != id }
@@ -52,15 +51,9 @@ pub fn lift(id: Int, stamp: F64) {
   @owner = none
   match scene.step {
     :fold => folding.let_go()
-    :ink => inking.lift(time_of(stamp))
+    :ink => inking.lift(stamp)
     :float => {}
   }
-}
-
-// When an event with this time stamp happened. The page is late to hear of one while the pattern
-// is catching up.
-fn time_of(stamp: F64) -> MonotonicTime {
-  Clock.monotonic() - (1000.0 * (window.performance.now() - stamp)).to_int_clamped() * 1us
 }
 
 // Drops the gesture that's under way, and leaves the flower as it was.

@@ -1,53 +1,48 @@
-// Drawing on the bud.
-import ../ink/stroke { Brush, Color, Stay, Stroke, WetLine }
-import ../paper/point { Point, middle }
+// Drawing on the bud. It goes by the times that the browser stamps on events and frames, since a
+// busy page is late to hear of them.
+import browser
+import ../ink/stroke { Brush, Color, HeldBrush, Stroke }
+import ../paper/point { Point }
 import ./notice
 import ./work
-
-// If the page stalls while the brush moves away, there's no telling when it left. At most this
-// much of such a gap counts as lingering.
-const longest_gap = 250ms
 
 pub var color = Color.indigo
 pub var brush = Brush.medium
 
-// The stroke that's being drawn.
-var drawn: WetLine? = none
-pub live wet: Stroke? = @drawn?.stroke()
+var held: HeldBrush? = none
 
-// Where the brush has been since the last frame, and then where it is and when it got there.
-var stays = List<Stay>()
-var place = middle
-var arrived = Clock.monotonic()
+// The time of the latest frame. The brush may have moved or lifted before it without the page
+// having heard, so the soaking up to then is only shown, and never kept.
+var shown_until = 0
+
+// The time for which the tab was hidden isn't lingering, so the brush's clock leaves it out.
+var hidden_for = 0
+
+// The stroke that's being drawn.
+pub live wet: Stroke? = @held?.stroke_at(@shown_until)
 
 pub fn choose_color(choice: Color) { @color = choice }
 
 pub fn choose_brush(choice: Brush) { @brush = choice }
 
-pub fn touch(at: Point, time: MonotonicTime) {
-  if work.current.dabs_left() > 0 { @drawn = WetLine(@color, @brush, at) }
-  @stays = []
-  @place = at
-  @arrived = time
+pub fn touch(at: Point, stamp: F64) {
+  @shown_until = time_of(stamp)
+  if work.current.dabs_left() > 0 { @held = HeldBrush(@color, @brush, at, time_of(stamp)) }
   warn_if_full()
 }
 
-pub fn draw_to(at: Point) {
-  if @drawn is none { return }
-  now = Clock.monotonic()
-  end_stay(at, now)
-  most = work.current.dabs_left()
-  if edit @drawn is some(line) { line.extend_to(at, most) }
+pub fn draw_to(at: Point, stamp: F64) {
+  if @held is none { return }
+  (time, most) = (time_of(stamp), work.current.dabs_left())
+  if edit @held is some(down) { down.move_to(at, time, most) }
 
   // A stroke that has run out of ink can't follow the brush, so it mustn't go on soaking.
-  if @drawn is some(line) and not line.reaches(at) { lift(now) }
+  if @held is some(down) and down.is_out_of_ink() { lift(stamp) }
 }
 
-pub fn lift(time: MonotonicTime) {
-  // The brush may have only just got here, so only a rest at the tip feeds its wake.
-  soak(0s, time)
-  line = @drawn.take() else return
-  work.draw(line.stroke())
+pub fn lift(stamp: F64) {
+  down = @held.take() else return
+  work.draw(down.stroke_at(time_of(stamp)))
   warn_if_full()
 }
 
@@ -55,36 +50,24 @@ fn warn_if_full() {
   if work.current.dabs_left() <= 0 { notice.show("This flower can't hold any more ink.") }
 }
 
-pub fn cancel() { @drawn = none }
+pub fn cancel() { @held = none }
 
-fn end_stay(next: Point, now: MonotonicTime) {
-  // A lift that's heard late can be from before the last frame.
-  gap = max(now - @arrived, 0s)
-  time = if next.is_within(@place, @brush.radius) { gap } else { min(gap, longest_gap) }
-  @stays.push(Stay { at: @place, micros: time.micros() })
-  @place = next
-  @arrived = now
-}
+// The brush's clock counts microseconds.
+fn time_of(stamp: F64) -> Int { (1000.0 * stamp).round().to_int_clamped() - @hidden_for }
 
-fn soak(most_for_wake: Duration, now: MonotonicTime) {
-  end_stay(@place, now)
-  frame = replace(edit @stays, [])
-  if edit @drawn is some(line) { line.linger(frame, most: most_for_wake.micros()) }
-}
-
-task linger {
-  run while @drawn is not none
+task show_lingering {
+  run while @held is not none
 
   loop {
-    _ = await Window.next_frame()
-    soak(longest_gap, Clock.monotonic())
+    stamp = await Window.next_frame()
+    @shown_until = time_of(stamp)
   }
 }
 
-// The time for which a tab is hidden isn't lingering.
 task skip_hidden_time {
   loop {
     await Window.wait_for(["visibilitychange"])
-    @arrived = Clock.monotonic()
+    moved = @held?.moved else continue
+    @hidden_for += time_of(window.performance.now()) - max(@shown_until, moved)
   }
 }

@@ -9,10 +9,10 @@ const stride = 0.02
 
 pub fn key_down(event: KeyEvent) {
   match event.key {
-    "ArrowLeft" => nudge(-stride, 0.0)
-    "ArrowRight" => nudge(stride, 0.0)
-    "ArrowUp" => nudge(0.0, -stride)
-    "ArrowDown" => nudge(0.0, stride)
+    "ArrowLeft" => nudge(-stride, 0.0, event.time_stamp)
+    "ArrowRight" => nudge(stride, 0.0, event.time_stamp)
+    "ArrowUp" => nudge(0.0, -stride, event.time_stamp)
+    "ArrowDown" => nudge(0.0, stride, event.time_stamp)
     " " => if not event.repeat { hand.press(id, hand.last_spot, event.time_stamp) }
     else => return
   }
@@ -29,10 +29,12 @@ pub fn lose_focus() {
   hand.leave()
 }
 
-fn nudge(across: F64, down: F64) {
+fn nudge(across: F64, down: F64, stamp: F64) {
   from = hand.last_spot
-  hand.move(id, Spot {
+  to = Spot {
     across: (from.across + across).clamp(0.0, 1.0),
     down: (from.down + down).clamp(0.0, 1.0),
-  })
+  }
+
+  hand.move(id, to, stamp)
 }

@@ -1,3 +1,4 @@
+import browser
 import ../drawing/tints { tint_of }
 import ../state/folding
 import ../state/hand { Spot }
@@ -39,7 +40,7 @@ pub view Stage() {
       on.pointerdown={
         if event.button == 0 { hand.press(event.id, spot_of(event), event.time_stamp) }
       }
-      on.pointermove={hand.move(event.id, spot_of(event))}
+      on.pointermove={follow(event)}
       on.pointerup={hand.lift(event.id, event.time_stamp)}
       on.pointerleave={hand.leave()}
       on.pointercancel={hand.lose(event.id)}
@@ -56,6 +57,28 @@ pub view Stage() {
 
 fn spot_of(event: PointerEvent) -> Spot {
   Spot { across: event.x / event.width, down: event.y / event.height }
+}
+
+// A browser gives one event for all the moves since it last could, which on a busy page may be most
+// of a stroke. The last of those is the event's own.
+fn follow(event: PointerEvent) {
+  moves = moves_in(event)
+  for move in moves[..max(moves.size - 1, 0)] {
+    spot = Spot {
+      across: (event.x + move.client_x - event.client_x) / event.width,
+      down: (event.y + move.client_y - event.client_y) / event.height,
+    }
+
+    hand.move(event.id, spot, move.time_stamp)
+  }
+
+  hand.move(event.id, spot_of(event), event.time_stamp)
+}
+
+// Some browsers don't report them.
+fn moves_in(event: PointerEvent) -> List<browser.PointerEvent> {
+  original = browser.event_of(event.handle)?.as<browser.PointerEvent>() else return []
+  original.get_coalesced_events() catch _ { [] }
 }
 
 view FoldingGuides() {

@@ -1,6 +1,6 @@
 import test_tabs { BrowserTab, css, wait }
 import ../gestures {
-  blot, hold_squeeze, lily_bud, move_to, open_studio, open_to_ink, press, save_picture,
+  blot, hold_squeeze, lily_bud, move_to, open_saved, open_studio, open_to_ink, press, save_picture,
   saved_recipe, short_dot, squeeze,
 }
 import ../inked { all_the_ink }
@@ -188,4 +188,43 @@ test "the steps of Undo don't each keep the copies of the squeezed ink" {
   for _ in 0..10 { squeeze(tab, 10ms) }
   wait(2s)
   expect tab.memory() - before < 10_000_000
+}
+
+const switch = "Keep the Heart clean"
+
+// A Lily bud with its top edge turned down, which brings the Heart over the thickest place.
+fn open_turned_down_bud() -> BrowserTab {
+  tab = open_saved(lily_bud())
+  tab.resize(1280, 800)
+  wait(2s)
+  press(tab, 0, -340)
+  move_to(tab, 0, -100)
+  tab.pointer_up()
+  for step in ["Ink", switch] { tab.click(step) }
+  wait(3s)
+  tab
+}
+
+test "with a clean Heart, a squeeze counts the layers where its ink is" {
+  set_time_limit(120s)
+  tab = open_turned_down_bud()
+  short_dot(tab, 0, 150)
+  squeeze(tab, 2s)
+  expect readout(tab) == "Squeezed through 6 of 7 layers"
+  tab.click(switch)
+  squeeze(tab, 2s)
+  expect readout(tab) == "Squeezed through 12 of 12 layers"
+}
+
+test "a squeeze says 0 only while a clean Heart stops all the wet ink" {
+  set_time_limit(120s)
+  tab = open_turned_down_bud()
+  short_dot(tab, 0, -150)
+  squeeze(tab, 2s)
+  expect tab.count(css(".copy, .pattern .ink path")) == 0
+  expect readout(tab) == "Squeezed through 0 of 9 layers"
+  short_dot(tab, 0, 150)
+  squeeze(tab, 2s)
+  expect tab.count(css(".pattern .ink path")) > 0
+  expect readout(tab) == "Squeezed through 6 of 7 layers"
 }

@@ -1,8 +1,11 @@
+import random
 import ../inked { scribbles }
 import ../paper/paper { Paper }
-import ../paper/samples { Sample, largest, lily_folded_across, lily_with, star_bud }
+import ../paper/samples {
+  Sample, is_on_an_edge, spot_on, largest, lily_folded_across, lily_with, star_bud,
+}
 import ../recipe { Recipe }
-import ./stroke { Dab }
+import ./stroke { Dab, WetLine }
 
 fn inked(sheet: Paper, strokes: [Stroke], wet_count: Size) -> Flower {
   Recipe { kind: sheet.species, folds: sheet.folds, strokes, wet_count }.follow()
@@ -78,6 +81,52 @@ test "progress counts neither a clean Heart nor what's under it as soaked" {
   expect clean_progress(lily_folded_across(), 500_000, 500) == (0, 2)
   expect clean_progress(lily_folded_across(), 750_000, 500) == (2, 2)
   expect clean_progress(lily_with([0, 1]), 900_000, 500) == (2, 3)
+}
+
+// How many layers a pin goes through before it meets the Heart, and how many there are in all.
+fn pinned(layers: [Layer], spot: Point) -> (Int, Int) {
+  parts = layers.filter(it => it.outline.contains(spot)).map(it => it.part)
+  (parts.find(:heart) else parts.size, parts.size)
+}
+
+// A dot or a short line, which starts on the paper and has soaked for this long.
+fn dash(layers: [Layer], dwell: Dwell, edit dice: random.Rng) -> Stroke {
+  var drawn = WetLine(:jade, :fine, spot_on(layers, edit dice))
+  drawn.extend_to(spot_on(layers, edit dice), 1 + dice.below(12))
+  var line = drawn.stroke()
+  for edit dab in line.dabs { dab.dwell = dwell }
+  line
+}
+
+// Points all along the middle of a line, a hundred steps apart.
+fn middle_of(line: Stroke) -> List<Point> {
+  List.filled_by(80 * line.dabs.size - 79, step => {
+    from = line.dabs[step / 80].at
+    from.toward(line.dabs.get(step / 80 + 1)?.at else from, F64(step % 80) / 80.0)
+  })
+}
+
+test "with a clean Heart, progress is counted where the wet lines could go deepest" (
+  sample: Sample,
+  seed: u32,
+) {
+  set_time_limit(120s)
+  var sheet = sample.paper(), dice = random.new(seed)
+  lines = List.filled_by(3, index => dash(sheet.layers, 40 * index, edit dice))
+  var made = inked(sheet, lines, 2)
+  made.keep_heart_clean(true)
+  (whole, begun) = (progress_of(made, 60_000) else panic("ink is wet"), progress_of(made, 100))
+
+  // It's the count at some point of a wet line. No other is better, but for those at an edge.
+  spots = lines[1..].flat_map(line => middle_of(line))
+  counted: (Int, Int) = (whole.through, whole.layers)
+  expect spots.any(spot => pinned(sheet.layers, spot) == counted)
+  for spot in spots {
+    expect pinned(sheet.layers, spot) <= counted or is_on_an_edge(sheet.layers, spot)
+  }
+
+  // In 140 ms, ink gets to four layers.
+  expect begun == Progress { through: min(4, whole.through), layers: whole.layers }
 }
 
 test "a flower that's packed for Undo comes back the same, whatever has become of it since" {

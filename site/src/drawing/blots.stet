@@ -1,7 +1,7 @@
 // The shape of ink on paper.
 import ../ink/copies { Mark }
 import ../ink/soak { darkness }
-import ../ink/stroke { Brush, Stroke, spacing }
+import ../ink/stroke { Brush, Stroke, are_joined, spacing }
 import ../paper/point { Point }
 import ../paper/polygon { Polygon }
 import ./discs { Disc, discs_path }
@@ -48,9 +48,8 @@ fn ribbon(marks: [Mark], radius_of: fn(Mark) -> Int) -> Text {
   path
 }
 
-// Two dabs that follow each other in a stroke are far apart if it dropped some between them.
 fn are_neighbors(mark: Mark, next: Mark) -> Bool {
-  next.dab == mark.dab + 1 and mark.at.distance_to(next.at) < 1.05 * F64(spacing)
+  next.dab == mark.dab + 1 and are_joined(mark.at, next.at)
 }
 
 fn band(from: Point, to: Point, radius: Int) -> Text {

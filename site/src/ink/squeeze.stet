@@ -2,27 +2,96 @@
 import ../flower { Flower, is_squeezed_flower }
 import ../paper/layer { Layer }
 import ../paper/point { Point }
+import ../paper/polygon { Bounds, Edge, hair }
 import ./soak { Dwell, max_dwell, stack_at, time_to_reach, wetness }
-import ./stroke { Stroke, is_squeezed, soaks }
+import ./stroke { Stroke, are_joined, is_squeezed, soaks, spacing }
 import ./top_down { ink_is_where_it_soaked, shows_ink }
 import ./zones { Zone }
 
-// How many layers the bud's thickest place has, and how many of them all the wet ink has reached.
+// How many layers there are at one place, and how many of them ink could go through.
+data Stack { inkable: Size, layers: Size }
+
+// What a squeeze is counted by: one place's layers, and the time of the least soaked wet point.
+pub type Gauge { stack: Stack, dwell: Dwell }
+
+// How many layers that place has, and how many of them all the wet ink has had time to reach.
 pub data Progress { through: Size, layers: Size }
 
-// How far a squeeze of this many milliseconds gets. It's none if no ink is wet.
-pub fn progress_of(made: Flower, time: Size) -> Progress? {
+// How far a squeeze of this many milliseconds gets.
+pub fn Gauge.after(self, time: Size) -> Progress {
+  through = layers_reached(min(@dwell + time, max_dwell), @stack.inkable)
+  Progress { through, layers: @stack.layers }
+}
+
+// It's none if no ink is wet.
+pub fn gauge_of(made: Flower) -> Gauge? {
   wet = made.stains[made.dry_count()..]
   least =
     try wet.filter_map(stain => stain.stroke.dabs.min_by(dab => dab.dwell)).min_by(dab => dab.dwell)
   layers = 1 + try made.zones.value.map(zone => zone.depth).max()
-  inkable = if made.keeps_heart_clean {
-    layers_over_the_heart(made.paper.layers, try place_as_thick_as(layers, made, least.at))
-  } else {
-    layers
+  if not made.keeps_heart_clean {
+    return Gauge { stack: Stack { inkable: layers, layers }, dwell: least.dwell }
   }
 
-  Progress { through: layers_reached(min(least.dwell + time, max_dwell), inkable), layers }
+  edges = made.paper.layers.flat_map(layer => layer.outline.edges())
+  spots = wet.flat_map(stain => spots_along(stain.stroke, edges))
+  if deepest_stack(made.paper.layers, spots) is some(stack) {
+    return Gauge { stack, dwell: least.dwell }
+  }
+
+  // The middle of every wet line is beside the paper.
+  thickest = clean_stack_at(made.paper.layers, try place_as_thick_as(layers, made, least.at))
+  Gauge { stack: Stack { ..thickest, layers }, dwell: least.dwell }
+}
+
+// A point for each stretch of a line's middle that's between two of the paper's edges.
+fn spots_along(line: Stroke, edges: [Edge]) -> List<Point> {
+  var spots: List<Point> = [line.dabs[0].at]
+  for index in 1..line.dabs.size {
+    (from, to) = (line.dabs[index - 1].at, line.dabs[index].at)
+    if not are_joined(from, to) {
+      spots.push(to)
+      continue
+    }
+
+    box = Bounds.around([from, to])
+    var cuts = List<F64>()
+    for edge in edges {
+      if edge.box.is_near(box, 0) and edge.crossing(from, to) is some(cut) { cuts.push(cut) }
+    }
+
+    if cuts.is_empty() { continue }
+    cuts.sort()
+    for cut in 1..cuts.size {
+      // Rounding leaves slivers between edges that should meet.
+      is_sliver = (cuts[cut] - cuts[cut - 1]) * F64(spacing) <= 2.0 * hair
+      if not is_sliver {
+        spots.push(from.toward(to, (cuts[cut - 1] + cuts[cut]) / 2.0))
+      }
+    }
+
+    spots.push(to)
+  }
+
+  spots
+}
+
+// Of the spots where ink could go through the most layers over a clean Heart, it takes the
+// thickest. It's none if no spot is on the paper.
+fn deepest_stack(layers: [Layer], spots: [Point]) -> Stack? {
+  claim (result is none) == spots.all(spot => clean_stack_at(layers, spot).layers == 0)
+  claim if result is some(best) {
+    (any spot in spots { clean_stack_at(layers, spot) == best }) and every spot in spots {
+      other = clean_stack_at(layers, spot)
+      other.inkable < best.inkable
+        or (other.inkable == best.inkable and other.layers <= best.layers)
+    }
+  }
+
+  spots
+    .map(spot => clean_stack_at(layers, spot))
+    .filter(stack => stack.layers > 0)
+    .max_by(stack => (stack.inkable, stack.layers))
 }
 
 // The Heart can lie at different depths in places that are equally thick, so this takes the
@@ -35,14 +104,17 @@ fn place_as_thick_as(layers: Size, made: Flower, near: Point) -> Point? {
     .min_by(center => center.distance_to(near))
 }
 
-// It's all the layers at the point if the Heart isn't among them.
-fn layers_over_the_heart(layers: [Layer], point: Point) -> Size {
+// Ink could go through the layers that are over the Heart, or all of them if it isn't there.
+fn clean_stack_at(layers: [Layer], point: Point) -> Stack {
   spec under = stack_at(layers, point)
-  claim result == under.size or (result < under.size and layers[under[result]].part == :heart)
-  claim every depth in 0..result { layers[under[depth]].part != :heart }
+  claim result.layers == under.size
+  claim result.inkable == under.size
+    or (result.inkable < under.size and layers[under[result.inkable]].part == :heart)
+  claim every depth in 0..result.inkable { layers[under[depth]].part != :heart }
 
   stack = stack_at(layers, point)
-  stack.find_where(index => layers[index].part == :heart) else stack.size
+  inkable = stack.find_where(index => layers[index].part == :heart) else stack.size
+  Stack { inkable, layers: stack.size }
 }
 
 fn layers_reached(dwell: Dwell, layers: Size) -> Size {

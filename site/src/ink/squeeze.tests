@@ -50,6 +50,8 @@ test "so is each of the largest flowers" {
   expect_same_as_lingering(each(largest).paper(), 1, each(300, 60_000))
 }
 
+fn progress_of(made: Flower, time: Size) -> Progress? { gauge_of(made)?.after(time) }
+
 test "progress goes by the least soaked point that's wet, and by the thickest place" {
   made = inked(lily_bud, [line_of([0]), line_of([900, 90, 500]), line_of([200])], 2)
   expect [0, 29, 30, 160, 329, 330, 100_000].map(time => progress_of(made, time)?.through)
@@ -75,12 +77,25 @@ test "progress counts neither a clean Heart nor what's under it as soaked" {
     expect clean_progress(lily_bud, 0, time) == (through, 7)
   }
 
-  // All of a flat flower is equally thick, and so are both of these places on the folded one.
   expect clean_progress(Paper(:lily), -360_000, 500) == (0, 1)
   expect clean_progress(Paper(:lily), -370_000, 500) == (1, 1)
   expect clean_progress(lily_folded_across(), 500_000, 500) == (0, 2)
   expect clean_progress(lily_folded_across(), 750_000, 500) == (2, 2)
-  expect clean_progress(lily_with([0, 1]), 900_000, 500) == (2, 3)
+  expect clean_progress(lily_with([0, 1]), 900_000, 500) == (1, 1)
+}
+
+test "progress goes by the thickest place if the wet ink's middle is all beside the paper" {
+  expect clean_progress(lily_with([0, 1]), 1_003_000, 500) == (2, 3)
+}
+
+test "progress counts paper that a line crosses between two dabs, unless it dropped those between" {
+  // Both dabs are beside a petal's tip.
+  (gap, progress) = each((8000, (1, 1)), (12_000, (2, 3)))
+  dabs = [-gap / 2, gap / 2].map(x => Dab { at: Point(x, 999_000), dwell: 500 })
+  var made = inked(lily_with([0, 1]), [Stroke { color: :jade, brush: :broad, dabs }], 1)
+  made.keep_heart_clean(true)
+  expect dabs.all(dab => pinned(made.paper.layers, dab.at) == (0, 0))
+  expect progress_of(made, 0).map(it => (it.through, it.layers)) == progress
 }
 
 // How many layers a pin goes through before it meets the Heart, and how many there are in all.

@@ -4,6 +4,9 @@ import ./soak { Dwell, max_dwell, wetness }
 // The distance at which a stroke's dabs are laid.
 pub const spacing = 8000
 
+// Two dabs that follow each other in a stroke are far apart if it dropped some between them.
+pub fn are_joined(dab: Point, next: Point) -> Bool { dab.distance_to(next) < 1.05 * F64(spacing) }
+
 // A resting brush also feeds the line behind it, for this many dabs.
 const wake = 12
 

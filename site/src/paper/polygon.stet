@@ -127,6 +127,31 @@ pub fn Polygon.contains(self, point: Point) -> Bool {
   is_inside
 }
 
+// One side of a polygon, from corner to corner.
+pub type Edge { from: Point, to: Point, pub readonly box: Bounds }
+
+pub fn Polygon.edges(self) -> List<Edge> {
+  List.filled_by(@corners.size, index => {
+    (from, to) = (@corners[index], @corner_after(index))
+    Edge { from, to, box: Bounds.around([from, to]) }
+  })
+}
+
+// Where the way from one point to another meets the edge, as a share of that way.
+pub fn Edge.crossing(self, start: Point, end: Point) -> F64? {
+  (before, after) = (side_of(start, @from, @to), side_of(end, @from, @to))
+  if not are_astride(before, after) { return none }
+  if not are_astride(side_of(@from, start, end), side_of(@to, start, end)) { return none }
+  F64(before) / F64(before - after)
+}
+
+// It's in proportion to how far a point is to the right of a line, and is negative on the left.
+fn side_of(point: Point, from: Point, to: Point) -> Int {
+  (to.x - from.x) * (point.y - from.y) - (point.x - from.x) * (to.y - from.y)
+}
+
+fn are_astride(one: Int, other: Int) -> Bool { one != other and min(one, other) <= 0 <= max(one, other) }
+
 pub fn Polygon.mirrored(self, crease: Crease) -> Polygon {
   Polygon { corners: @corners.map(corner => crease.mirror(corner)).reversed() }
 }

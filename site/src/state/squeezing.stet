@@ -1,6 +1,6 @@
 // Squeezing the bud. The flower doesn't change until the squeeze ends.
 import browser
-import ../ink/squeeze { Progress, progress_of }
+import ../ink/squeeze { Progress, gauge_of }
 import ./inking
 import ./scene
 import ./work
@@ -21,11 +21,9 @@ var has_just_ended = false
 
 pub live is_held = @grip is not none
 
-pub live progress: Progress? = if @is_held or @has_just_ended {
-  progress_of(work.current, @held)
-} else {
-  none
-}
+// Finding where to count is too slow to do at every frame.
+live gauge = if @is_held or @has_just_ended { gauge_of(work.current) } else { none }
+pub live progress: Progress? = @gauge?.after(@held)
 
 pub fn begin(holder: Holder, time: F64) {
   if @is_held or inking.wet is not none or work.current.wet_count == 0 { return }

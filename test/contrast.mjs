@@ -1,0 +1,130 @@
+#!/usr/bin/env node
+// Checks what Chromium paints with forced colors on, which is how high contrast reaches a page.
+import { start } from "./support/chromium.mjs";
+import { report, screenFor } from "./support/screen.mjs";
+
+const open = await start(process.env.SITE, 10);
+
+const inks = {
+  Indigo: 0x1a2c86, Crimson: 0xb80f3c, Marigold: 0xe67e00,
+  Jade: 0x0a7560, Violet: 0x64209a, Soot: 0x1d1b22,
+};
+
+// Each match's name and box. With `isText`, there's a box for each piece of text in it.
+const boxesOf = (tab, selector, isText = false) => tab.run((query, ofText) => {
+  const boxes = [];
+  for (const element of document.querySelectorAll(query)) {
+    const texts = [...element.childNodes].filter((node) => node.nodeType === 3 && node.data.trim());
+    for (const node of ofText ? texts : [element]) {
+      const range = new Range();
+      range.selectNode(node);
+      const { x, y, width, height } = (ofText ? range : node).getBoundingClientRect();
+      boxes.push({ name: node.ariaLabel ?? node.textContent, x, y, width, height });
+    }
+  }
+
+  return boxes;
+}, selector, isText);
+
+// The red, green and blue of every pixel in each box.
+async function pixelsIn(tab, boxes) {
+  const { data } = await tab.ask("Page.captureScreenshot");
+  return tab.run(async (png, all) => {
+    const bytes = Uint8Array.from(atob(png), (byte) => byte.charCodeAt(0));
+    const image = await createImageBitmap(new Blob([bytes]));
+    const canvas = new OffscreenCanvas(image.width, image.height).getContext("2d");
+    canvas.drawImage(image, 0, 0);
+    return all.map(({ x, y, width, height }) => {
+      const { data: values } = canvas.getImageData(x, y, width, height);
+      return Array.from({ length: values.length / 4 }, (_, at) => [...values.slice(4 * at, 4 * at + 3)]);
+    });
+  }, data, boxes);
+}
+
+// WCAG's ratio, which goes from 1 to 21.
+function contrast(one, other) {
+  const [low, high] = [one, other].map(luminance).sort((a, b) => a - b);
+  return (high + 0.05) / (low + 0.05);
+}
+
+function luminance(color) {
+  const [red, green, blue] = color.map((value) => ((value / 255 + 0.055) / 1.055) ** 2.4);
+  return 0.2126 * red + 0.7152 * green + 0.0722 * blue;
+}
+
+// The color that most of these pixels have.
+function groundOf(pixels) {
+  const groups = [...Map.groupBy(pixels, String).values()];
+  return groups.reduce((most, group) => (group.length > most.length ? group : most))[0];
+}
+
+async function expectReadable(tab, name, selector) {
+  const boxes = await boxesOf(tab, selector, true), pixels = await pixelsIn(tab, boxes);
+  const faint = boxes.filter((_, index) => {
+    const ground = groundOf(pixels[index]);
+    return !pixels[index].some((pixel) => contrast(pixel, ground) >= 4.5);
+  });
+  report(
+    boxes.length > 0 && faint.length === 0,
+    `${name}: of ${boxes.length} pieces of text, these can't be read: [${faint.map((it) => it.name)}]`,
+  );
+}
+
+async function eachInkShowsItsColor(tab, scheme) {
+  const wells = await boxesOf(tab, ".wells button"), pixels = await pixelsIn(tab, wells);
+  const wrong = wells.filter(({ name }, index) => (
+    groundOf(pixels[index]).reduce((sum, value) => 256 * sum + value) !== inks[name]
+  ));
+  report(
+    wells.length === 6 && wrong.length === 0,
+    `${scheme}: these inks don't show their colors: [${wrong.map((it) => it.name)}]`,
+  );
+}
+
+// A row is marked by the color to the left of its words.
+async function theSoakedRowsAreMarked(tab, scheme) {
+  const rows = await boxesOf(tab, ".probe li");
+  const marks = await pixelsIn(tab, rows.map((row) => ({ ...row, width: 28 })));
+  const marked = rows.filter((_, index) => contrast(groundOf(marks[index]), groundOf(marks[6])) >= 3);
+  const [{ name: readout }] = await boxesOf(tab, ".readout");
+  const names = marked.map((row) => row.name.split(" face")[0]).join(", ");
+  report(
+    readout === "Through 4 of 7 layers" && names === "Petal 6, Petal 5, Petal 4, Petal 3",
+    `${scheme}: "${readout}" marks [${names}]`,
+  );
+}
+
+// This runs in the page. The clock stops 150 ms into the press, and the brush stays down.
+async function holdTheMiddle() {
+  const surface = document.querySelector("#surface"), { e, f } = surface.getScreenCTM();
+  surface.dispatchEvent(
+    new PointerEvent("pointerdown", { bubbles: true, pointerId: 1, clientX: e, clientY: f }),
+  );
+  await startFrames(60)(150);
+  await Promise.allSettled(document.getAnimations().map((animation) => animation.finished));
+}
+
+for (const scheme of ["light", "dark"]) {
+  const tab = await open({ kind: "lily" });
+  await tab.ask("Emulation.setEmulatedMedia", {
+    features: [
+      { name: "forced-colors", value: "active" },
+      { name: "prefers-color-scheme", value: scheme },
+    ],
+  });
+
+  await tab.click("Fold every petal");
+  await tab.rest();
+  await expectReadable(tab, `${scheme}, the flowers`, ".choices button");
+
+  await tab.click("Ink");
+  await tab.rest();
+  await screenFor(tab);
+  await tab.run(holdTheMiddle);
+  await expectReadable(tab, `${scheme}, the brushes`, ".choices button");
+  await eachInkShowsItsColor(tab, scheme);
+  await theSoakedRowsAreMarked(tab, scheme);
+  await tab.close();
+}
+
+process.exit();

@@ -94,6 +94,69 @@ async function theSoakedRowsAreMarked(tab, scheme) {
   );
 }
 
+// Turns a state on and off for each match. A tenth of the element's area has to change plainly,
+// counting what's just around it. The state is a class, or else an attribute that's true or false.
+async function expectToStandOut(tab, name, selector, state) {
+  const boxes = await boxesOf(tab, selector), looks = [];
+  const around = boxes.map(({ x, y, width, height }) => (
+    { x: x - 5, y: y - 5, width: width + 10, height: height + 10 }
+  ));
+  for (const isOn of [true, false]) {
+    await tab.run(setState, selector, state, isOn);
+    looks.push(await pixelsIn(tab, around));
+    if (isOn) await expectReadable(tab, `${name}, with ${selector} ${state}`, allText);
+  }
+
+  const faint = boxes.filter(({ width, height }, box) => {
+    const changed = looks[0][box].filter((pixel, at) => contrast(pixel, looks[1][box][at]) >= 3);
+    return changed.length < (width * height) / 10;
+  });
+  report(
+    boxes.length > 0 && faint.length === 0,
+    `${name}: of ${boxes.length}, these don't show ${state}: [${faint.map((it) => it.name)}]`,
+  );
+}
+
+const allText = ":is(header, .history, .panel) :not(:disabled), .readout";
+
+// This runs in the page.
+async function setState(selector, state, isOn) {
+  for (const element of document.querySelectorAll(selector)) {
+    if (state.startsWith("aria-")) element.setAttribute(state, isOn);
+    else element.classList.toggle(state, isOn);
+  }
+
+  const changes = document.getAnimations().filter((it) => it instanceof CSSTransition);
+  await Promise.allSettled(changes.map((change) => change.finished));
+}
+
+// All that the usual look tells by color alone, in each step.
+const statesIn = {
+  Fold: [[".choices button", "aria-pressed"]],
+  Ink: [
+    [".wells button", "aria-pressed"],
+    [".choices button", "aria-pressed"],
+    [".probe li", "soaked"],
+    [".squeeze button", "held"],
+  ],
+  Float: [[".folds li", "moving"], ["[role=tab]", "aria-selected"]],
+};
+
+async function everyWordAndStateShows(scheme) {
+  const tab = await openLilyBud(scheme);
+  await tab.click("Ink");
+  await tab.rest();
+  for (const type of ["Pressed", "Released"]) await tab.mouse(type, (await tab.view())(0, 0));
+  for (const [step, states] of Object.entries(statesIn)) {
+    await tab.click(step);
+    await tab.rest();
+    await expectReadable(tab, `${scheme}, ${step}`, allText);
+    for (const state of states) await expectToStandOut(tab, `${scheme}, ${step}`, ...state);
+  }
+
+  await tab.close();
+}
+
 // This runs in the page. The clock stops 150 ms into the press, and the brush stays down.
 async function holdTheMiddle() {
   const surface = document.querySelector("#surface"), { e, f } = surface.getScreenCTM();
@@ -104,7 +167,7 @@ async function holdTheMiddle() {
   await Promise.allSettled(document.getAnimations().map((animation) => animation.finished));
 }
 
-for (const scheme of ["light", "dark"]) {
+async function openLilyBud(scheme) {
   const tab = await open({ kind: "lily" });
   await tab.ask("Emulation.setEmulatedMedia", {
     features: [
@@ -115,6 +178,11 @@ for (const scheme of ["light", "dark"]) {
 
   await tab.click("Fold every petal");
   await tab.rest();
+  return tab;
+}
+
+for (const scheme of ["light", "dark"]) {
+  const tab = await openLilyBud(scheme);
   await expectReadable(tab, `${scheme}, the flowers`, ".choices button");
 
   await tab.click("Ink");
@@ -125,6 +193,7 @@ for (const scheme of ["light", "dark"]) {
   await eachInkShowsItsColor(tab, scheme);
   await theSoakedRowsAreMarked(tab, scheme);
   await tab.close();
+  await everyWordAndStateShows(scheme);
 }
 
 process.exit();

@@ -150,7 +150,9 @@ fn side_of(point: Point, from: Point, to: Point) -> Int {
   (to.x - from.x) * (point.y - from.y) - (point.x - from.x) * (to.y - from.y)
 }
 
-fn are_astride(one: Int, other: Int) -> Bool { one != other and min(one, other) <= 0 <= max(one, other) }
+fn are_astride(one: Int, other: Int) -> Bool {
+  one != other and min(one, other) <= 0 <= max(one, other)
+}
 
 pub fn Polygon.mirrored(self, crease: Crease) -> Polygon {
   Polygon { corners: @corners.map(corner => crease.mirror(corner)).reversed() }

@@ -150,3 +150,9 @@ h1 em { color: #a83a56 }
   .toasts { --toasts-inset: 0.25rem 0.75rem auto auto }
   .toast { margin: 0; padding-block: 0.25rem; font-size: 0.875rem; line-height: 1.2 }
 }
+
+/* In high contrast, the look gives what's chosen the system's highlight, and leaves our colors on it. */
+@media (forced-colors: active) {
+  .choices button[aria-pressed="true"] { background: Highlight; border-color: Highlight; color: HighlightText }
+  [role="tab"]::before { color: inherit }
+}

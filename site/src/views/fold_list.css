@@ -19,3 +19,7 @@ li {
 .closed { background: #fff }
 .moving { background: var(--primary); border-color: var(--primary); color: #fff }
 .open { border: 1px dashed #b9ad96; color: var(--muted-foreground) }
+
+@media (forced-colors: active) {
+  .moving { forced-color-adjust: none; background: Highlight; color: HighlightText }
+}

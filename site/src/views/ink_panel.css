@@ -24,3 +24,11 @@
   .lead { order: 1 }
   footer { order: 2 }
 }
+
+/* In high contrast the wells keep their inks, but a brush's line takes the color of its name. */
+@media (forced-colors: active) {
+  .wells button { forced-color-adjust: none; border: 1px solid CanvasText }
+  .wells button[aria-pressed="true"] { box-shadow: 0 0 0 2px Canvas, 0 0 0 6px Highlight }
+  .wells button:focus-visible { outline-color: CanvasText; outline-offset: 7px }
+  .choices path { stroke: currentColor }
+}

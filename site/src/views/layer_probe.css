@@ -28,6 +28,14 @@ li[aria-current="true"] { z-index: 1; outline: 2px solid #e79a2b }
 li[aria-current="true"] span { font-weight: 600 }
 @container (max-height: 0.8rem) { li b { left: 1.75rem; width: auto } }
 
+/* In high contrast, a soaked row has a solid block where a dry one has a thin line. Faded ink
+   wouldn't show on every background. */
+@media (forced-colors: active) {
+  li i, li b { forced-color-adjust: none }
+  li i { border-left: 2px solid CanvasText; background: Canvas; opacity: 1 !important }
+  li.soaked i { background: Highlight }
+}
+
 /* The pattern shrinks to the height that the rest of the step leaves, until it's as short as the list. */
 @media (width > 46rem) {
   .probe :global(.pattern) { max-width: max(13rem, 100dvh - 27.5rem) }

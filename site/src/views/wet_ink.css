@@ -12,3 +12,7 @@ p { margin: 0; font-size: 0.8rem; color: var(--muted-foreground) }
   .squeeze { grid-area: squeeze }
   .dry { grid-area: dry; margin-top: 0.25rem }
 }
+
+@media (forced-colors: active) {
+  .squeeze button.held { forced-color-adjust: none; background: Highlight; color: HighlightText }
+}

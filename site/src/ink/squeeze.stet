@@ -19,6 +19,11 @@ pub data Progress { through: Size, layers: Size }
 
 // How far a squeeze of this many milliseconds gets.
 pub fn Gauge.after(self, time: Size) -> Progress {
+  claim result.layers == @stack.layers and result.through <= @stack.inkable
+  claim every depth in 0..@stack.inkable {
+    (depth < result.through) == (min(@dwell + time, 60_000) >= time_to_reach(depth))
+  }
+
   through = layers_reached(min(@dwell + time, max_dwell), @stack.inkable)
   Progress { through, layers: @stack.layers }
 }

@@ -36,7 +36,8 @@ async function pixelsIn(tab, boxes) {
     canvas.drawImage(image, 0, 0);
     return all.map(({ x, y, width, height }) => {
       const { data: values } = canvas.getImageData(x, y, width, height);
-      return Array.from({ length: values.length / 4 }, (_, at) => [...values.slice(4 * at, 4 * at + 3)]);
+      const colorAt = (_, pixel) => [...values.slice(4 * pixel, 4 * pixel + 3)];
+      return Array.from({ length: values.length / 4 }, colorAt);
     });
   }, data, boxes);
 }
@@ -66,7 +67,7 @@ async function expectReadable(tab, name, selector) {
   });
   report(
     boxes.length > 0 && faint.length === 0,
-    `${name}: of ${boxes.length} pieces of text, these can't be read: [${faint.map((it) => it.name)}]`,
+    `${name}: of ${boxes.length} texts, these can't be read: [${faint.map((it) => it.name)}]`,
   );
 }
 
@@ -85,7 +86,8 @@ async function eachInkShowsItsColor(tab, scheme) {
 async function theSoakedRowsAreMarked(tab, scheme) {
   const rows = await boxesOf(tab, ".probe li");
   const marks = await pixelsIn(tab, rows.map((row) => ({ ...row, width: 28 })));
-  const marked = rows.filter((_, index) => contrast(groundOf(marks[index]), groundOf(marks[6])) >= 3);
+  const dry = groundOf(marks.at(-1));
+  const marked = rows.filter((_, index) => contrast(groundOf(marks[index]), dry) >= 3);
   const [{ name: readout }] = await boxesOf(tab, ".readout");
   const names = marked.map((row) => row.name.split(" face")[0]).join(", ");
   report(

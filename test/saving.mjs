@@ -96,7 +96,8 @@ async function undoingLosesNothing(getsRoom) {
   await inkBud(tab, -300, 300);
   await tab.click("Lotus");
   await tab.run(fillStorage, 0);
-  await tab.ask("Input.dispatchKeyEvent", { type: "keyDown", key: "z", code: "KeyZ", modifiers: 2 });
+  const controlZ = { type: "keyDown", key: "z", code: "KeyZ", modifiers: 2 };
+  await tab.ask("Input.dispatchKeyEvent", controlZ);
   report(await saysUnsaved(tab), "the page says that undoing wasn't saved");
   if (getsRoom) {
     await makeRoom(tab);

@@ -1,6 +1,6 @@
 #!/usr/bin/env node
-// Checks that a busy page doesn't change a stroke. Times are in milliseconds, and a tip is 1000 from
-// the middle.
+// Checks that a busy page doesn't change a stroke. Times are in milliseconds, and a tip is 1000
+// from the middle.
 import { setTimeout as sleep } from "node:timers/promises";
 import { start } from "./support/chromium.mjs";
 import { distance, timeErrors, wandering } from "./support/hands.mjs";

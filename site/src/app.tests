@@ -2,7 +2,7 @@ import test_tabs { BoundingBox, BrowserTab, css, open_tab, wait }
 import ./drawn {
   first_screen, ground_under, holds_its_paper, is_uncovered, layers_in, resting_outlines, view_of,
 }
-import ./gestures { open_saved, press }
+import ./gestures { open_saved, open_studio, press, short_dot }
 import ./paper/paper { Paper }
 import ./paper/point { Point }
 import ./paper/polygon { Bounds }
@@ -59,6 +59,31 @@ test "a new flower can be undone" {
   expect tab.count(css(".copy")) == 0
   tab.click("Undo")
   expect tab.count(css(".copy")) > 0
+}
+
+fn advises(tab: BrowserTab, start: Str) -> Bool { tab.texts(css(".lead"))[0].starts_with(start) }
+
+test "the advice follows a flower from flat to open, shut and open again" {
+  set_time_limit(120s)
+  tab = open_studio()
+  tab.click("Ink")
+  expect advises(tab, "This flower is still flat")
+  for button in ["Fold", "Fold every petal", "Float"] { tab.click(button) }
+  expect advises(tab, "This flower is blank")
+  tab.click("Ink")
+  wait(3s)
+  short_dot(tab, 0, 0)
+  tab.click("Float it open")
+  expect advises(tab, "The last fold opens first")
+  wait(12s)
+  expect advises(tab, "Point at any spot")
+  tab.click("Fold it again")
+  expect advises(tab, "Folded again")
+  wait(6s)
+  expect tab.is_visible("0 of 6 folds open")
+  tab.click("Let it open")
+  wait(12s)
+  expect tab.is_visible("6 of 6 folds open")
 }
 
 test "every step fits a phone" {

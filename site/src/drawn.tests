@@ -22,6 +22,13 @@ pub fn view_of(tab: BrowserTab, svg: Str) -> Bounds {
   Bounds.around([Point.nearest(left, top), Point.nearest(left + width, top + height)])
 }
 
+// Where a mark's `translate` puts it.
+pub fn place_of(tab: BrowserTab, selector: Str) -> Point {
+  [x, y] = numbers_in(attribute_of(tab, selector, "transform").cut('(').1?.cut(')').0 else "")
+    else panic("not a point")
+  Point.nearest(x, y)
+}
+
 // The pointer is rounded to a pixel, so this asks where it went.
 pub fn pointer_place(tab: BrowserTab) -> Point {
   [x, y] = ["cx", "cy"].filter_map(name => attribute_of(tab, ".key-cursor", name).to_int())

@@ -59,6 +59,27 @@ test "the middle can't be pulled so far that the whole heart comes with it" {
   expect tab.is_disabled("Undo")
 }
 
+fn fold_by_hand(tab: BrowserTab, from: (Int, Int), to: (Int, Int)) {
+  press(tab, from.0, from.1)
+  move_to(tab, to.0, to.1)
+  tab.pointer_up()
+  wait(3s)
+}
+
+test "a Star bud can be halved twice, and is then too thick to halve again" {
+  set_time_limit(120s)
+  tab = open_studio()
+  for button in ["Star", "Fold every petal"] { tab.click(button) }
+  wait(8s)
+  fold_by_hand(tab, (0, -300), (0, 300))
+  fold_by_hand(tab, (-300, 100), (300, 100))
+  expect tab.texts(css(".folds li"))[12..] == ["Heart and twelve petals", "Heart and twelve petals"]
+  expect tab.count(css(".resting .layer")) == 52
+  fold_by_hand(tab, (300, 20), (20, 300))
+  expect tab.is_visible("The paper is too thick to take that fold.")
+  expect tab.count(css(".folds li")) == 14
+}
+
 test "a petal with a folded tip is still tucked in with the rest" {
   tab = open_studio()
   press(tab, 0, -950)

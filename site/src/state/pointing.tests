@@ -1,6 +1,6 @@
 import random
 import test_tabs { BrowserTab, css, wait }
-import ../drawn { attribute_of, numbers_in }
+import ../drawn { place_of }
 import ../gestures { lily_bud, move_to, open_to_ink, saved_recipe }
 import ../paper/layer { unfolded }
 import ../paper/samples { largest, spot_on }
@@ -12,12 +12,6 @@ const pattern = ".pattern .marks"
 // The pointer is rounded to a pixel, which in the smallest pattern is this many steps.
 const pixel = 12_000.0
 
-fn ringed(tab: BrowserTab) -> Point {
-  [x, y] = numbers_in(attribute_of(tab, ".found", "transform").cut('(').1?.cut(')').0 else "")
-    else panic("not a point")
-  Point.nearest(x, y)
-}
-
 // The positions of the rows that are picked out, counted from zero.
 fn picked(tab: BrowserTab) -> List<Int> {
   List
@@ -26,7 +20,7 @@ fn picked(tab: BrowserTab) -> List<Int> {
 }
 
 fn expect_petal_one_found(tab: BrowserTab) {
-  expect ringed(tab).distance_to(Point(0, -100_000)) <= pixel
+  expect place_of(tab, ".found").distance_to(Point(0, -100_000)) <= pixel
   expect tab.count(css(".probe li")) == 7 and picked(tab) == [5]
   expect tab.texts(css(".probe li"))[5] == "Petal 1 face down"
   expect saved_recipe(tab).strokes.is_empty() and tab.count(css(".wet")) == 0
@@ -76,7 +70,7 @@ test "any paper of the largest flowers is found at its place and its depth" {
     if not outline.contains(spot) or outline.touches(spot, pixel) { continue }
     flat = unfolded(spot, sheet.layers[layer].hinges)
     tab.point_at(css(pattern), F64(flat.x), F64(flat.y))
-    at = ringed(tab)
+    at = place_of(tab, ".found")
     expect at.distance_to(spot) <= pixel
     expect picked(tab) == [sheet.layers[..layer].count(above => above.outline.contains(at))]
     tried += 1

@@ -228,3 +228,15 @@ test "a squeeze says 0 only while a clean Heart stops all the wet ink" {
   expect tab.count(css(".pattern .ink path")) > 0
   expect readout(tab) == "Squeezed through 6 of 7 layers"
 }
+
+test "a dry dot isn't counted, and pointing at the pattern takes the count away" {
+  set_time_limit(120s)
+  tab = open_turned_down_bud()
+  short_dot(tab, 0, 150)
+  tab.click("Dry the ink")
+  short_dot(tab, 0, -150)
+  squeeze(tab, 2s)
+  expect readout(tab) == "Squeezed through 0 of 9 layers"
+  tab.point_at(css(".pattern .marks"), 0.0, 150_000.0)
+  expect readout(tab) == "7 layers here"
+}

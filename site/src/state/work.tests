@@ -2,10 +2,11 @@ import json
 import random
 import test_tabs { BrowserTab, css, open_tab, wait }
 import ../gestures {
-  blot, face_down, open_saved, open_star_bud, open_studio, open_two_fold_bud, rub_the_middle,
-  save_picture, saved_recipe,
+  blot, face_down, open_saved, open_star_bud, open_studio, open_to_ink, open_two_fold_bud, press,
+  rub_the_middle, save_picture, saved_recipe, short_dot,
 }
 import ../ink/stroke { Dab }
+import ../paper/paper { Paper }
 import ../paper/point { Point }
 import ../paper/samples { lily_with }
 
@@ -28,6 +29,20 @@ test "an undone fold stays undone after a reload" {
   tab.click("Redo")
   tab.reload()
   expect tab.count(css(".folds li")) == 5
+}
+
+test "Undo goes back 200 steps, and a new stroke leaves nothing to redo" {
+  set_time_limit(10m)
+  tab = open_to_ink(Paper(:lily))
+  for dot in 0..201 {
+    press(tab, 20 * (dot % 15) - 140, 20 * (dot / 15) - 140)
+    tab.pointer_up()
+  }
+
+  for _ in 0..200 { tab.click("Undo") }
+  expect tab.is_disabled("Undo") and tab.is_enabled("Redo") and tab.is_visible("1 stroke is wet")
+  short_dot(tab, 0, 200)
+  expect tab.is_visible("2 strokes are wet") and tab.is_disabled("Redo")
 }
 
 test "two tabs share a flower, and neither can undo the other's work" {
@@ -56,6 +71,26 @@ test "a flower that's full of ink says so, and takes no more" {
 }
 
 const offer = "Bring back my last flower"
+
+test "if either saved flower makes no sense, the other is still there" {
+  set_time_limit(120s)
+  tab = open_star_bud()
+  short_dot(tab, 0, 0)
+  star = saved_recipe(tab)
+  for button in ["Fold", "Lotus"] { tab.click(button) }
+  tab.store(:local, "flower", "oops", is_heard: false)
+  tab.reload()
+  expect tab.texts(css(".choices [aria-pressed=true]")) == ["Lily"]
+  expect tab.count(css(".resting .layer")) == 7 and face_down(tab).is_empty()
+  tab.click(offer)
+  expect saved_recipe(tab) == star
+
+  tab.store(:local, "kept", "oops", is_heard: false)
+  tab.reload()
+  expect tab.is_visible("1 stroke is wet") and face_down(tab).size == 12
+  tab.click("Fold")
+  expect tab.texts(css(".choices [aria-pressed=true]")) == ["Star"] and not tab.is_visible(offer)
+}
 
 test "an inked flower comes back after examples, a reload and a new flower in another tab" {
   set_time_limit(5m)

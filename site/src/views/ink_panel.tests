@@ -184,3 +184,27 @@ test "a tap works the switch on a phone" {
     expect tab.is_checked(switch) == is_on and saved_recipe(tab).keeps_heart_clean == is_on
   }
 }
+
+fn chosen_ink(tab: BrowserTab) -> Text { tab.name_of(css(".wells [aria-pressed=true]")) }
+
+test "the chosen ink fades down a Blossom's petals, and outlasts a new flower but not a reload" {
+  set_time_limit(120s)
+  tab = open_studio()
+  for button in ["Blossom", "Fold every petal", "Ink the bud", "Jade"] { tab.click(button) }
+  wait(4s)
+  blot(tab, 0, 0, 250ms)
+  wait(1s)
+  ink = groups_of(pattern_ink(tab))
+  middles = List.filled_by(5, petal => Point.polar(72.0 * F64(petal), 730_000.0)) + [Point(0, 0)]
+  expect middles.map(at => darkness_at(ink, at, color: :jade))
+    == [0.5, 0.5625, 0.6428, 0.75, 0.9, 0.0]
+
+  for button in ["Float it open", "New flower"] { tab.click(button) }
+  expect tab.texts(css(".choices [aria-pressed=true]")) == ["Blossom"]
+  expect tab.count(css(".resting .layer")) == 6 and tab.count(css(".face-down")) == 0
+  tab.click("Ink")
+  expect chosen_ink(tab) == "Jade"
+  tab.reload()
+  tab.click("Ink")
+  expect chosen_ink(tab) == "Indigo"
+}

@@ -1,11 +1,12 @@
 import random
 import test_tabs { BrowserTab, css, wait }
-import ../drawn { attribute_of, pointer_place }
-import ../gestures { move_to, open_saved, open_two_fold_bud, press }
+import ../drawn { attribute_of, place_of, pointer_place }
+import ../gestures { blot, lily_bud, move_to, open_saved, open_to_ink, open_two_fold_bud, press }
 import ../paper/crease { Crease }
 import ../paper/flap { Fold }
-import ../paper/point { middle }
+import ../paper/point { Point, middle }
 import ../paper/samples { largest, spot_on, star_bud }
+import ../patterned { lily_middles }
 
 with test_tabs
 
@@ -98,4 +99,21 @@ test "pointing at the open flower rings the places that lay together" {
   expect rings.map(it => thousands(it.cut(')').0.cut(' ').1 else "")) == [630.0, -830.0, 100.0]
   tab.hover("New flower")
   expect tab.count(css(".twin")) == 0
+}
+
+test "the rings are numbered from the top down, and a clean Heart has one too" {
+  set_time_limit(120s)
+  tab = open_to_ink(lily_bud())
+  tab.click("Keep the Heart clean")
+  blot(tab, 0, 0, 1s)
+  tab.click("Float it open")
+  wait(12s)
+  move_to(tab, 0, 730)
+  expect tab.texts(css(".twin text")) == ["1", "2", "3", "4", "5", "6", "7"]
+
+  // The pointer is rounded to a pixel, which is about 3000 steps.
+  for depth, (x, y) in lily_middles {
+    ring = place_of(tab, ".twin:nth-of-type({depth + 1})")
+    expect ring.distance_to(Point(1000 * x, 1000 * y)) < 3000.0
+  }
 }

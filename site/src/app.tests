@@ -1,13 +1,13 @@
 import test_tabs { BoundingBox, BrowserTab, css, open_tab, wait }
-import ./drawn {
-  first_screen, ground_under, holds_its_paper, is_uncovered, layers_in, resting_outlines, view_of,
-}
-import ./gestures { open_saved, open_studio, press, short_dot }
 import ./paper/paper { Paper }
 import ./paper/point { Point }
 import ./paper/polygon { Bounds }
-import ./paper/samples { folded_at_random, star_bud, with_tip_at }
 import ./paper/species { Species }
+import ./support/gestures { open_saved, open_studio, press, short_dot }
+import ./support/sample_papers { folded_at_random, star_bud, with_tip_at }
+import ./support/stage_reader {
+  first_screen, ground_under, holds_its_paper, is_uncovered, layers_in, resting_outlines, view_of,
+}
 
 with test_tabs
 

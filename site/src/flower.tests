@@ -3,8 +3,8 @@ import ./ink/soak { Dwell }
 import ./ink/stroke { Dab }
 import ./paper/layer { Part, unfolded }
 import ./paper/point { Point }
-import ./paper/samples { Sample, is_on_an_edge, lily_with }
 import ./recipe { Recipe }
+import ./support/sample_papers { Sample, is_on_an_edge, lily_with }
 
 fn blot(x: Int, y: Int, dwell: Dwell) -> Stroke {
   Stroke { color: :indigo, brush: :fine, dabs: [Dab { at: Point(x, y), dwell }] }

@@ -1,5 +1,5 @@
-import ./inked { all_the_ink, scribbles }
-import ./paper/samples { largest }
+import ./support/sample_papers { largest }
+import ./support/sample_strokes { all_the_ink, scribbles }
 
 test "no saved text can make following it panic" (saved: Recipe) { _ = saved.follow() }
 

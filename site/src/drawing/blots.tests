@@ -1,5 +1,5 @@
 import random
-import ../inked { read_shape }
+import ../support/svg_shapes { read_shape }
 
 // The edge of the ink from two neighboring dabs, which is ragged in thirteen different ways.
 fn bleed_of_pair(brush: Brush, first: Size, wet_for: Int) -> Text {

@@ -1,5 +1,5 @@
 import random
-import ../inked { read_shape }
+import ../support/svg_shapes { read_shape }
 
 // Compares the path with the plain discs, at points that are mostly just beside a rim.
 fn check(row: [Disc], seed: Int) {

@@ -1,13 +1,12 @@
 import ../ink/stroke { Dab, Stroke }
-import ../inked {
-  Pierced, expect_soaked, expect_soaked_to_the_heart, read_picture, scribbles, spots_around,
-}
 import ../paper/layer { unfolded }
 import ../paper/paper { Paper }
 import ../paper/point { Point }
-import ../paper/samples { Sample, largest, lily_folded_across }
-import ../patterned { darkness_at }
 import ../recipe { Recipe }
+import ../support/ink_model { Pierced, expect_soaked, expect_soaked_to_the_heart, spots_around }
+import ../support/ink_reader { darkness_at, read_picture }
+import ../support/sample_papers { Sample, largest, lily_folded_across }
+import ../support/sample_strokes { scribbles }
 
 test "the picture has a blot on the petal that was on top, and a fainter one on the heart" {
   var lily = Flower(:lily)

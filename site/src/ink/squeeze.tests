@@ -1,10 +1,10 @@
 import random
-import ../inked { scribbles }
 import ../paper/paper { Paper }
-import ../paper/samples {
-  Sample, is_on_an_edge, spot_on, largest, lily_folded_across, lily_with, star_bud,
-}
 import ../recipe { Recipe }
+import ../support/sample_papers {
+  Sample, is_on_an_edge, largest, lily_folded_across, lily_with, spot_on, star_bud,
+}
+import ../support/sample_strokes { scribbles }
 import ./stroke { Dab, WetLine }
 
 fn inked(sheet: Paper, strokes: [Stroke], wet_count: Size) -> Flower {

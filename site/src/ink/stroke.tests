@@ -1,4 +1,4 @@
-import ../timed { Visit, expect_time_adds_up, rubbing, wandering }
+import ../support/time_model { Visit, expect_time_adds_up, rubbing, wandering }
 
 test "dabs are evenly spaced, however the pointer jumps" {
   var line = WetLine(:indigo, :fine, Point(0, 0))

@@ -1,5 +1,5 @@
 import random
-import ../paper/samples { Sample, is_on_an_edge, largest, lily_with, spot_on }
+import ../support/sample_papers { Sample, is_on_an_edge, largest, lily_with, spot_on }
 
 // Each layer that has a zone at this point, with that zone's depth.
 fn depths_at(all: [Zone], spot: Point) -> List<(Int, Int)> {

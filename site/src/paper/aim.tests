@@ -1,4 +1,4 @@
-import ./samples { lily_with }
+import ../support/sample_papers { lily_with }
 
 const flat = lily_with([])
 const tip = Point(0, -900_000)

@@ -1,6 +1,8 @@
+import ../support/sample_papers {
+  Sample, folded_at_random, lily_with, most_folds, most_layers, star_bud,
+}
 import ./crease { Crease }
 import ./layer { Part }
-import ./samples { Sample, folded_at_random, lily_with, star_bud }
 
 fn stack_at(sheet: Paper, point: Point) -> List<(Part, Bool)> {
   sheet.layers.filter(it => it.outline.contains(point)).map(it => (it.part, it.is_face_up()))
@@ -125,3 +127,8 @@ test "a fold of several parts counts each petal once, in words" {
 expect folded_at_random(:lily, 2, 199).name_of_fold(1) == "Heart and one petal"
 
 expect Species.all.all(kind => kind.petals < numbers.size)
+
+test "the samples reach a whole Star bud, and the limits on folds and layers" {
+  expect star_bud.paper().layers.count(it => it.outline.contains(Point(0, 0))) == 13
+  expect most_folds.paper().folds.size == 30 and most_layers.paper().layers.size == 72
+}

@@ -1,7 +1,7 @@
 import random
+import ../support/sample_papers { Sample, is_on_an_edge, largest, spot_on }
 import ./layer { Part, unfolded }
 import ./point { Point }
-import ./samples { Sample, is_on_an_edge, largest, spot_on }
 
 fn stack_when_opened(sheet: Paper, closed: Size, spot: Point) -> List<(Part, List<Hinge>)> {
   pose_of(sheet, closed)

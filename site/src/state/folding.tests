@@ -1,6 +1,8 @@
 import test_tabs { BrowserTab, css, wait }
-import ../gestures { face_down, move_to, open_saved, open_studio, press, pull_middle_to, tap }
-import ../paper/samples { most_layers }
+import ../support/gestures {
+  face_down, move_to, open_saved, open_studio, press, pull_middle_to, tap,
+}
+import ../support/sample_papers { most_layers }
 
 with test_tabs
 

@@ -1,17 +1,18 @@
 import json
 import random
 import test_tabs { BrowserTab, css, wait }
-import ../drawn { ink_under, pointer_place }
-import ../gestures {
+import ../ink/stroke { Dab }
+import ../paper/point { Point }
+import ../recipe { Recipe }
+import ../support/gestures {
   blot, face_down, move_to, open_saved, open_star_bud, open_studio, open_two_fold_bud, press,
   rub_the_middle, tap,
 }
-import ../ink/stroke { Dab }
-import ../inked { read_shape }
-import ../paper/point { Point }
-import ../paper/samples { lily_with, star_bud }
-import ../recipe { Recipe }
-import ../timed { Visit, expect_time_adds_up, wandering }
+import ../support/ink_reader { ink_under }
+import ../support/sample_papers { lily_with, star_bud }
+import ../support/stage_reader { pointer_place }
+import ../support/svg_shapes { read_shape }
+import ../support/time_model { Visit, expect_time_adds_up, wandering }
 
 with test_tabs
 

@@ -1,5 +1,5 @@
 import test_tabs { css, open_tab, wait }
-import ../gestures { face_down }
+import ../support/gestures { face_down }
 
 with test_tabs
 

@@ -1,7 +1,7 @@
 import random
 import test_tabs { BrowserTab, css, open_blank_tab, wait }
-import ../drawn { is_uncovered, resting_outlines }
-import ../gestures { blot, move_to, press }
+import ../support/gestures { blot, move_to, press }
+import ../support/stage_reader { is_uncovered, resting_outlines }
 
 with test_tabs
 

@@ -1,9 +1,9 @@
 import random
 import test_tabs { BrowserTab, css, wait }
-import ../drawn { place_of }
-import ../gestures { lily_bud, move_to, open_to_ink, saved_recipe }
 import ../paper/layer { unfolded }
-import ../paper/samples { largest, spot_on }
+import ../support/gestures { lily_bud, move_to, open_to_ink, saved_recipe }
+import ../support/sample_papers { largest, spot_on }
+import ../support/stage_reader { place_of }
 
 with test_tabs
 

@@ -1,15 +1,18 @@
 import test_tabs { BrowserTab, css, wait }
-import ../drawn { attribute_of }
-import ../gestures {
-  hold_squeeze, lily_bud, move_to, open_star_bud, open_to_ink, press, saved_recipe, short_dot,
-}
 import ../ink/stroke { Dab, Stroke }
-import ../inked { read_shape, scribbles }
 import ../paper/layer { unfolded }
 import ../paper/point { Point, middle }
-import ../paper/samples { crumpled, folded_at_random, is_on_an_edge, star_bud }
 import ../paper/species { Species }
-import ../patterned { darkness_at, groups_of, inked_among, lily_middles, pattern_ink, pond_ink }
+import ../support/gestures {
+  hold_squeeze, lily_bud, move_to, open_star_bud, open_to_ink, press, saved_recipe, short_dot,
+}
+import ../support/ink_reader {
+  darkness_at, groups_of, inked_among, lily_middles, pattern_ink, pond_ink,
+}
+import ../support/sample_papers { crumpled, folded_at_random, is_on_an_edge, star_bud }
+import ../support/sample_strokes { scribbles }
+import ../support/stage_reader { attribute_of }
+import ../support/svg_shapes { read_shape }
 
 with test_tabs
 

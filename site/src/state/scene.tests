@@ -1,14 +1,14 @@
 import test_tabs { BrowserTab, css, wait }
-import ../drawn {
-  first_screen, holds_its_paper, is_uncovered, numbers_in, paper_in, resting_outlines, view_of,
-}
-import ../gestures {
-  blot, face_down, move_to, open_saved, open_studio, open_two_fold_bud, press, tap,
-}
 import ../paper/point { Point }
 import ../paper/polygon { Bounds }
-import ../paper/samples { folded_at_random, largest, lily_with }
 import ../paper/species { Species }
+import ../support/gestures {
+  blot, face_down, move_to, open_saved, open_studio, open_two_fold_bud, press, tap,
+}
+import ../support/sample_papers { folded_at_random, largest, lily_with }
+import ../support/stage_reader {
+  first_screen, holds_its_paper, is_uncovered, numbers_in, paper_in, resting_outlines, view_of,
+}
 
 with test_tabs
 

@@ -1,10 +1,10 @@
 import test_tabs { BrowserTab, css, wait }
-import ../gestures {
+import ../support/gestures {
   blot, hold_squeeze, lily_bud, move_to, open_saved, open_studio, open_to_ink, press, save_picture,
   saved_recipe, short_dot, squeeze,
 }
-import ../inked { all_the_ink }
-import ../paper/samples { star_bud }
+import ../support/sample_papers { star_bud }
+import ../support/sample_strokes { all_the_ink }
 
 with test_tabs
 

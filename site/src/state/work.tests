@@ -1,14 +1,14 @@
 import json
 import random
 import test_tabs { BrowserTab, css, open_tab, wait }
-import ../gestures {
-  blot, face_down, open_saved, open_star_bud, open_studio, open_to_ink, open_two_fold_bud, press,
-  rub_the_middle, save_picture, saved_recipe, short_dot,
-}
 import ../ink/stroke { Dab }
 import ../paper/paper { Paper }
 import ../paper/point { Point }
-import ../paper/samples { lily_with }
+import ../support/gestures {
+  blot, face_down, open_saved, open_star_bud, open_studio, open_to_ink, open_two_fold_bud, press,
+  rub_the_middle, save_picture, saved_recipe, short_dot,
+}
+import ../support/sample_papers { lily_with }
 
 with test_tabs
 

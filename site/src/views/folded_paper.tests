@@ -1,12 +1,12 @@
 import json
 import test_tabs { BrowserTab, css, wait }
-import ../drawn { holds_its_paper, view_of }
-import ../gestures { open_saved, move_to, open_studio, press, pull_middle_to }
-import ../inked { all_the_ink, scribbles }
-import ../paper/samples { crumpled, folded_at_random, largest, most_folds }
 import ../paper/species { Species }
 import ../recipe { Recipe }
-import ../swung { Swing }
+import ../support/flap_model { Swing }
+import ../support/gestures { move_to, open_saved, open_studio, press, pull_middle_to }
+import ../support/sample_papers { crumpled, folded_at_random, largest, most_folds }
+import ../support/sample_strokes { all_the_ink, scribbles }
+import ../support/stage_reader { holds_its_paper, view_of }
 
 with test_tabs
 

@@ -1,11 +1,11 @@
 import test_tabs { BrowserTab, css, wait }
-import ../drawn { attribute_of }
-import ../gestures { move_to, open_saved, open_studio, press }
 import ../paper/aim { fold_for_drag }
 import ../paper/flap { Fold }
 import ../paper/point { Point }
-import ../paper/samples { folded_at_random }
 import ../paper/species { Species }
+import ../support/gestures { move_to, open_saved, open_studio, press }
+import ../support/sample_papers { folded_at_random }
+import ../support/stage_reader { attribute_of }
 
 with test_tabs
 

@@ -1,9 +1,11 @@
 import test_tabs { BrowserTab, css, wait }
-import ../drawn { groups_in, layers_in }
-import ../gestures { open_saved }
-import ../inked { Pierced, expect_soaked, scribbles, spots_around }
-import ../paper/samples { folded_at_random, largest, lily_with }
 import ../paper/species { Species }
+import ../support/gestures { open_saved }
+import ../support/ink_model { Pierced, expect_soaked, spots_around }
+import ../support/ink_reader { groups_in }
+import ../support/sample_papers { folded_at_random, largest, lily_with }
+import ../support/sample_strokes { scribbles }
+import ../support/stage_reader { layers_in }
 
 with test_tabs
 

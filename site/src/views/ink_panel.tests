@@ -1,14 +1,16 @@
 import test_tabs { BrowserTab, css, open_blank_tab, wait }
-import ../drawn { attribute_of }
-import ../gestures {
+import ../paper/paper { Paper }
+import ../paper/point { Point }
+import ../support/gestures {
   blot, hold_squeeze, lily_bud, move_to, open_studio, open_to_ink, press, save_picture,
   saved_recipe, short_dot, squeeze,
 }
-import ../inked { InkGroup, read_picture, read_shape }
-import ../paper/paper { Paper }
-import ../paper/point { Point }
-import ../paper/samples { lily_folded_across }
-import ../patterned { darkness_at, groups_of, inked_among, lily_middles, pattern_ink, pond_ink }
+import ../support/ink_reader {
+  InkGroup, darkness_at, groups_of, inked_among, lily_middles, pattern_ink, pond_ink, read_picture,
+}
+import ../support/sample_papers { lily_folded_across }
+import ../support/stage_reader { attribute_of }
+import ../support/svg_shapes { read_shape }
 
 with test_tabs
 

@@ -1,12 +1,14 @@
 import random
 import test_tabs { BrowserTab, css, wait }
-import ../drawn { attribute_of, place_of, pointer_place }
-import ../gestures { blot, lily_bud, move_to, open_saved, open_to_ink, open_two_fold_bud, press }
 import ../paper/crease { Crease }
 import ../paper/flap { Fold }
 import ../paper/point { Point, middle }
-import ../paper/samples { largest, spot_on, star_bud }
-import ../patterned { lily_middles }
+import ../support/gestures {
+  blot, lily_bud, move_to, open_saved, open_to_ink, open_two_fold_bud, press,
+}
+import ../support/ink_reader { lily_middles }
+import ../support/sample_papers { largest, spot_on, star_bud }
+import ../support/stage_reader { attribute_of, place_of, pointer_place }
 
 with test_tabs
 

@@ -1,13 +1,14 @@
 import test_tabs { BoundingBox, BrowserTab, css, open_blank_tab, wait }
-import ../drawn { is_uncovered, resting_outlines }
-import ../gestures { hold_squeeze, lily_bud, open_studio, open_to_ink, short_dot, squeeze }
 import ../ink/stroke { Color, Dab, Stroke }
-import ../inked { Pierced, expect_soaked_to_the_heart, scribbles, spots_around }
 import ../paper/layer { unfolded }
 import ../paper/point { Point }
-import ../paper/samples { folded_at_random, largest, most_layers }
 import ../paper/species { Species }
-import ../patterned { groups_of, inked_among, lily_middles, pattern_ink, pond_ink }
+import ../support/gestures { hold_squeeze, lily_bud, open_studio, open_to_ink, short_dot, squeeze }
+import ../support/ink_model { Pierced, expect_soaked_to_the_heart, spots_around }
+import ../support/ink_reader { groups_of, inked_among, lily_middles, pattern_ink, pond_ink }
+import ../support/sample_papers { folded_at_random, largest, most_layers }
+import ../support/sample_strokes { scribbles }
+import ../support/stage_reader { is_uncovered, resting_outlines }
 
 with test_tabs
 

@@ -1,5 +1,5 @@
 import test_tabs { BrowserTab, css, wait }
-import ../gestures { lily_bud, open_studio, open_to_ink, save_picture, short_dot }
+import ../support/gestures { lily_bud, open_studio, open_to_ink, save_picture, short_dot }
 
 with test_tabs
 

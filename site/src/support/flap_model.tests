@@ -1,11 +1,12 @@
-// Works out where a swinging flap is in the air, from the styles that the page gives its two faces.
+// A plain model of a swinging flap. It works out where the flap is in the air from the styles that
+// the page gives its two faces, and checks that against the fold.
 import test_tabs { BrowserTab, css }
-import ./drawn { DrawnLayer, attribute_of, layers_in, numbers_in, view_of }
-import ./paper/layer { folded }
-import ./paper/paper { Paper }
-import ./paper/point { Point }
-import ./paper/polygon { Bounds }
-import ./paper/pose { pose_of }
+import ../paper/layer { folded }
+import ../paper/paper { Paper }
+import ../paper/point { Point }
+import ../paper/polygon { Bounds }
+import ../paper/pose { pose_of }
+import ./stage_reader { DrawnLayer, attribute_of, layers_in, numbers_in, view_of }
 
 // A place on the table, and a height above it.
 data Aloft { at: Point, height: F64 }

@@ -1,11 +1,11 @@
 // What a person does on the stage, for the page's tests. Places are in thousands of steps.
 import json
 import test_tabs { BrowserTab, css, open_blank_tab, open_tab, wait }
-import ./ink/stroke { Stroke }
-import ./paper/paper { Paper }
-import ./paper/point { Point }
-import ./paper/samples { lily_with, star_bud }
-import ./recipe { Recipe }
+import ../ink/stroke { Stroke }
+import ../paper/paper { Paper }
+import ../paper/point { Point }
+import ../recipe { Recipe }
+import ./sample_papers { lily_with, star_bud }
 
 // A test's Chromium paints slowly, so the page gets few frames until they matter.
 pub fn open_studio() -> BrowserTab {

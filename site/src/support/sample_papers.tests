@@ -1,13 +1,13 @@
 // Folded flowers for other tests to use.
 import random
-import ./aim { fold_for_drag }
-import ./crease { Crease }
-import ./flap { Fold }
-import ./layer { Layer }
-import ./paper { Paper }
-import ./point { Point }
-import ./polygon { hair }
-import ./species { Species, flower_radius }
+import ../paper/aim { fold_for_drag }
+import ../paper/crease { Crease }
+import ../paper/flap { Fold }
+import ../paper/layer { Layer }
+import ../paper/paper { Paper }
+import ../paper/point { Point }
+import ../paper/polygon { hair }
+import ../paper/species { Species, flower_radius }
 
 // A lily with these petals tucked in, in this order.
 pub fn lily_with(petals: [Int]) -> Paper {
@@ -60,11 +60,6 @@ pub const most_layers = Sample.from_bud(:star, 0, [
 ])
 
 pub const largest = [star_bud, most_folds, most_layers]
-
-test "the samples reach a whole Star bud, and the limits on folds and layers" {
-  expect star_bud.paper().layers.count(it => it.outline.contains(Point(0, 0))) == 13
-  expect most_folds.paper().folds.size == 30 and most_layers.paper().layers.size == 72
-}
 
 pub fn crumpled(kind: Species, steps: [Step]) -> Paper { after_steps(Paper(kind), steps) }
 

@@ -1,10 +1,8 @@
-// Reads back what the page draws, in the table's steps.
+// Reads back the paper and the marks that the stage draws, in the table's steps.
 import test_tabs { BoundingBox, BrowserTab, css }
-import ./inked { InkGroup, read_shape }
-import ./paper/layer { unfolded }
-import ./paper/paper { Paper }
-import ./paper/point { Point }
-import ./paper/polygon { Bounds, Polygon }
+import ../paper/point { Point }
+import ../paper/polygon { Bounds, Polygon }
+import ./svg_shapes { read_shape }
 
 pub const first_screen = Bounds.around([Point(-1_120_000, -1_120_000), Point(1_120_000, 1_120_000)])
 
@@ -105,43 +103,4 @@ pub fn is_uncovered(tab: BrowserTab, outlines: [Polygon]) -> Bool {
 pub fn holds_its_paper(tab: BrowserTab, svg: Str) -> Bool {
   (box, corners) = (view_of(tab, svg), paper_in(tab, svg))
   not corners.is_empty() and corners.all(corner => box.is_near(Bounds.around([corner]), 50))
-}
-
-// The groups of ink in the element with this id. Reading is slow, so it leaves out those that are
-// clipped away from all of these points.
-pub fn groups_in(tab: BrowserTab, id: Str, points: [Point]) -> List<InkGroup> {
-  var groups = List<InkGroup>()
-  for position in 1..=tab.count(css("{id} > g")) {
-    group = "{id} > g:nth-of-type({position})"
-    clip_id = attribute_of(tab, group, "clip-path")[4..].cut(')').0
-    clip = read_shape(attribute_of(tab, "{clip_id} > path", "d"))
-    if not points.any(point => clip.contains(point)) { continue }
-    paths = List.filled_by(tab.count(css("{group} > path")), index => {
-      path = "{group} > path:nth-of-type({index + 1})"
-      (attribute_of(tab, path, "fill"), read_shape(attribute_of(tab, path, "d")))
-    })
-
-    groups.push(InkGroup {
-      clip,
-      opacity: attribute_of(tab, group, "fill-opacity").to_float() else panic("not a number"),
-      paths,
-    })
-  }
-
-  groups
-}
-
-// How dark the ink is on each layer that lay under a spot of the bud, from the top down, or zero
-// where there's none. The flower has to be on the pond, where all of its ink is drawn.
-pub fn ink_under(tab: BrowserTab, sheet: Paper, spot: Point) -> List<F64> {
-  var opacities = List<F64>()
-  for index, layer in sheet.layers {
-    if not layer.outline.contains(spot) { continue }
-    origin = unfolded(spot, layer.hinges)
-    inked = groups_in(tab, "#ink-{index}", [origin])
-      .first_where(group => group.paths.any(path => path.1.contains(origin)))
-    opacities.push(inked?.opacity else 0.0)
-  }
-
-  opacities
 }

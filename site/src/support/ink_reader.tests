@@ -1,9 +1,70 @@
-// Reads back the pattern that the Ink step shows. Places are in thousands of steps.
+// Reads back the ink of the stage, the pattern and the saved picture.
 import test_tabs { BrowserTab, css }
-import ./drawn { attribute_of }
-import ./ink/stroke { Color }
-import ./inked { InkGroup, read_shape }
-import ./paper/point { Point }
+import ../ink/stroke { Color }
+import ../paper/layer { unfolded }
+import ../paper/paper { Paper }
+import ../paper/point { Point }
+import ./stage_reader { attribute_of }
+import ./svg_shapes { Shape, read_shape }
+
+// A <g> of ink. Each of its paths has a color and a shape.
+pub data InkGroup { clip: Shape, opacity: F64, paths: List<(Text, Shape)> }
+
+fn between(text: Str, start: Str, end: Str) -> Str {
+  (text.cut_text(start).1 else panic("it isn't there")).cut_text(end).0
+}
+
+pub fn read_picture(file: Str) -> List<InkGroup> {
+  file.split_text("<clipPath ")[1..].map(part => {
+    expect between(part, `clip-path="url(#`, ")") == between(part, `id="`, `"`)
+    InkGroup {
+      clip: read_shape(between(part, `<path d="`, `"`)),
+      opacity: between(part, `fill-opacity="`, `"`).to_float() else panic("not a number"),
+      paths: between(part, "<g ", "</g>")
+        .split_text("<path ")[1..]
+        .map(path => (Text(between(path, "fill='", "'")), read_shape(between(path, "d='", "'")))),
+    }
+  })
+}
+
+// The groups of ink in the element with this id. Reading is slow, so it leaves out those that are
+// clipped away from all of these points.
+pub fn groups_in(tab: BrowserTab, id: Str, points: [Point]) -> List<InkGroup> {
+  var groups = List<InkGroup>()
+  for position in 1..=tab.count(css("{id} > g")) {
+    group = "{id} > g:nth-of-type({position})"
+    clip_id = attribute_of(tab, group, "clip-path")[4..].cut(')').0
+    clip = read_shape(attribute_of(tab, "{clip_id} > path", "d"))
+    if not points.any(point => clip.contains(point)) { continue }
+    paths = List.filled_by(tab.count(css("{group} > path")), index => {
+      path = "{group} > path:nth-of-type({index + 1})"
+      (attribute_of(tab, path, "fill"), read_shape(attribute_of(tab, path, "d")))
+    })
+
+    groups.push(InkGroup {
+      clip,
+      opacity: attribute_of(tab, group, "fill-opacity").to_float() else panic("not a number"),
+      paths,
+    })
+  }
+
+  groups
+}
+
+// How dark the ink is on each layer that lay under a spot of the bud, from the top down, or zero
+// where there's none. The flower has to be on the pond, where all of its ink is drawn.
+pub fn ink_under(tab: BrowserTab, sheet: Paper, spot: Point) -> List<F64> {
+  var opacities = List<F64>()
+  for index, layer in sheet.layers {
+    if not layer.outline.contains(spot) { continue }
+    origin = unfolded(spot, layer.hinges)
+    inked = groups_in(tab, "#ink-{index}", [origin])
+      .first_where(group => group.paths.any(path => path.1.contains(origin)))
+    opacities.push(inked?.opacity else 0.0)
+  }
+
+  opacities
+}
 
 // One zone's ink, as it's written: its clip, its opacity, and the color and outline of each path.
 pub data ZoneInk { clip: Text, opacity: Text, paths: List<(Text, Text)> }
@@ -74,7 +135,7 @@ pub fn darkness_at(groups: [InkGroup], at: Point, color: Color = :indigo) -> F64
   )?.opacity else 0.0
 }
 
-// Which of these places have ink of this color in the pattern.
+// Which of these places, in thousands of steps, have ink of this color in the pattern.
 pub fn inked_among(
   tab: BrowserTab,
   places: [(Int, Int)],

@@ -1,7 +1,7 @@
-// Checks how long a stroke soaked against a plain record of where the brush was.
+// A plain model of soaking time. It checks a stroke against a record of where the brush was.
 import random
-import ./ink/stroke { Stroke }
-import ./paper/point { Point }
+import ../ink/stroke { Stroke }
+import ../paper/point { Point }
 
 // The brush's middle stayed here for this many milliseconds.
 pub data Visit { at: Point, time: Int }

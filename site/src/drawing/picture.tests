@@ -4,7 +4,7 @@ import ../paper/paper { Paper }
 import ../paper/point { Point }
 import ../recipe { Recipe }
 import ../support/ink_model { Pierced, expect_soaked, expect_soaked_to_the_heart, spots_around }
-import ../support/ink_reader { darkness_at, read_picture }
+import ../support/ink_reader { darkness_at, picture_ink }
 import ../support/sample_papers { Sample, largest, lily_folded_across }
 import ../support/sample_strokes { scribbles }
 
@@ -36,8 +36,8 @@ test "a clean Heart keeps ink from just as much of a petal as it's folded over" 
     else panic("its fold was made once")
   for (is_on, darkness) in [(true, [0.0, 0.0, 0.9, 0.75]), (false, [0.9, 0.75, 0.9, 0.75])] {
     made.keep_heart_clean(is_on)
-    groups = read_picture(picture_of(made).text())
-    expect places.map(at => darkness_at(groups, at)) == darkness
+    ink = picture_ink(picture_of(made).text())
+    expect places.map(at => darkness_at(ink, at)) == darkness
   }
 }
 
@@ -46,15 +46,15 @@ fn check_picture(sheet: Paper, seed: Int) {
   strokes = scribbles(sheet.layers, seed)
   var made = Recipe { kind: sheet.species, folds: sheet.folds, strokes }.follow()
     else panic("its folds were made once")
-  groups = read_picture(picture_of(made).text())
+  ink = picture_ink(picture_of(made).text())
   made.keep_heart_clean(true)
-  clean_groups = read_picture(picture_of(made).text())
+  clean_ink = picture_ink(picture_of(made).text())
   for spot in spots_around(strokes, sheet.layers, seed) {
     origins = sheet.layers
       .filter(layer => layer.outline.contains(spot))
       .map(layer => unfolded(spot, layer.hinges))
-    expect_soaked(origins.map(at => Pierced(at, groups)), strokes, spot)
-    clean_core = origins.map(at => Pierced(at, clean_groups))
+    expect_soaked(origins.map(at => Pierced(at, ink)), strokes, spot)
+    clean_core = origins.map(at => Pierced(at, clean_ink))
     expect_soaked_to_the_heart(clean_core, strokes, spot, sheet.layers)
   }
 }

@@ -2,7 +2,7 @@ import random
 import ../paper/paper { Paper }
 import ../recipe { Recipe }
 import ../support/sample_papers {
-  Sample, is_on_an_edge, largest, lily_folded_across, lily_with, spot_on, star_bud,
+  Sample, is_on_an_edge, largest, lily_bud, lily_folded_across, lily_with, spot_on, star_bud,
 }
 import ../support/sample_strokes { scribbles }
 import ./stroke { Dab, WetLine }
@@ -16,8 +16,6 @@ fn line_of(dwells: [Dwell]) -> Stroke {
   dabs = List.filled_by(dwells.size, dab => Dab { at: Point(8000 * dab, 0), dwell: dwells[dab] })
   Stroke { color: :indigo, brush: :medium, dabs }
 }
-
-const lily_bud = lily_with([0, 1, 2, 3, 4, 5])
 
 test "squeezes add up to a minute in all, and leave dry ink alone" {
   var made = inked(lily_bud, [line_of([90]), line_of([0, 59_000]), line_of([90])], 2)

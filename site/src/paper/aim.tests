@@ -1,4 +1,4 @@
-import ../support/sample_papers { lily_with }
+import ../support/sample_papers { lily_bud, lily_with }
 
 const flat = lily_with([])
 const tip = Point(0, -900_000)
@@ -20,8 +20,7 @@ test "a slanting pull keeps its slant, and leaves the heart whole" {
 }
 
 test "a bud that's pulled roughly in half is folded exactly in half" {
-  bud = lily_with([0, 1, 2, 3, 4, 5])
-  expect fold_for_drag(bud, Point(20_000, -300_000), Point(0, 330_000))?.crease == level(0)
+  expect fold_for_drag(lily_bud, Point(20_000, -300_000), Point(0, 330_000))?.crease == level(0)
 }
 
 test "a ruled crease folds inward, whichever way it's drawn" {

@@ -1,5 +1,5 @@
 import ../support/sample_papers {
-  Sample, folded_at_random, lily_with, most_folds, most_layers, star_bud,
+  Sample, folded_at_random, lily_bud, lily_with, most_folds, most_layers, star_bud,
 }
 import ./crease { Crease }
 import ./layer { Part }
@@ -68,9 +68,7 @@ test "there's a limit to the layers" {
     held: List.filled_by(72, index => Int(index)),
   }
 
-  quartered = lily_with([0, 1, 2, 3, 4, 5])
-    .folded(halve)
-    .folded(Fold { ..halve, crease: Crease.through(middle, 90.0) })
+  quartered = lily_bud.folded(halve).folded(Fold { ..halve, crease: Crease.through(middle, 90.0) })
   eighth = quartered.folded(Fold { ..halve, crease: Crease.through(middle, 135.0) })
   expect eighth.layers.size == 56
   expect eighth.folded(Fold {

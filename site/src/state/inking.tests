@@ -9,7 +9,7 @@ import ../support/gestures {
   rub_the_middle, tap,
 }
 import ../support/ink_reader { ink_under }
-import ../support/sample_papers { lily_with, star_bud }
+import ../support/sample_papers { lily_bud, lily_with, star_bud }
 import ../support/stage_reader { pointer_place }
 import ../support/svg_shapes { read_shape }
 import ../support/time_model { Visit, expect_time_adds_up, wandering }
@@ -109,9 +109,7 @@ test "a stroke follows the pointer, and is clipped to where its layer lies when 
 // A bud that has room for this many more dabs.
 fn open_with_ink_left(dabs: Int) -> BrowserTab {
   used = List.filled(8000 - dabs, Dab { at: Point(0, -300_000) })
-  tab = open_saved(lily_with([0, 1, 2, 3, 4, 5]), [
-    Stroke { color: :jade, brush: :fine, dabs: used },
-  ])
+  tab = open_saved(lily_bud, [Stroke { color: :jade, brush: :fine, dabs: used }])
   wait(2s)
   tab
 }

@@ -1,8 +1,8 @@
 import random
 import test_tabs { BrowserTab, css, wait }
 import ../paper/layer { unfolded }
-import ../support/gestures { lily_bud, move_to, open_to_ink, saved_recipe }
-import ../support/sample_papers { largest, spot_on }
+import ../support/gestures { move_to, open_to_ink, saved_recipe }
+import ../support/sample_papers { largest, lily_bud, spot_on }
 import ../support/stage_reader { place_of }
 
 with test_tabs
@@ -32,7 +32,7 @@ fn has_found_nothing(tab: BrowserTab) -> Bool {
 
 test "pointing at the pattern rings that paper's spot on the bud, and a click doesn't ink" {
   set_time_limit(120s)
-  tab = open_to_ink(lily_bud())
+  tab = open_to_ink(lily_bud)
   tab.point_at(css(pattern), 0.0, -630_000.0)
   expect_petal_one_found(tab)
   tab.pointer_down()
@@ -45,7 +45,7 @@ test "pointing at the pattern rings that paper's spot on the bud, and a click do
 
 test "on a phone, a tap does the same until the bud is touched" {
   set_time_limit(120s)
-  tab = open_to_ink(lily_bud())
+  tab = open_to_ink(lily_bud)
   tab.resize(390, 800)
   wait(2s)
   tab.finger_down(css(pattern), 0.0, -630_000.0)

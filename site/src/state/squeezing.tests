@@ -1,9 +1,9 @@
 import test_tabs { BrowserTab, css, wait }
 import ../support/gestures {
-  blot, hold_squeeze, lily_bud, move_to, open_saved, open_studio, open_to_ink, press, save_picture,
+  blot, hold_squeeze, move_to, open_saved, open_studio, open_to_ink, press, save_picture,
   saved_recipe, short_dot, squeeze,
 }
-import ../support/sample_papers { star_bud }
+import ../support/sample_papers { lily_bud, star_bud }
 import ../support/sample_strokes { all_the_ink }
 
 with test_tabs
@@ -11,7 +11,7 @@ with test_tabs
 const button = "Squeeze the bud"
 
 fn open_dotted_bud() -> BrowserTab {
-  tab = open_to_ink(lily_bud())
+  tab = open_to_ink(lily_bud)
   short_dot(tab, 0, 0)
   tab
 }
@@ -77,7 +77,7 @@ test "a squeezed dot has the picture of one that was held for as long" {
 
 test "a squeeze stops at a minute in all, and is still a step of Undo after that" {
   set_time_limit(120s)
-  tab = open_to_ink(lily_bud())
+  tab = open_to_ink(lily_bud)
   tab.set_frame_rate(1)
   press(tab, 0, 0)
   wait(59s)
@@ -194,7 +194,7 @@ const switch = "Keep the Heart clean"
 
 // A Lily bud with its top edge turned down, which brings the Heart over the thickest place.
 fn open_turned_down_bud() -> BrowserTab {
-  tab = open_saved(lily_bud())
+  tab = open_saved(lily_bud)
   tab.resize(1280, 800)
   wait(2s)
   press(tab, 0, -340)

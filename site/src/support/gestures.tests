@@ -5,7 +5,7 @@ import ../ink/stroke { Stroke }
 import ../paper/paper { Paper }
 import ../paper/point { Point }
 import ../recipe { Recipe }
-import ./sample_papers { lily_with, star_bud }
+import ./sample_papers { star_bud }
 
 // A test's Chromium paints slowly, so the page gets few frames until they matter.
 pub fn open_studio() -> BrowserTab {
@@ -88,8 +88,6 @@ pub fn open_to_ink(sheet: Paper, strokes: [Stroke] = [], wet_count: Size = 0) ->
 }
 
 pub fn open_star_bud() -> BrowserTab { open_to_ink(star_bud.paper()) }
-
-pub fn lily_bud() -> Paper { lily_with([0, 1, 2, 3, 4, 5]) }
 
 // It reaches three layers.
 pub fn short_dot(tab: BrowserTab, x: Int, y: Int) { blot(tab, x, y, 90ms) }

@@ -4,7 +4,7 @@ import random
 import ../ink/stroke { Stroke }
 import ../paper/layer { Layer }
 import ../paper/point { Point }
-import ./ink_reader { InkGroup }
+import ./ink_reader { ZoneInk }
 import ./sample_papers { is_on_an_edge }
 import ./svg_shapes { Shape }
 
@@ -25,14 +25,14 @@ pub fn spots_around(lines: [Stroke], layers: [Layer], seed: Int) -> List<Point> 
 }
 
 // One layer's ink under a pin. `origin` is where the pin goes through it on the flat flower.
-pub data Pierced { origin: Point, groups: List<InkGroup> }
+pub data Pierced { origin: Point, zones: List<ZoneInk> }
 
-pub fn Pierced.new(origin: Point, all: [InkGroup]) -> Pierced {
-  Pierced { origin, groups: all.filter(group => group.clip.contains(origin)) }
+pub fn Pierced.new(origin: Point, all: [ZoneInk]) -> Pierced {
+  Pierced { origin, zones: all.filter(ink => ink.clip.contains(origin)) }
 }
 
 fn Pierced.shapes_in(self, color: Str) -> List<Shape> {
-  @groups.flat_map(group => group.paths.filter(path => path.0 == color).map(path => path.1))
+  @zones.flat_map(ink => ink.paths.filter(path => path.fill == color).map(path => path.shape))
 }
 
 // `core` has the layers under a spot of the bud, from the top down.
@@ -42,8 +42,8 @@ pub fn expect_soaked(core: [Pierced], lines: [Stroke], spot: Point) {
     time_needed += 20 * depth
 
     // Ink is drawn once, and fades with its depth.
-    expect layer.groups.size <= 1
-    expect layer.groups.all(group => group.opacity.is_near(4.5 / F64(5 + depth), 0.0002))
+    expect layer.zones.size <= 1
+    expect layer.zones.all(ink => ink.opacity.is_near(4.5 / F64(5 + depth), 0.0002))
 
     for line in lines {
       expect_blots(layer, line, time_needed, spot)
@@ -62,7 +62,7 @@ pub fn expect_soaked_to_the_heart(core: [Pierced], lines: [Stroke], spot: Point,
   under = layers.filter(layer => layer.outline.contains(spot))
   heart = under[..core.size].find_where(layer => layer.part == :heart) else core.size
   expect_soaked(core[..heart], lines, spot)
-  expect core[heart..].all(layer => layer.groups.is_empty())
+  expect core[heart..].all(layer => layer.zones.is_empty())
 }
 
 // A blot's paint goes 60% of the way to its spread, and its ragged bleed from 88% to all the way.

@@ -21,6 +21,14 @@ pub fn lily_with(petals: [Int]) -> Paper {
   lily
 }
 
+pub const lily_bud = lily_with([0, 1, 2, 3, 4, 5])
+
+// Where the layers under that bud's middle lie when it's open, from the top down, in thousands of
+// steps.
+pub const lily_middles: List<(Int, Int)> = [
+  (-632, -365), (-632, 365), (0, 730), (632, 365), (632, -365), (0, -730), (0, 0),
+]
+
 // A flat lily whose top is folded down across its Heart, 150 below the middle. That brings the
 // Heart over the base of Petal 4, and Petal 1 over its tip.
 pub fn lily_folded_across() -> Paper {

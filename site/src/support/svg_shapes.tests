@@ -7,11 +7,17 @@ data Disc { center: Point, radius: F64 }
 // The shorter way from one point to another around a circle of this radius.
 data Arc { from: Point, to: Point, radius: F64, is_clockwise: Bool }
 
-// What a <path> fills. Its `arcs` make up closed outlines.
-pub data Shape { discs: List<Disc> = [], polygons: List<Polygon> = [], arcs: List<Arc> = [] }
+// What a <path> fills. Its `arcs` make up closed outlines. It keeps its `text`, so two shapes are
+// equal only if they're written alike.
+pub data Shape {
+  text: Text,
+  discs: List<Disc> = [],
+  polygons: List<Polygon> = [],
+  arcs: List<Arc> = [],
+}
 
 pub fn read_shape(path: Str) -> Shape {
-  var shape = Shape {}
+  var shape = Shape { text: path }
   for part in path[1..].split('M') {
     if part.cut('m') is (center, some(arcs)) {
       radius = arcs[1..].cut(' ').0.to_int() else panic("not a radius")

@@ -2,7 +2,7 @@ import test_tabs { BrowserTab, css, wait }
 import ../paper/species { Species }
 import ../support/gestures { open_saved }
 import ../support/ink_model { Pierced, expect_soaked, spots_around }
-import ../support/ink_reader { groups_in }
+import ../support/ink_reader { ink_inside }
 import ../support/sample_papers { folded_at_random, largest, lily_with }
 import ../support/sample_strokes { scribbles }
 import ../support/stage_reader { layers_in }
@@ -13,7 +13,11 @@ with test_tabs
 fn check_bud(tab: BrowserTab, sheet: Paper, strokes: [Stroke], deepest: Int) {
   layers = layers_in(tab, ".resting")
   spots = spots_around(strokes, sheet.layers, 1)
-  ink = layers.map(layer => groups_in(tab, layer.ink, spots.map(spot => layer.origin_of(spot))))
+  ink = layers.map(layer => {
+    origins = spots.map(spot => layer.origin_of(spot))
+    ink_inside(tab, layer.ink, clip => origins.any(origin => clip.contains(origin)))
+  })
+
   for spot in spots {
     var core = List<Pierced>()
     for index, layer in layers {

@@ -2,13 +2,11 @@ import test_tabs { BrowserTab, css, open_blank_tab, wait }
 import ../paper/paper { Paper }
 import ../paper/point { Point }
 import ../support/gestures {
-  blot, hold_squeeze, lily_bud, move_to, open_studio, open_to_ink, press, save_picture,
-  saved_recipe, short_dot, squeeze,
+  blot, hold_squeeze, move_to, open_studio, open_to_ink, press, save_picture, saved_recipe,
+  short_dot, squeeze,
 }
-import ../support/ink_reader {
-  InkGroup, darkness_at, groups_of, inked_among, lily_middles, pattern_ink, pond_ink, read_picture,
-}
-import ../support/sample_papers { lily_folded_across }
+import ../support/ink_reader { darkness_at, inked_among, pattern_ink, picture_ink, pond_ink }
+import ../support/sample_papers { lily_bud, lily_folded_across, lily_middles }
 import ../support/stage_reader { attribute_of }
 import ../support/svg_shapes { read_shape }
 
@@ -16,15 +14,11 @@ with test_tabs
 
 const switch = "Keep the Heart clean"
 
-fn inked_in(groups: [InkGroup], places: [(Int, Int)]) -> List<(Int, Int)> {
-  places.filter(((x, y)) => darkness_at(groups, Point(1000 * x, 1000 * y)) > 0.0)
-}
-
 // Checks the pattern, the pond and the saved picture, and comes back to the Ink step.
 fn expect_inked(tab: BrowserTab, places: [(Int, Int)], wanted: [(Int, Int)]) {
-  expect inked_among(tab, places) == wanted
-  expect inked_in(read_picture(save_picture(tab)), places) == wanted
-  expect inked_in(groups_of(pond_ink(tab)), places) == wanted
+  expect inked_among(pattern_ink(tab), places) == wanted
+  expect inked_among(picture_ink(save_picture(tab)), places) == wanted
+  expect inked_among(pond_ink(tab), places) == wanted
   tab.click("Ink")
   wait(2s)
 }
@@ -37,7 +31,7 @@ fn open_to_the_brush(tab: BrowserTab, heights: [Int]) -> List<Int> {
 
 test "a dot inks every petal and not the Heart, until the switch goes off" {
   set_time_limit(120s)
-  tab = open_to_ink(lily_bud())
+  tab = open_to_ink(lily_bud)
   blot(tab, 0, 0, 1s)
   plain = save_picture(tab)
   for button in ["Ink", "Wash off the ink", switch] { tab.click(button) }
@@ -47,7 +41,7 @@ test "a dot inks every petal and not the Heart, until the switch goes off" {
   wait(1s)
   expect tab.is_visible("Through 6 of 7 layers") and tab.count(css("circle.soaked")) == 6
   expect tab.texts(css(".probe li:not(.soaked)")) == ["Heart face up"]
-  expect inked_among(tab, lily_middles) == lily_middles[..6]
+  expect inked_among(pattern_ink(tab), lily_middles) == lily_middles[..6]
   tab.pointer_up()
   tab.set_frame_rate(4)
   expect_inked(tab, lily_middles, lily_middles[..6])
@@ -67,7 +61,7 @@ test "a squeeze stops short of the Heart, which has its ink once the switch goes
   places = [(0, -730), (0, 0)]
   expect_inked(tab, places, [(0, -730)])
   tab.click("Dry the ink")
-  expect inked_among(tab, places) == [(0, -730)]
+  expect inked_among(pattern_ink(tab), places) == [(0, -730)]
   tab.click(switch)
   expect_inked(tab, places, places)
 }
@@ -79,8 +73,7 @@ test "the keyboard clears the Peacock's Heart and leaves its petals, in one step
   (peacock, picture) = (pond_ink(tab), save_picture(tab))
 
   // The Heart is the ninth layer.
-  var petals = copy peacock
-  petals.retain((zone, _) => not zone.starts_with("8-"))
+  petals = peacock.filter(ink => not ink.zone.starts_with("8-"))
   expect petals != peacock
 
   tab.click("Ink")
@@ -104,9 +97,10 @@ test "a line on a flat flower stops at the petal's base, even while it's being d
   press(tab, 0, 0)
   move_to(tab, 0, -600)
   wait(2s)
-  expect open_to_the_brush(tab, heights) == [-366, -500] and inked_among(tab, places) == places[3..]
+  expect open_to_the_brush(tab, heights) == [-366, -500]
+    and inked_among(pattern_ink(tab), places) == places[3..]
   tab.pointer_up()
-  expect inked_in(groups_of(pond_ink(tab)), places) == places[3..]
+  expect inked_among(pond_ink(tab), places) == places[3..]
   expect_inked(tab, places, places[3..])
   tab.click(switch)
   expect_inked(tab, places, places)
@@ -130,7 +124,7 @@ test "the brush leaves a Heart that's on top clean, and the step says what stops
 
 test "the switch lasts through a reload, being brought back and washing" {
   set_time_limit(120s)
-  tab = open_to_ink(lily_bud())
+  tab = open_to_ink(lily_bud)
   tab.click(switch)
   blot(tab, 0, 0, 1s)
   tab.reload()
@@ -158,7 +152,7 @@ test "a flower that was saved before there was a switch has it off" {
 
 test "the switch ends a squeeze and keeps it, and another tab follows" {
   set_time_limit(120s)
-  tab = open_to_ink(lily_bud())
+  tab = open_to_ink(lily_bud)
   short_dot(tab, 0, 0)
   other = open_studio()
   hold_squeeze(tab, 1s)
@@ -166,10 +160,11 @@ test "the switch ends a squeeze and keeps it, and another tab follows" {
   wait(1s)
   tab.pointer_up()
   expect saved_recipe(tab).strokes[0].dabs[0].dwell == 1090
-  expect other.is_checked(switch) and inked_among(other, lily_middles) == lily_middles[..6]
+  expect other.is_checked(switch)
+    and inked_among(pattern_ink(other), lily_middles) == lily_middles[..6]
   for layers in [7, 3] {
     tab.click("Undo")
-    expect inked_among(tab, lily_middles) == lily_middles[..layers]
+    expect inked_among(pattern_ink(tab), lily_middles) == lily_middles[..layers]
   }
 }
 
@@ -196,7 +191,7 @@ test "the chosen ink fades down a Blossom's petals, and outlasts a new flower bu
   wait(4s)
   blot(tab, 0, 0, 250ms)
   wait(1s)
-  ink = groups_of(pattern_ink(tab))
+  ink = pattern_ink(tab)
   middles = List.filled_by(5, petal => Point.polar(72.0 * F64(petal), 730_000.0)) + [Point(0, 0)]
   expect middles.map(at => darkness_at(ink, at, color: :jade))
     == [0.5, 0.5625, 0.6428, 0.75, 0.9, 0.0]

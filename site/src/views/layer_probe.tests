@@ -3,11 +3,8 @@ import test_tabs { BrowserTab, css, wait }
 import ../paper/crease { Crease }
 import ../paper/flap { Fold }
 import ../paper/point { Point, middle }
-import ../support/gestures {
-  blot, lily_bud, move_to, open_saved, open_to_ink, open_two_fold_bud, press,
-}
-import ../support/ink_reader { lily_middles }
-import ../support/sample_papers { largest, spot_on, star_bud }
+import ../support/gestures { blot, move_to, open_saved, open_to_ink, open_two_fold_bud, press }
+import ../support/sample_papers { largest, lily_bud, lily_middles, spot_on, star_bud }
 import ../support/stage_reader { attribute_of, place_of, pointer_place }
 
 with test_tabs
@@ -105,7 +102,7 @@ test "pointing at the open flower rings the places that lay together" {
 
 test "the rings are numbered from the top down, and a clean Heart has one too" {
   set_time_limit(120s)
-  tab = open_to_ink(lily_bud())
+  tab = open_to_ink(lily_bud)
   tab.click("Keep the Heart clean")
   blot(tab, 0, 0, 1s)
   tab.click("Float it open")

@@ -3,10 +3,10 @@ import ../ink/stroke { Color, Dab, Stroke }
 import ../paper/layer { unfolded }
 import ../paper/point { Point }
 import ../paper/species { Species }
-import ../support/gestures { hold_squeeze, lily_bud, open_studio, open_to_ink, short_dot, squeeze }
+import ../support/gestures { hold_squeeze, open_studio, open_to_ink, short_dot, squeeze }
 import ../support/ink_model { Pierced, expect_soaked_to_the_heart, spots_around }
-import ../support/ink_reader { groups_of, inked_among, lily_middles, pattern_ink, pond_ink }
-import ../support/sample_papers { folded_at_random, largest, most_layers }
+import ../support/ink_reader { inked_among, pattern_ink, pond_ink }
+import ../support/sample_papers { folded_at_random, largest, lily_bud, lily_middles, most_layers }
 import ../support/sample_strokes { scribbles }
 import ../support/stage_reader { is_uncovered, resting_outlines }
 
@@ -37,11 +37,10 @@ test "it has the pond's ink with the Heart kept clean, which is the ink that's a
   tab = open_to_ink(sheet, strokes)
   tab.click("Keep the Heart clean")
   seen = pattern_ink(tab)
-  groups = groups_of(seen)
   for spot in spots_around(strokes, sheet.layers, 1) {
     core = sheet.layers
       .filter(layer => layer.outline.contains(spot))
-      .map(layer => Pierced(unfolded(spot, layer.hinges), groups))
+      .map(layer => Pierced(unfolded(spot, layer.hinges), seen))
     expect_soaked_to_the_heart(core, strokes, spot, sheet.layers)
   }
 
@@ -57,24 +56,24 @@ test "strokes keep their order when there are too many to draw at once" {
     dabs: List.filled_by(60 * line + 1, dab => Dab { at: Point(1000 * dab, 0), dwell: 30 }),
   })
 
-  tab = open_to_ink(lily_bud(), strokes)
+  tab = open_to_ink(lily_bud, strokes)
   expect tab.count(css(".pattern .ink")) == 3
   expect_same_on_the_pond(tab)
 }
 
 test "the pattern follows squeezes, Undo, Redo and washing" {
   set_time_limit(120s)
-  tab = open_to_ink(lily_bud())
+  tab = open_to_ink(lily_bud)
   short_dot(tab, 0, 0)
-  expect inked_among(tab, lily_middles) == lily_middles[..3]
+  expect inked_among(pattern_ink(tab), lily_middles) == lily_middles[..3]
   for (time, layers) in [(160ms, 5), (250ms, 7)] {
     squeeze(tab, time)
-    expect inked_among(tab, lily_middles) == lily_middles[..layers]
+    expect inked_among(pattern_ink(tab), lily_middles) == lily_middles[..layers]
   }
 
   for (button, layers) in [("Undo", 5), ("Undo", 3), ("Redo", 5), ("Wash off the ink", 0)] {
     tab.click(button)
-    expect inked_among(tab, lily_middles) == lily_middles[..layers]
+    expect inked_among(pattern_ink(tab), lily_middles) == lily_middles[..layers]
   }
 
   expect pattern_ink(tab).is_empty()
@@ -82,7 +81,7 @@ test "the pattern follows squeezes, Undo, Redo and washing" {
 
 test "a squeeze takes wet ink through every layer, and leaves dry ink exactly as it was" {
   set_time_limit(120s)
-  tab = open_to_ink(lily_bud())
+  tab = open_to_ink(lily_bud)
   tab.click("Crimson")
   short_dot(tab, -100, 0)
   tab.click("Dry the ink")
@@ -95,11 +94,12 @@ test "a squeeze takes wet ink through every layer, and leaves dry ink exactly as
 
   left = [(-582, -278), (-582, 278), (-100, 730), (682, 452), (682, -452), (-100, -730), (-100, 0)]
   right = [(-682, -452), (-682, 452), (100, 730), (582, 278), (582, -278), (100, -730), (100, 0)]
-  expect inked_among(tab, right) == right and inked_among(tab, left, color: :crimson) == left[..3]
-  for zone, ink in pattern_ink(tab) {
+  seen = pattern_ink(tab)
+  expect inked_among(seen, right) == right and inked_among(seen, left, color: :crimson) == left[..3]
+  for ink in seen {
     crimson =
-      ink.paths.filter(path => path.0 == Color.crimson.paint or path.0 == Color.crimson.bleed)
-    expect crimson == (dry.get(zone)?.paths else [])
+      ink.paths.filter(path => path.fill == Color.crimson.paint or path.fill == Color.crimson.bleed)
+    expect crimson == (dry.first_where(it => it.zone == ink.zone)?.paths else [])
   }
 }
 
@@ -117,18 +117,18 @@ test "a squeeze changes only the dot that's been added to an example" {
   squeeze(tab, 2s)
   var squeezed = pattern_ink(tab)
   expect squeezed != dotted
-  for _, edit ink in squeezed {
-    ink.paths.retain(path => path.0 != Color.soot.paint and path.0 != Color.soot.bleed)
+  for edit ink in squeezed {
+    ink.paths.retain(path => path.fill != Color.soot.paint and path.fill != Color.soot.bleed)
   }
 
-  squeezed.retain((_, ink) => not ink.paths.is_empty())
+  squeezed.retain(ink => not ink.paths.is_empty())
   expect squeezed == peacock
 }
 
 test "Undo takes the pattern from one flower to another, and never mixes them" {
   set_time_limit(120s)
   line = Stroke { color: :soot, brush: :fine, dabs: List.filled(200, Dab { at: Point(0, 0) }) }
-  (tab, soot) = (open_to_ink(lily_bud(), [line, line]), css(".pattern [fill='{Color.soot.paint}']"))
+  (tab, soot) = (open_to_ink(lily_bud, [line, line]), css(".pattern [fill='{Color.soot.paint}']"))
   for button in ["Fold", "Lotus", "Fiddleheads"] { tab.click(button) }
   fiddleheads = pond_ink(tab)
   for button in ["Fold", "Bring back my last flower", "Ink"] { tab.click(button) }

@@ -1,5 +1,6 @@
 import test_tabs { BrowserTab, css, wait }
-import ../support/gestures { lily_bud, open_studio, open_to_ink, save_picture, short_dot }
+import ../support/gestures { open_studio, open_to_ink, save_picture, short_dot }
+import ../support/sample_papers { lily_bud }
 
 with test_tabs
 
@@ -13,7 +14,7 @@ fn is_all_dry(tab: BrowserTab) -> Bool {
 
 test "drying is one step of Undo, is saved, and leaves the picture as it was" {
   set_time_limit(120s)
-  tab = open_to_ink(lily_bud())
+  tab = open_to_ink(lily_bud)
   expect is_all_dry(tab)
   for x in [-100, 100] { short_dot(tab, x, 0) }
   picture = save_picture(tab)
@@ -30,7 +31,7 @@ test "drying is one step of Undo, is saved, and leaves the picture as it was" {
 
 test "a stroke stays wet through floating, a reload and being brought back" {
   set_time_limit(120s)
-  tab = open_to_ink(lily_bud())
+  tab = open_to_ink(lily_bud)
   short_dot(tab, -100, 0)
   tab.click("Dry the ink")
   short_dot(tab, 100, 0)

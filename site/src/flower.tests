@@ -4,7 +4,8 @@ import ./ink/stroke { Dab }
 import ./paper/layer { Part, unfolded }
 import ./paper/point { Point }
 import ./recipe { Recipe }
-import ./support/sample_papers { Sample, is_on_an_edge, lily_with }
+import ./support/sample_papers { Sample, is_on_an_edge, lily_bud, lily_with }
+import ./support/sample_strokes { inked, scribbles }
 
 fn blot(x: Int, y: Int, dwell: Dwell) -> Stroke {
   Stroke { color: :indigo, brush: :fine, dabs: [Dab { at: Point(x, y), dwell }] }
@@ -86,6 +87,18 @@ test "the switch lasts through anything, and switching it off gives the flower m
 
   made.keep_heart_clean(false)
   expect made == plain
+}
+
+test "a flower that's packed for Undo comes back the same, whatever has become of it since" {
+  set_time_limit(120s)
+  lines = scribbles(lily_bud.layers, 1)
+  made = inked(lily_bud, lines, each(0..=3))
+  var squeezed = copy made
+  squeezed.squeeze(100)
+  refolded = inked(lily_with([5, 4, 3, 2, 1, 0]), lines, 3)
+  for like in [made, squeezed, refolded, inked(lily_bud, lines[..2], 0), Flower(:star)] {
+    expect made.packed().unpacked(like) == made
+  }
 }
 
 // Whether a layer is drawn with ink at this point of the bud: under one of its marks, and inside

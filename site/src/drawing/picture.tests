@@ -2,11 +2,10 @@ import ../ink/stroke { Dab, Stroke }
 import ../paper/layer { unfolded }
 import ../paper/paper { Paper }
 import ../paper/point { Point }
-import ../recipe { Recipe }
 import ../support/ink_model { Pierced, expect_soaked, expect_soaked_to_the_heart, spots_around }
 import ../support/ink_reader { darkness_at, picture_ink }
 import ../support/sample_papers { Sample, largest, lily_folded_across }
-import ../support/sample_strokes { scribbles }
+import ../support/sample_strokes { inked, scribbles }
 
 test "the picture has a blot on the petal that was on top, and a fainter one on the heart" {
   var lily = Flower(:lily)
@@ -32,8 +31,7 @@ test "a clean Heart keeps ink from just as much of a petal as it's folded over" 
 
   // The first dot is on the Heart and then Petal 4, and the second on Petal 1 and then Petal 4.
   places = [-200_000, 500_000, -450_000, 750_000].map(y => Point(0, y))
-  var made = Recipe { folds: lily_folded_across().folds, strokes }.follow()
-    else panic("its fold was made once")
+  var made = inked(lily_folded_across(), strokes, 0)
   for (is_on, darkness) in [(true, [0.0, 0.0, 0.9, 0.75]), (false, [0.9, 0.75, 0.9, 0.75])] {
     made.keep_heart_clean(is_on)
     ink = picture_ink(picture_of(made).text())
@@ -44,8 +42,7 @@ test "a clean Heart keeps ink from just as much of a petal as it's folded over" 
 // Folds the picture up again, and pushes pins through it, with and without a clean Heart.
 fn check_picture(sheet: Paper, seed: Int) {
   strokes = scribbles(sheet.layers, seed)
-  var made = Recipe { kind: sheet.species, folds: sheet.folds, strokes }.follow()
-    else panic("its folds were made once")
+  var made = inked(sheet, strokes, 0)
   ink = picture_ink(picture_of(made).text())
   made.keep_heart_clean(true)
   clean_ink = picture_ink(picture_of(made).text())

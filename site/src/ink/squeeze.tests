@@ -4,13 +4,8 @@ import ../recipe { Recipe }
 import ../support/sample_papers {
   Sample, is_on_an_edge, largest, lily_bud, lily_folded_across, lily_with, spot_on, star_bud,
 }
-import ../support/sample_strokes { scribbles }
+import ../support/sample_strokes { inked, scribbles }
 import ./stroke { Dab, WetLine }
-
-fn inked(sheet: Paper, strokes: [Stroke], wet_count: Size) -> Flower {
-  Recipe { kind: sheet.species, folds: sheet.folds, strokes, wet_count }.follow()
-    else panic("its folds were made once")
-}
 
 fn line_of(dwells: [Dwell]) -> Stroke {
   dabs = List.filled_by(dwells.size, dab => Dab { at: Point(8000 * dab, 0), dwell: dwells[dab] })
@@ -140,16 +135,4 @@ test "with a clean Heart, progress is counted where the wet lines could go deepe
 
   // In 140 ms, ink gets to four layers.
   expect begun == Progress { through: min(4, whole.through), layers: whole.layers }
-}
-
-test "a flower that's packed for Undo comes back the same, whatever has become of it since" {
-  set_time_limit(120s)
-  lines = scribbles(lily_bud.layers, 1)
-  made = inked(lily_bud, lines, each(0..=3))
-  var squeezed = copy made
-  squeezed.squeeze(100)
-  refolded = inked(lily_with([5, 4, 3, 2, 1, 0]), lines, 3)
-  for like in [made, squeezed, refolded, inked(lily_bud, lines[..2], 0), Flower(:star)] {
-    expect made.packed().unpacked(like) == made
-  }
 }

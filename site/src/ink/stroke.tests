@@ -47,7 +47,7 @@ fn drawn_by(visits: [Visit], brush: Brush) -> Stroke {
 
 test "time adds up along any wandering stroke" (brush: Brush, seed: u32) {
   visits = wandering(seed, 200)
-  expect_time_adds_up(drawn_by(visits, brush), visits, 0)
+  expect_time_adds_up(drawn_by(visits, brush), visits)
 }
 
 // A flower with a tenth of its ink opens without a pause.

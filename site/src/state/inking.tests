@@ -1,12 +1,10 @@
-import json
 import random
 import test_tabs { BrowserTab, css, wait }
 import ../ink/stroke { Dab }
 import ../paper/point { Point }
-import ../recipe { Recipe }
 import ../support/gestures {
   blot, face_down, move_to, open_saved, open_star_bud, open_studio, open_two_fold_bud, press,
-  rub_the_middle, tap,
+  rub_the_middle, saved_recipe, tap,
 }
 import ../support/ink_reader { ink_under }
 import ../support/sample_papers { lily_bud, lily_with, star_bud }
@@ -114,10 +112,6 @@ fn open_with_ink_left(dabs: Int) -> BrowserTab {
   tab
 }
 
-fn saved_strokes(tab: BrowserTab) -> List<Stroke> {
-  json.decode<Recipe>(tab.stored(:local, "flower") else "").strokes
-}
-
 test "a stroke that runs out of ink ends there, and says so at once" {
   set_time_limit(120s)
   tab = open_with_ink_left(20)
@@ -126,7 +120,7 @@ test "a stroke that runs out of ink ends there, and says so at once" {
   wait(3s)
   was_told = tab.is_visible("This flower can't hold any more ink.")
   tab.pointer_up()
-  expect saved_strokes(tab)[1].dabs.map(dab => dab.dwell) == List.filled(20, 0)
+  expect saved_recipe(tab).strokes[1].dabs.map(dab => dab.dwell) == List.filled(20, 0)
   expect was_told and tab.texts(css(".toasts")).join("").split_text("any more ink").size == 2
 }
 
@@ -145,7 +139,7 @@ test "however much ink is left, no dab soaks for longer than the brush rested be
   }
 
   tab.pointer_up()
-  dabs = saved_strokes(tab)[1].dabs
+  dabs = saved_recipe(tab).strokes[1].dabs
   expect dabs.size == min(left, 126) and dabs[0].dwell >= 250
   for dab in dabs {
     beside = rests.filter(rest => rest.0.distance_to(dab.at) < 100_000.0)
@@ -218,7 +212,7 @@ fn draw_in_and_rest(tab: BrowserTab, rest: Duration) -> List<Dab> {
   wait(rest)
   tab.pointer_up()
   tab.set_frame_rate(4)
-  saved_strokes(tab)[0].dabs.filter(dab => dab.at.x < -200_000)
+  saved_recipe(tab).strokes[0].dabs.filter(dab => dab.at.x < -200_000)
 }
 
 test "resting at the end of a line soaks that end, and leaves the other as it was" {
@@ -246,7 +240,7 @@ test "however the brush wanders, each point soaks for all the time that the brus
   }
 
   tab.pointer_up()
-  expect_time_adds_up(saved_strokes(tab)[0], visits, 50)
+  expect_time_adds_up(saved_recipe(tab).strokes[0], visits)
 }
 
 test "a rest counts in full however few frames there are" {
@@ -258,7 +252,7 @@ test "a rest counts in full however few frames there are" {
   tab.key_down("space")
   wait(2300ms)
   tab.key_up("space")
-  expect saved_strokes(tab)[0].dabs.map(dab => dab.dwell) == [2300]
+  expect saved_recipe(tab).strokes[0].dabs.map(dab => dab.dwell) == [2300]
 }
 
 // test/timing.mjs tries these on other screens, whose frames aren't whole milliseconds.

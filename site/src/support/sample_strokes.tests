@@ -1,8 +1,17 @@
 // Ink for tests to put on any paper.
 import random
+import ../flower { Flower }
 import ../ink/stroke { Brush, Color, Stroke, WetLine }
 import ../paper/layer { Layer }
+import ../paper/paper { Paper }
+import ../recipe { Recipe }
 import ./sample_papers { is_on_an_edge, spot_on }
+
+// This paper with these strokes on it, of which the last `wet_count` are wet.
+pub fn inked(sheet: Paper, strokes: [Stroke], wet_count: Size) -> Flower {
+  Recipe { kind: sheet.species, folds: sheet.folds, strokes, wet_count }.follow()
+    else panic("its folds were made once")
+}
 
 // A stroke of each brush and in its own color, which wanders over the paper and pauses here and
 // there. The first starts where the stack is thick, and rests until it's through every layer.

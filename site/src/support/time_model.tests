@@ -45,18 +45,15 @@ fn time_near(visits: [Visit], point: Point, distance: Int) -> Int {
   visits.filter(visit => visit.at.distance_to(point) <= F64(distance)).sum(visit => visit.time)
 }
 
-// A dab counts for the points that even a dry one would wet. It can get up to a `frame` of time
-// from before it was drawn.
-pub fn expect_time_adds_up(line: Stroke, visits: [Visit], frame: Int) {
+// A dab counts for the points that even a dry one would wet.
+pub fn expect_time_adds_up(line: Stroke, visits: [Visit]) {
   for (point, drawn) in points_drawn(visits) {
     least = min(time_near(visits[drawn..], point, line.brush.radius), 60_000)
     over = line.dabs.filter(dab => dab.at.distance_to(point) <= 0.55 * F64(line.brush.radius))
     expect (over.map(dab => dab.dwell).max() else -1) >= least
   }
 
-  for dab in line.dabs {
-    expect dab.dwell <= time_near(visits, dab.at, 100_000) + frame
-  }
+  for dab in line.dabs { expect dab.dwell <= time_near(visits, dab.at, 100_000) }
 }
 
 // A minute of circles about the middle, at sixty moves a second. Each strays by up to `wobble`.

@@ -1,9 +1,7 @@
-import json
 import test_tabs { BrowserTab, css, wait }
 import ../paper/species { Species }
-import ../recipe { Recipe }
 import ../support/flap_model { Swing }
-import ../support/gestures { move_to, open_saved, open_studio, press, pull_middle_to }
+import ../support/gestures { move_to, open_saved, open_studio, press, pull_middle_to, saved_recipe }
 import ../support/sample_papers { crumpled, folded_at_random, largest, most_folds }
 import ../support/sample_strokes { all_the_ink, scribbles }
 import ../support/stage_reader { holds_its_paper, view_of }
@@ -171,7 +169,7 @@ test "a flap that's pulled off the stage turns about its crease, while it's held
     if tab.count(css(".flap")) > 0 { swings.push(Swing.on_stage(tab)) }
   }
 
-  saved = json.decode<Recipe>(tab.stored(:local, "flower") else "").follow() else panic("not saved")
+  saved = saved_recipe(tab).follow() else panic("not saved")
   for swing in swings { swing.check(saved.paper, 0) }
   expect swings[swings.size - 1].degrees() > 179.0
 }

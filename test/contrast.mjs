@@ -86,8 +86,8 @@ async function eachInkShowsItsColor(tab, scheme) {
 async function theSoakedRowsAreMarked(tab, scheme) {
   const rows = await boxesOf(tab, ".probe li");
   const marks = await pixelsIn(tab, rows.map((row) => ({ ...row, width: 28 })));
-  const dry = groundOf(marks.at(-1));
-  const marked = rows.filter((_, index) => contrast(groundOf(marks[index]), dry) >= 3);
+  const bare = groundOf(marks.at(-1));
+  const marked = rows.filter((_, index) => contrast(groundOf(marks[index]), bare) >= 3);
   const [{ name: readout }] = await boxesOf(tab, ".readout");
   const names = marked.map((row) => row.name.split(" face")[0]).join(", ");
   report(

@@ -113,7 +113,7 @@ async function aLineIsInkedWhereItCrossesItself() {
     }
   }
 
-  await expectAllInked("while it's wet");
+  await expectAllInked("while it's being drawn");
   await tab.mouse("Released", pixel(...line[60]));
   await expectAllInked("on the stage");
   await savePicture(tab, "lily.svg");

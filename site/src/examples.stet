@@ -1,7 +1,7 @@
 // Finished flowers, for someone who'd like to see one opened before making their own.
 import ./flower { Flower }
 import ./ink/soak { Dwell }
-import ./ink/stroke { Brush, Color, Stroke, WetLine }
+import ./ink/stroke { Brush, Color, Stroke, DraftLine }
 import ./paper/point { Point, middle }
 import ./paper/species { Species }
 
@@ -75,7 +75,7 @@ fn blot(color: Color, brush: Brush, dwell: Dwell, at: Point) -> Stroke {
 
 // A stroke that lingers evenly along a path, which is given from 0 to 1.
 fn curve(color: Color, brush: Brush, dwell: Dwell, path: fn(F64) -> Point) -> Stroke {
-  var drawn = WetLine(color, brush, path(0.0))
+  var drawn = DraftLine(color, brush, path(0.0))
   for step in 1..=200 { drawn.extend_to(path(F64(step) / 200.0), Int.max_value()) }
   var line = drawn.stroke()
   for edit dab in line.dabs { dab.dwell = dwell }

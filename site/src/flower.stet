@@ -19,7 +19,8 @@ pub type Flower {
   pub readonly stains: List<Frozen<Stain>> = [],
   pub readonly zones: Frozen<List<Zone>> = Frozen.of([]),
 
-  // All the ink is dried at once, so the wet strokes are always the last ones.
+  // A finished stroke is wet until it's dried. All the ink is dried at once, so the wet strokes are
+  // always the last ones.
   pub readonly wet_count: Size = 0,
 
   // This only hides ink. The stains are the same either way, so switching it off loses nothing.

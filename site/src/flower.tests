@@ -112,11 +112,15 @@ fn shows_ink(made: Flower, index: Int, spot: Point) -> Bool {
     .filter(print => print.is_in(zone))
     .flat_map(print => print.marks)
     .any(
-      mark => mark.at.distance_to(origin) <= F64(made.stains[0].stroke.brush.spread(mark.wet_for))
+      mark => mark.at.distance_to(origin)
+        <= F64(made.stains[0].stroke.brush.spread(mark.soaked_for))
     )
 }
 
-test "however it's folded, no part of a blot is drawn under dry paper" (sample: Sample, seed: u32) {
+test "however it's folded, no part of a blot is drawn under bare paper" (
+  sample: Sample,
+  seed: u32,
+) {
   set_time_limit(120s)
   var made = Flower { paper: sample.paper() }, dice = random.new(seed)
   center = made.paper.layers[0].outline.center()
@@ -127,15 +131,15 @@ test "however it's folded, no part of a blot is drawn under dry paper" (sample: 
     // This brush's radii are multiples of 460, so no spot is exactly on a rim.
     spot = center.plus(Point.polar(dice.float() * 360.0, F64(step * 2760 + 230)))
     if is_on_an_edge(made.paper.layers, spot) { continue }
-    var is_dry_above = false, crossed = 0, time_needed = 0
+    var is_bare_above = false, crossed = 0, time_needed = 0
     for index, it in made.paper.layers {
       if not it.outline.contains(spot) { continue }
       is_inked = shows_ink(made, index, spot)
-      expect not (is_inked and is_dry_above)
+      expect not (is_inked and is_bare_above)
 
       // Near its center, a blot goes exactly as deep as its time allows.
       if step < 8 { expect is_inked == (dwell >= time_needed) }
-      is_dry_above = not is_inked
+      is_bare_above = not is_inked
       crossed += 1
       time_needed += 20 * crossed
     }

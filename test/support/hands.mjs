@@ -22,7 +22,7 @@ const timeNear = (visits, spot, reach) =>
   visits.reduce((sum, visit) => sum + (distance(visit, spot) <= reach ? visit.time : 0), 0);
 
 // The most time that any spot is short of, and the most that any dab has to spare. The Medium brush
-// has a radius of 26, and even a dry dab wets the paper within 14 of it.
+// has a radius of 26, and even the briefest dab inks the paper within 14 of it.
 export function timeErrors(visits, dabs) {
   const short = Math.max(...visits.map((spot, drawn) => {
     const over = dabs.filter((dab) => distance(dab, spot) <= 14);

@@ -7,8 +7,8 @@ import ../paper/polygon { Polygon }
 import ./discs { Disc, discs_path }
 import ./shapes { outline_path }
 
-// Wetter blots have no band, and meet in a waist that's 86% of `spacing` or more from their line. A
-// wider band than this could show under them where they're dry.
+// Wider blots have no band, and meet in a waist that's 86% of `spacing` or more from their line. A
+// wider band than this could show under them where the paper is bare.
 const widest_band = spacing * 85 / 100
 
 // Even the top layer's ink is a little sheer, so that colors mix where strokes cross.
@@ -16,12 +16,12 @@ pub fn ink_opacity(depth: Size) -> Text { (0.9 * darkness(depth)).to_fixed(4) }
 
 // The ragged outer edge of some ink, which is never wider than its spread.
 pub fn bleed_path(brush: Brush, marks: [Mark]) -> Text {
-  ribbon(marks, mark => brush.spread(mark.wet_for) * (100 - mark.dab * mark.dab * 7 % 13) / 100)
+  ribbon(marks, mark => brush.spread(mark.soaked_for) * (100 - mark.dab * mark.dab * 7 % 13) / 100)
 }
 
 // The dense middle of some ink.
 pub fn paint_path(brush: Brush, marks: [Mark]) -> Text {
-  ribbon(marks, mark => brush.spread(mark.wet_for) * 60 / 100)
+  ribbon(marks, mark => brush.spread(mark.soaked_for) * 60 / 100)
 }
 
 // A stroke as it lies on top of the bud.
@@ -29,7 +29,7 @@ pub fn surface_marks(line: Stroke) -> List<Mark> {
   List.filled_by(line.dabs.size, dab => Mark {
     dab,
     at: line.dabs[dab].at,
-    wet_for: line.dabs[dab].dwell,
+    soaked_for: line.dabs[dab].dwell,
   })
 }
 
@@ -60,9 +60,9 @@ fn band(from: Point, to: Point, radius: Int) -> Text {
   ])
 }
 
-test "marks are joined only if no dab between them stayed dry or was dropped" {
-  first = Mark { dab: 0, at: Point(0, 0), wet_for: 0 }
-  second = Mark { dab: 1, at: Point(8000, 0), wet_for: 0 }
+test "marks are joined only if no dab between them fell short of the layer or was dropped" {
+  first = Mark { dab: 0, at: Point(0, 0), soaked_for: 0 }
+  second = Mark { dab: 1, at: Point(8000, 0), soaked_for: 0 }
   expect paint_path(:fine, [first, second]).contains("M0 -3960L8000 -3960L8000 3960L0 3960Z")
   expect paint_path(:fine, [first, Mark { ..second, dab: 2 }])
     == discs_path([first, second].map(mark => Disc { center: mark.at, radius: 3960 }))

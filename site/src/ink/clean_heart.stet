@@ -2,7 +2,7 @@
 import ../flower { Flower, Stain }
 import ../paper/point { Point }
 import ./soak { meets_the_heart, stack_at }
-import ./top_down { no_ink_lies_under_dry_paper, shows_ink }
+import ./top_down { no_ink_lies_under_bare_paper, shows_ink }
 import ./zones { Zone, is_left_of }
 
 // Whether a stroke is drawn at this point of the bud, in as much of this zone as is shown.
@@ -87,5 +87,5 @@ pub proof fn no_layer_is_skipped(
 
   only_shielded_ink_is_hidden(made, shown, stain.value, upper, point)
   only_shielded_ink_is_hidden(made, shown, stain.value, lower, point)
-  no_ink_lies_under_dry_paper(made, stain, upper, lower, point)
+  no_ink_lies_under_bare_paper(made, stain, upper, lower, point)
 }

@@ -1,12 +1,12 @@
 // The copies that a stroke leaves on the layers beneath it.
 import ../paper/layer { Layer, carried, unfolded }
 import ../paper/point { Point }
-import ./soak { Dwell, time_to_reach, wetness }
+import ./soak { Dwell, time_to_reach, time_soaked }
 import ./stroke { Brush, Stroke, spacing }
 import ./zones { Zone, are_distinct }
 
 // What one dab of a stroke left on a layer. `at` is a point on the flat flower.
-pub data Mark { dab: Size, at: Point, wet_for: Dwell }
+pub data Mark { dab: Size, at: Point, soaked_for: Dwell }
 
 // What one stroke left in one zone.
 pub data InkCopy { layer: Size, depth: Size, marks: List<Mark> }
@@ -24,7 +24,7 @@ pub spec fn lies_beneath(print: InkCopy, source: Stroke, layers: [Layer]) -> Boo
   print.layer < layers.size and every mark in print.marks {
     mark.dab < source.dabs.size
       and carried(mark.at.place(), layers[print.layer].hinges) == source.dabs[mark.dab].at.place()
-      and mark.wet_for == source.dabs[mark.dab].dwell - time_to_reach(print.depth)
+      and mark.soaked_for == source.dabs[mark.dab].dwell - time_to_reach(print.depth)
   }
 }
 
@@ -82,24 +82,27 @@ fn copy_in(zone: Zone, source: Stroke, layers: [Layer]) -> InkCopy {
   // No dab is kept whose ink falls short of the zone, since it would be painted only to be clipped.
   claim every mark in result.marks {
     mark.dab < source.dabs.size
-      and zone.has_box_near(source.dabs[mark.dab].at, source.brush.spread(mark.wet_for) + spacing)
+      and zone.has_box_near(
+        source.dabs[mark.dab].at,
+        source.brush.spread(mark.soaked_for) + spacing,
+      )
   }
 
   var marks = List<Mark>()
   for index, dab in source.dabs {
-    wet_for = wetness(dab.dwell, zone.depth) else continue
-    if not zone.is_near(dab.at, reach_of(source.brush, wet_for)) { continue }
-    marks.push(Mark { dab: index, at: unfolded(dab.at, layers[zone.layer].hinges), wet_for })
+    soaked_for = time_soaked(dab.dwell, zone.depth) else continue
+    if not zone.is_near(dab.at, reach_of(source.brush, soaked_for)) { continue }
+    marks.push(Mark { dab: index, at: unfolded(dab.at, layers[zone.layer].hinges), soaked_for })
   }
 
   InkCopy { layer: zone.layer, depth: zone.depth, marks }
 }
 
 // A dab that's outside a zone counts if its blot, or its join to the next, could reach in.
-pub fn reach_of(brush: Brush, wet_for: Dwell) -> Int { brush.spread(wet_for) + spacing }
+pub fn reach_of(brush: Brush, soaked_for: Dwell) -> Int { brush.spread(soaked_for) + spacing }
 
 pub spec fn gets_to(zone: Zone, source: Stroke, index: Int) -> Bool {
   source.dabs.get(index) is some(dab)
-    and wetness(dab.dwell, zone.depth) is some(wet_for)
-    and zone.has_box_near(dab.at, reach_of(source.brush, wet_for))
+    and time_soaked(dab.dwell, zone.depth) is some(soaked_for)
+    and zone.has_box_near(dab.at, reach_of(source.brush, soaked_for))
 }

@@ -7,21 +7,21 @@ import ./stroke { Stroke, soaks }
 import ./top_down { a_dab_soaks_what_is_above }
 
 // `origin` is where this bit of paper lies when the flower is flat.
-pub data Sample { part: Part, is_face_up: Bool, origin: Point, is_wet: Bool }
+pub data Sample { part: Part, is_face_up: Bool, origin: Point, is_soaked: Bool }
 
-// The top layer comes first. `wet` is the stroke that's being drawn, if any.
-pub fn core_at(sheet: Paper, at: Point, wet: Stroke?, keeps_heart_clean: Bool) -> List<Sample> {
-  // There's never a wet layer under a dry one.
+// The top layer comes first. `draft` is the stroke that's being drawn, if any.
+pub fn core_at(sheet: Paper, at: Point, draft: Stroke?, keeps_heart_clean: Bool) -> List<Sample> {
+  // There's never a soaked layer under a bare one.
   claim every lower in 0..result.size {
-    every upper in 0..lower { result[upper].is_wet or not result[lower].is_wet }
+    every upper in 0..lower { result[upper].is_soaked or not result[lower].is_soaked }
   }
 
   claim if keeps_heart_clean {
-    every sample in result { sample.part != :heart or not sample.is_wet }
+    every sample in result { sample.part != :heart or not sample.is_soaked }
   }
 
-  // Each layer at the point has a sample, which folds back to that point, and is wet if any
-  // of the stroke has soaked down to it there without meeting a clean Heart.
+  // Each layer at the point has a sample, which folds back to that point, and is soaked if any
+  // of the stroke has got down to it there without meeting a clean Heart.
   spec under = stack_at(sheet.layers, at)
   claim result.size == under.size
   claim every depth, sample in result {
@@ -29,14 +29,14 @@ pub fn core_at(sheet: Paper, at: Point, wet: Stroke?, keeps_heart_clean: Bool) -
     sample.part == pierced.part
       and sample.is_face_up == (pierced.hinges.size % 2 == 0)
       and carried(sample.origin.place(), pierced.hinges) == at.place()
-      and sample.is_wet
+      and sample.is_soaked
         == (not (keeps_heart_clean and meets_the_heart(sheet.layers, under[depth], at))
-          and wet is some(line)
+          and draft is some(line)
           and any dab in 0..line.dabs.size { soaks(line, dab, depth, at) })
   }
 
   stack = stack_at(sheet.layers, at)
-  if wet is some(line) {
+  if draft is some(line) {
     prove every lower in 0..stack.size {
       every upper in 0..lower {
         every dab in 0..line.dabs.size {
@@ -55,7 +55,7 @@ pub fn core_at(sheet: Paper, at: Point, wet: Stroke?, keeps_heart_clean: Bool) -
       part: pierced.part,
       is_face_up: pierced.is_face_up(),
       origin: unfolded(at, pierced.hinges),
-      is_wet: not is_kept_clean and wet is some(line) and line.has_soaked(at, depth),
+      is_soaked: not is_kept_clean and draft is some(line) and line.has_soaked(at, depth),
     }
   })
 }

@@ -7,12 +7,12 @@ pub const max_dwell = 60_000
 // How long the brush has lingered in one place, in milliseconds.
 pub type Dwell = Int where 0 <= it <= max_dwell
 
-// How long the layer at this depth has been wet, or none if the ink hasn't got to it. The top layer
+// How long the layer at this depth has soaked, or none if the ink hasn't got to it. The top layer
 // is at depth zero. As in real paper, ink slows down as it goes: it takes 20 ms to get through the
 // first layer, 40 more for the second, and so on.
-pub fn wetness(dwell: Dwell, depth: Size) -> Dwell? {
+pub fn time_soaked(dwell: Dwell, depth: Size) -> Dwell? {
   claim (result is not none) == (dwell >= time_to_reach(depth))
-  claim if result is some(wet_for) { wet_for == dwell - time_to_reach(depth) }
+  claim if result is some(soaked_for) { soaked_for == dwell - time_to_reach(depth) }
 
   if depth > dwell { return none }
   Dwell.of(dwell - 10 * depth * (depth + 1))
@@ -69,7 +69,7 @@ pub spec fn meets_the_heart(layers: [Layer], index: Size, point: Point) -> Bool 
     })
 }
 
-// Wherever a layer is wet, every layer that's over it there is wet too, and has been for longer.
+// Wherever a layer has soaked, every layer that's over it there has soaked for longer.
 pub proof fn ink_skips_no_layer(
   layers: [Layer],
   point: Point,
@@ -79,27 +79,28 @@ pub proof fn ink_skips_no_layer(
   above: Size,
 ) {
   require is_stack_at(layers, point, stack)
-  require depth < stack.size and wetness(dwell, depth) is not none
+  require depth < stack.size and time_soaked(dwell, depth) is not none
   require above < stack[depth] and layers[above].outline.contains(point)
 
   claim any higher in 0..depth {
-    stack[higher] == above and (wetness(dwell, higher) else -1) > (wetness(dwell, depth) else 0)
+    stack[higher] == above
+      and (time_soaked(dwell, higher) else -1) > (time_soaked(dwell, depth) else 0)
   }
 }
 
 pub proof fn lingering_never_soaks_less(brief: Dwell, long: Dwell, depth: Size) {
   require brief <= long
 
-  claim wetness(brief, 0) is not none
-  claim if wetness(brief, depth) is not none { wetness(long, depth) is not none }
+  claim time_soaked(brief, 0) is not none
+  claim if time_soaked(brief, depth) is not none { time_soaked(long, depth) is not none }
 }
 
 pub proof fn each_copy_is_fainter_but_still_shows(dwell: Dwell, upper: Size, lower: Size) {
-  require upper < lower and wetness(dwell, lower) is not none
+  require upper < lower and time_soaked(dwell, lower) is not none
 
   claim 0 < strength(lower) < strength(upper) <= full_strength
 }
 
-expect wetness(0, 0) == 0 and wetness(19, 1) is none and wetness(20, 1) == 0
-expect wetness(419, 6) is none and wetness(1000, 6) == 580
+expect time_soaked(0, 0) == 0 and time_soaked(19, 1) is none and time_soaked(20, 1) == 0
+expect time_soaked(419, 6) is none and time_soaked(1000, 6) == 580
 expect darkness(0) == 1.0 and darkness(5) == 0.5

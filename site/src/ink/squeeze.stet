@@ -3,7 +3,7 @@ import ../flower { Flower, is_squeezed_flower }
 import ../paper/layer { Layer }
 import ../paper/point { Point }
 import ../paper/polygon { Bounds, Edge, hair }
-import ./soak { Dwell, max_dwell, stack_at, time_to_reach, wetness }
+import ./soak { Dwell, max_dwell, stack_at, time_to_reach, time_soaked }
 import ./stroke { Stroke, are_joined, is_squeezed, soaks, spacing }
 import ./top_down { ink_is_where_it_soaked, shows_ink }
 import ./zones { Zone }
@@ -127,7 +127,7 @@ fn layers_reached(dwell: Dwell, layers: Size) -> Size {
   claim every depth in 0..layers { (depth < result) == (dwell >= time_to_reach(depth)) }
 
   var depth = 0
-  while depth < layers and wetness(dwell, depth) is not none { depth += 1 }
+  while depth < layers and time_soaked(dwell, depth) is not none { depth += 1 }
   depth
 }
 

@@ -5,7 +5,7 @@ import ../support/sample_papers {
   Sample, is_on_an_edge, largest, lily_bud, lily_folded_across, lily_with, spot_on, star_bud,
 }
 import ../support/sample_strokes { inked, scribbles }
-import ./stroke { Dab, WetLine }
+import ./stroke { Dab, DraftLine }
 
 fn line_of(dwells: [Dwell]) -> Stroke {
   dabs = List.filled_by(dwells.size, dab => Dab { at: Point(8000 * dab, 0), dwell: dwells[dab] })
@@ -99,7 +99,7 @@ fn pinned(layers: [Layer], spot: Point) -> (Int, Int) {
 
 // A dot or a short line, which starts on the paper and has soaked for this long.
 fn dash(layers: [Layer], dwell: Dwell, edit dice: random.Rng) -> Stroke {
-  var drawn = WetLine(:jade, :fine, spot_on(layers, edit dice))
+  var drawn = DraftLine(:jade, :fine, spot_on(layers, edit dice))
   drawn.extend_to(spot_on(layers, edit dice), 1 + dice.below(12))
   var line = drawn.stroke()
   for edit dab in line.dabs { dab.dwell = dwell }

@@ -1,5 +1,5 @@
 import ../paper/point { Point, is_within }
-import ./soak { Dwell, max_dwell, wetness }
+import ./soak { Dwell, max_dwell, time_soaked }
 
 // The distance at which a stroke's dabs are laid.
 pub const spacing = 8000
@@ -34,11 +34,11 @@ pub table Brush | label: Str | radius: Int {
   broad         | "Broad"    | 46_000
 }
 
-// How far ink has spread in a layer that has been wet for this long.
-pub fn Brush.spread(self, wet_for: Dwell) -> Int {
+// How far ink has spread in a layer that has soaked for this long.
+pub fn Brush.spread(self, soaked_for: Dwell) -> Int {
   claim 0 < result <= @widest_spread()
 
-  percent = 55 + min(wet_for, 300) / 6 + min(wet_for, 3000) / 24
+  percent = 55 + min(soaked_for, 300) / 6 + min(soaked_for, 3000) / 24
   @radius * percent / 100
 }
 
@@ -56,30 +56,30 @@ fn Brush.reach(self) -> Int {
 }
 
 // Paint goes just 60% of the way to a blot's edge, so it takes a wide margin to hide that too.
-fn Brush.hides(self, wetter: Dab, drier: Dab) -> Bool {
-  claim if result { covers(self, wetter, drier) }
+fn Brush.hides(self, longer: Dab, shorter: Dab) -> Bool {
+  claim if result { covers(self, longer, shorter) }
 
-  drier.at.is_within(wetter.at, @slack())
-    and @spread(wetter.dwell) >= @spread(drier.dwell) + 3 * @slack()
+  shorter.at.is_within(longer.at, @slack())
+    and @spread(longer.dwell) >= @spread(shorter.dwell) + 3 * @slack()
 }
 
 // Whether one dab has soaked for as long as another, and its blot holds the other's at every depth.
-spec fn covers(brush: Brush, wetter: Dab, drier: Dab) -> Bool {
-  wetter.dwell >= drier.dwell
-    and is_within(drier.at.place(), wetter.at.place(), brush.slack())
+spec fn covers(brush: Brush, longer: Dab, shorter: Dab) -> Bool {
+  longer.dwell >= shorter.dwell
+    and is_within(shorter.at.place(), longer.at.place(), brush.slack())
     and every depth: Size {
-      if wetness(drier.dwell, depth) is some(brief) {
-        wetness(wetter.dwell, depth) is some(long)
+      if time_soaked(shorter.dwell, depth) is some(brief) {
+        time_soaked(longer.dwell, depth) is some(long)
           and brush.spread(long) >= brush.spread(brief) + brush.slack()
       }
     }
 }
 
-// A lower layer is never the wetter, so its blot can't reach past the one that fed it.
-pub proof fn a_drier_blot_is_no_wider(brush: Brush, drier: Dwell, wetter: Dwell) {
-  require drier <= wetter
+// A lower layer has never soaked for longer, so its blot can't reach past the one that fed it.
+pub proof fn a_deeper_blot_is_no_wider(brush: Brush, shorter: Dwell, longer: Dwell) {
+  require shorter <= longer
 
-  claim brush.spread(drier) <= brush.spread(wetter)
+  claim brush.spread(shorter) <= brush.spread(longer)
 }
 
 // A place where the brush touched the bud.
@@ -114,8 +114,8 @@ pub spec fn is_squeezed(before: Stroke, after: Stroke, time: Int) -> Bool {
 // Whether this dab has had time to get down to a depth, and to spread out there as far as a point.
 pub spec fn soaks(line: Stroke, dab: Int, depth: Size, point: Point) -> Bool {
   line.dabs.get(dab) is some(source)
-    and wetness(source.dwell, depth) is some(wet_for)
-    and is_within(point.place(), source.at.place(), line.brush.spread(wet_for))
+    and time_soaked(source.dwell, depth) is some(soaked_for)
+    and is_within(point.place(), source.at.place(), line.brush.spread(soaked_for))
 }
 
 // Whether any pass of the stroke has got down to a depth at this point.
@@ -123,51 +123,51 @@ pub fn Stroke.has_soaked(self, at: Point, depth: Size) -> Bool {
   claim result == any dab in 0..@dabs.size { soaks(self, dab, depth, at) }
 
   @dabs.any(
-    dab => wetness(dab.dwell, depth) is some(wet_for)
-      and at.is_within(dab.at, @brush.spread(wet_for))
+    dab => time_soaked(dab.dwell, depth) is some(soaked_for)
+      and at.is_within(dab.at, @brush.spread(soaked_for))
   )
 }
 
-data WetDab { at: Point, soaked: Ticks = 0 }
+data DraftDab { at: Point, ticks: Ticks = 0 }
 
-fn WetDab.rounded(self) -> Dab { Dab { at: @at, dwell: @soaked / millisecond } }
+fn DraftDab.rounded(self) -> Dab { Dab { at: @at, dwell: @ticks / millisecond } }
 
 // A stroke that's still being drawn.
-pub type WetLine { color: Color, brush: Brush, dabs: List<WetDab> } where dabs.size > 0
+pub type DraftLine { color: Color, brush: Brush, dabs: List<DraftDab> } where dabs.size > 0
 
-pub fn WetLine.new(color: Color, brush: Brush, at: Point) -> WetLine {
-  WetLine { color, brush, dabs: [WetDab { at }] }
+pub fn DraftLine.new(color: Color, brush: Brush, at: Point) -> DraftLine {
+  DraftLine { color, brush, dabs: [DraftDab { at }] }
 }
 
 // The stroke so far.
-pub fn WetLine.stroke(self) -> Stroke {
+pub fn DraftLine.stroke(self) -> Stroke {
   claim result.color == @color and result.brush == @brush and result.dabs.size == @dabs.size
 
   // However long the line took, each dab is short by less than a millisecond.
   claim every index, dab in result.dabs {
-    dab.at == @dabs[index].at and 0 <= @dabs[index].soaked - dab.dwell * millisecond < millisecond
+    dab.at == @dabs[index].at and 0 <= @dabs[index].ticks - dab.dwell * millisecond < millisecond
   }
 
   Stroke { color: @color, brush: @brush, dabs: @dabs.map(dab => dab.rounded()) }
 }
 
-fn WetLine.tip(self) -> Point { @dabs[@dabs.size - 1].at }
+fn DraftLine.tip(self) -> Point { @dabs[@dabs.size - 1].at }
 
 // Whether a point is too near the tip to need another dab.
-pub fn WetLine.reaches(self, point: Point) -> Bool { @tip().distance_to(point) < F64(spacing) }
+pub fn DraftLine.reaches(self, point: Point) -> Bool { @tip().distance_to(point) < F64(spacing) }
 
 // Lays dabs toward a point, until the line has as many as `most`.
-pub fn WetLine.extend_to(edit self, point: Point, most: Int) {
+pub fn DraftLine.extend_to(edit self, point: Point, most: Int) {
   while @dabs.size < most and not @reaches(point) {
     from = @tip()
-    @dabs.push(WetDab { at: from.toward(point, F64(spacing) / from.distance_to(point)) })
+    @dabs.push(DraftDab { at: from.toward(point, F64(spacing) / from.distance_to(point)) })
     if @dabs.size > wake { @drop_if_hidden(@dabs.size - 1 - wake) }
   }
 }
 
 // Rubbing would soon pile up thousands of dabs. So one that has left the wake is dropped if it lies
 // under an earlier one, which soaks in its place from then on.
-fn WetLine.drop_if_hidden(edit self, index: Size) {
+fn DraftLine.drop_if_hidden(edit self, index: Size) {
   require index < @dabs.size
   claim every dab in old @dabs {
     @dabs.has(dab) or any other in @dabs { covers(@brush, other.rounded(), dab.rounded()) }
@@ -180,7 +180,7 @@ fn WetLine.drop_if_hidden(edit self, index: Size) {
 }
 
 // Soaks the line while the brush's middle stays at a place for this many microseconds.
-pub fn WetLine.linger(edit self, at: Point, micros: Size) {
+pub fn DraftLine.linger(edit self, at: Point, micros: Size) {
   claim @color == old @color and @brush == old @brush and @dabs.size == old @dabs.size
 
   // No dab moves. Each gets all the time if the brush is over it, whichever pass drew it, or else
@@ -189,12 +189,12 @@ pub fn WetLine.linger(edit self, at: Point, micros: Size) {
     before = (old @dabs)[index]
     is_under = is_within(at.place(), dab.at.place(), @brush.reach())
     rate = if is_under { microsecond } else { max(wake - (@dabs.size - 1 - index), 0) }
-    dab.at == before.at and dab.soaked == min(before.soaked + micros * rate, max_ticks)
+    dab.at == before.at and dab.ticks == min(before.ticks + micros * rate, max_ticks)
   }
 
-  // No dab dries, no time is counted twice, and only the wake is fed from afar.
+  // No time is lost, none is counted twice, and only the wake is fed from afar.
   claim every index, dab in @dabs {
-    gain = dab.soaked - (old @dabs)[index].soaked
+    gain = dab.ticks - (old @dabs)[index].ticks
     0 <= gain <= micros * microsecond
       and (gain == 0 or index >= @dabs.size - wake or at.is_within(dab.at, @brush.reach()))
   }
@@ -203,7 +203,7 @@ pub fn WetLine.linger(edit self, at: Point, micros: Size) {
   for index in 0..=last {
     rate = if at.is_within(@dabs[index].at, reach) { microsecond } else { wake - (last - index) }
     if rate > 0 {
-      @dabs[index].soaked = min(@dabs[index].soaked + micros * rate, max_ticks)
+      @dabs[index].ticks = min(@dabs[index].ticks + micros * rate, max_ticks)
     }
   }
 }
@@ -211,19 +211,19 @@ pub fn WetLine.linger(edit self, at: Point, micros: Size) {
 // A brush that's down, and its line as of the latest move. Times are microseconds, and say when the
 // hand did something. So a stroke is the same however late the page hears of it.
 pub type HeldBrush {
-  line: WetLine,
+  line: DraftLine,
   place: Point,
   pub readonly pressed: Int,
   pub readonly moved: Int,
 }
   // No dab has soaked for longer than the brush has been down.
   claim @pressed <= @moved
-  claim every dab in @line.dabs { dab.soaked <= (@moved - @pressed) * microsecond }
+  claim every dab in @line.dabs { dab.ticks <= (@moved - @pressed) * microsecond }
 
 pub fn HeldBrush.new(color: Color, brush: Brush, at: Point, time: Int) -> HeldBrush {
   claim result.pressed == time and result.moved == time and result.place == at
 
-  HeldBrush { line: WetLine(color, brush, at), place: at, pressed: time, moved: time }
+  HeldBrush { line: DraftLine(color, brush, at), place: at, pressed: time, moved: time }
 }
 
 // The brush stayed where it was until this time, and then went to a point. The line follows it

@@ -1,20 +1,20 @@
 import ../support/time_model { Visit, expect_time_adds_up, rubbing, wandering }
 
 test "dabs are evenly spaced, however the pointer jumps" {
-  var line = WetLine(:indigo, :fine, Point(0, 0))
+  var line = DraftLine(:indigo, :fine, Point(0, 0))
   line.extend_to(Point(5000, 0), 99)
   line.extend_to(Point(30_000, 0), 99)
   expect line.dabs.map(dab => dab.at.x) == [0, 8000, 16_000, 24_000]
 }
 
 test "a stroke stops when the ink runs out" {
-  var line = WetLine(:indigo, :fine, Point(0, 0))
+  var line = DraftLine(:indigo, :fine, Point(0, 0))
   line.extend_to(Point(900_000, 0), 3)
   expect line.dabs.size == 3
 }
 
-test "lingering wets the tip most, and the far end not at all" {
-  var line = WetLine(:indigo, :fine, Point(0, 0))
+test "lingering soaks the tip most, and the far end not at all" {
+  var line = DraftLine(:indigo, :fine, Point(0, 0))
   line.extend_to(Point(104_000, 0), 99)
   line.linger(Point(104_000, 0), 120_000)
   expect line.stroke().dabs.map(dab => dab.dwell)
@@ -22,13 +22,13 @@ test "lingering wets the tip most, and the far end not at all" {
 }
 
 test "a brush can rest for as long as it likes" {
-  var blot = WetLine(:indigo, :fine, Point(0, 0))
+  var blot = DraftLine(:indigo, :fine, Point(0, 0))
   for _ in 0..3 { blot.linger(Point(0, 0), 50_000_000) }
   expect blot.stroke().tip().dwell == 60_000
 }
 
 test "time goes to wherever the brush stays, on any pass" {
-  var line = WetLine(:indigo, :fine, Point(0, 0))
+  var line = DraftLine(:indigo, :fine, Point(0, 0))
   line.extend_to(Point(200_000, 0), 99)
   line.linger(Point(0, 0), 5000)
   line.linger(Point(24_000, 0), 7000)
@@ -99,7 +99,7 @@ test "a flick that's lifted at once takes none of the last rest's time with it" 
 }
 
 test "a rest feeds the wake in full, all at once or a microsecond at a time" {
-  var line = WetLine(:indigo, :fine, Point(0, 0))
+  var line = DraftLine(:indigo, :fine, Point(0, 0))
   line.extend_to(Point(88_000, 0), 99)
   parts = each(1, 12_000)
   for _ in 0..parts { line.linger(Point(90_000, 0), 12_000 / parts) }

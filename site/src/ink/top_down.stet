@@ -3,7 +3,7 @@ import ../flower { Flower, Stain }
 import ../paper/layer { carried }
 import ../paper/point { Place, Point, is_within }
 import ./copies { are_apart, find_copy, gets_to, leaves_nothing_out, lies_beneath, reach_of }
-import ./soak { wetness }
+import ./soak { time_soaked }
 import ./stroke { Stroke, soaks }
 import ./zones { Zone, boxes_miss_nothing }
 
@@ -14,7 +14,7 @@ pub spec fn shows_ink(made: Flower, stain: Stain, zone: Zone, point: Point) -> B
     and find_copy(stain.copies, zone) is some(index)
     and any mark in stain.copies[index].marks {
       center = carried(mark.at.place(), made.paper.layers[zone.layer].hinges)
-      is_within(point.place(), center, stain.stroke.brush.spread(mark.wet_for))
+      is_within(point.place(), center, stain.stroke.brush.spread(mark.soaked_for))
     }
 }
 
@@ -36,7 +36,7 @@ pub proof fn ink_is_where_it_soaked(made: Flower, stain: Frozen<Stain>, zone: Zo
 }
 
 // Wherever a stroke shows in a zone, it shows in every shallower zone at that point.
-pub proof fn no_ink_lies_under_dry_paper(
+pub proof fn no_ink_lies_under_bare_paper(
   made: Flower,
   stain: Frozen<Stain>,
   upper: Zone,
@@ -67,11 +67,11 @@ proof fn a_dab_that_soaks_is_kept(line: Stroke, dab: Int, zone: Zone, point: Poi
   claim gets_to(zone, line, dab)
 
   source = line.dabs[dab]
-  wet_for = wetness(source.dwell, zone.depth) else 0
-  a_disc_is_in_its_square(point.place(), source.at.place(), line.brush.spread(wet_for))
+  soaked_for = time_soaked(source.dwell, zone.depth) else 0
+  a_disc_is_in_its_square(point.place(), source.at.place(), line.brush.spread(soaked_for))
 
   // The blot reaches a point of the zone, so the dab is near one of its boxes.
-  boxes_miss_nothing(zone, point, source.at, reach_of(line.brush, wet_for))
+  boxes_miss_nothing(zone, point, source.at, reach_of(line.brush, soaked_for))
 }
 
 proof fn a_kept_dab_is_found(stain: Stain, all_zones: [Zone], zone: Zone, dab: Int) {

@@ -18,7 +18,7 @@ const held_swing = 800
 pub data Drag { from: Point, to: Point, has_strayed: Bool = false }
 
 // The paper as it would be if the drag ended now.
-pub data Preview { sheet: Paper, state: Bloom }
+pub data Trial { sheet: Paper, state: Bloom }
 
 pub var drag: Drag? = none
 
@@ -28,15 +28,15 @@ pub live aimed: Fold? = if @drag is some(now) and length_of(now) >= shortest_dra
   none
 }
 
-pub live preview = preview_of_drag()
+pub live trial = trial_of_drag()
 
 fn length_of(pull: Drag) -> F64 { pull.from.distance_to(pull.to) / scene.lens.reach }
 
-fn preview_of_drag() -> Preview? {
+fn trial_of_drag() -> Trial? {
   if work.current.has_ink() { return none }
   sheet = work.current.paper.folded(try @aimed) catch _ { return none }
   swing = (length_of(try @drag) / full_lift * F64(held_swing)).to_int_clamped(1, held_swing)
-  Preview { sheet, state: Bloom { closed: work.current.paper.folds.size, swing } }
+  Trial { sheet, state: Bloom { closed: work.current.paper.folds.size, swing } }
 }
 
 pub fn take_hold(at: Point) { @drag = Drag { from: at, to: at } }
@@ -48,10 +48,10 @@ pub fn pull_to(at: Point) {
 }
 
 pub fn let_go() {
-  (fold, state) = (@aimed, @preview?.state)
+  (fold, state) = (@aimed, @trial?.state)
   ended = @drag.take() else return
   if ended.has_strayed {
-    if fold is some(pulled) and make(pulled) and state is some(held) { scene.carry_on_from(held) }
+    if fold is some(pulled) and make(pulled) and state is some(aloft) { scene.carry_on_from(aloft) }
   } else if fold_for_tap(work.current.paper, ended.from) is some(tuck) {
     _ = make(tuck)
   }

@@ -53,7 +53,7 @@ test "a stroke has the chosen color and brush" {
 test "Escape or an interrupted touch drops a stroke" {
   tab = open_two_fold_bud()
   tab.finger_down(css("#surface"), 0.0, 0.0)
-  expect tab.count(css(".wet")) == 1
+  expect tab.count(css(".draft")) == 1
   if each(true, false) {
     tab.press("escape")
     tab.finger_up()
@@ -61,7 +61,7 @@ test "Escape or an interrupted touch drops a stroke" {
     tab.cancel_touch()
   }
 
-  expect tab.count(css(".wet")) == 0 and tab.is_disabled("Wash off the ink")
+  expect tab.count(css(".draft")) == 0 and tab.is_disabled("Wash off the ink")
 }
 
 test "touching a flower that's still closing shuts it before the ink lands" {

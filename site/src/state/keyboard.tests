@@ -31,7 +31,7 @@ test "leaving the stage or undoing with Space held drops the stroke" {
   tab.click("Ink")
   tab.focus(css("#surface"))
   tab.key_down("space")
-  expect tab.count(css(".wet")) == 1
+  expect tab.count(css(".draft")) == 1
   tab.press(each("tab", "ctrl+z"))
   tab.key_up("space")
   expect tab.count(css(".copy")) == 0

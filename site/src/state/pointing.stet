@@ -9,7 +9,7 @@ import ./work
 var origin: Point? = none
 
 // The list of layers stays with a stroke for as long as that's being drawn.
-pub live found: Berth? = if @origin is some(at) and inking.wet is none {
+pub live found: Berth? = if @origin is some(at) and not inking.is_drawing {
   berth_of(work.current.paper, at)
 } else {
   none

@@ -23,7 +23,7 @@ fn expect_petal_one_found(tab: BrowserTab) {
   expect place_of(tab, ".found").distance_to(Point(0, -100_000)) <= pixel
   expect tab.count(css(".probe li")) == 7 and picked(tab) == [5]
   expect tab.texts(css(".probe li"))[5] == "Petal 1 face down"
-  expect saved_recipe(tab).strokes.is_empty() and tab.count(css(".wet")) == 0
+  expect saved_recipe(tab).strokes.is_empty() and tab.count(css(".draft")) == 0
 }
 
 fn has_found_nothing(tab: BrowserTab) -> Bool {

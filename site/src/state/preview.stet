@@ -26,26 +26,24 @@ var squeezed: List<Frozen<Stain>>? = none
 // The stage paints all of its ink at any change, so it follows only once every batch has changed.
 var squeezed_on_stage: List<Frozen<Stain>>? = none
 
-live is_drawing = inking.wet is not none
-
 // The stroke that's being drawn, which goes on top of the rest.
-pub live draft = if @is_drawing { @drawn } else { none }
+pub live draft = if inking.is_drawing { @drawn } else { none }
 pub live stains = while_held(@squeezed)
 pub live stains_on_stage = while_held(@squeezed_on_stage)
 
 // Whether there's so much ink that the brush should come before the pattern.
 pub live is_brush_first =
-  inking.wet is some(line) and max_dabs - work.current.dabs_left() + line.dabs.size > quick_dabs
+  inking.draft is some(line) and max_dabs - work.current.dabs_left() + line.dabs.size > quick_dabs
 
 fn while_held(ahead: List<Frozen<Stain>>?) -> List<Frozen<Stain>> {
   if squeezing.is_held and ahead is some(all) { all } else { work.current.stains }
 }
 
 task follow_stroke {
-  restart on @is_drawing
+  restart on inking.is_drawing
 
   @drawn = none
-  while inking.wet is some(line) {
+  while inking.draft is some(line) {
     began = Clock.monotonic()
     @drawn = @flower.stain_of(line)
 
@@ -72,7 +70,7 @@ task follow_squeeze {
     for batch in batches_of(made.stains).filter(it => it.to > made.dry_count()) {
       _ = await Window.next_frame()
       for index in batch.from..batch.to {
-        ahead[index] = made.squeezed_stain(index, squeezing.held)
+        ahead[index] = made.squeezed_stain(index, squeezing.elapsed)
       }
 
       @squeezed = ahead

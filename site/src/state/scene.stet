@@ -14,7 +14,7 @@ pub table Step | label: Str | pace: Int {
   float        | "Float"    | 600
 }
 
-// Wet paper opens in its own time.
+// Floating paper opens in its own time.
 const opening_pace = 1250
 
 pub var step: Step = if work.current.has_ink() { :ink } else { :fold }

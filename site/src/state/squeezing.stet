@@ -14,7 +14,7 @@ data Grip { holder: Holder, began: F64 }
 var grip: Grip? = none
 
 // The milliseconds for which it had been held at the latest frame.
-pub var held: Size = 0
+pub var elapsed: Size = 0
 
 // The flower's progress is still told after a squeeze, until something else is done.
 var has_just_ended = false
@@ -23,10 +23,10 @@ pub live is_held = @grip is not none
 
 // Finding where to count is too slow to do at every frame.
 live gauge = if @is_held or @has_just_ended { gauge_of(work.current) } else { none }
-pub live progress: Progress? = @gauge?.after(@held)
+pub live progress: Progress? = @gauge?.after(@elapsed)
 
 pub fn begin(holder: Holder, time: F64) {
-  if @is_held or inking.wet is not none or work.current.wet_count == 0 { return }
+  if @is_held or inking.is_drawing or work.current.wet_count == 0 { return }
   scene.settle()
   @grip = Grip { holder, began: time }
 }
@@ -39,7 +39,7 @@ pub fn let_go(holder: Holder, time: F64) {
 pub fn finish() { end_at(window.performance.now()) }
 
 fn end_at(time: F64) {
-  total = @grip?.held_until(time) else return
+  total = @grip?.elapsed_at(time) else return
   cancel()
   work.squeeze(total)
   @has_just_ended = true
@@ -48,14 +48,14 @@ fn end_at(time: F64) {
 // Drops any squeeze, and leaves the ink as it was.
 pub fn cancel() {
   @grip = none
-  @held = 0
+  @elapsed = 0
   @has_just_ended = false
 }
 
 pub fn move_on() { @has_just_ended = false }
 
 // A frame can be stamped a little before the press that it follows.
-fn Grip.held_until(self, time: F64) -> Size { max((time - @began).round().to_int_clamped(), 0) }
+fn Grip.elapsed_at(self, time: F64) -> Size { max((time - @began).round().to_int_clamped(), 0) }
 
 // Space is followed all over the page, since the focus may leave the button while it's down.
 pub fn key_down(event: KeyEvent) {
@@ -71,7 +71,7 @@ task keep_time {
 
   loop {
     now = await Window.next_frame()
-    @held = @grip?.held_until(now) else return
+    @elapsed = @grip?.elapsed_at(now) else return
 
     // Another tab can take the wet ink away, and a disabled button may never be heard to lift.
     if work.current.wet_count == 0 { cancel() }

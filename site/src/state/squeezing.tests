@@ -137,7 +137,7 @@ test "a stroke can't begin during a squeeze" {
   wait(100ms)
   press(tab, 100, 0)
   wait(100ms)
-  expect tab.count(css(".wet")) == 0
+  expect tab.count(css(".draft")) == 0
   release(tab, way)
   move_to(tab, 200, 0)
   tab.pointer_up()

@@ -48,7 +48,7 @@ pub fn expect_soaked(core: [Pierced], lines: [Stroke], spot: Point) {
     for line in lines {
       expect_blots(layer, line, time_needed, spot)
 
-      // Whatever the rules for time and spread, there's no ink under dry paper.
+      // Whatever the rules for time and spread, there's no ink under bare paper.
       if depth > 0 and layer.shapes_in(line.color.bleed).any(it => it.contains(layer.origin)) {
         above = core[depth - 1]
         expect above.shapes_in(line.color.bleed).any(it => it.nearly_contains(above.origin, slack))

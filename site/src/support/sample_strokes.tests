@@ -1,7 +1,7 @@
 // Ink for tests to put on any paper.
 import random
 import ../flower { Flower }
-import ../ink/stroke { Brush, Color, Stroke, WetLine }
+import ../ink/stroke { Brush, Color, Stroke, DraftLine }
 import ../paper/layer { Layer }
 import ../paper/paper { Paper }
 import ../recipe { Recipe }
@@ -23,7 +23,7 @@ pub fn scribbles(layers: [Layer], seed: Int) -> List<Stroke> {
     .sorted_by(spot => -layers.count(layer => layer.outline.contains(spot)))
   for index, brush in Brush.all {
     start = if index == 0 { starts[0] } else { spot_on(layers, edit dice) }
-    var line = WetLine(Color.all[index], brush, start)
+    var line = DraftLine(Color.all[index], brush, start)
     if index == 0 { line.linger(start, 60_000_000) }
     for _ in 0..4 {
       line.extend_to(spot_on(layers, edit dice), line.stroke().dabs.size + 14)
@@ -41,7 +41,7 @@ pub fn scribbles(layers: [Layer], seed: Int) -> List<Stroke> {
 pub fn all_the_ink(layers: [Layer]) -> List<Stroke> {
   var dice = random.new(1), lines = List<Stroke>()
   for index in 0..80 {
-    var drawn = WetLine(Color.all[index % 6], Brush.all[index % 3], spot_on(layers, edit dice))
+    var drawn = DraftLine(Color.all[index % 6], Brush.all[index % 3], spot_on(layers, edit dice))
     while drawn.stroke().dabs.size < 100 { drawn.extend_to(spot_on(layers, edit dice), 100) }
     var line = drawn.stroke()
     for edit dab in line.dabs { dab.dwell = 2000 }

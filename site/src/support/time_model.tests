@@ -45,7 +45,7 @@ fn time_near(visits: [Visit], point: Point, distance: Int) -> Int {
   visits.filter(visit => visit.at.distance_to(point) <= F64(distance)).sum(visit => visit.time)
 }
 
-// A dab counts for the points that even a dry one would wet.
+// A dab counts for the points that it would ink even with no time to soak.
 pub fn expect_time_adds_up(line: Stroke, visits: [Visit]) {
   for (point, drawn) in points_drawn(visits) {
     least = min(time_near(visits[drawn..], point, line.brush.radius), 60_000)

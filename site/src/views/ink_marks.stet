@@ -50,7 +50,7 @@ view Ink(line: Stroke, marks: [Mark]) {
 }
 
 // The stroke that's still being drawn.
-pub view WetStroke(line: Stroke, sheet: Paper) {
+pub view DraftStroke(line: Stroke, sheet: Paper) {
   live inkable = if work.current.keeps_heart_clean {
     preview.zones.value.filter(zone => zone.depth == 0).flat_map(zone => zone.patches)
   } else {
@@ -60,7 +60,7 @@ pub view WetStroke(line: Stroke, sheet: Paper) {
   live outline = outline_path(@inkable)
 
   <clipPath id="bud"><path d={@outline}/></clipPath>
-  <g class="wet" fill-opacity={ink_opacity(0)} clip-path="url(#bud)">
+  <g class="draft" fill-opacity={ink_opacity(0)} clip-path="url(#bud)">
     <Ink line={line} marks={surface_marks(line)}/>
   </g>
 }

@@ -28,7 +28,7 @@ li[aria-current="true"] { z-index: 1; outline: 2px solid #e79a2b }
 li[aria-current="true"] span { font-weight: 600 }
 @container (max-height: 0.8rem) { li b { left: 1.75rem; width: auto } }
 
-/* In high contrast, a soaked row has a solid block where a dry one has a thin line. Faded ink
+/* In high contrast, a soaked row has a solid block where a bare one has a thin line. Faded ink
    wouldn't show on every background. */
 @media (forced-colors: active) {
   li i, li b { forced-color-adjust: none }

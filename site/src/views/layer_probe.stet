@@ -1,4 +1,4 @@
-// The layers under the pointer: where each came from, which way it faces and whether it's wet.
+// The layers under the pointer: where each came from, which way it faces and whether it's soaked.
 import ../drawing/tints { cream, tint_of }
 import ../ink/core { core_at, core_through }
 import ../ink/soak { darkness }
@@ -10,8 +10,8 @@ import ../state/squeezing
 import ../state/work
 import ./pattern { Pattern }
 
-live probed = inking.wet?.tip().at else pointing.found?.at else hand.place
-live samples = core_at(work.current.paper, @probed, inking.wet, work.current.keeps_heart_clean)
+live probed = inking.draft?.tip().at else pointing.found?.at else hand.place
+live samples = core_at(work.current.paper, @probed, inking.draft, work.current.keeps_heart_clean)
 
 pub view LayerProbe() {
   back = tint_of(work.current.paper.species).back
@@ -20,8 +20,8 @@ pub view LayerProbe() {
     <h2>"Under the brush"</h2>
     <ol>
       for depth, sample in @samples key depth {
-        <li class.soaked={sample.is_wet} aria-current={pointing.found?.depth == depth}>
-          <i style.opacity={if sample.is_wet { darkness(depth) } else { 0.0 }}></i>
+        <li class.soaked={sample.is_soaked} aria-current={pointing.found?.depth == depth}>
+          <i style.opacity={if sample.is_soaked { darkness(depth) } else { 0.0 }}></i>
           <span>
             "{sample.part.label()} "
             <small>
@@ -42,7 +42,7 @@ view Origins() {
   radius = inking.brush.widest_spread() + 15_000
 
   for depth, sample in @samples key depth {
-    <circle class.soaked={sample.is_wet} cx={sample.origin.x} cy={sample.origin.y} r={radius}/>
+    <circle class.soaked={sample.is_soaked} cx={sample.origin.x} cy={sample.origin.y} r={radius}/>
   }
 }
 
@@ -64,10 +64,10 @@ pub view DepthReadout() {
       "Squeezed through {so_far.through} of {so_far.layers.with_noun("layer", "layers")}"
     } else if @samples.is_empty() {
       "No paper here"
-    } else if inking.wet is none {
+    } else if not inking.is_drawing {
       "{layers} here"
     } else {
-      "Through {@samples.count(sample => sample.is_wet)} of {layers}"
+      "Through {@samples.count(sample => sample.is_soaked)} of {layers}"
     }
   </p>
 }

@@ -8,7 +8,7 @@ import ../state/scene
 import ../state/work
 import ./folded_paper { FoldedPaper }
 import ./guides { CreaseLine, Suggestions, Template, Trail }
-import ./ink_marks { InkOnLayers, WetStroke }
+import ./ink_marks { InkOnLayers, DraftStroke }
 import ./layer_probe { FoundSpot, Twins }
 import ./paper_stock { PaperStock }
 
@@ -21,8 +21,8 @@ pub view Stage() {
       if scene.step == :fold { <Template kind={@kind}/> }
     </svg>
     <div class="flower">
-      if folding.preview is some(held) {
-        <FoldedPaper sheet={held.sheet} state={held.state} lens={scene.lens}/>
+      if folding.trial is some(trial) {
+        <FoldedPaper sheet={trial.sheet} state={trial.state} lens={scene.lens}/>
       } else {
         <FoldedPaper sheet={work.current.paper} state={scene.shown} lens={scene.lens}/>
       }
@@ -48,7 +48,7 @@ pub view Stage() {
       if scene.step == :fold and not work.current.has_ink() { <FoldingGuides/> }
       if scene.step == :float and scene.shown.rests_at(0) and hand.is_over_stage { <Twins/> }
       if scene.step == :ink { <FoundSpot/> }
-      if inking.wet is some(line) { <WetStroke line={line} sheet={work.current.paper}/> }
+      if inking.draft is some(line) { <DraftStroke line={line} sheet={work.current.paper}/> }
       <circle class="key-cursor" cx={hand.place.x} cy={hand.place.y} r={scene.lens.reach / 40.0}/>
     </svg>
     <p id="key-help">"Arrow keys move the ring. Hold Space to drag or draw."</p>

@@ -9,7 +9,7 @@ pub view WetInk() {
 
   <div class="wet-ink">
     // Taking the focus from the stage would drop a stroke that Space is drawing.
-    <div class="squeeze" on.mousedown={if inking.wet is not none { event.prevent_default() }}>
+    <div class="squeeze" on.mousedown={if inking.is_drawing { event.prevent_default() }}>
       <SqueezeButton/>
     </div>
     <div class="dry">

@@ -1,7 +1,10 @@
 // Finished flowers, for someone who'd like to see one opened before making their own.
 import ./flower { Flower }
+import ./ink/brush { Brush }
+import ./ink/color { Color }
+import ./ink/draft { DraftLine }
 import ./ink/soak { Dwell }
-import ./ink/stroke { Brush, Color, Stroke, DraftLine }
+import ./ink/stroke { Stroke }
 import ./paper/point { Point, middle }
 import ./paper/species { Species }
 

@@ -1,7 +1,8 @@
 // The shape of ink on paper.
+import ../ink/brush { Brush }
 import ../ink/copies { Mark }
 import ../ink/soak { darkness }
-import ../ink/stroke { Brush, Stroke, are_joined, spacing }
+import ../ink/stroke { Stroke, are_joined, spacing }
 import ../paper/point { Point }
 import ../paper/polygon { Polygon }
 import ./discs { Disc, discs_path }

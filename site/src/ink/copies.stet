@@ -1,8 +1,9 @@
 // The copies that a stroke leaves on the layers beneath it.
 import ../paper/layer { Layer, carried, unfolded }
 import ../paper/point { Point }
+import ./brush { Brush }
 import ./soak { Dwell, time_to_reach, time_soaked }
-import ./stroke { Brush, Stroke, spacing }
+import ./stroke { Stroke, spacing }
 import ./zones { Zone, are_distinct }
 
 // What one dab of a stroke left on a layer. `at` is a point on the flat flower.

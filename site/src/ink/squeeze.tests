@@ -5,7 +5,8 @@ import ../support/sample_papers {
   Sample, is_on_an_edge, largest, lily_bud, lily_folded_across, lily_with, spot_on, star_bud,
 }
 import ../support/sample_strokes { inked, scribbles }
-import ./stroke { Dab, DraftLine }
+import ./draft { DraftLine }
+import ./stroke { Dab }
 
 fn line_of(dwells: [Dwell]) -> Stroke {
   dabs = List.filled_by(dwells.size, dab => Dab { at: Point(8000 * dab, 0), dwell: dwells[dab] })

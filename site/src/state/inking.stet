@@ -1,7 +1,10 @@
 // Drawing on the bud. It goes by the times that the browser stamps on events and frames, since a
 // busy page is late to hear of them.
 import browser
-import ../ink/stroke { Brush, Color, HeldBrush, Stroke }
+import ../ink/brush { Brush }
+import ../ink/color { Color }
+import ../ink/draft { HeldBrush }
+import ../ink/stroke { Stroke }
 import ../paper/point { Point }
 import ./notice
 import ./work

@@ -1,6 +1,6 @@
 // Reads back the ink of the stage, the pattern and the saved picture, all into the same shape.
 import test_tabs { BrowserTab, css }
-import ../ink/stroke { Color }
+import ../ink/color { Color }
 import ../paper/layer { unfolded }
 import ../paper/paper { Paper }
 import ../paper/point { Point }

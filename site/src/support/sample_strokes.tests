@@ -1,7 +1,10 @@
 // Ink for tests to put on any paper.
 import random
 import ../flower { Flower }
-import ../ink/stroke { Brush, Color, Stroke, DraftLine }
+import ../ink/brush { Brush }
+import ../ink/color { Color }
+import ../ink/draft { DraftLine }
+import ../ink/stroke { Stroke }
 import ../paper/layer { Layer }
 import ../paper/paper { Paper }
 import ../recipe { Recipe }

@@ -1,4 +1,5 @@
-import ../ink/stroke { Brush, Color }
+import ../ink/brush { Brush }
+import ../ink/color { Color }
 import ../state/commands
 import ../state/inking
 import ../state/work

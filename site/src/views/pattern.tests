@@ -1,5 +1,6 @@
 import test_tabs { BoundingBox, BrowserTab, css, open_blank_tab, wait }
-import ../ink/stroke { Color, Dab, Stroke }
+import ../ink/color { Color }
+import ../ink/stroke { Dab, Stroke }
 import ../paper/layer { unfolded }
 import ../paper/point { Point }
 import ../paper/species { Species }

@@ -123,6 +123,8 @@ pub fn Flower.draw(edit self, line: Stroke) {
 
 pub fn Flower.dry_count(self) -> Size { @stains.size - @wet_count }
 
+pub fn Flower.wet_stains(self) -> [Frozen<Stain>] { @stains[@dry_count()..] }
+
 // Soaks every wet stroke for this many more milliseconds.
 pub fn Flower.squeeze(edit self, time: Size) {
   claim is_squeezed_flower(old self, self, time)

@@ -128,7 +128,7 @@ pub fn Polygon.contains(self, point: Point) -> Bool {
 }
 
 // One side of a polygon, from corner to corner.
-pub type Edge { from: Point, to: Point, pub readonly box: Bounds }
+pub type Edge { from: Point, to: Point, box: Bounds }
 
 pub fn Polygon.edges(self) -> List<Edge> {
   List.filled_by(@corners.size, index => {
@@ -137,8 +137,28 @@ pub fn Polygon.edges(self) -> List<Edge> {
   })
 }
 
+// Edges cut the way from one point to another into stretches. This has a spot in each but the
+// first, in order, and leaves out any between two edges that's no more than `sliver` of the way.
+pub fn spots_past_edges(from: Point, to: Point, edges: [Edge], sliver: F64) -> List<Point> {
+  box = Bounds.around([from, to])
+  var cuts = List<F64>(), spots = List<Point>()
+  for edge in edges {
+    if edge.box.is_near(box, 0) and edge.crossing(from, to) is some(cut) { cuts.push(cut) }
+  }
+
+  if cuts.is_empty() { return spots }
+  cuts.sort()
+  for index in 1..cuts.size {
+    (start, end) = (cuts[index - 1], cuts[index])
+    if end - start > sliver { spots.push(from.toward(to, (start + end) / 2.0)) }
+  }
+
+  spots.push(to)
+  spots
+}
+
 // Where the way from one point to another meets the edge, as a share of that way.
-pub fn Edge.crossing(self, start: Point, end: Point) -> F64? {
+fn Edge.crossing(self, start: Point, end: Point) -> F64? {
   (before, after) = (side_of(start, @from, @to), side_of(end, @from, @to))
   if not are_astride(before, after) { return none }
   if not are_astride(side_of(@from, start, end), side_of(@to, start, end)) { return none }

@@ -14,6 +14,13 @@ expect square(0, 0).overlaps(square(9, 9)) and not square(0, 0).overlaps(square(
 expect square(0, 0).borders(square(10, 5))
 expect not square(0, 0).borders(square(10, 10)) and not square(0, 0).borders(square(11, 0))
 
+test "a way has a spot past each edge that it crosses, but none between two that meet" {
+  (edges, from) = (square(0, 0).edges() + square(10, 0).edges(), Point(-5000, 5000))
+  expect spots_past_edges(from, Point(25_000, 5000), edges, 0.01).map(spot => spot.x)
+    == [5000, 15_000, 25_000]
+  expect spots_past_edges(from, Point(-1000, 5000), edges, 0.01).is_empty()
+}
+
 test "a mirrored polygon is still clockwise" {
   expect square(0, 0).mirrored(Crease.through(Point(0, 0), 90.0)).area() == 1e8
 }

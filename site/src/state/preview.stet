@@ -63,7 +63,7 @@ task follow_squeeze {
   @squeezed_on_stage = none
   if not squeezing.is_held { return }
   made = work.current
-  if made.stains[made.dry_count()..].sum(stain => stain.stroke.dabs.size) > quick_dabs { return }
+  if made.wet_stains().sum(stain => stain.stroke.dabs.size) > quick_dabs { return }
 
   var ahead = made.stains
   loop {

@@ -1,6 +1,6 @@
 // Squeezing the bud. The flower doesn't change until the squeeze ends.
 import browser
-import ../ink/squeeze { Progress, gauge_of }
+import ../ink/squeeze_count { Count, gauge_of }
 import ./inking
 import ./scene
 import ./work
@@ -16,14 +16,14 @@ var grip: Grip? = none
 // The milliseconds for which it had been held at the latest frame.
 pub var elapsed: Size = 0
 
-// The flower's progress is still told after a squeeze, until something else is done.
+// The count is still shown after a squeeze, until something else is done.
 var has_just_ended = false
 
 pub live is_held = @grip is not none
 
 // Finding where to count is too slow to do at every frame.
 live gauge = if @is_held or @has_just_ended { gauge_of(work.current) } else { none }
-pub live progress: Progress? = @gauge?.after(@elapsed)
+pub live count: Count? = @gauge?.after(@elapsed)
 
 pub fn begin(holder: Holder, time: F64) {
   if @is_held or inking.is_drawing or work.current.wet_count == 0 { return }

@@ -4,9 +4,11 @@ import ../flower { Flower }
 import ../ink/brush { Brush }
 import ../ink/color { Color }
 import ../ink/draft { DraftLine }
-import ../ink/stroke { Stroke }
+import ../ink/soak { Dwell }
+import ../ink/stroke { Dab, Stroke }
 import ../paper/layer { Layer }
 import ../paper/paper { Paper }
+import ../paper/point { Point }
 import ../recipe { Recipe }
 import ./sample_papers { is_on_an_edge, spot_on }
 
@@ -14,6 +16,12 @@ import ./sample_papers { is_on_an_edge, spot_on }
 pub fn inked(sheet: Paper, strokes: [Stroke], wet_count: Size) -> Flower {
   Recipe { kind: sheet.species, folds: sheet.folds, strokes, wet_count }.follow()
     else panic("its folds were made once")
+}
+
+// A straight line from the middle, whose dabs have soaked for these times.
+pub fn line_of(dwells: [Dwell]) -> Stroke {
+  dabs = List.filled_by(dwells.size, dab => Dab { at: Point(8000 * dab, 0), dwell: dwells[dab] })
+  Stroke { color: :indigo, brush: :medium, dabs }
 }
 
 // A stroke of each brush and in its own color, which wanders over the paper and pauses here and

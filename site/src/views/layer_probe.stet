@@ -59,9 +59,9 @@ pub view FoundSpot() {
 pub view DepthReadout() {
   layers = @samples.size.with_noun("layer", "layers")
 
-  <p class="readout" class.squeezed={squeezing.progress is not none}>
-    if squeezing.progress is some(so_far) {
-      "Squeezed through {so_far.through} of {so_far.layers.with_noun("layer", "layers")}"
+  <p class="readout" class.squeezed={squeezing.count is not none}>
+    if squeezing.count is some(so_far) {
+      "Squeezed through {so_far.through} of {so_far.total.with_noun("layer", "layers")}"
     } else if @samples.is_empty() {
       "No paper here"
     } else if not inking.is_drawing {

@@ -1,10 +1,24 @@
 import ./examples { Example }
 import ./flower { Flower }
 import ./recipe { Recipe }
+import ./saving { Pair }
 
 // The flower that's being made, and the last one of the person's own that gave way to another. Undo
 // takes back both at once, so the kept one is frozen for its steps to share.
 pub data Desk { flower: Flower, kept: Frozen<Recipe>? = none }
+
+// A saved flower that can't be made again gives way to a flat Lily.
+pub fn Desk.for_pair(saved: Pair) -> Desk {
+  Desk {
+    flower: saved.flower.follow() else Flower(:lily),
+    kept: saved.kept.map(it => Frozen.of(it)),
+  }
+}
+
+// What's saved of it.
+pub fn Desk.pair(self) -> Pair {
+  Pair { flower: Recipe.for_flower(@flower), kept: @kept?.value }
+}
 
 pub fn Desk.replace_with(edit self, take other: Flower) {
   claim identical(@flower, old other)

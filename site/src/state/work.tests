@@ -4,6 +4,7 @@ import test_tabs { BrowserTab, css, open_tab, wait }
 import ../ink/stroke { Dab }
 import ../paper/paper { Paper }
 import ../paper/point { Point }
+import ../saving { Saved }
 import ../support/gestures {
   blot, face_down, open_saved, open_star_bud, open_studio, open_to_ink, open_two_fold_bud, press,
   rub_the_middle, save_picture, saved_recipe, short_dot,

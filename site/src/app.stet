@@ -9,10 +9,10 @@ import ./state/notice
 import ./state/scene { Step }
 import ./state/squeezing
 import ./state/work
+import ./views/count_readout { CountReadout }
 import ./views/float_panel { FloatPanel }
 import ./views/fold_panel { FoldPanel }
 import ./views/ink_panel { InkPanel }
-import ./views/layer_probe { DepthReadout }
 import ./views/pond { Pond }
 import ./views/stage { Stage }
 
@@ -56,7 +56,7 @@ view Page() {
       if scene.step == :float { <Pond/> }
       <Stage/>
       <History/>
-      if scene.step == :ink { <DepthReadout/> }
+      if scene.step == :ink { <CountReadout/> }
     </section>
     <tabs.Panel id="steps" class="panel">
       match scene.step {

@@ -10,6 +10,11 @@ pub fn numbers_in(text: Str) -> List<F64> {
   text.split(' ').list().filter_map(word => word.to_float())
 }
 
+// A number of steps, to the nearest ten thousand, in thousands.
+pub fn thousands(steps: Str) -> F64 {
+  ((steps.to_float() else panic("not a number")) / 1e4).round() * 10.0
+}
+
 pub fn attribute_of(tab: BrowserTab, selector: Str, name: Str) -> Text {
   tab.attribute(css(selector), name) else panic("it has no such attribute")
 }

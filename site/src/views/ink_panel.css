@@ -11,6 +11,12 @@
 
 .clean-heart { align-self: start; align-items: center; min-height: 1.5rem }
 .soaking { display: grid; gap: inherit }
+.inside { display: grid; grid-template: auto auto / 9.5rem 1fr; grid-auto-flow: column; column-gap: 0.5rem; align-items: start }
+
+/* The pattern shrinks to the height that the rest of the step leaves, until it's as short as the list. */
+@media (width > 46rem) {
+  .inside :global(.pattern) { max-width: max(13rem, 100dvh - 27.5rem) }
+}
 
 /* On a phone, the pattern and the squeeze button come first, so that they show with the bud. */
 @media (max-width: 46rem) {
@@ -21,6 +27,9 @@
     gap: 0.25rem 0.5rem;
   }
 
+  .inside { display: contents }
+  .inside h2 { display: none }
+  .inside :global(.pattern) { grid-area: pattern }
   .lead { order: 1 }
   footer { order: 2 }
 }

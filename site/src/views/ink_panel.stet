@@ -3,7 +3,8 @@ import ../ink/color { Color }
 import ../state/commands
 import ../state/inking
 import ../state/work
-import ./layer_probe { LayerProbe }
+import ./layer_probe { LayerProbe, ProbeRings }
+import ./pattern { Pattern }
 import ./wet_ink { WetInk }
 
 pub view InkPanel() {
@@ -64,11 +65,20 @@ pub view InkPanel() {
     />
     "Keep the Heart clean"
   </label>
-  <div class="soaking"><WetInk/><LayerProbe/></div>
+  <div class="soaking"><WetInk/><InsideTheBud/></div>
   <footer>
     <button disabled={not work.current.has_ink()} on.click={commands.run(:wash)}>
       "Wash off the ink"
     </button>
     <button class="primary" on.click={commands.run(:go_to(:float))}>"Float it open"</button>
   </footer>
+}
+
+view InsideTheBud() {
+  <section class="inside">
+    <h2>"Under the brush"</h2>
+    <LayerProbe/>
+    <h2>"How it will open"</h2>
+    <Pattern><ProbeRings/></Pattern>
+  </section>
 }

@@ -1,6 +1,5 @@
-.probe { display: grid; grid-template: auto auto / 9.5rem 1fr; grid-auto-flow: column; column-gap: 0.5rem; align-items: start }
-.probe circle { fill: none; stroke: #10162a80; stroke-dasharray: 2 2; vector-effect: non-scaling-stroke }
-.probe circle.soaked { stroke-dasharray: none }
+circle { fill: none; stroke: #10162a80; stroke-dasharray: 2 2; vector-effect: non-scaling-stroke }
+circle.soaked { stroke-dasharray: none }
 
 ol { display: flex; flex-direction: column; gap: 1px; height: 13rem; margin: 0; padding: 0; isolation: isolate }
 
@@ -36,36 +35,7 @@ li[aria-current="true"] span { font-weight: 600 }
   li.soaked i { background: Highlight }
 }
 
-/* The pattern shrinks to the height that the rest of the step leaves, until it's as short as the list. */
-@media (width > 46rem) {
-  .probe :global(.pattern) { max-width: max(13rem, 100dvh - 27.5rem) }
-}
-
 @media (max-width: 46rem) {
-  .probe { display: contents }
-  .probe h2 { display: none }
-  .probe :global(.pattern) { grid-area: pattern }
   ol { grid-area: layers }
   li { flex-basis: 1.15rem }
 }
-
-.readout {
-  position: absolute;
-  top: 0.75rem;
-  right: 0.75rem;
-  margin: 0;
-  padding: 0.35rem 0.9rem;
-  border-radius: 1rem;
-  background: #10162ab0;
-  font-variant-numeric: tabular-nums;
-  pointer-events: none;
-}
-
-/* These words take two short lines, to stay clear of the paper and of Redo. */
-.readout.squeezed { width: 9.25rem; padding: 0.2rem 0.7rem; font-size: 0.85rem; line-height: 1.08; text-align: center; text-wrap: balance }
-
-.found circle { fill: none; stroke: #e79a2b; stroke-width: 3; vector-effect: non-scaling-stroke }
-.found .rim { stroke: #10162a; stroke-width: 6 }
-
-.twin circle { fill: #0a2a38c0; stroke: #fff; stroke-width: 1.5 }
-.twin text { fill: #fff; font-size: 12px; text-anchor: middle; dominant-baseline: central }

@@ -2,17 +2,12 @@ import random
 import test_tabs { BrowserTab, css, wait }
 import ../paper/crease { Crease }
 import ../paper/flap { Fold }
-import ../paper/point { Point, middle }
-import ../support/gestures { blot, move_to, open_saved, open_to_ink, open_two_fold_bud, press }
-import ../support/sample_papers { largest, lily_bud, lily_middles, spot_on, star_bud }
-import ../support/stage_reader { attribute_of, place_of, pointer_place }
+import ../paper/point { middle }
+import ../support/gestures { move_to, open_saved, open_two_fold_bud, press }
+import ../support/sample_papers { largest, spot_on, star_bud }
+import ../support/stage_reader { attribute_of, pointer_place, thousands }
 
 with test_tabs
-
-// A number of steps, to the nearest ten thousand, in thousands.
-fn thousands(steps: Str) -> F64 {
-  ((steps.to_float() else panic("not a number")) / 1e4).round() * 10.0
-}
 
 test "the probe lists the layers under the pointer, and maps where they came from" {
   tab = open_two_fold_bud()
@@ -20,7 +15,7 @@ test "the probe lists the layers under the pointer, and maps where they came fro
   expect tab.is_visible("3 layers here")
   expect tab.texts(css(".probe li")) == ["Petal 4 face down", "Petal 1 face down", "Heart face up"]
   heights =
-    [1, 2, 3].filter_map(dot => tab.attribute(css(".probe circle:nth-of-type({dot})"), "cy"))
+    [1, 2, 3].filter_map(dot => tab.attribute(css(".pattern circle:nth-of-type({dot})"), "cy"))
   expect heights.map(it => thousands(it)) == [630.0, -830.0, 100.0]
   move_to(tab, 0, 600)
   expect tab.is_visible("No paper here") and tab.count(css(".probe li")) == 0
@@ -86,33 +81,4 @@ test "the probe shows what an earlier pass of this stroke soaked, and not anothe
   tab.pointer_up()
   tab.pointer_down()
   expect tab.is_visible("Through 1 of 3 layers") and tab.count(css("li.soaked")) == 1
-}
-
-test "pointing at the open flower rings the places that lay together" {
-  tab = open_two_fold_bud()
-  tab.click("Float it open")
-  wait(4s)
-  expect tab.count(css(".twin")) == 0
-  move_to(tab, 30, -830)
-  rings = [1, 2, 3].filter_map(ring => tab.attribute(css(".twin:nth-of-type({ring})"), "transform"))
-  expect rings.map(it => thousands(it.cut(')').0.cut(' ').1 else "")) == [630.0, -830.0, 100.0]
-  tab.hover("New flower")
-  expect tab.count(css(".twin")) == 0
-}
-
-test "the rings are numbered from the top down, and a clean Heart has one too" {
-  set_time_limit(120s)
-  tab = open_to_ink(lily_bud)
-  tab.click("Keep the Heart clean")
-  blot(tab, 0, 0, 1s)
-  tab.click("Float it open")
-  wait(12s)
-  move_to(tab, 0, 730)
-  expect tab.texts(css(".twin text")) == ["1", "2", "3", "4", "5", "6", "7"]
-
-  // The pointer is rounded to a pixel, which is about 3000 steps.
-  for depth, (x, y) in lily_middles {
-    ring = place_of(tab, ".twin:nth-of-type({depth + 1})")
-    expect ring.distance_to(Point(1000 * x, 1000 * y)) < 3000.0
-  }
 }

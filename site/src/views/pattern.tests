@@ -175,7 +175,7 @@ fn can_scroll(tab: BrowserTab) -> Bool {
   tab.bounding_box(css(".lead")) != before
 }
 
-const whole_step = "h1, .lead, button, .clean-heart, .dry p, .probe ol, .pattern, .readout"
+const whole_step = "h1, .lead, button, .clean-heart, .dry p, .probe, .pattern, .readout"
 
 test "at 1280 by 800 the whole step fits, with a large pattern" {
   set_time_limit(120s)

@@ -7,10 +7,11 @@ import ../state/keyboard
 import ../state/scene
 import ../state/work
 import ./folded_paper { FoldedPaper }
+import ./found_spot { FoundSpot }
 import ./guides { CreaseLine, Suggestions, Template, Trail }
 import ./ink_marks { InkOnLayers, DraftStroke }
-import ./layer_probe { FoundSpot, Twins }
 import ./paper_stock { PaperStock }
+import ./twin_rings { TwinRings }
 
 pub view Stage() {
   live kind = work.current.paper.species
@@ -46,7 +47,7 @@ pub view Stage() {
       on.pointercancel={hand.lose(event.id)}
     >
       if scene.step == :fold and not work.current.has_ink() { <FoldingGuides/> }
-      if scene.step == :float and scene.shown.rests_at(0) and hand.is_over_stage { <Twins/> }
+      if scene.step == :float and scene.shown.rests_at(0) and hand.is_over_stage { <TwinRings/> }
       if scene.step == :ink { <FoundSpot/> }
       if inking.draft is some(line) { <DraftStroke line={line} sheet={work.current.paper}/> }
       <circle class="key-cursor" cx={hand.place.x} cy={hand.place.y} r={scene.lens.reach / 40.0}/>

@@ -2,7 +2,8 @@
 // milliseconds.
 import { setTimeout as sleep } from "node:timers/promises";
 import { start } from "../test/support/chromium.mjs";
-import { openStarBud, openWetStarBud, report, savedFlower } from "../test/support/screen.mjs";
+import { openStarBud, openWetStarBud, rings, savedFlower } from "../test/support/flowers.mjs";
+import { report } from "../test/support/report.mjs";
 
 const open = await start(process.argv[2], 15, ["--disable-gpu"]);
 
@@ -95,7 +96,7 @@ for (const [name, opened, brush, seconds, speed] of [
 
 // These rings have nearly soaked through already, and go on spreading for the whole squeeze.
 for (const brush of ["fine", "broad"]) {
-  const tab = await openWetStarBud(open, 8, { dwell: 1400, brush });
+  const tab = await openWetStarBud(open, rings(8, { dwell: 1400, brush }));
   const button = await tab.middleOf(".squeeze button");
   await tab.run(watch);
   await tab.mouse("Pressed", button);

@@ -1,6 +1,7 @@
 // Opens saved flowers on the pond by the real clock, which page tests don't have. See opening.sh.
 import fs from "node:fs";
 import { start } from "../test/support/chromium.mjs";
+import { report } from "../test/support/report.mjs";
 
 const [site, flowersFile, ...chromiumFlags] = process.argv.slice(2);
 const open = await start(site, 15, chromiumFlags);
@@ -46,13 +47,6 @@ async function rubForAMinute(tab) {
   report(last >= 0.75 * first, `rubbing takes ${first} moves a second, and ${last} after a minute`);
 }
 
-let hasFailed = false;
-
-function report(passes, text) {
-  hasFailed ||= !passes;
-  console.log(`${passes ? "ok" : "FAILED"}: ${text}`);
-}
-
 // A ratio to the blank flower depends little on the machine.
 function compare(name, blank, inked, mostSlowdown) {
   report(
@@ -80,4 +74,4 @@ for (const [name, flower, mostSlowdown] of [
   compare(name, blank, await timeOpening(await open(flower)), mostSlowdown);
 }
 
-process.exit(hasFailed ? 1 : 0);
+process.exit();

@@ -3,7 +3,8 @@
 // another.
 import { setTimeout as sleep } from "node:timers/promises";
 import { start } from "./support/chromium.mjs";
-import { report, savedFlower } from "./support/screen.mjs";
+import { savedFlower } from "./support/flowers.mjs";
+import { report } from "./support/report.mjs";
 
 const open = await start(process.env.SITE, 5);
 

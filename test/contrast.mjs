@@ -1,7 +1,8 @@
 #!/usr/bin/env node
 // Checks what Chromium paints with forced colors on, which is how high contrast reaches a page.
 import { start } from "./support/chromium.mjs";
-import { report, screenFor } from "./support/screen.mjs";
+import { report } from "./support/report.mjs";
+import { screenFor } from "./support/screen.mjs";
 
 const open = await start(process.env.SITE, 10);
 

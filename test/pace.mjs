@@ -1,7 +1,9 @@
 #!/usr/bin/env node
 // Checks that the paper and the view move at the same pace on screens of any frame rate.
 import { start } from "./support/chromium.mjs";
-import { openStarBud, report, screenFor } from "./support/screen.mjs";
+import { openStarBud } from "./support/flowers.mjs";
+import { report } from "./support/report.mjs";
+import { screenFor } from "./support/screen.mjs";
 
 // How long the view takes to back away from a bud, and its last fold to open and then to close.
 async function timeTheStage(tab, screen, rate) {

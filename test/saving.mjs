@@ -2,7 +2,8 @@
 // Checks that a save that fails costs no flower that had been saved. A page test's full storage
 // refuses every write, but a real one takes those that fit, and so may take just part of a change.
 import { start } from "./support/chromium.mjs";
-import { random, report } from "./support/screen.mjs";
+import { below } from "./support/dice.mjs";
+import { report } from "./support/report.mjs";
 
 const open = await start(process.env.SITE, 10);
 const offer = "Bring back my last flower";
@@ -109,8 +110,6 @@ async function undoingLosesNothing(getsRoom) {
 
   await tab.close();
 }
-
-const below = (count) => Math.floor(count * random());
 
 // Does one thing. `desk` is what the person should have, and the result is what they should have
 // next.

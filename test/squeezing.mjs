@@ -1,9 +1,11 @@
 #!/usr/bin/env node
 // Checks that a squeeze counts the time for which it was held, on screens of any frame rate and on
 // a real clock. Times are in milliseconds.
-import { setTimeout as sleep } from "node:timers/promises";
 import { start } from "./support/chromium.mjs";
-import { openWetStarBud, report, savedFlower, screenFor, stall } from "./support/screen.mjs";
+import { openWetStarBud, rings, savedFlower } from "./support/flowers.mjs";
+import { hold } from "./support/mouse.mjs";
+import { report } from "./support/report.mjs";
+import { screenFor } from "./support/screen.mjs";
 
 const open = await start(process.env.SITE, 10);
 
@@ -21,25 +23,9 @@ async function expectAllTheTime(tab, name, squeeze) {
   );
 }
 
-// As with a real mouse, each event says when it happened, and doesn't wait for the page.
-async function hold(tab, time, before = {}) {
-  const pixel = await tab.middleOf(".squeeze button"), sent = [];
-  async function send(type) {
-    if (before[type]) {
-      sent.push(tab.run(before[type]));
-      await sleep(50);
-    }
-
-    const now = Date.now();
-    sent.push(tab.mouse(type, { ...pixel, timestamp: now / 1000 }));
-    return now;
-  }
-
-  const began = await send("Pressed");
-  await sleep(time);
-  const ended = await send("Released");
-  await Promise.all(sent);
-  return ended - began;
+async function holdTheButton(tab, time, options) {
+  await hold(tab, await tab.middleOf(".squeeze button"), time, options);
+  return time;
 }
 
 // This runs in the page. A window that loses the focus, as it does when its tab is about to be
@@ -54,22 +40,22 @@ async function squeezeAndLeave() {
   return time;
 }
 
-for (const [name, rings] of [["a full Star bud", 80], ["a tenth of that ink", 8]]) {
-  const tab = await openWetStarBud(open, rings);
-  await expectAllTheTime(tab, `a real clock and ${name}`, () => hold(tab, 5000));
+for (const [name, count] of [["a full Star bud", 80], ["a tenth of that ink", 8]]) {
+  const tab = await openWetStarBud(open, rings(count));
+  await expectAllTheTime(tab, `a real clock and ${name}`, () => holdTheButton(tab, 5000));
   await tab.close();
 }
 
-const tab = await openWetStarBud(open, 1);
+const tab = await openWetStarBud(open, rings(1));
 for (const type of ["Pressed", "Released"]) {
   const name = `a page that has stalled when it's ${type.toLowerCase()}`;
-  await expectAllTheTime(tab, name, () => hold(tab, 1000, { [type]: stall }));
+  await expectAllTheTime(tab, name, () => holdTheButton(tab, 1000, { stallsBefore: type }));
 }
 
 await expectAllTheTime(tab, "a window that's left", () => tab.run(squeezeAndLeave));
 await tab.close();
 
-const ringed = await openWetStarBud(open, 1), screen = await screenFor(ringed);
+const ringed = await openWetStarBud(open, rings(1)), screen = await screenFor(ringed);
 for (const rate of [1, 30, 60, 143.9, 240, 1000]) {
   await expectAllTheTime(ringed, `${rate} frames a second`, async () => {
     await screen.squeeze(rate, 5000);

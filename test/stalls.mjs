@@ -3,67 +3,31 @@
 // from the middle.
 import { setTimeout as sleep } from "node:timers/promises";
 import { start } from "./support/chromium.mjs";
+import { below, random } from "./support/dice.mjs";
+import { openStarBud, openWetStarBud, savedFlower, takeDabs } from "./support/flowers.mjs";
 import { distance, timeErrors, wandering } from "./support/hands.mjs";
-import { openStarBud, random, report, savedFlower, stall, takeDabs } from "./support/screen.mjs";
+import { hold, play, stall } from "./support/mouse.mjs";
+import { report } from "./support/report.mjs";
 
 const open = await start(process.env.SITE, 10);
 
-// The page stalls for 400 just before the press, as it can while the pattern catches up. As with a
-// real mouse, each event says when it happened, and doesn't wait for the page.
+// The page stalls just before the press, as it can while the pattern catches up.
 async function aPressOnAStalledPageLosesNoTime(tab) {
   const pixel = (await tab.view())(0, 0);
   for (const time of [90, 1000]) {
-    const sent = [tab.run(stall)], stamps = [];
-    for (const [type, wait] of [["Pressed", 50], ["Released", time]]) {
-      await sleep(wait);
-      stamps.push(Date.now());
-      sent.push(tab.mouse(type, { ...pixel, timestamp: stamps.at(-1) / 1000 }));
-    }
-
-    await Promise.all(sent);
-    const [{ dwell }] = await takeDabs(tab), held = stamps[1] - stamps[0];
-    report(dwell >= held - 20, `a stalled page, pressed for ${held}: soaked for ${dwell}`);
+    await hold(tab, pixel, time, { stallsBefore: "Pressed" });
+    const [{ dwell }] = await takeDabs(tab);
+    report(dwell >= time - 20, `a stalled page, pressed for ${time}: soaked for ${dwell}`);
   }
-}
-
-// Makes the visits from the time `began`. Each event is stamped with when it was due, however late
-// it's sent.
-async function play(tab, pixel, visits, began) {
-  const sent = [];
-  let due = began;
-  async function send(type, { x, y }) {
-    if (due > Date.now()) await sleep(due - Date.now());
-    sent.push(tab.mouse(type, { ...pixel(x, y), timestamp: due / 1000 }));
-  }
-
-  for (const [index, visit] of visits.entries()) {
-    await send(index === 0 ? "Pressed" : "Moved", visit);
-    due += visit.time;
-  }
-
-  await send("Released", visits.at(-1));
-  await Promise.all(sent);
-}
-
-// Undoes the last stroke, and returns its dabs.
-async function undoStroke(tab) {
-  const { dabs } = (await savedFlower(tab)).strokes.at(-1);
-  await tab.click("Undo");
-  return dabs.map(({ at, dwell }) => ({ x: at.x / 1000, y: at.y / 1000, dwell }));
 }
 
 // A Star bud that has been shaded from top to bottom in one stroke, with Crimson in hand.
 async function openShadedStar() {
-  const blank = await openStarBud(open), bud = await savedFlower(blank);
-  await blank.close();
-
   const dabs = Array.from({ length: 6650 }, (_, dab) => {
     const [x, y] = [Math.abs(((8 * dab + 300) % 1200) - 600) - 300, (500 * dab) / 6650 - 250];
     return { at: { x: 1000 * x, y: Math.round(1000 * y) }, dwell: 100 };
   });
-  const strokes = [{ color: "indigo", brush: "medium", dabs }];
-  const tab = await open({ ...bud, strokes, wet_count: 1 });
-  await tab.rest();
+  const tab = await openWetStarBud(open, [{ color: "indigo", brush: "medium", dabs }]);
   await tab.click("Crimson");
   return tab;
 }
@@ -77,7 +41,7 @@ async function drawAfterASqueeze(tab, visits) {
   const began = Date.now() + 300, sent = [tab.mouse("Released", button), tab.run(stall, 1000)];
   await play(tab, pixel, visits, began);
   await Promise.all(sent);
-  return undoStroke(tab);
+  return takeDabs(tab);
 }
 
 async function aRingStaysARing(tab) {
@@ -125,7 +89,7 @@ async function drawOnABusyPage(tab, visits) {
   }
 
   await Promise.all([tab.run(stallInTurn, stalls), play(tab, pixel, visits, Date.now() + 50)]);
-  return undoStroke(tab);
+  return takeDabs(tab);
 }
 
 const lengthOf = (visits) => visits.reduce((sum, visit) => sum + visit.time, 0);
@@ -143,7 +107,7 @@ function weaving() {
   return visits;
 }
 
-const tapping = () => Array.from({ length: 1 + Math.floor(4 * random()) }, () => (
+const tapping = () => Array.from({ length: 1 + below(4) }, () => (
   { x: 3 * random(), y: 3 * random(), time: 10 * 40 ** random() }
 ));
 
@@ -171,7 +135,7 @@ async function inkKeepsToTheBrushAndItsTime(tab, hand) {
 async function aBusyPageGivesTheSameLineAsAnIdleOne(tab) {
   const visits = weaving(), busy = await drawOnABusyPage(tab, visits);
   await play(tab, await tab.view(), visits, Date.now());
-  const idle = await undoStroke(tab);
+  const idle = await takeDabs(tab);
   const isAlike = (dab, index) =>
     distance(dab, idle[index]) < 0.1 && Math.abs(dab.dwell - idle[index].dwell) <= 20;
   report(

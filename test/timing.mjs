@@ -3,8 +3,11 @@
 // milliseconds.
 import { setTimeout as sleep } from "node:timers/promises";
 import { start } from "./support/chromium.mjs";
+import { random } from "./support/dice.mjs";
+import { openStarBud, takeDabs } from "./support/flowers.mjs";
 import { timeErrors, wandering } from "./support/hands.mjs";
-import { openStarBud, random, report, screenFor, takeDabs } from "./support/screen.mjs";
+import { report } from "./support/report.mjs";
+import { screenFor } from "./support/screen.mjs";
 
 const open = await start(process.env.SITE, 10, ["--disable-frame-rate-limit"]);
 const rates = [60, 144, 240, 1000];

@@ -1,6 +1,6 @@
 // Strokes as a hand makes them. The brush stays at each visit's `x` and `y` for its `time`, in
 // milliseconds. A tip is 1000 from the middle.
-import { random } from "./screen.mjs";
+import { random } from "./dice.mjs";
 
 // It trembles, rubs and jumps by turns, and its moves are from a tenth of a millisecond apart.
 export function wandering() {

@@ -1,5 +1,6 @@
 // A screen of any frame rate, on a clock that moves only when it's told to. A page test's clock
 // moves in whole milliseconds, and a real one doesn't.
+import { takeDabs } from "./flowers.mjs";
 
 // This runs in the page.
 function takeTheClock() {
@@ -79,50 +80,6 @@ async function timeUntil(rate, selector, most) {
   return null;
 }
 
-// This runs in the page.
-export function stall(time = 400) {
-  for (const until = performance.now() + time; performance.now() < until; );
-}
-
-// Opens a Star with every petal folded, on the Ink step.
-export async function openStarBud(open) {
-  const tab = await open({ kind: "star" });
-  await tab.click("Fold every petal");
-  await tab.click("Ink");
-  await tab.rest();
-  return tab;
-}
-
-export const savedFlower = (tab) => tab.run(() => JSON.parse(localStorage.flower));
-
-// Opens a Star bud with this many wet rings of a hundred dabs, of which eighty are all that it
-// holds. The dabs have soaked for different times, from `dwell` up.
-export async function openWetStarBud(open, rings, { dwell = 0, brush = "medium" } = {}) {
-  const blank = await openStarBud(open), bud = await savedFlower(blank);
-  await blank.close();
-
-  const strokes = Array.from({ length: rings }, (_, ring) => ({
-    color: ["indigo", "crimson", "jade"][ring % 3],
-    brush,
-    dabs: Array.from({ length: 100 }, (_, dab) => {
-      const [x, y] = [Math.cos, Math.sin].map((along) => (
-        Math.round(2000 * (80 - ring) * along(ring) + 127_000 * along((dab * Math.PI) / 50))
-      ));
-      return { at: { x, y }, dwell: dwell + dab };
-    }),
-  }));
-  const tab = await open({ ...bud, strokes, wet_count: rings });
-  await tab.rest();
-  return tab;
-}
-
-// Washes off the ink, and returns the dabs that its first stroke had. A tip is 1000 away.
-export async function takeDabs(tab) {
-  const { strokes } = await savedFlower(tab);
-  await tab.click("Wash off the ink");
-  return strokes[0].dabs.map(({ at, dwell }) => ({ x: at.x / 1000, y: at.y / 1000, dwell }));
-}
-
 export async function screenFor(tab) {
   await tab.run(takeTheClock);
   return {
@@ -139,14 +96,4 @@ export async function screenFor(tab) {
     timeUntil: async (rate, selector, most) =>
       (await tab.run(timeUntil, rate, selector, most)) ?? Infinity,
   };
-}
-
-// Numbers from 0 to 1, which are the same on every run.
-let seed = 1;
-export const random = () => (seed = (seed * 48_271) % 2_147_483_647) / 2_147_483_647;
-
-// Prints a result. One that fails makes the script fail when it exits.
-export function report(passes, text) {
-  if (!passes) process.exitCode = 1;
-  console.log(`${passes ? "ok" : "FAILED"}: ${text}`);
 }

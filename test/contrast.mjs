@@ -27,22 +27,6 @@ const boxesOf = (tab, selector, isText = false) => tab.run((query, ofText) => {
   return boxes;
 }, selector, isText);
 
-// The red, green and blue of every pixel in each box.
-async function pixelsIn(tab, boxes) {
-  const { data } = await tab.ask("Page.captureScreenshot");
-  return tab.run(async (png, all) => {
-    const bytes = Uint8Array.from(atob(png), (byte) => byte.charCodeAt(0));
-    const image = await createImageBitmap(new Blob([bytes]));
-    const canvas = new OffscreenCanvas(image.width, image.height).getContext("2d");
-    canvas.drawImage(image, 0, 0);
-    return all.map(({ x, y, width, height }) => {
-      const { data: values } = canvas.getImageData(x, y, width, height);
-      const colorAt = (_, pixel) => [...values.slice(4 * pixel, 4 * pixel + 3)];
-      return Array.from({ length: values.length / 4 }, colorAt);
-    });
-  }, data, boxes);
-}
-
 // WCAG's ratio, which goes from 1 to 21.
 function contrast(one, other) {
   const [low, high] = [one, other].map(luminance).sort((a, b) => a - b);
@@ -61,7 +45,7 @@ function groundOf(pixels) {
 }
 
 async function expectReadable(tab, name, selector) {
-  const boxes = await boxesOf(tab, selector, true), pixels = await pixelsIn(tab, boxes);
+  const boxes = await boxesOf(tab, selector, true), pixels = await tab.pixelsIn(boxes);
   const faint = boxes.filter((_, index) => {
     const ground = groundOf(pixels[index]);
     return !pixels[index].some((pixel) => contrast(pixel, ground) >= 4.5);
@@ -73,7 +57,7 @@ async function expectReadable(tab, name, selector) {
 }
 
 async function eachInkShowsItsColor(tab, scheme) {
-  const wells = await boxesOf(tab, ".wells button"), pixels = await pixelsIn(tab, wells);
+  const wells = await boxesOf(tab, ".wells button"), pixels = await tab.pixelsIn(wells);
   const wrong = wells.filter(({ name }, index) => (
     groundOf(pixels[index]).reduce((sum, value) => 256 * sum + value) !== inks[name]
   ));
@@ -86,7 +70,7 @@ async function eachInkShowsItsColor(tab, scheme) {
 // A row is marked by the color to the left of its words.
 async function theSoakedRowsAreMarked(tab, scheme) {
   const rows = await boxesOf(tab, ".probe li");
-  const marks = await pixelsIn(tab, rows.map((row) => ({ ...row, width: 28 })));
+  const marks = await tab.pixelsIn(rows.map((row) => ({ ...row, width: 28 })));
   const bare = groundOf(marks.at(-1));
   const marked = rows.filter((_, index) => contrast(groundOf(marks[index]), bare) >= 3);
   const [{ name: readout }] = await boxesOf(tab, ".readout");
@@ -106,7 +90,7 @@ async function expectToStandOut(tab, name, selector, state) {
   ));
   for (const isOn of [true, false]) {
     await tab.run(setState, selector, state, isOn);
-    looks.push(await pixelsIn(tab, around));
+    looks.push(await tab.pixelsIn(around));
     if (isOn) await expectReadable(tab, `${name}, with ${selector} ${state}`, allText);
   }
 

@@ -2,6 +2,7 @@
 // Reads the colors that Chromium really paints, on the stage and in the saved picture. Page tests
 // read only the markup, so they miss a style or an attribute that hides what it says.
 import { start } from "./support/chromium.mjs";
+import { report } from "./support/report.mjs";
 
 const open = await start(process.env.SITE, 5);
 const flatLily = { kind: "lily" };
@@ -16,12 +17,20 @@ const tolerance = 28;
 const isNear = (one, other, most = tolerance) =>
   one.every((level, index) => Math.abs(level - other[index]) <= most);
 
-function expect(isRight, text) {
-  if (!isRight) throw new Error(text);
+// Each look has a `place`, the color that was `seen` there and the one that's `wanted`.
+function expectColors(name, looks) {
+  const wrong = looks
+    .filter(({ seen, wanted }) => !isNear(seen, wanted))
+    .map(({ place, seen, wanted }) => `\n  (${place}) is ${seen}, and should be near ${wanted}`);
+  report(wrong.length === 0, `${name}: ${wrong.length} of ${looks.length} wrong${wrong.join("")}`);
 }
 
-function expectColor(seen, wanted, what) {
-  expect(isNear(seen, wanted), `${what} is ${seen}, and should be near ${wanted}`);
+// `colorOf` gives the color that's wanted at a place.
+async function expectPainted(tab, name, places, colorOf, drawing) {
+  const colors = await tab.colorsAt(places, drawing);
+  expectColors(name, places.map((place, index) => (
+    { place, seen: colors[index], wanted: colorOf(...place) }
+  )));
 }
 
 // Indigo's bleed and then its paint on cream paper, with this many layers above.
@@ -46,9 +55,8 @@ async function theStageShowsThePeacockAsItsPictureDoes() {
   await tab.rest();
 
   // The heart lay under all eight petals.
-  const [middle, bare] = await tab.colorsAt([[0, 0], [110, -270]]);
-  expectColor(middle, indigoAt(8), "the Peacock's middle");
-  expectColor(bare, cream, "its bare paper");
+  await expectPainted(tab, "the Peacock's middle", [[0, 0]], () => indigoAt(8));
+  await expectPainted(tab, "its bare paper", [[110, -270]], () => cream);
 
   await expectAsInPicture(tab, "#surface", { blur: 5, step: 20 });
 }
@@ -60,8 +68,7 @@ async function thePatternShowsThePeacockAsItsPictureDoes() {
   await tab.rest();
 
   // The brush is over the middle, so this is marked, and the mark mustn't hide it.
-  const [middle] = await tab.colorsAt([[0, 0]], ".pattern svg");
-  expectColor(middle, indigoAt(8), "the pattern's middle");
+  await expectPainted(tab, "the pattern's middle", [[0, 0]], () => indigoAt(8), ".pattern svg");
 
   await tab.mouse("Moved", (await tab.view())(-400, 400));
   await expectAsInPicture(tab, ".pattern svg", { blur: 8, step: 10 });
@@ -81,15 +88,16 @@ async function expectAsInPicture(tab, svg, { blur, step }) {
   await savePicture(tab, "lotus.svg");
   const inPicture =
     await tab.colorsAt(places.flatMap(([x, y]) => around.map(([dx, dy]) => [x + dx, y + dy])));
-  let inked = 0;
+  const looks = [];
   for (const [index, seen] of drawn.entries()) {
     const [wanted, ...beside] = inPicture.splice(0, around.length);
     if (!beside.every((color) => isNear(color, wanted, 6))) continue;
-    expectColor(seen, wanted, `${svg} at ${places[index]}`);
-    if (!isNear(wanted, cream, 2 * tolerance)) inked += 1;
+    looks.push({ place: places[index], seen, wanted });
   }
 
-  expect(inked >= 100, `only ${inked} inked places were compared`);
+  expectColors(`${svg} against its picture`, looks);
+  const inked = looks.filter(({ wanted }) => !isNear(wanted, cream, 2 * tolerance)).length;
+  report(inked >= 100, `${inked} of those places have ink`);
   await tab.close();
 }
 
@@ -107,12 +115,8 @@ async function aLineIsInkedWhereItCrossesItself() {
   await tab.mouse("Pressed", pixel(...line[0]));
   for (const place of line) await tab.mouse("Moved", pixel(...place));
 
-  async function expectAllInked(where) {
-    for (const [index, seen] of (await tab.colorsAt(line)).entries()) {
-      expectColor(seen, indigoAt(0), `place ${index} of the line ${where}`);
-    }
-  }
-
+  const expectAllInked = (where) =>
+    expectPainted(tab, `the line ${where}`, line, () => indigoAt(0));
   await expectAllInked("while it's being drawn");
   await tab.mouse("Released", pixel(...line[60]));
   await expectAllInked("on the stage");
@@ -136,9 +140,8 @@ async function aCleanHeartIsBareUnderALine() {
   // Petal 1's base is at -365.
   async function expectInkOnThePetalAlone(where, svg) {
     const places = [0, -300, -350, -380, -500].map((y) => [0, y]);
-    for (const [index, seen] of (await tab.colorsAt(places, svg)).entries()) {
-      expectColor(seen, index < 3 ? cream : indigoAt(0), `${places[index]} ${where}`);
-    }
+    const colorOf = (_, y) => (y > -365 ? cream : indigoAt(0));
+    await expectPainted(tab, `a clean Heart ${where}`, places, colorOf, svg);
   }
 
   await expectInkOnThePetalAlone("under the brush");
@@ -180,8 +183,9 @@ async function aTurningPetalShowsTheSideThatFacesUp() {
       await tab.run(swingTo, degrees);
 
       // This is 100 along the petal from its crease, which is at -365.
-      const [seen] = await tab.colorsAt([[0, -365 - 100 * Math.cos((degrees * Math.PI) / 180)]]);
-      expectColor(seen, degrees < 90 ? cream : pink, `a petal at ${degrees} degrees`);
+      const place = [0, -365 - 100 * Math.cos((degrees * Math.PI) / 180)];
+      const side = degrees < 90 ? cream : pink;
+      await expectPainted(tab, `a petal at ${degrees} degrees`, [place], () => side);
     }
   }
 
@@ -193,4 +197,4 @@ await thePatternShowsThePeacockAsItsPictureDoes();
 await aLineIsInkedWhereItCrossesItself();
 await aCleanHeartIsBareUnderALine();
 await aTurningPetalShowsTheSideThatFacesUp();
-process.exit(0);
+process.exit();

@@ -142,17 +142,27 @@ async function openTab(send, address, downloads, flower) {
       fs.rmSync(file);
     },
 
-    // The red, green and blue that the window shows at each of these places on the table.
-    async colorsAt(places, drawing) {
-      const pixel = await this.view(drawing);
+    // The red, green and blue of every pixel in each of these boxes of the window.
+    async pixelsIn(boxes) {
       const { data } = await ask("Page.captureScreenshot");
-      return run(async (png, pixels) => {
+      return run(async (png, all) => {
         const bytes = Uint8Array.from(atob(png), (byte) => byte.charCodeAt(0));
         const image = await createImageBitmap(new Blob([bytes]));
         const canvas = new OffscreenCanvas(image.width, image.height).getContext("2d");
         canvas.drawImage(image, 0, 0);
-        return pixels.map(({ x, y }) => [...canvas.getImageData(x, y, 1, 1).data.slice(0, 3)]);
-      }, data, places.map((place) => pixel(...place)));
+        return all.map(({ x, y, width, height }) => {
+          const { data: values } = canvas.getImageData(x, y, width, height);
+          const colorAt = (_, pixel) => [...values.slice(4 * pixel, 4 * pixel + 3)];
+          return Array.from({ length: values.length / 4 }, colorAt);
+        });
+      }, data, boxes);
+    },
+
+    // The color that the window shows at each of these places on the table.
+    async colorsAt(places, drawing) {
+      const pixel = await this.view(drawing);
+      const boxes = places.map((place) => ({ ...pixel(...place), width: 1, height: 1 }));
+      return (await this.pixelsIn(boxes)).map(([color]) => color);
     },
 
     // `type` is "Pressed", "Moved" or "Released".

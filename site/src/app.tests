@@ -3,13 +3,46 @@ import ./paper/paper { Paper }
 import ./paper/point { Point }
 import ./paper/polygon { Bounds }
 import ./paper/species { Species }
-import ./support/gestures { open_saved, open_studio, press, short_dot }
-import ./support/sample_papers { folded_at_random, star_bud, with_tip_at }
+import ./support/gestures { blot, move_to, open_saved, open_studio, press, short_dot, squeeze, tap }
+import ./support/ink_reader { darkness_at, inked_among, pattern_ink, picture_ink, pond_ink }
+import ./support/sample_papers { folded_at_random, lily_middles, star_bud, with_tip_at }
 import ./support/stage_reader {
   first_screen, ground_under, holds_its_paper, is_uncovered, layers_in, resting_outlines, view_of,
 }
 
 with test_tabs
+
+test "README.md's flower can be made just as it says" {
+  set_time_limit(120s)
+  tab = open_studio()
+  tap(tab, 0, -800)
+  expect tab.texts(css(".folds li")) == ["Petal 1"]
+  tab.click("Fold every petal")
+  expect tab.texts(css(".folds li")) == List.filled_by(6, petal => "Petal {petal + 1}")
+
+  tab.click("Ink the bud")
+  wait(4s)
+  move_to(tab, 0, 0)
+  layers = tab.texts(css(".probe li"))
+  expect tab.is_visible("7 layers here")
+  expect layers.first() == "Petal 6 face down" and layers.last() == "Heart face up"
+  blot(tab, 0, 0, 100ms)
+  expect tab.is_visible("1 stroke is wet")
+  expect inked_among(pattern_ink(tab), lily_middles) == lily_middles[..3]
+  squeeze(tab, 1s)
+  expect tab.is_visible("Squeezed through 7 of 7 layers")
+
+  tab.click("Float it open")
+  wait(12s)
+  expect tab.is_visible("6 of 6 folds open")
+  tab.click("Save a picture")
+  [picture] = tab.downloads() else panic("not one picture")
+  expect picture.name == "lily.svg"
+  for ink in [pond_ink(tab), picture_ink(picture.text())] {
+    expect lily_middles.map(((x, y)) => darkness_at(ink, Point(1000 * x, 1000 * y)))
+      == [0.9, 0.75, 0.6428, 0.5625, 0.5, 0.45, 0.4091]
+  }
+}
 
 test "every petal can be folded at once, and undone one at a time" {
   tab = open_tab("/")

@@ -59,7 +59,8 @@ pub fn Sample.paper(self) -> Paper {
   }
 }
 
-// The largest flowers, which are written out so that every run tries them.
+// The largest flowers are a whole Star bud, a bud with 30 folds and one with 72 layers. They're
+// written out so that every run tries them.
 pub const star_bud = Sample.from_bud(:star, 0, [])
 pub const most_folds = Sample.at_the_limit(:lily, 0)
 

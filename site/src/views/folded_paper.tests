@@ -9,6 +9,7 @@ import ../support/stage_reader { holds_its_paper, view_of }
 with test_tabs
 
 // Chromium can't take a screenshot until it has painted the page, so one shows that it isn't stuck.
+// These tests catch a hang, but time no frames. slow/opening.sh does that.
 test "the page keeps drawing while the flower's middle is pulled off the stage" {
   set_time_limit(120s)
   (width, x, y) = each((1280, 0, 700), (390, 0, 700), (1280, 500, 0))
